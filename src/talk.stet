@@ -1,0 +1,67 @@
+// Handles one connection. A write gets its reply only once it's safely on disk.
+import error
+import net
+import server/listener { Connection }
+import server/rules
+import ./messages { Body }
+import ./protocol { BadRequest, BodySize }
+import ./state { database }
+
+pub const options: listener.Options = listener.Options {
+  idle_timeout: 5m,
+  read_timeout: 30s,
+  request_read_timeout: 5m,
+  shutdown_timeout: 4s,
+  files_per_connection: 0,
+  memory_per_connection: 256 << 10,
+}
+
+pub fn handle_connection(edit connection: Connection) {
+  serve_requests(edit connection) catch e {
+    match e {
+      BadRequest(reason) => connection.send("ERR {reason.name}\n")
+      listener.EndReason(reason) => fail reason
+      error.Error(failure) => {
+        Log.line("can't save a change: {failure}")
+        connection.send("ERR down\n")
+      }
+    }
+  }
+}
+
+fn serve_requests(edit connection: Connection) {
+  loop {
+    connection.mark_idle()  // A shutdown doesn't wait for a connection that is between requests.
+    match protocol.parse(connection.read_line(protocol.max_line_size)) {
+      :put(sizes) => put(edit connection, sizes)
+      :body(id) => match database.state().messages.body(id) {
+        some(body) => connection.send(concat(["OK {body.bytes.size}\n", body.bytes, "\n"]))
+        none => connection.send("ERR missing\n")
+      }
+    }
+  }
+}
+
+fn put(edit connection: Connection, sizes: [BodySize]) {
+  var bodies = List<Body>()
+  for size in sizes {
+    bodies.push(Body { bytes: Frozen.of(connection.read_exact(size)) })
+    ending = connection.read_line(1) catch :too_long { fail BadRequest.bad }
+    if not ending.is_empty() { fail BadRequest.bad }
+  }
+
+  first = database.change(rules.no_caller(), (state, _) => state.messages.add(bodies)) catch e {
+    if e.status == 507 and e.had_no_effect() { return connection.send("ERR full\n") }
+    fail e
+  }
+
+  connection.send("OK {first}\n")
+}
+
+pub fn send_goodbye(socket: net.Conn, reason: listener.EndReason) {
+  match reason {
+    :full => _ = Net.write(socket, "ERR full\n")
+    :too_long => _ = Net.write(socket, "ERR too_large\n")
+    :draining | :idle | :stopped(_) | :closed | :aborted => {}
+  }
+}
