@@ -1,4 +1,4 @@
-// finder --listen HOST:PORT [--data DIR]
+// finder --listen HOST:PORT [--data DIR] [OPTIONS]
 //
 // A batch queue that finds the messages that crash its workers. README.md has the protocol.
 import cli
@@ -7,21 +7,26 @@ import system
 import tasks
 import server/listener
 import server/saved_state
-import ./state { database }
+import ./policy { BatchSize, Policy }
+import ./settle
+import ./state { change_even_if_full, database }
 import ./talk
 
 data Options is cli.Cli {
-  listen: net.Address,  // where producers, workers and operators connect
-  data: cli.File?,      // the folder that holds the queue (data by default)
-}
+  listen: net.Address,            // where producers, workers and operators connect
+  data: cli.File?,                // the folder that holds the queue (data by default)
+  batch_size: BatchSize = 100,    // how many messages a batch may have, up to 1000
+  batch_timeout: Duration = 10m,  // how long a worker may take before its batch counts as lost
+} where batch_timeout > 0s, "--batch-timeout has to be above zero"
 
-fn run_listener(address: net.Address) {
+fn run_listener(options: Options) {
+  address = options.listen
   has_listened = listener.serve(
     address.host,
     address.port,
     talk.options,
     port => Console.line("listening on {address.line_with_port(port)}"),
-    connection => talk.handle_connection(edit connection),
+    connection => talk.handle_connection(edit connection, options.batch_timeout),
     talk.send_goodbye,
   )
   if not has_listened { tasks.quit(1) }
@@ -34,6 +39,8 @@ fn main() {
   options = cli.read<Options>("finder")
   data: Path = options.data?.path() else "data"
   with saved_state.Store = database.open_in(data, saved_state.Options {}) {
-    database.upkeep().run(() => run_listener(options.listen))
+    policy = Policy { batch_size: options.batch_size }
+    change_even_if_full((state, _) => settle.restart(edit state, policy))
+    database.upkeep().run(() => run_listener(options))
   }
 }

@@ -1,16 +1,54 @@
 // These tests run the real main on a simulated network, disk and clock.
 import tasks
-import server/scenarios { power_loss, set_disk_fault, start, write_bytes }
+import server/scenarios { close, power_loss, set_disk_fault, start, wait, write_bytes }
 
 with scenarios
 
 fn with_server(scenario: fn()) {
-  scenarios.run(main, settings: ["--listen", "127.0.0.1:8090"], scenario)
+  scenarios.run(
+    main,
+    settings: ["--listen", "127.0.0.1:8090", "--batch-size", "4", "--batch-timeout", "8m"],
+    scenario,
+  )
 }
 
 // Sends text on the named connection, which stays open, and returns what arrives within a second.
 fn send(connection: Str, text: Str) -> Text {
   write_bytes(connection, text, 1s).bytes().utf8_lossy()
+}
+
+// Adds a message for each letter.
+fn put(letters: Str) {
+  bodies = letters.char_list().map(letter => "{letter}\n").join("")
+  expect send("producer", "PUT{" 1".repeat(letters.size)}\n{bodies}").starts_with("OK ")
+}
+
+fn status(id: Int) -> Text { send("operator", "STATUS {id}\n").trim_end() }
+
+// Each worker's connection has the worker's name.
+fn join(worker: Str) { expect send(worker, "WORKER {worker}\n") == "OK\n" }
+
+// A batch as a worker sees it. Each of its messages is one letter.
+data Received { id: Int, letters: Text }
+
+fn read_batch(reply: Str) -> Received? {
+  lines = reply.lines()
+  ["BATCH", id, count, ..] = (try lines.first()).words().list()[..] else return none
+  letters = List.filled_by(try count.to_int(), i => lines[2 + 2 * i]).join("")
+  Received { id: try id.to_int(), letters }
+}
+
+fn try_take(worker: Str) -> Received? { read_batch(send(worker, "TAKE 0\n")) }
+
+fn take_batch(worker: Str) -> Received { try_take(worker) else panic("{worker} got no batch") }
+
+fn confirm(worker: Str, batch: Received) { expect send(worker, "ACK {batch.id}\n") == "OK\n" }
+
+// Takes a batch and confirms it. Returns its letters.
+fn process(worker: Str) -> Text {
+  batch = take_batch(worker)
+  confirm(worker, batch)
+  batch.letters
 }
 
 // ## Producers
@@ -40,7 +78,7 @@ test "a bad request closes the connection, and nothing after it is run" {
       reply = write_bytes("stranger", "{request}\nPUT 1\na\n", 1s)
       expect reply.bytes().utf8_lossy() == "ERR {reason}\n"
       expect reply.is_closed()
-      scenarios.close("stranger")
+      close("stranger")
     }
 
     expect send("reader", "BODY 1\n") == "ERR missing\n"
@@ -60,5 +98,66 @@ test "a message that can't be saved is refused" {
     expect send("producer", "PUT 1\na\n") == "ERR full\n"
     set_disk_fault(:ok)
     expect send("producer", "PUT 1\nb\n") == "OK 1\n"
+  })
+}
+
+// ## Workers
+
+test "a worker gets the oldest messages in full batches, and confirming them finishes them" {
+  with_server(() => {
+    put("abcde")
+    join("w")
+    expect send("w", "TAKE 0\n") == "BATCH 1 4\n1 1\na\n2 1\nb\n3 1\nc\n4 1\nd\n"
+    expect [status(4), status(5), status(6)] == ["OK out", "OK ready", "ERR missing"]
+    expect send("w", "ACK 1\nTAKE 0\n") == "OK\nBATCH 2 1\n5 1\ne\n"
+    expect status(4) == "OK done"
+    expect send("operator", "BODY 4\n") == "ERR missing\n"
+    expect send("w", "ACK 2\nTAKE 0\n") == "OK\nEMPTY\n"
+  })
+}
+
+test "a worker waits for messages, and one that has stopped waiting isn't given any" {
+  with_server(() => {
+    for worker in ["gone", "w"] {
+      join(worker)
+      expect send(worker, "TAKE 60000\n") == ""
+    }
+
+    close("gone")
+    put("a")
+    expect write_bytes("w", "", 1ms).bytes().starts_with("BATCH 1 1")
+    expect send("w", "ACK 1\nTAKE 5000\n") == "OK\n"
+    wait(5s)
+    expect send("w", "") == "EMPTY\n"
+  })
+}
+
+test "workers that take at once get different messages" {
+  with_server(() => {
+    put("abcdefgh")
+    for i in 0..3 { join("w{i}") }
+    batches = simulate(only: [], () => tasks.map_index(3, i => try_take("w{i}")?.letters else ""))
+    expect batches.sorted() == ["", "abcd", "efgh"]
+  })
+}
+
+test "a batch is lost if its worker disconnects, says the wrong thing or takes too long" {
+  with_server(() => {
+    put("a")
+    join("w")
+    _ = take_batch("w")
+    match each("disconnects", "wrong", "slow") {
+      "disconnects" => close("w")
+      "wrong" => expect send("w", "ACK 2\n") == "ERR bad\n"
+      else => {
+        wait(7m)
+        expect status(1) == "OK out"
+        wait(1m)
+        expect write_bytes("w", "", 1s).is_closed()
+      }
+    }
+
+    wait(1s)
+    expect status(1) == "OK ready"
   })
 }

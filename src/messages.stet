@@ -1,11 +1,33 @@
-// The messages that the server holds.
+// The messages that the server holds, and where each one is.
 import server/store
 import ./ids { MessageId }
 
 // A body is shared, so that it can be sent without a copy while the state moves on.
 pub data Body { bytes: Frozen<List<u8>> }
 
-pub type Messages { last_id: Int = 0, bodies: store.Table<MessageId, Body> = store.Table() }
+pub type Place =
+  | ready  // It's waiting for an ordinary batch.
+  | out    // It's with a worker, in an ordinary batch.
+
+pub fn Place.word(self) -> Str {
+  match self {
+    :ready => "ready"
+    :out => "out"
+  }
+}
+
+data PlaceIndexes { word: store.Index<Text> }
+
+PlaceIndexes is store.Indexes<MessageId, Place> {
+  fn add_keys(edit self, _id: MessageId, place: Place) { @word.add(place.word()) }
+}
+
+pub type Messages {
+  last_id: Int = 0,
+  // A message has a place until it's finished.
+  pub readonly places: store.Table<MessageId, Place, store.InMemory, PlaceIndexes> = store.Table(),
+  bodies: store.Table<MessageId, Body> = store.Table(),
+}
 
 pub Messages is store.Tables
 
@@ -16,10 +38,30 @@ pub fn Messages.add(edit self, bodies: [Body]) -> MessageId {
   first = MessageId(@last_id + 1)
   for body in bodies {
     @last_id += 1
+    @places.insert(MessageId(@last_id), :ready)
     @bodies.insert(MessageId(@last_id), body)
   }
 
   first
 }
 
+pub fn Messages.was_added(self, id: MessageId) -> Bool { 1 <= Int(id) <= @last_id }
+
 pub fn Messages.body(self, id: MessageId) -> Body? { @bodies.get(id) }
+
+pub fn Messages.oldest_ready(self, limit: Int) -> List<MessageId> {
+  @places.all_with_key(it => it.word, Place.ready.word()).limit(limit).keys()
+}
+
+pub fn Messages.has_ready(self) -> Bool { not @oldest_ready(1).is_empty() }
+
+pub fn Messages.move_to(edit self, place: Place, ids: [MessageId]) {
+  for id in ids { @places.put(id, place) }
+}
+
+pub fn Messages.finish(edit self, ids: [MessageId]) {
+  for id in ids {
+    @places.remove(id)
+    @bodies.remove(id)
+  }
+}

@@ -1,28 +1,43 @@
 // Parses a line into a request. README.md lists the commands.
-import ./ids { MessageId }
+import ./ids { BatchId, MessageId, WorkerName }
 
 pub const max_line_size = 16 << 10
 pub const max_body_size = 1 << 20
 pub const max_put_size = 16 << 20
 pub const max_put_count = 1_000
+const max_wait_ms = 3_600_000
 
 pub type BodySize = Int where 0 <= it <= max_body_size
 
-pub type Request = put(sizes: List<BodySize>) | body(MessageId)
+pub type Request = put(sizes: List<BodySize>) | worker(WorkerName) | query(Query)
+pub type Query = body(MessageId) | status(MessageId)
 
 // The client gets "ERR" and the case's name, and then the connection is closed, because what
 // follows a bad line may be a message's body and mustn't be run as commands.
 pub type BadRequest = bad | too_large
 
 pub fn parse(line: [u8]) -> Request {
-  text = line.utf8() else fail BadRequest.bad
-  words = text.words().list()
+  words = words_of(line)
   match words[..] {
     ["PUT", _, ..] => :put(parse_sizes(words[1..]))
-    ["BODY", id] => :body(MessageId(parse_number(id)))
+    ["WORKER", name] => :worker(WorkerName.of(name) else fail BadRequest.bad)
+    ["BODY", id] => :query(:body(MessageId(parse_number(id))))
+    ["STATUS", id] => :query(:status(MessageId(parse_number(id))))
     else => fail BadRequest.bad
   }
 }
+
+// TAKE is the only request of a worker that has no batch. Returns how long it's willing to wait.
+pub fn parse_take(line: [u8]) -> Duration {
+  ["TAKE", word] = words_of(line)[..] else fail BadRequest.bad
+  wait_ms = parse_number(word)
+  if wait_ms > max_wait_ms { fail BadRequest.too_large }
+  Duration.from_ms(wait_ms)
+}
+
+pub fn is_ack(line: [u8], batch: BatchId) -> Bool { line.trim() == "ACK {batch}" }
+
+fn words_of(line: [u8]) -> List<Str> { (line.utf8() else fail BadRequest.bad).words().list() }
 
 fn parse_number(word: Str) -> Int { word.parse_digits(10) else fail BadRequest.bad }
 

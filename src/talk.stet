@@ -5,7 +5,9 @@ import server/listener { Connection }
 import server/rules
 import ./messages { Body }
 import ./protocol { BadRequest, BodySize }
+import ./reports
 import ./state { database }
+import ./worker_session
 
 pub const options: listener.Options = listener.Options {
   idle_timeout: 5m,
@@ -16,8 +18,8 @@ pub const options: listener.Options = listener.Options {
   memory_per_connection: 256 << 10,
 }
 
-pub fn handle_connection(edit connection: Connection) {
-  serve_requests(edit connection) catch e {
+pub fn handle_connection(edit connection: Connection, batch_timeout: Duration) {
+  serve_requests(edit connection, batch_timeout) catch e {
     match e {
       BadRequest(reason) => connection.send("ERR {reason.name}\n")
       listener.EndReason(reason) => fail reason
@@ -29,14 +31,15 @@ pub fn handle_connection(edit connection: Connection) {
   }
 }
 
-fn serve_requests(edit connection: Connection) {
+fn serve_requests(edit connection: Connection, batch_timeout: Duration) {
   loop {
     connection.mark_idle()  // A shutdown doesn't wait for a connection that is between requests.
     match protocol.parse(connection.read_line(protocol.max_line_size)) {
       :put(sizes) => put(edit connection, sizes)
-      :body(id) => match database.state().messages.body(id) {
-        some(body) => connection.send(concat(["OK {body.bytes.size}\n", body.bytes, "\n"]))
-        none => connection.send("ERR missing\n")
+      :worker(name) => return worker_session.serve(edit connection, name, batch_timeout)
+      :query(query) => {
+        reply = reports.answer(database.state(), query)
+        connection.send(reply)
       }
     }
   }

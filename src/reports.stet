@@ -1,0 +1,22 @@
+// The replies to requests that only read.
+import ./ids { MessageId }
+import ./protocol { Query }
+import ./state { State }
+
+pub fn answer(state: State, query: Query) -> List<u8> {
+  match query {
+    :body(id) => {
+      body = state.messages.body(id) else return line("ERR missing")
+      concat(["OK {body.bytes.size}\n", body.bytes, "\n"])
+    }
+    :status(id) => line(status(state, id))
+  }
+}
+
+fn line(text: Str) -> List<u8> { concat([text, "\n"]) }
+
+fn status(state: State, id: MessageId) -> Text {
+  if not state.messages.was_added(id) { return "ERR missing" }
+  place = state.messages.places.get(id) else return "OK done"
+  "OK {place.word()}"
+}

@@ -1,0 +1,20 @@
+// Acts on the end of a batch.
+import ./batches { Outcome }
+import ./ids { WorkerName }
+import ./policy { Policy }
+import ./state { State }
+
+pub fn end_batch(edit state: State, name: WorkerName, outcome: Outcome) {
+  batch = state.ordinary.get(name) else panic("only a worker that has a batch can end one")
+  state.ordinary.remove(name)
+  match outcome {
+    :confirmed => state.messages.finish(batch.messages)
+    :lost => state.messages.move_to(:ready, batch.messages)
+  }
+}
+
+// No connection outlives the server, so the batches that were out are taken back.
+pub fn restart(edit state: State, policy: Policy) {
+  for name in state.ordinary.all().keys() { end_batch(edit state, name, :lost) }
+  state.policy = policy
+}

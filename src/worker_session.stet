@@ -1,0 +1,101 @@
+// Serves a connection that has said it's a worker.
+import tasks
+import server/listener { Connection, EndReason }
+import ./batches { Outcome }
+import ./dispatch { Shipment }
+import ./ids { WorkerName }
+import ./protocol { BadRequest }
+import ./settle
+import ./state { change_even_if_full, database }
+
+// How often a waiting worker looks for what a watch can't report, such as a shutdown.
+const poll_interval = 500ms
+
+const send_size = 64 << 10
+
+pub fn serve(edit connection: Connection, name: WorkerName, batch_timeout: Duration) {
+  connection.send("OK\n")
+  loop {
+    connection.mark_idle()
+    patience = protocol.parse_take(connection.read_line(protocol.max_line_size))
+    match wait_for_batch(edit connection, name, patience) {
+      some(shipment) => deliver(edit connection, name, shipment, batch_timeout)
+      none => connection.send("EMPTY\n")
+    }
+  }
+}
+
+fn wait_for_batch(edit connection: Connection, name: WorkerName, patience: Duration) -> Shipment? {
+  deadline = Clock.monotonic() + patience
+  loop {
+    if listener.is_stopping() { fail EndReason.draining }
+    news = database.watch(state => dispatch.has_work(state))
+    time_left = max(deadline - Clock.monotonic(), 0s)
+    match connection.wait_for(news.key, min(time_left, poll_interval), () => news.is_due()) {
+      :peer_closed => fail EndReason.closed
+      :timed_out => if Clock.monotonic() >= deadline { return none }
+      :condition_met => {
+        shipment = change_even_if_full((state, _) => dispatch.assign(edit state, name))
+        if shipment is not none { return shipment }
+      }
+    }
+  }
+}
+
+// Returns once the batch is confirmed. If it isn't, the connection ends.
+fn deliver(edit connection: Connection, name: WorkerName, shipment: Shipment, timeout: Duration) {
+  reply = exchange(edit connection, shipment, timeout) catch reason {
+    if is_workers_doing(reason) { record(name, :lost) }
+    fail reason
+  }
+
+  if not protocol.is_ack(reply, shipment.id) {
+    record(name, :lost)
+    fail BadRequest.bad
+  }
+
+  record(name, :confirmed)
+  connection.send("OK\n")
+}
+
+fn is_workers_doing(reason: EndReason) -> Bool {
+  match reason {
+    :closed | :aborted | :idle | :too_long => not listener.is_stopping()
+    :draining | :full | :stopped(_) => false
+  }
+}
+
+fn record(name: WorkerName, outcome: Outcome) {
+  change_even_if_full((state, _) => settle.end_batch(edit state, name, outcome))
+}
+
+// Sends a batch, and returns the line that the worker answers with.
+fn exchange(edit connection: Connection, shipment: Shipment, timeout: Duration) -> List<u8> {
+  // A worker may handle each message as it reads it, so only the whole batch has a time limit.
+  idle_timeout = connection.idle_timeout
+  connection.idle_timeout = forever
+  connection.write_timeout = timeout
+  reply = tasks.limit_waits(timeout, () => {
+    send_batch(edit connection, shipment)
+    connection.mark_idle()
+    connection.read_line(protocol.max_line_size)
+  })
+
+  connection.idle_timeout = idle_timeout
+  reply
+}
+
+fn send_batch(edit connection: Connection, shipment: Shipment) {
+  var output = concat(["BATCH {shipment.id} {shipment.messages.size}\n"])
+  for (id, body) in shipment.messages {
+    output.extend("{id} {body.bytes.size}\n")
+    output.extend(body.bytes)
+    output.push('\n')
+    if output.size >= send_size {
+      connection.send(output)
+      output.clear()
+    }
+  }
+
+  connection.send(output)
+}
