@@ -8,8 +8,10 @@ import tasks
 import server/listener
 import server/saved_state
 import ./policy { BatchSize, Policy }
+import ./roster { Roster }
 import ./settle
 import ./state { change_even_if_full, database }
+import ./sweeper
 import ./talk
 
 data Options is cli.Cli {
@@ -28,6 +30,7 @@ fn run_listener(options: Options) {
     port => Console.line("listening on {address.line_with_port(port)}"),
     connection => talk.handle_connection(edit connection, options.batch_timeout),
     talk.send_goodbye,
+    background: sweeper.run,
   )
   if not has_listened { tasks.quit(1) }
 }
@@ -38,7 +41,8 @@ fn main() {
   system.private_file_modes()  // The messages may be private files.
   options = cli.read<Options>("finder")
   data: Path = options.data?.path() else "data"
-  with saved_state.Store = database.open_in(data, saved_state.Options {}) {
+  with saved_state.Store = database.open_in(data, saved_state.Options {}),
+      Roster = roster.Names.new() {
     policy = Policy { batch_size: options.batch_size }
     change_even_if_full((state, _) => settle.restart(edit state, policy))
     database.upkeep().run(() => run_listener(options))

@@ -1,6 +1,8 @@
 // These tests run the real main on a simulated network, disk and clock.
 import tasks
-import server/scenarios { close, power_loss, set_disk_fault, start, wait, write_bytes }
+import server/scenarios {
+  close, kill, power_loss, send_sigterm, set_disk_fault, start, wait, write_bytes,
+}
 
 with scenarios
 
@@ -159,5 +161,61 @@ test "a batch is lost if its worker disconnects, says the wrong thing or takes t
 
     wait(1s)
     expect status(1) == "OK ready"
+  })
+}
+
+test "a name belongs to one connection at a time" {
+  with_server(() => {
+    join("w")
+    expect write_bytes("twin", "WORKER w\n", 10s).bytes() == "ERR busy\n"
+
+    expect send("restarted", "WORKER w\n") == ""
+    close("w")
+    expect send("restarted", "") == "OK\n"
+  })
+}
+
+// ## Failures of the server's own
+
+test "a batch that's out when the server stops goes back to the queue" {
+  with_server(() => {
+    put("ab")
+    join("w")
+    _ = take_batch("w")
+    if each(true, false) { send_sigterm() } else { kill() }
+    start([])
+    expect send("reader", "STATUS 1\n") == "OK ready\n"
+  })
+}
+
+test "a batch whose end can't be saved goes back to the queue when the disk recovers" {
+  with_server(() => {
+    put("ab")
+    join("w")
+    batch = take_batch("w")
+    set_disk_fault(:error)
+    expect send("w", "ACK {batch.id}\n") == "ERR down\n"
+    wait(3s)
+    set_disk_fault(:ok)
+    wait(10s)
+    expect status(1) == "OK ready"
+  })
+}
+
+// This runs many times, each with a different crash or disk failure inside `simulate`.
+test "whatever fails, an accepted message is kept until a worker has confirmed it" {
+  with_server(() => {
+    join("w")
+    (was_accepted, was_confirmed) = simulate(() => {
+      put_reply = send("producer", "PUT 1\na\n")
+      batch = try_take("w")
+      if batch is some(taken) { _ = send("w", "ACK {taken.id}\n") }
+      (put_reply == "OK 1\n", batch is not none)
+    })
+
+    close("w")
+    wait(10s)
+    join("next")
+    if was_accepted and not was_confirmed { expect process("next") == "a" }
   })
 }

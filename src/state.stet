@@ -23,6 +23,10 @@ pub State is saved_state.Stored {
   fn rules(_before: State, _after: State, edit _tx: saved_state.Tx) {}
 }
 
+pub fn State.busy_workers(self) -> List<WorkerName> { @ordinary.all().keys() }
+
+pub fn State.batch_of(self, name: WorkerName) -> Batch? { @ordinary.get(name) }
+
 // Handing out and ending batches is what empties the queue, so it has to work when that's full.
 pub fn change_even_if_full<T: Copy + Owned>(
   apply: pure fn(edit State, Moment) -> T uses nothing,

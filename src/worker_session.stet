@@ -5,6 +5,7 @@ import ./batches { Outcome }
 import ./dispatch { Shipment }
 import ./ids { WorkerName }
 import ./protocol { BadRequest }
+import ./roster
 import ./settle
 import ./state { change_even_if_full, database }
 
@@ -14,12 +15,14 @@ const poll_interval = 500ms
 const send_size = 64 << 10
 
 pub fn serve(edit connection: Connection, name: WorkerName, batch_timeout: Duration) {
+  seat = roster.join(name) else return connection.send("ERR busy\n")
+  change_even_if_full((state, _) => settle.take_back(edit state, name))
   connection.send("OK\n")
   loop {
     connection.mark_idle()
     patience = protocol.parse_take(connection.read_line(protocol.max_line_size))
-    match wait_for_batch(edit connection, name, patience) {
-      some(shipment) => deliver(edit connection, name, shipment, batch_timeout)
+    match wait_for_batch(edit connection, seat.name, patience) {
+      some(shipment) => deliver(edit connection, seat.name, shipment, batch_timeout)
       none => connection.send("EMPTY\n")
     }
   }
