@@ -1,7 +1,11 @@
 // A batch that's with a worker, and how it can end.
-import ./ids { BatchId, MessageId, WorkerName }
+import ./ids { BatchId, CaseId, MessageId, WorkerName }
 
-pub data Batch { id: BatchId, messages: List<MessageId> }
+pub type Purpose =
+  | ordinary       // It has messages that were never in a lost batch.
+  | probe(CaseId)  // It has some of a case's suspects.
+
+pub data Batch { id: BatchId, purpose: Purpose, messages: List<MessageId> }
 
 // This is all that the server ever learns from a worker.
 pub type Outcome = confirmed | lost

@@ -2,7 +2,8 @@
 // and what each outcome means. Which worker gets them, and when, is decided in dispatch.stet.
 import server/store
 import ./batches { Delivery }
-import ./ids { MessageId }
+import ./ids { MessageId, WorkerName }
+import ./waits
 
 // What a case's next batch is.
 pub type Stage =
@@ -28,6 +29,21 @@ pub data Departures { finished: List<MessageId> = [], split_off: Case? = none }
 pub fn Case.new(lost: Delivery) -> Case { Case { members: lost.messages, history: [lost] } }
 
 pub fn Case.is_closed(self) -> Bool { @members.is_empty() }
+
+pub fn Case.latest(self) -> Delivery {
+  @history.last() else panic("an open case has the delivery that began it")
+}
+
+pub fn Case.was_just_lost_by(self, worker: WorkerName) -> Bool {
+  @latest().outcome is :lost and @latest().worker == worker
+}
+
+// How long the case waits for a well-suited worker, before any other may have it. That grows
+// quickly once its members keep being lost alone, since each try probably crashes a worker.
+pub fn Case.patience(self) -> Duration {
+  losses_alone = @history.count(delivery => delivery.size == @members.size)
+  waits.backoff(5s, 8, if @stage is :trial { losses_alone - 1 } else { 0 }, 24h)
+}
 
 pub fn Case.next_suspects(self) -> List<MessageId> {
   match @stage {

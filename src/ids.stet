@@ -2,6 +2,7 @@
 
 pub type MessageId = distinct Int
 pub type BatchId = distinct Int
+pub type CaseId = distinct Int
 
 // A worker chooses its own name, and keeps it across crashes.
 pub type WorkerName = Text where is_worker_name(it)

@@ -53,6 +53,14 @@ fn process(worker: Str) -> Text {
   batch.letters
 }
 
+// Takes a batch, crashes and comes back. Returns the batch's letters.
+fn crash(worker: Str) -> Text {
+  batch = take_batch(worker)
+  close(worker)
+  join(worker)
+  batch.letters
+}
+
 // ## Producers
 
 test "messages are numbered in order, may hold any bytes, and survive a power failure" {
@@ -160,7 +168,7 @@ test "a batch is lost if its worker disconnects, says the wrong thing or takes t
     }
 
     wait(1s)
-    expect status(1) == "OK ready"
+    expect status(1) == "OK suspect"
   })
 }
 
@@ -172,6 +180,48 @@ test "a name belongs to one connection at a time" {
     expect send("restarted", "WORKER w\n") == ""
     close("w")
     expect send("restarted", "") == "OK\n"
+  })
+}
+
+// ## Investigations
+
+test "a lost batch is tried whole on another worker, and then divided" {
+  with_server(() => {
+    put("abcX")
+    for worker in ["v", "w"] { join(worker) }
+    expect crash("v") == "abcX"
+    expect try_take("v") is none
+    expect crash("w") == "abcX"
+    expect process("v") == "ab"
+    expect crash("v") == "cX"
+    expect [status(1), status(3)] == ["OK done", "OK suspect"]
+  })
+}
+
+test "a worker that's alone gets its lost batch again, after a wait" {
+  with_server(() => {
+    put("ab")
+    join("w")
+    expect crash("w") == "ab"
+    expect write_bytes("w", "TAKE 60000\n", 4s).bytes().is_empty()
+    expect read_batch(write_bytes("w", "", 2s).bytes().utf8_lossy())?.letters == "ab"
+  })
+}
+
+test "when workers ask at once, only the allotted one investigates, and the rest get full batches" {
+  with_server(() => {
+    put("abcdefghijklmnopqrstuvwx")
+    workers = ["u", "v", "w", "x", "y"]
+    for worker in workers { join(worker) }
+    for worker in workers[..3] { expect process(worker).size == 4 }
+    for worker in workers[3..] { _ = take_batch(worker) }
+    for worker in workers[3..] { close(worker) }
+    put("1234")
+
+    batches =
+      simulate(only: [], () => tasks.map(workers[..3], worker => take_batch(worker).letters))
+    expect batches.sorted() == ["1234", "mnop", "uvwx"]
+      or batches.sorted() == ["1234", "qrst", "uvwx"]
   })
 }
 

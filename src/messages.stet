@@ -1,6 +1,6 @@
 // The messages that the server holds, and where each one is.
 import server/store
-import ./ids { MessageId }
+import ./ids { CaseId, MessageId }
 
 // A body is shared, so that it can be sent without a copy while the state moves on.
 pub data Body { bytes: Frozen<List<u8>> }
@@ -8,11 +8,13 @@ pub data Body { bytes: Frozen<List<u8>> }
 pub type Place =
   | ready  // It's waiting for an ordinary batch.
   | out    // It's with a worker, in an ordinary batch.
+  | suspect(CaseId)
 
 pub fn Place.word(self) -> Str {
   match self {
     :ready => "ready"
     :out => "out"
+    :suspect(_) => "suspect"
   }
 }
 

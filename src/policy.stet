@@ -2,4 +2,7 @@
 
 pub type BatchSize = Int where 1 <= it <= 1_000
 
-pub data Policy { batch_size: BatchSize = 100 }
+// How many workers may be busy with investigations at once.
+pub type Allotment = Int where it >= 1
+
+pub data Policy { batch_size: BatchSize = 100, investigators: Allotment = 1 }

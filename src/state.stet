@@ -3,6 +3,7 @@ import server/rules
 import server/saved_state
 import server/store
 import ./batches { Batch }
+import ./docket { Docket }
 import ./ids { WorkerName }
 import ./messages { Messages }
 import ./policy { Policy }
@@ -10,9 +11,12 @@ import ./policy { Policy }
 pub data State {
   policy: Policy = Policy {},
   messages: Messages = Messages.new(),
+  docket: Docket = Docket.new(),
   last_batch: Int = 0,
-  // The batches that are out. A worker has at most one.
+  // The batches that are out. A worker has at most one, and any that isn't ordinary counts
+  // against the investigations' allotment.
   ordinary: store.Table<WorkerName, Batch> = store.Table(),
+  investigating: store.Table<WorkerName, Batch> = store.Table(),
 }
 
 pub State is store.Tables
@@ -20,12 +24,38 @@ pub State is store.Tables
 pub const database = saved_state.Database<State>.new()
 
 pub State is saved_state.Stored {
-  fn rules(_before: State, _after: State, edit _tx: saved_state.Tx) {}
+  // This runs after every change, and nothing is saved if a rule is broken.
+  fn rules(before: State, after: State, edit tx: saved_state.Tx) {
+    tx.guard_rule(
+      "investigations stay within their allotment of workers",
+      after.investigating.size() <= after.policy.investigators,
+    )
+
+    only_ready = after.ordinary.all_new_values(
+      before.ordinary,
+      batch => batch.messages,
+      ids => ids.all(id => before.messages.places.get(id) is some(:ready)),
+    )
+    tx.guard_rule("an ordinary batch takes only messages that were ready", only_ready)
+  }
 }
 
-pub fn State.busy_workers(self) -> List<WorkerName> { @ordinary.all().keys() }
+pub fn State.has_free_slot(self) -> Bool { @investigating.size() < @policy.investigators }
 
-pub fn State.batch_of(self, name: WorkerName) -> Batch? { @ordinary.get(name) }
+pub fn State.busy_workers(self) -> List<WorkerName> {
+  @ordinary.all().keys() + @investigating.all().keys()
+}
+
+pub fn State.batch_of(self, name: WorkerName) -> Batch? {
+  @ordinary.get(name) else @investigating.get(name)
+}
+
+pub fn State.remove_batch(edit self, name: WorkerName) -> Batch? {
+  batch = @batch_of(name)
+  @ordinary.remove(name)
+  @investigating.remove(name)
+  batch
+}
 
 // Handing out and ending batches is what empties the queue, so it has to work when that's full.
 pub fn change_even_if_full<T: Copy + Owned>(

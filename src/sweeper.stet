@@ -14,9 +14,9 @@ fn sweep() {
   for name in database.state().busy_workers() {
     if roster.is_connected(name) { continue }
     abandoned = database.state().batch_of(name)?.id else continue
-    change_even_if_full((state, _) => {
+    change_even_if_full((state, now) => {
       // The worker may have come back and taken another batch since.
-      if state.batch_of(name)?.id == abandoned { settle.take_back(edit state, name) }
+      if state.batch_of(name)?.id == abandoned { settle.take_back(edit state, name, now) }
     })
   }
 }

@@ -9,14 +9,14 @@ import ./roster
 import ./settle
 import ./state { change_even_if_full, database }
 
-// How often a waiting worker looks for what a watch can't report, such as a shutdown.
+// How often a waiting worker looks for what a watch can't report: a shutdown, or the end of a wait.
 const poll_interval = 500ms
 
 const send_size = 64 << 10
 
 pub fn serve(edit connection: Connection, name: WorkerName, batch_timeout: Duration) {
   seat = roster.join(name) else return connection.send("ERR busy\n")
-  change_even_if_full((state, _) => settle.take_back(edit state, name))
+  change_even_if_full((state, now) => settle.take_back(edit state, name, now))
   connection.send("OK\n")
   loop {
     connection.mark_idle()
@@ -32,13 +32,14 @@ fn wait_for_batch(edit connection: Connection, name: WorkerName, patience: Durat
   deadline = Clock.monotonic() + patience
   loop {
     if listener.is_stopping() { fail EndReason.draining }
-    news = database.watch(state => dispatch.has_work(state))
+    looked_at = Clock.now()
+    news = database.watch(state => dispatch.choose(state, name, looked_at) is not none)
     time_left = max(deadline - Clock.monotonic(), 0s)
     match connection.wait_for(news.key, min(time_left, poll_interval), () => news.is_due()) {
       :peer_closed => fail EndReason.closed
       :timed_out => if Clock.monotonic() >= deadline { return none }
       :condition_met => {
-        shipment = change_even_if_full((state, _) => dispatch.assign(edit state, name))
+        shipment = change_even_if_full((state, now) => dispatch.assign(edit state, name, now))
         if shipment is not none { return shipment }
       }
     }
@@ -69,7 +70,7 @@ fn is_workers_doing(reason: EndReason) -> Bool {
 }
 
 fn record(name: WorkerName, outcome: Outcome) {
-  change_even_if_full((state, _) => settle.end_batch(edit state, name, outcome))
+  change_even_if_full((state, now) => settle.end_batch(edit state, name, outcome, now))
 }
 
 // Sends a batch, and returns the line that the worker answers with.

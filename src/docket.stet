@@ -1,0 +1,59 @@
+// The open cases, and the line in which they wait for a worker.
+import server/store
+import ./cases { Case }
+import ./ids { CaseId }
+
+// A case has one batch out at a time, and meanwhile `waiting_since` is none.
+pub data Entry { case: Case, waiting_since: Moment? }
+
+data EntryIndexes { waiting_since: store.Index<Moment> }
+
+EntryIndexes is store.Indexes<CaseId, Entry> {
+  fn add_keys(edit self, _id: CaseId, entry: Entry) {
+    if entry.waiting_since is some(since) { @waiting_since.add(since) }
+  }
+}
+
+pub type Docket {
+  last_id: Int = 0,
+  entries: store.Table<CaseId, Entry, store.InMemory, EntryIndexes> = store.Table(),
+}
+
+pub Docket is store.Tables
+
+pub fn Docket.new() -> Docket { Docket {} }
+
+pub fn Docket.open(edit self, take case: Case, waiting_since: Moment) -> CaseId {
+  @last_id += 1
+  @entries.insert(CaseId(@last_id), Entry { case, waiting_since })
+  CaseId(@last_id)
+}
+
+// Returns the case that has waited longest, of those that `suits` accepts.
+pub fn Docket.first_waiting(self, suits: fn(Case, Moment) -> Bool) -> CaseId? {
+  for row in @entries.all_by(it => it.waiting_since) {
+    entry = row.value()
+    if entry.waiting_since is some(since) and suits(entry.case, since) { return row.key() }
+  }
+
+  none
+}
+
+pub fn Docket.case(self, id: CaseId) -> Case {
+  @entries.get(id)?.case else panic("a case stays open while a batch or a message refers to it")
+}
+
+// Takes a case out of the line, until `put_back` is called.
+pub fn Docket.check_out(edit self, id: CaseId) -> Case {
+  case = @case(id)
+  @entries.put(id, Entry { case, waiting_since: none })
+  case
+}
+
+pub fn Docket.put_back(edit self, id: CaseId, take case: Case, now: Moment) {
+  if case.is_closed() {
+    @entries.remove(id)
+  } else {
+    @entries.put(id, Entry { case, waiting_since: now })
+  }
+}
