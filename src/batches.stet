@@ -5,7 +5,12 @@ pub type Purpose =
   | ordinary       // It has messages that were never in a lost batch.
   | probe(CaseId)  // It has some of a case's suspects.
 
-pub data Batch { id: BatchId, purpose: Purpose, messages: List<MessageId> }
+pub data Batch {
+  id: BatchId,
+  purpose: Purpose,
+  messages: List<MessageId>,
+  harmless: List<MessageId> = [],  // These are sent too, but nothing is decided about them.
+}
 
 // This is all that the server ever learns from a worker.
 pub type Outcome = confirmed | lost
@@ -17,5 +22,6 @@ pub data Delivery {
   ended: Moment,
   outcome: Outcome,
   size: Size,                 // How many messages the worker was sent.
+  harmless: Size = 0,         // How many of them were known to be harmless.
   messages: List<MessageId>,  // Those of them that this record is kept for.
 }

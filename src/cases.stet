@@ -30,6 +30,10 @@ pub fn Case.new(lost: Delivery) -> Case { Case { members: lost.messages, history
 
 pub fn Case.is_closed(self) -> Bool { @members.is_empty() }
 
+pub fn Case.earliest(self) -> Delivery {
+  @history.first() else panic("an open case has the delivery that began it")
+}
+
 pub fn Case.latest(self) -> Delivery {
   @history.last() else panic("an open case has the delivery that began it")
 }
@@ -50,6 +54,15 @@ pub fn Case.next_suspects(self) -> List<MessageId> {
     :whole | :trial => @members
     :first_half => @first_half()
     :second_half => @second_half()
+  }
+}
+
+// The size that the next batch should be padded to with harmless messages, so that it differs from
+// the batch that was first lost in what it holds, and not in how much. A trial is never padded.
+pub fn Case.padded_size(self) -> Size {
+  match @stage {
+    :whole | :first_half | :second_half => @earliest().size
+    :trial => 0
   }
 }
 

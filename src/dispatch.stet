@@ -39,15 +39,26 @@ pub fn assign(edit state: State, name: WorkerName, now: Moment) -> Shipment? {
       ship(state, batch)
     }
     :probe(case_id) => {
-      batch = Batch { id, purpose, messages: state.docket.check_out(case_id).next_suspects() }
+      case = state.docket.check_out(case_id)
+      batch = Batch { id, purpose, messages: case.next_suspects(), harmless: padding(state, case) }
       state.investigating.insert(name, batch)
       ship(state, batch)
     }
   }
 }
 
+// Padding never makes a batch larger than one that was confirmed, in case size is what kills. A
+// case's own members may have been confirmed apart, but mustn't be put back together by accident.
+fn padding(state: State, case: Case) -> List<MessageId> {
+  harmless = state.messages.harmless_ids()
+  size = min(case.padded_size(), min(harmless.size, state.policy.batch_size))
+  room = Size.of(size - case.next_suspects().size) else return []
+  members = Set.of(case.members)
+  harmless.filter(id => not members.has(id)).first_items(room)
+}
+
 fn ship(state: State, batch: Batch) -> Shipment {
-  messages = batch.messages.map(id => {
+  messages = (batch.harmless + batch.messages).map(id => {
     (id, state.messages.body(id) else panic("a message that can be sent has a body"))
   })
 

@@ -198,6 +198,20 @@ test "a lost batch is tried whole on another worker, and then divided" {
   })
 }
 
+test "a divided batch is padded to its first size with harmless messages" {
+  with_server(() => {
+    put("1234abcX")
+    for worker in ["v", "w"] { join(worker) }
+    expect process("w") == "1234"
+    expect crash("v") == "abcX"
+    expect crash("w") == "abcX"
+    expect process("v") == "12ab"
+    expect crash("v") == "12cX"
+    expect process("w") == "123c"
+    expect status(1) == "OK done"
+  })
+}
+
 test "a worker that's alone gets its lost batch again, after a wait" {
   with_server(() => {
     put("ab")

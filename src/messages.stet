@@ -1,6 +1,10 @@
 // The messages that the server holds, and where each one is.
 import server/store
 import ./ids { CaseId, MessageId }
+import ./waits
+
+// After this long, the harmless messages give way to newer ones.
+const harmless_lifetime = 1h
 
 // A body is shared, so that it can be sent without a copy while the state moves on.
 pub data Body { bytes: Frozen<List<u8>> }
@@ -28,6 +32,10 @@ pub type Messages {
   last_id: Int = 0,
   // A message has a place until it's finished.
   pub readonly places: store.Table<MessageId, Place, store.InMemory, PlaceIndexes> = store.Table(),
+  // These were confirmed in one batch, so they're known to be harmless together, which messages
+  // from different batches might not be. They keep their bodies even once they're finished.
+  harmless: store.Table<MessageId, ()> = store.Table(),
+  harmless_since: Moment = Moment.epoch(),
   bodies: store.Table<MessageId, Body> = store.Table(),
 }
 
@@ -64,6 +72,27 @@ pub fn Messages.move_to(edit self, place: Place, ids: [MessageId]) {
 pub fn Messages.finish(edit self, ids: [MessageId]) {
   for id in ids {
     @places.remove(id)
-    @bodies.remove(id)
+    @drop_body_if_unused(id)
   }
+}
+
+fn Messages.drop_body_if_unused(edit self, id: MessageId) {
+  if not @places.has(id) and not @harmless.has(id) { @bodies.remove(id) }
+}
+
+// ## Harmless messages
+
+pub fn Messages.harmless_ids(self) -> List<MessageId> { @harmless.all().keys() }
+
+// Call this before finishing them. The largest batch is kept, since it makes the most realistic
+// test.
+pub fn Messages.note_confirmed(edit self, ids: [MessageId], now: Moment) {
+  is_stale = waits.has_passed(harmless_lifetime, @harmless_since, now)
+  if ids.size <= @harmless.size() and not is_stale { return }
+
+  replaced = @harmless_ids()
+  for id in replaced { @harmless.remove(id) }
+  for id in ids { @harmless.insert(id, ()) }
+  for id in replaced { @drop_body_if_unused(id) }
+  @harmless_since = now
 }

@@ -6,7 +6,9 @@ import ./state { State }
 pub fn answer(state: State, query: Query) -> List<u8> {
   match query {
     :body(id) => {
-      body = state.messages.body(id) else return line("ERR missing")
+      // A finished message's body may still be here, as a harmless one.
+      if not state.messages.places.has(id) { return line("ERR missing") }
+      body = state.messages.body(id) else panic("a message that has a place has a body")
       concat(["OK {body.bytes.size}\n", body.bytes, "\n"])
     }
     :status(id) => line(status(state, id))

@@ -12,10 +12,12 @@ pub fn end_batch(edit state: State, name: WorkerName, outcome: Outcome, now: Mom
     worker: name,
     ended: now,
     outcome,
-    size: batch.messages.size,
+    size: batch.harmless.size + batch.messages.size,
+    harmless: batch.harmless.size,
     messages: batch.messages,
   }
 
+  if outcome is :confirmed { state.messages.note_confirmed(batch.messages, now) }
   match (batch.purpose, outcome) {
     (:ordinary, :confirmed) => state.messages.finish(batch.messages)
     (:ordinary, :lost) => open_case(edit state, Case(delivery), now)

@@ -1,0 +1,23 @@
+const start = Moment.epoch() + 24h
+
+// Adds that many messages, and has a worker confirm them.
+fn confirm_new(edit messages: Messages, count: Size, now: Moment) -> List<MessageId> {
+  first = messages.add(List.filled(count, Body { bytes: Frozen.of(concat(["body"])) }))
+  ids = List.filled_by(count, i => MessageId(Int(first) + i))
+  messages.note_confirmed(ids, now)
+  messages.finish(ids)
+  ids
+}
+
+test "the largest recent batch is kept as harmless, and no other finished bodies are" {
+  var messages = Messages.new()
+  _ = confirm_new(edit messages, 2, start)
+  largest = confirm_new(edit messages, 3, start)
+  _ = confirm_new(edit messages, 3, start + 59m)
+  expect messages.harmless_ids() == largest
+  expect messages.bodies.all().keys() == largest
+
+  newer = confirm_new(edit messages, 1, start + 1h)
+  expect messages.harmless_ids() == newer
+  expect messages.bodies.all().keys() == newer
+}
