@@ -4,11 +4,13 @@ import ./ids { BatchId, CaseId, MessageId, WorkerName }
 pub type Purpose =
   | ordinary       // It has messages that were never in a lost batch.
   | probe(CaseId)  // It has some of a case's suspects.
+  | check          // It has only harmless messages, so it tests the worker.
 
 pub data Batch {
   id: BatchId,
   purpose: Purpose,
-  messages: List<MessageId>,
+  sent: Moment,
+  messages: List<MessageId> = [],
   harmless: List<MessageId> = [],  // These are sent too, but nothing is decided about them.
 }
 

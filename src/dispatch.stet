@@ -5,46 +5,62 @@ import ./ids { BatchId, CaseId, MessageId, WorkerName }
 import ./messages { Body }
 import ./state { State }
 import ./waits
+import ./workers { Worker }
 
 // What a worker is sent.
 pub data Shipment { id: BatchId, messages: List<(MessageId, Body)> }
 
 // Returns none if the worker has to wait.
 pub fn choose(state: State, name: WorkerName, now: Moment) -> Purpose? {
-  if state.has_free_slot() {
-    case = state.docket.first_waiting((case, since) => {
-      is_good_match(case, name) or waits.has_passed(case.patience(), since, now)
-    })
+  worker = state.workers.get(name)
+  can_check = state.has_free_slot() and state.messages.has_harmless()
+  if can_check and worker.standing is :lost_work { return :check }
+  if worker.is_resting(now) { return none }
 
-    if case is some(id) { return :probe(id) }
-  }
+  // A worker takes turns at the two kinds of work, so that neither starves in a small fleet.
+  has_ready = state.messages.has_ready()
+  if has_ready and worker.probed_last { return :ordinary }
+  if state.has_free_slot() and case_for(state, name, worker, now) is some(id) { return :probe(id) }
+  if has_ready { return :ordinary }
 
-  if state.messages.has_ready() { :ordinary } else { none }
+  // With nothing else to do, a worker can show that it's fit for the cases.
+  if can_check and not worker.is_healthy() and state.docket.size() > 0 { :check } else { none }
 }
 
-// A second failure on the same machine says little about the messages.
-fn is_good_match(case: Case, name: WorkerName) -> Bool {
-  case.stage is not :trial and not case.was_just_lost_by(name)
+fn case_for(state: State, name: WorkerName, worker: Worker, now: Moment) -> CaseId? {
+  state.docket.first_waiting((case, since) => {
+    // A loss says little about the messages if the machine is in doubt, or has just lost them.
+    is_good_match =
+      worker.is_healthy() and case.stage is not :trial and not case.was_just_lost_by(name)
+    is_good_match or waits.has_passed(case.patience(), since, now)
+  })
 }
 
 pub fn assign(edit state: State, name: WorkerName, now: Moment) -> Shipment? {
   purpose = try choose(state, name, now)
   state.last_batch += 1
-  id = BatchId(state.last_batch)
+  var batch = Batch { id: BatchId(state.last_batch), purpose, sent: now }
   match purpose {
     :ordinary => {
-      batch = Batch { id, purpose, messages: state.messages.oldest_ready(state.policy.batch_size) }
+      batch.messages = state.messages.oldest_ready(state.policy.batch_size)
       state.messages.move_to(:out, batch.messages)
       state.ordinary.insert(name, batch)
-      ship(state, batch)
     }
-    :probe(case_id) => {
-      case = state.docket.check_out(case_id)
-      batch = Batch { id, purpose, messages: case.next_suspects(), harmless: padding(state, case) }
+    :probe(id) => {
+      case = state.docket.check_out(id)
+      batch.messages = case.next_suspects()
+
+      // If the harmless messages are what crashes this worker, it would lose every padded batch.
+      if state.workers.get(name).is_healthy() { batch.harmless = padding(state, case) }
       state.investigating.insert(name, batch)
-      ship(state, batch)
+    }
+    :check => {
+      batch.harmless = state.messages.harmless_ids().first_items(state.policy.batch_size)
+      state.investigating.insert(name, batch)
     }
   }
+
+  ship(state, batch)
 }
 
 // Padding never makes a batch larger than one that was confirmed, in case size is what kills. A

@@ -23,6 +23,8 @@ pub Docket is store.Tables
 
 pub fn Docket.new() -> Docket { Docket {} }
 
+pub fn Docket.size(self) -> Size { @entries.size() }
+
 pub fn Docket.open(edit self, take case: Case, waiting_since: Moment) -> CaseId {
   @last_id += 1
   @entries.insert(CaseId(@last_id), Entry { case, waiting_since })
@@ -50,10 +52,10 @@ pub fn Docket.check_out(edit self, id: CaseId) -> Case {
   case
 }
 
-pub fn Docket.put_back(edit self, id: CaseId, take case: Case, now: Moment) {
+pub fn Docket.put_back(edit self, id: CaseId, take case: Case, waiting_since: Moment) {
   if case.is_closed() {
     @entries.remove(id)
   } else {
-    @entries.put(id, Entry { case, waiting_since: now })
+    @entries.put(id, Entry { case, waiting_since })
   }
 }

@@ -191,6 +191,7 @@ test "a lost batch is tried whole on another worker, and then divided" {
     for worker in ["v", "w"] { join(worker) }
     expect crash("v") == "abcX"
     expect try_take("v") is none
+    wait(5s)  // Neither is known to be healthy, so the case waits in case another comes.
     expect crash("w") == "abcX"
     expect process("v") == "ab"
     expect crash("v") == "cX"
@@ -205,10 +206,24 @@ test "a divided batch is padded to its first size with harmless messages" {
     expect process("w") == "1234"
     expect crash("v") == "abcX"
     expect crash("w") == "abcX"
+    for worker in ["v", "w"] { expect process(worker) == "1234" }  // These are health checks.
     expect process("v") == "12ab"
     expect crash("v") == "12cX"
     expect process("w") == "123c"
     expect status(1) == "OK done"
+  })
+}
+
+test "a machine that loses harmless messages is rested, and another finishes its batch" {
+  with_server(() => {
+    put("1234abcdefgh")
+    for worker in ["good", "bad"] { join(worker) }
+    expect process("good") == "1234"
+    expect crash("bad") == "abcd"
+    expect crash("bad") == "1234"
+    expect try_take("bad") is none
+    expect process("good") == "abcd"
+    expect process("good") == "efgh"
   })
 }
 

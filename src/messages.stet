@@ -36,6 +36,7 @@ pub type Messages {
   // from different batches might not be. They keep their bodies even once they're finished.
   harmless: store.Table<MessageId, ()> = store.Table(),
   harmless_since: Moment = Moment.epoch(),
+  is_harmless_in_doubt: Bool = false,
   bodies: store.Table<MessageId, Body> = store.Table(),
 }
 
@@ -82,12 +83,14 @@ fn Messages.drop_body_if_unused(edit self, id: MessageId) {
 
 // ## Harmless messages
 
+pub fn Messages.has_harmless(self) -> Bool { @harmless.size() > 0 }
+
 pub fn Messages.harmless_ids(self) -> List<MessageId> { @harmless.all().keys() }
 
 // Call this before finishing them. The largest batch is kept, since it makes the most realistic
 // test.
 pub fn Messages.note_confirmed(edit self, ids: [MessageId], now: Moment) {
-  is_stale = waits.has_passed(harmless_lifetime, @harmless_since, now)
+  is_stale = @is_harmless_in_doubt or waits.has_passed(harmless_lifetime, @harmless_since, now)
   if ids.size <= @harmless.size() and not is_stale { return }
 
   replaced = @harmless_ids()
@@ -95,4 +98,9 @@ pub fn Messages.note_confirmed(edit self, ids: [MessageId], now: Moment) {
   for id in ids { @harmless.insert(id, ()) }
   for id in replaced { @drop_body_if_unused(id) }
   @harmless_since = now
+  @is_harmless_in_doubt = false
 }
+
+// A lost check usually means a bad machine, but a new release of the workers may have turned a
+// harmless message into poison. So the next batch that's confirmed takes their place.
+pub fn Messages.note_lost_check(edit self) { @is_harmless_in_doubt = true }

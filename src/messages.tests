@@ -21,3 +21,12 @@ test "the largest recent batch is kept as harmless, and no other finished bodies
   expect messages.harmless_ids() == newer
   expect messages.bodies.all().keys() == newer
 }
+
+test "after a lost check, the next confirmed batch replaces the harmless messages" {
+  var messages = Messages.new()
+  _ = confirm_new(edit messages, 3, start)
+  messages.note_lost_check()
+  next = confirm_new(edit messages, 2, start)
+  _ = confirm_new(edit messages, 1, start)
+  expect messages.harmless_ids() == next
+}

@@ -17,11 +17,20 @@ pub fn end_batch(edit state: State, name: WorkerName, outcome: Outcome, now: Mom
     messages: batch.messages,
   }
 
-  if outcome is :confirmed { state.messages.note_confirmed(batch.messages, now) }
+  var worker = state.workers.get(name)
+  worker.record(batch, outcome, now)
+  state.workers.put(name, worker)
+
+  if outcome is :confirmed and batch.purpose is not :check {
+    state.messages.note_confirmed(batch.messages, now)
+  }
+
   match (batch.purpose, outcome) {
     (:ordinary, :confirmed) => state.messages.finish(batch.messages)
     (:ordinary, :lost) => open_case(edit state, Case(delivery), now)
     (:probe(id), _) => advance_case(edit state, id, delivery)
+    (:check, :confirmed) => {}
+    (:check, :lost) => state.messages.note_lost_check()
   }
 }
 
@@ -34,7 +43,11 @@ fn advance_case(edit state: State, id: CaseId, delivery: Delivery) {
   var case = state.docket.case(id)
   departures = case.record(delivery)
   state.messages.finish(departures.finished)
-  state.docket.put_back(id, case, delivery.ended)
+
+  // Until some batch is confirmed, no worker can be checked. Dividing one case all the way gets
+  // there sooner than taking turns would, so the case keeps its place in line.
+  keeps_place = not state.messages.has_harmless() and case.stage is not :trial
+  state.docket.put_back(id, case, if keeps_place { case.earliest().ended } else { delivery.ended })
 
   // These messages have waited since their last delivery, which puts them ahead of the case that
   // they left. They're the likelier ones to be innocent.
@@ -48,6 +61,7 @@ pub fn take_back(edit state: State, name: WorkerName, now: Moment) {
   match batch.purpose {
     :ordinary => state.messages.move_to(:ready, batch.messages)
     :probe(id) => state.docket.put_back(id, state.docket.case(id), now)
+    :check => {}
   }
 }
 

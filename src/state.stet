@@ -7,11 +7,13 @@ import ./docket { Docket }
 import ./ids { WorkerName }
 import ./messages { Messages }
 import ./policy { Policy }
+import ./workers { Workers }
 
 pub data State {
   policy: Policy = Policy {},
   messages: Messages = Messages.new(),
   docket: Docket = Docket.new(),
+  workers: Workers = Workers.new(),
   last_batch: Int = 0,
   // The batches that are out. A worker has at most one, and any that isn't ordinary counts
   // against the investigations' allotment.

@@ -1,0 +1,84 @@
+// What each worker's recent batches say about its health.
+import server/store
+import ./batches { Batch, Outcome }
+import ./ids { BatchId, WorkerName }
+import ./waits
+
+// Beyond this, the worker that has been quiet longest is forgotten.
+const max_remembered = 10_000
+
+// A healthy worker can be unlucky twice, so only a longer run of losses earns a rest.
+const losses_before_rest = 3
+
+// How a worker's latest batch ended.
+pub type Standing =
+  | unknown
+  | confirmed(BatchId)
+  | lost_work   // That may be the fault of the messages.
+  | lost_check  // The messages were harmless, so it's the machine's.
+
+pub data Worker {
+  standing: Standing = :unknown,
+  losses_in_a_row: Int = 0,
+  last_ended: Moment = Moment.epoch(),
+  rest: Duration = 0s,        // For this long after `last_ended`, it gets no real work.
+  probed_last: Bool = false,  // Whether its latest batch, apart from checks, was a probe.
+}
+
+pub fn Worker.is_healthy(self) -> Bool { @standing is :confirmed(_) }
+
+pub fn Worker.is_resting(self, now: Moment) -> Bool {
+  not waits.has_passed(@rest, @last_ended, now)
+}
+
+pub fn Worker.record(edit self, batch: Batch, outcome: Outcome, now: Moment) {
+  is_check = batch.purpose is :check
+  if not is_check { @probed_last = batch.purpose is :probe(_) }
+  @last_ended = now
+  @rest = 0s
+  match outcome {
+    :confirmed => {
+      @standing = :confirmed(batch.id)
+      @losses_in_a_row = 0
+    }
+    :lost => {
+      @standing = if is_check { :lost_check } else { :lost_work }
+      @losses_in_a_row += 1
+
+      // Otherwise a machine that crashes in a loop would turn the whole queue into suspects.
+      if is_check or @losses_in_a_row >= losses_before_rest {
+        @rest = waits.backoff(1s, 2, @losses_in_a_row - 1, 1m)
+      }
+
+      // A machine that hangs has to leave the investigations as much time as it took from them.
+      if is_check { @rest += max(now - batch.sent, 0s) }
+    }
+  }
+}
+
+data WorkerIndexes { last_ended: store.Index<Moment> }
+
+WorkerIndexes is store.Indexes<WorkerName, Worker> {
+  fn add_keys(edit self, _name: WorkerName, worker: Worker) { @last_ended.add(worker.last_ended) }
+}
+
+pub type Workers {
+  pub readonly by_name: store.Table<WorkerName, Worker, store.InMemory, WorkerIndexes> =
+    store.Table(),
+}
+
+pub Workers is store.Tables
+
+pub fn Workers.new() -> Workers { Workers {} }
+
+pub fn Workers.get(self, name: WorkerName) -> Worker { @by_name.get(name) else Worker {} }
+
+pub fn Workers.put(edit self, name: WorkerName, take worker: Worker) {
+  if @by_name.size() >= max_remembered and not @by_name.has(name) {
+    for quietest in @by_name.all_by(it => it.last_ended).limit(1).keys() {
+      @by_name.remove(quietest)
+    }
+  }
+
+  @by_name.put(name, worker)
+}
