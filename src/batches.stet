@@ -17,13 +17,18 @@ pub data Batch {
 // This is all that the server ever learns from a worker.
 pub type Outcome = confirmed | lost
 
+// A trial is a probe that holds a whole case and nothing else, so losing it can be a strike.
+pub type Kind = ordinary | probe | trial
+
 // The record of a batch that has ended.
 pub data Delivery {
   batch: BatchId,
   worker: WorkerName,
   ended: Moment,
+  kind: Kind,
   outcome: Outcome,
-  size: Size,                 // How many messages the worker was sent.
-  harmless: Size = 0,         // How many of them were known to be harmless.
-  messages: List<MessageId>,  // Those of them that this record is kept for.
+  confirmed_before: BatchId? = none,  // The worker's previous batch, if it confirmed that.
+  size: Size,                         // How many messages the worker was sent.
+  harmless: Size = 0,                 // How many of them were known to be harmless.
+  messages: List<MessageId>,          // Those of them that this record is kept for.
 }

@@ -1,8 +1,8 @@
 // A case is a group of messages under suspicion. This module decides which of them to send next,
 // and what each outcome means. Which worker gets them, and when, is decided in dispatch.stet.
 import server/store
-import ./batches { Delivery }
-import ./ids { MessageId, WorkerName }
+import ./batches { Delivery, Outcome }
+import ./ids { BatchId, MessageId, WorkerName }
 import ./waits
 
 // What a case's next batch is.
@@ -12,13 +12,45 @@ pub type Stage =
   | second_half  // The first half was confirmed.
   | trial        // There's nothing left to divide.
 
+// One used retry: a worker confirmed a batch, lost the trial, and confirmed its next batch.
+pub data Strike {
+  worker: WorkerName,
+  confirmed_before: BatchId,
+  lost: BatchId,
+  confirmed_after: BatchId,
+}
+
 pub type Case {
   // A case that has no members left is closed.
   pub readonly members: List<MessageId>,
   pub readonly stage: Stage = :whole,
   // The deliveries that held any of the members, oldest first.
   pub readonly history: List<Delivery>,
+  pub readonly strikes: List<Strike> = [],
+  // A lost trial whose worker has yet to show whether it's healthy.
+  awaited: BatchId? = none,
 }
+  // A retry is used only by a batch that held the members and nothing else.
+  // allow(slow-guard): there are only as many strikes as the operator allows retries
+  claim every strike in @strikes {
+    any delivery in @history {
+      delivery.batch == strike.lost
+        and delivery.worker == strike.worker
+        and delivery.outcome is :lost
+        and delivery.messages == @members
+        and delivery.size == @members.size
+        and delivery.confirmed_before == strike.confirmed_before
+    }
+  }
+  // No worker counts twice, and each was back at work before the next one's trial was sent.
+  // allow(slow-guard): there are only as many strikes as the operator allows retries
+  claim every later in 0..@strikes.size {
+    every earlier in 0..later {
+      @strikes[earlier].worker != @strikes[later].worker
+        and @strikes[earlier].confirmed_after < @strikes[later].lost
+    }
+  }
+  claim @stage is :trial or @strikes.is_empty()
 
 pub Case is store.Row
 
@@ -38,15 +70,16 @@ pub fn Case.latest(self) -> Delivery {
   @history.last() else panic("an open case has the delivery that began it")
 }
 
-pub fn Case.was_just_lost_by(self, worker: WorkerName) -> Bool {
-  @latest().outcome is :lost and @latest().worker == worker
+// Whether a healthy worker's result would tell this case something new.
+pub fn Case.can_learn_from(self, worker: WorkerName) -> Bool {
+  if @stage is :trial { return @awaited is none and not @has_strike_from(worker) }
+  not (@latest().outcome is :lost and @latest().worker == worker)
 }
 
-// How long the case waits for a well-suited worker, before any other may have it. That grows
-// quickly once its members keep being lost alone, since each try probably crashes a worker.
+// How long the case waits for such a worker, before any other may have it. That grows quickly
+// with each trial, since the next one will probably crash a worker too.
 pub fn Case.patience(self) -> Duration {
-  losses_alone = @history.count(delivery => delivery.size == @members.size)
-  waits.backoff(5s, 8, if @stage is :trial { losses_alone - 1 } else { 0 }, 24h)
+  waits.backoff(5s, 8, @history.count(delivery => delivery.kind is :trial), 24h)
 }
 
 pub fn Case.next_suspects(self) -> List<MessageId> {
@@ -89,7 +122,10 @@ pub fn Case.record(edit self, delivery: Delivery) -> Departures {
       return Departures { finished }
     }
     (:whole | :second_half | :trial, :confirmed) => return @close()
-    (:trial, :lost) => {}
+    (:trial, :lost) => if delivery.confirmed_before is not none
+        and not @has_strike_from(delivery.worker) {
+      @awaited = delivery.batch
+    }
   }
 
   Departures {}
@@ -97,12 +133,17 @@ pub fn Case.record(edit self, delivery: Delivery) -> Departures {
 
 // Narrows the case to messages that were just lost together.
 fn Case.divide(edit self, take lost: List<MessageId>) {
+  require @strikes.is_empty()
+
   @history = history_of(lost, @history)
   @stage = if lost.size == 1 { :trial } else { :first_half }
   @members = lost
 }
 
-fn Case.close(edit self) -> Departures { Departures { finished: replace(edit @members, []) } }
+fn Case.close(edit self) -> Departures {
+  @strikes.clear()
+  Departures { finished: replace(edit @members, []) }
+}
 
 // Returns the deliveries that held any of these messages, without the others' ids.
 fn history_of(ids: [MessageId], history: [Delivery]) -> List<Delivery> {
@@ -113,4 +154,39 @@ fn history_of(ids: [MessageId], history: [Delivery]) -> List<Delivery> {
       messages: delivery.messages.filter(id => wanted.has(id)),
     })
     .filter(delivery => not delivery.messages.is_empty())
+}
+
+// ## Strikes
+
+fn Case.has_strike_from(self, worker: WorkerName) -> Bool {
+  @strikes.any(strike => strike.worker == worker)
+}
+
+// Takes in how the worker that lost `trial` did with its next batch.
+pub fn Case.follow_up(edit self, trial: BatchId, next: BatchId, outcome: Outcome) {
+  // A worker that fails again never adds a strike.
+  claim @strikes == old @strikes
+    or (outcome is :confirmed
+      and @strikes.size == (old @strikes).size + 1
+      and @strikes.last() is some(strike)
+      and strike.lost == trial
+      and strike.confirmed_after == next)
+
+  if @awaited == trial { @awaited = none }
+  if outcome is :lost or @stage is not :trial { return }
+
+  delivery = @history.first_where(delivery => delivery.batch == trial) else return
+  confirmed_before = delivery.confirmed_before else return
+  was_lost_alone =
+    delivery.outcome is :lost and delivery.messages == @members and delivery.size == @members.size
+
+  // One outage can take down many healthy workers, so trials that overlap count only once.
+  overlaps = @strikes.any(strike => strike.confirmed_after >= trial)
+  if not was_lost_alone or overlaps or @has_strike_from(delivery.worker) { return }
+  @strikes.push(Strike {
+    worker: delivery.worker,
+    confirmed_before,
+    lost: trial,
+    confirmed_after: next,
+  })
 }

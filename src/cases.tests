@@ -1,6 +1,3 @@
-import ./batches { Outcome }
-import ./ids { BatchId }
-
 fn ids(numbers: [Int]) -> List<MessageId> { numbers.map(number => MessageId(number)) }
 
 fn delivery(batch: Int, messages: [MessageId], outcome: Outcome) -> Delivery {
@@ -8,6 +5,7 @@ fn delivery(batch: Int, messages: [MessageId], outcome: Outcome) -> Delivery {
     batch: BatchId(batch),
     worker: "w",
     ended: Moment.epoch(),
+    kind: :probe,
     outcome,
     size: messages.size,
     messages,
@@ -83,4 +81,57 @@ test "a case keeps the deliveries that held its members, and no others" {
 test "whatever the outcomes are, no message goes missing" (size: u8, crashes: List<Bool>) {
   var outcomes = crashes
   _ = investigate(1 + Int(size), _ => outcomes.pop() else false)
+}
+
+// ## Strikes
+
+fn on_trial() -> Case { investigate(2, batch => batch.has(MessageId(0))).on_trial[0] }
+
+fn Case.lose_trial(edit self, batch: Int, worker: WorkerName, was_healthy: Bool = true) {
+  confirmed_before: BatchId? = if was_healthy { BatchId(batch - 1) } else { none }
+  _ = @record(Delivery {
+    ..delivery(batch, @members, :lost),
+    worker,
+    kind: :trial,
+    confirmed_before,
+  })
+}
+
+test "a lost trial is a strike only if the worker confirmed the batches before and after it" {
+  (was_healthy, next) = (each(true, false), each(Outcome.all))
+  var case = on_trial()
+  case.lose_trial(10, "v", was_healthy)
+  expect case.can_learn_from("w") == not was_healthy
+
+  case.follow_up(BatchId(10), BatchId(11), next)
+  expect case.strikes.size == if was_healthy and next is :confirmed { 1 } else { 0 }
+  expect case.can_learn_from("w")
+}
+
+test "a worker gives one strike at most" {
+  var case = on_trial()
+  for batch in [10, 20] {
+    case.lose_trial(batch, "v")
+    case.follow_up(BatchId(batch), BatchId(batch + 1), :confirmed)
+  }
+
+  expect case.strikes.size == 1
+  expect not case.can_learn_from("v")
+}
+
+test "two trials that were lost in one outage are one strike" {
+  var case = on_trial()
+  case.lose_trial(10, "v")
+  case.lose_trial(20, "w")
+  case.follow_up(BatchId(20), BatchId(21), :confirmed)
+  case.follow_up(BatchId(10), BatchId(22), :confirmed)
+  expect case.strikes.map(strike => strike.worker) == ["w"]
+}
+
+test "trials that no suitable worker takes get rarer, down to one a day" {
+  var case = on_trial()
+  for i, wait in [5s, 40s, 320s, 2_560s, 20_480s, 24h, 24h] {
+    expect case.patience() == wait
+    case.lose_trial(10 + i, "v")
+  }
 }

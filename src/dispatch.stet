@@ -29,9 +29,8 @@ pub fn choose(state: State, name: WorkerName, now: Moment) -> Purpose? {
 
 fn case_for(state: State, name: WorkerName, worker: Worker, now: Moment) -> CaseId? {
   state.docket.first_waiting((case, since) => {
-    // A loss says little about the messages if the machine is in doubt, or has just lost them.
-    is_good_match =
-      worker.is_healthy() and case.stage is not :trial and not case.was_just_lost_by(name)
+    // A loss says little about the messages if the machine is in doubt.
+    is_good_match = worker.is_healthy() and case.can_learn_from(name)
     is_good_match or waits.has_passed(case.patience(), since, now)
   })
 }

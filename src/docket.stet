@@ -41,21 +41,19 @@ pub fn Docket.first_waiting(self, suits: fn(Case, Moment) -> Bool) -> CaseId? {
   none
 }
 
+pub fn Docket.get(self, id: CaseId) -> Entry? { @entries.get(id) }
+
 pub fn Docket.case(self, id: CaseId) -> Case {
   @entries.get(id)?.case else panic("a case stays open while a batch or a message refers to it")
 }
 
-// Takes a case out of the line, until `put_back` is called.
+// Takes a case out of the line, while its batch is out.
 pub fn Docket.check_out(edit self, id: CaseId) -> Case {
   case = @case(id)
   @entries.put(id, Entry { case, waiting_since: none })
   case
 }
 
-pub fn Docket.put_back(edit self, id: CaseId, take case: Case, waiting_since: Moment) {
-  if case.is_closed() {
-    @entries.remove(id)
-  } else {
-    @entries.put(id, Entry { case, waiting_since })
-  }
-}
+pub fn Docket.put(edit self, id: CaseId, take entry: Entry) { @entries.put(id, entry) }
+
+pub fn Docket.remove(edit self, id: CaseId) { @entries.remove(id) }

@@ -7,7 +7,7 @@ import system
 import tasks
 import server/listener
 import server/saved_state
-import ./policy { Allotment, BatchSize, Policy }
+import ./policy { Allotment, Allowance, BatchSize, Policy }
 import ./roster { Roster }
 import ./settle
 import ./state { change_even_if_full, database }
@@ -20,6 +20,7 @@ data Options is cli.Cli {
   batch_size: BatchSize = 100,    // how many messages a batch may have, up to 1000
   batch_timeout: Duration = 10m,  // how long a worker may take before its batch counts as lost
   investigators: Allotment = 1,   // how many workers investigations may occupy at once
+  retries: Allowance = 2,         // how many healthy workers a message may crash alone, at least 2
 } where batch_timeout > 0s, "--batch-timeout has to be above zero"
 
 fn run_listener(options: Options) {
@@ -44,7 +45,12 @@ fn main() {
   data: Path = options.data?.path() else "data"
   with saved_state.Store = database.open_in(data, saved_state.Options {}),
       Roster = roster.Names.new() {
-    policy = Policy { batch_size: options.batch_size, investigators: options.investigators }
+    policy = Policy {
+      batch_size: options.batch_size,
+      investigators: options.investigators,
+      retries: options.retries,
+    }
+
     change_even_if_full((state, now) => settle.restart(edit state, policy, now))
     database.upkeep().run(() => run_listener(options))
   }

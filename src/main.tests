@@ -168,7 +168,7 @@ test "a batch is lost if its worker disconnects, says the wrong thing or takes t
     }
 
     wait(1s)
-    expect status(1) == "OK suspect"
+    expect status(1) == "OK suspect case=1 retries_used=0"
   })
 }
 
@@ -195,7 +195,7 @@ test "a lost batch is tried whole on another worker, and then divided" {
     expect crash("w") == "abcX"
     expect process("v") == "ab"
     expect crash("v") == "cX"
-    expect [status(1), status(3)] == ["OK done", "OK suspect"]
+    expect [status(1), status(3)] == ["OK done", "OK suspect case=1 retries_used=0"]
   })
 }
 
@@ -254,6 +254,58 @@ test "when workers ask at once, only the allotted one investigates, and the rest
   })
 }
 
+// ## Quarantine
+
+// Leaves message 4 with one strike against it, from v, and both workers healthy.
+fn strike_once() {
+  for worker in ["v", "w"] { join(worker) }
+  put("12")
+  expect process("w") == "12"
+  put("aX")
+  expect crash("v") == "aX"
+  expect crash("w") == "aX"
+  for worker in ["v", "w"] { expect process(worker) == "12" }
+  expect process("v") == "1a"
+  expect crash("w") == "1X"
+  expect process("w") == "12"
+  expect crash("v") == "X"
+  expect status(4) == "OK suspect case=1 retries_used=0"
+  expect try_take("w") is none  // The next trial waits to hear whether v is healthy.
+  expect process("v") == "12"
+  expect [status(3), status(4)] == ["OK done", "OK suspect case=1 retries_used=1"]
+}
+
+fn quarantine_one() {
+  strike_once()
+  expect try_take("v") is none
+  expect crash("w") == "X"
+  expect status(4) == "OK suspect case=1 retries_used=1"
+  expect process("w") == "12"
+  expect status(4) == "OK quarantined case=1"
+}
+
+test "a message is quarantined once two workers have lost it alone and come back healthy" {
+  with_server(() => {
+    quarantine_one()
+    wait(1h, jumps: 5)
+    join("new")
+    expect try_take("new") is none
+  })
+}
+
+test "a worker that goes on failing isn't a witness, and one confirmation clears the message" {
+  with_server(() => {
+    strike_once()
+    expect crash("w") == "X"
+    expect crash("w") == "12"
+    expect status(4) == "OK suspect case=1 retries_used=1"
+    join("new")
+    expect process("new") == "12"
+    expect process("new") == "X"
+    expect status(4) == "OK done"
+  })
+}
+
 // ## Failures of the server's own
 
 test "a batch that's out when the server stops goes back to the queue" {
@@ -264,6 +316,24 @@ test "a batch that's out when the server stops goes back to the queue" {
     if each(true, false) { send_sigterm() } else { kill() }
     start([])
     expect send("reader", "STATUS 1\n") == "OK ready\n"
+  })
+}
+
+test "a restart keeps the evidence, and a trial that it cuts off is no strike" {
+  with_server(() => {
+    strike_once()
+    expect take_batch("w").letters == "X"
+    if each(true, false) { send_sigterm() } else { power_loss() }
+    for connection in ["producer", "operator", "w"] { close(connection) }
+    start([])
+
+    join("w")
+    put("b")
+    expect process("w") == "b"
+    expect status(4) == "OK suspect case=1 retries_used=1"
+    expect crash("w") == "X"
+    expect process("w") == "12"
+    expect status(4) == "OK quarantined case=1"
   })
 }
 

@@ -13,12 +13,14 @@ pub type Place =
   | ready  // It's waiting for an ordinary batch.
   | out    // It's with a worker, in an ordinary batch.
   | suspect(CaseId)
+  | quarantined(CaseId)
 
 pub fn Place.word(self) -> Str {
   match self {
     :ready => "ready"
     :out => "out"
     :suspect(_) => "suspect"
+    :quarantined(_) => "quarantined"
   }
 }
 
@@ -68,6 +70,12 @@ pub fn Messages.has_ready(self) -> Bool { not @oldest_ready(1).is_empty() }
 
 pub fn Messages.move_to(edit self, place: Place, ids: [MessageId]) {
   for id in ids { @places.put(id, place) }
+}
+
+// A member of a combination may have been confirmed apart from the others, and kept as harmless.
+pub fn Messages.quarantine(edit self, case: CaseId, ids: [MessageId]) {
+  @move_to(:quarantined(case), ids)
+  for id in ids { @harmless.remove(id) }
 }
 
 pub fn Messages.finish(edit self, ids: [MessageId]) {

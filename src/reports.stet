@@ -20,5 +20,9 @@ fn line(text: Str) -> List<u8> { concat([text, "\n"]) }
 fn status(state: State, id: MessageId) -> Text {
   if not state.messages.was_added(id) { return "ERR missing" }
   place = state.messages.places.get(id) else return "OK done"
-  "OK {place.word()}"
+  match place {
+    :ready | :out => "OK {place.word()}"
+    :suspect(case) => "OK suspect case={case} retries_used={state.docket.case(case).strikes.size}"
+    :quarantined(case) => "OK quarantined case={case}"
+  }
 }

@@ -1,36 +1,75 @@
 // Acts on the end of a batch.
-import ./batches { Delivery, Outcome }
+import ./batches { Delivery, Kind, Outcome }
 import ./cases { Case }
-import ./ids { CaseId, WorkerName }
+import ./docket { Entry }
+import ./ids { BatchId, CaseId, WorkerName }
 import ./policy { Policy }
 import ./state { State }
+import ./verdicts
+import ./workers { Accusation }
 
 pub fn end_batch(edit state: State, name: WorkerName, outcome: Outcome, now: Moment) {
   batch = state.remove_batch(name) else panic("only a worker that has a batch can end one")
-  delivery = Delivery {
-    batch: batch.id,
-    worker: name,
-    ended: now,
-    outcome,
-    size: batch.harmless.size + batch.messages.size,
-    harmless: batch.harmless.size,
-    messages: batch.messages,
-  }
-
   var worker = state.workers.get(name)
+  confirmed_before = worker.just_confirmed()
   worker.record(batch, outcome, now)
-  state.workers.put(name, worker)
+  if worker.accusation.take() is some(accusation) {
+    follow_up(edit state, accusation, batch.id, outcome)
+  }
 
   if outcome is :confirmed and batch.purpose is not :check {
     state.messages.note_confirmed(batch.messages, now)
   }
 
+  delivery = Delivery {
+    batch: batch.id,
+    worker: name,
+    ended: now,
+    kind: :ordinary,
+    outcome,
+    confirmed_before,
+    size: batch.harmless.size + batch.messages.size,
+    harmless: batch.harmless.size,
+    messages: batch.messages,
+  }
+
   match (batch.purpose, outcome) {
     (:ordinary, :confirmed) => state.messages.finish(batch.messages)
     (:ordinary, :lost) => open_case(edit state, Case(delivery), now)
-    (:probe(id), _) => advance_case(edit state, id, delivery)
+    (:probe(id), _) => {
+      case = state.docket.case(id)
+      kind: Kind = if case.stage is :trial { :trial } else { :probe }
+      if kind is :trial and outcome is :lost {
+        worker.accusation = Accusation { case: id, trial: batch.id }
+      }
+
+      advance_case(edit state, id, case, Delivery { ..delivery, kind })
+    }
     (:check, :confirmed) => {}
     (:check, :lost) => state.messages.note_lost_check()
+  }
+
+  state.workers.put(name, worker)
+}
+
+fn follow_up(edit state: State, accusation: Accusation, next: BatchId, outcome: Outcome) {
+  var entry = state.docket.get(accusation.case) else return  // It was decided without this worker.
+  entry.case.follow_up(accusation.trial, next, outcome)
+  file_case(edit state, accusation.case, entry)
+}
+
+// Saves a case that has changed, or ends it if it's decided.
+fn file_case(edit state: State, id: CaseId, take entry: Entry) {
+  if entry.case.is_closed() { return state.docket.remove(id) }
+
+  // A batch that's out may yet clear the case, so the verdict waits for it.
+  if entry.waiting_since is not none
+      and verdicts.judge(entry.case, state.policy.retries) is some(verdict) {
+    state.docket.remove(id)
+    state.messages.quarantine(id, verdict.case.members)
+    state.verdicts.insert(id, verdict)
+  } else {
+    state.docket.put(id, entry)
   }
 }
 
@@ -39,15 +78,15 @@ fn open_case(edit state: State, case: Case, waiting_since: Moment) {
   state.messages.move_to(:suspect(id), case.members)
 }
 
-fn advance_case(edit state: State, id: CaseId, delivery: Delivery) {
-  var case = state.docket.case(id)
+fn advance_case(edit state: State, id: CaseId, take case: Case, delivery: Delivery) {
   departures = case.record(delivery)
   state.messages.finish(departures.finished)
 
   // Until some batch is confirmed, no worker can be checked. Dividing one case all the way gets
   // there sooner than taking turns would, so the case keeps its place in line.
   keeps_place = not state.messages.has_harmless() and case.stage is not :trial
-  state.docket.put_back(id, case, if keeps_place { case.earliest().ended } else { delivery.ended })
+  waiting_since = if keeps_place { case.earliest().ended } else { delivery.ended }
+  file_case(edit state, id, Entry { case, waiting_since })
 
   // These messages have waited since their last delivery, which puts them ahead of the case that
   // they left. They're the likelier ones to be innocent.
@@ -60,7 +99,8 @@ pub fn take_back(edit state: State, name: WorkerName, now: Moment) {
   batch = state.remove_batch(name) else return
   match batch.purpose {
     :ordinary => state.messages.move_to(:ready, batch.messages)
-    :probe(id) => state.docket.put_back(id, state.docket.case(id), now)
+    :probe(id) =>
+      file_case(edit state, id, Entry { case: state.docket.case(id), waiting_since: now })
     :check => {}
   }
 }

@@ -4,15 +4,17 @@ import server/saved_state
 import server/store
 import ./batches { Batch }
 import ./docket { Docket }
-import ./ids { WorkerName }
+import ./ids { CaseId, WorkerName }
 import ./messages { Messages }
 import ./policy { Policy }
+import ./verdicts { Verdict }
 import ./workers { Workers }
 
 pub data State {
   policy: Policy = Policy {},
   messages: Messages = Messages.new(),
   docket: Docket = Docket.new(),
+  verdicts: store.Table<CaseId, Verdict> = store.Table(),
   workers: Workers = Workers.new(),
   last_batch: Int = 0,
   // The batches that are out. A worker has at most one, and any that isn't ordinary counts
@@ -39,6 +41,13 @@ pub State is saved_state.Stored {
       ids => ids.all(id => before.messages.places.get(id) is some(:ready)),
     )
     tx.guard_rule("an ordinary batch takes only messages that were ready", only_ready)
+
+    has_verdict = after.messages.places.all_changes(before.messages.places, (id, _, place) => {
+      some(:quarantined(case)) = place else return true
+      after.verdicts.get(case) is some(verdict) and verdict.case.members.has(id)
+    })
+
+    tx.guard_rule("a message is quarantined only by a verdict that names it", has_verdict)
   }
 }
 

@@ -1,7 +1,7 @@
 // What each worker's recent batches say about its health.
 import server/store
 import ./batches { Batch, Outcome }
-import ./ids { BatchId, WorkerName }
+import ./ids { BatchId, CaseId, WorkerName }
 import ./waits
 
 // Beyond this, the worker that has been quiet longest is forgotten.
@@ -17,15 +17,24 @@ pub type Standing =
   | lost_work   // That may be the fault of the messages.
   | lost_check  // The messages were harmless, so it's the machine's.
 
+// A trial that a worker lost, which its next batch will either back up or cancel.
+pub data Accusation { case: CaseId, trial: BatchId }
+
 pub data Worker {
   standing: Standing = :unknown,
+  accusation: Accusation? = none,
   losses_in_a_row: Int = 0,
   last_ended: Moment = Moment.epoch(),
   rest: Duration = 0s,        // For this long after `last_ended`, it gets no real work.
   probed_last: Bool = false,  // Whether its latest batch, apart from checks, was a probe.
 }
 
-pub fn Worker.is_healthy(self) -> Bool { @standing is :confirmed(_) }
+// Returns its latest batch, if it confirmed that.
+pub fn Worker.just_confirmed(self) -> BatchId? {
+  if @standing is :confirmed(batch) { batch } else { none }
+}
+
+pub fn Worker.is_healthy(self) -> Bool { @just_confirmed() is not none }
 
 pub fn Worker.is_resting(self, now: Moment) -> Bool {
   not waits.has_passed(@rest, @last_ended, now)
