@@ -2,15 +2,17 @@
 // and what each outcome means. Which worker gets them, and when, is decided in dispatch.stet.
 import server/store
 import ./batches { Delivery, Outcome }
+import ./combinations { Search }
 import ./ids { BatchId, MessageId, WorkerName }
 import ./waits
 
 // What a case's next batch is.
 pub type Stage =
-  | whole        // All of its members, since the machine may have been at fault.
-  | first_half   // The members were lost together, so now they're divided.
-  | second_half  // The first half was confirmed.
-  | trial        // There's nothing left to divide.
+  | whole           // All of its members, since the machine may have been at fault.
+  | first_half      // The members were lost together, so now they're divided.
+  | second_half     // The first half was confirmed.
+  | search(Search)  // Both halves were confirmed, so a combination may be at fault.
+  | trial           // There's nothing left to divide.
 
 // One used retry: a worker confirmed a batch, lost the trial, and confirmed its next batch.
 pub data Strike {
@@ -87,15 +89,17 @@ pub fn Case.next_suspects(self) -> List<MessageId> {
     :whole | :trial => @members
     :first_half => @first_half()
     :second_half => @second_half()
+    :search(search) => search.next_batch(@members)
   }
 }
 
 // The size that the next batch should be padded to with harmless messages, so that it differs from
-// the batch that was first lost in what it holds, and not in how much. A trial is never padded.
+// the batch that was first lost in what it holds, and not in how much. The later stages are
+// about exactly which messages are together, so they aren't padded.
 pub fn Case.padded_size(self) -> Size {
   match @stage {
     :whole | :first_half | :second_half => @earliest().size
-    :trial => 0
+    :search(_) | :trial => 0
   }
 }
 
@@ -121,7 +125,17 @@ pub fn Case.record(edit self, delivery: Delivery) -> Departures {
       @divide(@second_half())
       return Departures { finished }
     }
-    (:whole | :second_half | :trial, :confirmed) => return @close()
+    (:second_half, :confirmed) => @stage = :search(Search {})
+    (:search(search), outcome) => match search.after(outcome, @members) {
+      :searching(next) => @stage = :search(next)
+      :nothing_found => return @close()
+      :found(combination) => {
+        finished = @members.filter(id => not combination.has(id))
+        @narrow(combination, :trial)
+        return Departures { finished }
+      }
+    }
+    (:whole | :trial, :confirmed) => return @close()
     (:trial, :lost) => if delivery.confirmed_before is not none
         and not @has_strike_from(delivery.worker) {
       @awaited = delivery.batch
@@ -132,12 +146,18 @@ pub fn Case.record(edit self, delivery: Delivery) -> Departures {
 }
 
 // Narrows the case to messages that were just lost together.
-fn Case.divide(edit self, take lost: List<MessageId>) {
+fn Case.divide(edit self, lost: [MessageId]) {
   require @strikes.is_empty()
 
-  @history = history_of(lost, @history)
-  @stage = if lost.size == 1 { :trial } else { :first_half }
-  @members = lost
+  @narrow(lost, if lost.size == 1 { :trial } else { :first_half })
+}
+
+fn Case.narrow(edit self, members: [MessageId], take stage: Stage) {
+  require @strikes.is_empty()
+
+  @history = history_of(members, @history)
+  @members = members
+  @stage = stage
 }
 
 fn Case.close(edit self) -> Departures {

@@ -77,6 +77,53 @@ test "a case keeps the deliveries that held its members, and no others" {
   expect history.all(each => each.messages == ids([2]))
 }
 
+test "exactly a combination's members go on trial, wherever they are in a small batch" {
+  for size in 2..=8 {
+    for mask in 0..(1 << size) {
+      combination = lost_batch_of(size).members.filter(id => ((mask >> Int(id)) & 1) == 1)
+      if combination.size < 2 { continue }
+      findings = investigate(size, batch => combination.all(id => batch.has(id)))
+      is_small = combination.size <= 4
+      expect findings.accused() == if is_small { [combination] } else { [] }
+    }
+  }
+}
+
+test "a pair in a thousand is found in about thirty batches, beside a poison message" {
+  pair = ids([17, 400])
+  findings = investigate(1_000, batch => pair.all(id => batch.has(id)))
+  expect findings.accused() == [pair]
+  expect findings.batch_count <= 30
+
+  both = investigate(1_000, batch => pair.all(id => batch.has(id)) or batch.has(MessageId(900)))
+  expect both.accused() == [pair, ids([900])]
+}
+
+test "one accident never adds an innocent message to a combination" {
+  pair = ids([2, 13])
+  accident = each(0..30)
+  var count = 0
+  findings = investigate(16, batch => {
+    count += 1
+    pair.all(id => batch.has(id)) != (count == accident)
+  })
+
+  // An accident can put one message on trial, where the next healthy worker clears it.
+  expect findings.accused().all(accused => accused == pair or accused.size == 1)
+}
+
+test "a search that an accidental loss led astray starts over, and finds the pair" {
+  pair = ids([2, 13])
+  accident = each(4..20)
+  var count = 0
+  findings = investigate(16, batch => {
+    count += 1
+    pair.all(id => batch.has(id)) or count == accident
+  })
+
+  expect findings.accused() == [pair]
+}
+
 // `investigate` checks that every message is accounted for, and is finished only once confirmed.
 test "whatever the outcomes are, no message goes missing" (size: u8, crashes: List<Bool>) {
   var outcomes = crashes

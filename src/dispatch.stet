@@ -29,9 +29,11 @@ pub fn choose(state: State, name: WorkerName, now: Moment) -> Purpose? {
 
 fn case_for(state: State, name: WorkerName, worker: Worker, now: Moment) -> CaseId? {
   state.docket.first_waiting((case, since) => {
-    // A loss says little about the messages if the machine is in doubt.
-    is_good_match = worker.is_healthy() and case.can_learn_from(name)
-    is_good_match or waits.has_passed(case.patience(), since, now)
+    is_overdue = waits.has_passed(case.patience(), since, now)
+    if worker.is_healthy() { return is_overdue or case.can_learn_from(name) }
+
+    // A loss on this machine would say little, so it's only worth the risk if work is waiting.
+    is_overdue and case.stage is not :search(_)
   })
 }
 
