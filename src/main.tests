@@ -25,7 +25,9 @@ fn put(letters: Str) {
   expect send("producer", "PUT{" 1".repeat(letters.size)}\n{bodies}").starts_with("OK ")
 }
 
-fn status(id: Int) -> Text { send("operator", "STATUS {id}\n").trim_end() }
+fn ask(request: Str) -> Text { send("operator", "{request}\n").trim_end() }
+
+fn status(id: Int) -> Text { ask("STATUS {id}") }
 
 // Each worker's connection has the worker's name.
 fn join(worker: Str) { expect send(worker, "WORKER {worker}\n") == "OK\n" }
@@ -303,6 +305,67 @@ test "a worker that goes on failing isn't a witness, and one confirmation clears
     expect process("new") == "12"
     expect process("new") == "X"
     expect status(4) == "OK done"
+  })
+}
+
+// ## Operators
+
+fn without_times(reply: Str) -> List<Text> {
+  reply.lines().map(line => line.words().filter(word => not word.starts_with("ended=")).join(" "))
+}
+
+test "a quarantine comes with the deliveries that point to it" {
+  with_server(() => {
+    quarantine_one()
+    expect ask("QUARANTINED") == "OK 1\ncase=1 messages=4"
+    expect ask("QUARANTINED 1") == "OK 0"
+    expect ask("BODY 4") == "OK 1\nX"
+    expect ask("HISTORY 2") == "ERR missing"
+    expect without_times(ask("HISTORY 1")) == [
+      "OK 5",
+      "batch=2 worker=v kind=ordinary outcome=lost size=2 harmless=0 held=4",
+      "batch=3 worker=w kind=probe outcome=lost size=2 harmless=0 held=4",
+      "batch=7 worker=w kind=probe outcome=lost size=2 harmless=1 held=4",
+      "batch=9 worker=v kind=trial outcome=lost size=1 harmless=0 held=4 strike=6,10",
+      "batch=11 worker=w kind=trial outcome=lost size=1 harmless=0 held=4 strike=8,12",
+    ]
+  })
+}
+
+test "the operator sees what's where, and which workers are in doubt" {
+  with_server(() => {
+    strike_once()
+    put("bcdef")
+    expect crash("w") == "bcde"
+    expect crash("w") == "12"
+    expect take_batch("v").letters == "f"
+    expect ask("STATS") == "OK ready=0 out=1 suspect=5 quarantined=0 cases=2 investigating=0"
+    expect ask("WORKERS v") == "OK 1\nworker=w health=resting losses_in_a_row=2"
+    expect ask("WORKERS").starts_with("OK 2\nworker=v health=healthy losses_in_a_row=0\n")
+  })
+}
+
+test "of two operators who end a quarantine at once, only one does" {
+  with_server(() => {
+    quarantine_one()
+    replies = simulate(only: [], () => {
+      tasks.map(["RELEASE", "DISCARD"], command => send(command, "{command} 1\n"))
+    })
+
+    expect replies.sorted() == ["ERR missing\n", "OK\n"]
+    expect ask("QUARANTINED") == "OK 0"
+    if replies[0] == "OK\n" { expect process("v") == "X" }
+    expect status(4) == "OK done"
+  })
+}
+
+test "a released message is delivered again, and a discarded one is gone" {
+  with_server(() => {
+    quarantine_one()
+    is_released = each(true, false)
+    expect ask(if is_released { "RELEASE 1" } else { "DISCARD 1" }) == "OK"
+    expect ask("BODY 4") == if is_released { "OK 1\nX" } else { "ERR missing" }
+    expect (try_take("v")?.letters else "") == if is_released { "X" } else { "" }
   })
 }
 

@@ -62,6 +62,12 @@ pub fn Messages.was_added(self, id: MessageId) -> Bool { 1 <= Int(id) <= @last_i
 
 pub fn Messages.body(self, id: MessageId) -> Body? { @bodies.get(id) }
 
+// Returns how many messages are in each kind of place.
+pub fn Messages.counts(self) -> List<(Text, Int)> {
+  words: List<Text> = ["ready", "out", "suspect", "quarantined"]
+  words.map(word => (word, @places.count_by(it => it.word, word)))
+}
+
 pub fn Messages.oldest_ready(self, limit: Int) -> List<MessageId> {
   @places.all_with_key(it => it.word, Place.ready.word()).limit(limit).keys()
 }

@@ -1,5 +1,6 @@
 // Parses a line into a request. README.md lists the commands.
-import ./ids { BatchId, MessageId, WorkerName }
+import ./ids { BatchId, CaseId, MessageId, WorkerName }
+import ./verdicts { Disposal }
 
 pub const max_line_size = 16 << 10
 pub const max_body_size = 1 << 20
@@ -9,8 +10,19 @@ const max_wait_ms = 3_600_000
 
 pub type BodySize = Int where 0 <= it <= max_body_size
 
-pub type Request = put(sizes: List<BodySize>) | worker(WorkerName) | query(Query)
-pub type Query = body(MessageId) | status(MessageId)
+pub type Request =
+  | put(sizes: List<BodySize>)
+  | worker(WorkerName)
+  | query(Query)
+  | end_quarantine(CaseId, Disposal)
+
+pub type Query =
+  | body(MessageId)
+  | status(MessageId)
+  | stats
+  | workers(after: WorkerName?)
+  | quarantined(after: CaseId?)
+  | history(CaseId)
 
 // The client gets "ERR" and the case's name, and then the connection is closed, because what
 // follows a bad line may be a message's body and mustn't be run as commands.
@@ -20,9 +32,17 @@ pub fn parse(line: [u8]) -> Request {
   words = words_of(line)
   match words[..] {
     ["PUT", _, ..] => :put(parse_sizes(words[1..]))
-    ["WORKER", name] => :worker(WorkerName.of(name) else fail BadRequest.bad)
+    ["WORKER", name] => :worker(parse_name(name))
     ["BODY", id] => :query(:body(MessageId(parse_number(id))))
     ["STATUS", id] => :query(:status(MessageId(parse_number(id))))
+    ["STATS"] => :query(:stats)
+    ["WORKERS"] => :query(:workers(none))
+    ["WORKERS", after] => :query(:workers(parse_name(after)))
+    ["QUARANTINED"] => :query(:quarantined(none))
+    ["QUARANTINED", after] => :query(:quarantined(CaseId(parse_number(after))))
+    ["HISTORY", id] => :query(:history(CaseId(parse_number(id))))
+    ["RELEASE", id] => :end_quarantine(CaseId(parse_number(id)), :release)
+    ["DISCARD", id] => :end_quarantine(CaseId(parse_number(id)), :discard)
     else => fail BadRequest.bad
   }
 }
@@ -40,6 +60,8 @@ pub fn is_ack(line: [u8], batch: BatchId) -> Bool { line.trim() == "ACK {batch}"
 fn words_of(line: [u8]) -> List<Str> { (line.utf8() else fail BadRequest.bad).words().list() }
 
 fn parse_number(word: Str) -> Int { word.parse_digits(10) else fail BadRequest.bad }
+
+fn parse_name(word: Str) -> WorkerName { WorkerName.of(word) else fail BadRequest.bad }
 
 fn parse_sizes(words: [Str]) -> List<BodySize> {
   sizes = words.map(word => BodySize.of(parse_number(word)) else fail BadRequest.too_large)

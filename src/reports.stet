@@ -1,21 +1,35 @@
 // The replies to requests that only read.
-import ./ids { MessageId }
+import ./batches { Delivery }
+import ./cases { Strike }
+import ./ids { CaseId, MessageId, WorkerName }
 import ./protocol { Query }
 import ./state { State }
 
-pub fn answer(state: State, query: Query) -> List<u8> {
-  match query {
-    :body(id) => {
-      // A finished message's body may still be here, as a harmless one.
-      if not state.messages.places.has(id) { return line("ERR missing") }
-      body = state.messages.body(id) else panic("a message that has a place has a body")
-      concat(["OK {body.bytes.size}\n", body.bytes, "\n"])
-    }
-    :status(id) => line(status(state, id))
+const page_size = 100
+
+pub fn answer(state: State, query: Query, now: Moment) -> List<u8> {
+  reply: Text = match query {
+    :body(id) => return body(state, id)
+    :status(id) => status(state, id)
+    :stats => stats(state)
+    :workers(after) => listing(workers(state, after, now))
+    :quarantined(after) => listing(quarantined(state, after))
+    :history(id) => history(state, id)
   }
+
+  concat([reply, "\n"])
 }
 
-fn line(text: Str) -> List<u8> { concat([text, "\n"]) }
+fn listing(lines: List<Text>) -> Text { (["OK {lines.size}"] + lines).join("\n") }
+
+fn id_list(ids: [MessageId]) -> Text { ids.map(id => "{id}").join(",") }
+
+fn body(state: State, id: MessageId) -> List<u8> {
+  // A finished message's body may still be here, as a harmless one.
+  if not state.messages.places.has(id) { return concat(["ERR missing\n"]) }
+  found = state.messages.body(id) else panic("a message that has a place has a body")
+  concat(["OK {found.bytes.size}\n", found.bytes, "\n"])
+}
 
 fn status(state: State, id: MessageId) -> Text {
   if not state.messages.was_added(id) { return "ERR missing" }
@@ -25,4 +39,47 @@ fn status(state: State, id: MessageId) -> Text {
     :suspect(case) => "OK suspect case={case} retries_used={state.docket.case(case).strikes.size}"
     :quarantined(case) => "OK quarantined case={case}"
   }
+}
+
+fn stats(state: State) -> Text {
+  counts = state.messages.counts().map(((word, count)) => "{word}={count}").join(" ")
+  "OK {counts} cases={state.docket.size()} investigating={state.investigating.size()}"
+}
+
+fn workers(state: State, after: WorkerName?, now: Moment) -> List<Text> {
+  state.workers.by_name.all().after(after).limit(page_size).to_list().map(((name, worker)) => {
+    health = if worker.is_healthy() {
+      "healthy"
+    } else if worker.is_resting(now) {
+      "resting"
+    } else {
+      "doubtful"
+    }
+
+    "worker={name} health={health} losses_in_a_row={worker.losses_in_a_row}"
+  })
+}
+
+fn quarantined(state: State, after: CaseId?) -> List<Text> {
+  state.verdicts.all()
+    .after(after)
+    .limit(page_size)
+    .to_list()
+    .map(((id, verdict)) => { "case={id} messages={id_list(verdict.case.members)}" })
+}
+
+fn history(state: State, id: CaseId) -> Text {
+  case = state.verdicts.get(id)?.case else state.docket.get(id)?.case else return "ERR missing"
+  listing(case.history.map(delivery => delivery_line(delivery, case.strikes)))
+}
+
+fn delivery_line(delivery: Delivery, strikes: [Strike]) -> Text {
+  var line = "batch={delivery.batch} ended={delivery.ended} worker={delivery.worker}"
+  line.add(" kind={delivery.kind.name} outcome={delivery.outcome.name}")
+  line.add(" size={delivery.size} harmless={delivery.harmless} held={id_list(delivery.messages)}")
+  if strikes.first_where(strike => strike.lost == delivery.batch) is some(strike) {
+    line.add(" strike={strike.confirmed_before},{strike.confirmed_after}")
+  }
+
+  line
 }

@@ -1,11 +1,11 @@
-// Acts on the end of a batch.
+// Acts on the end of a batch, or of a quarantine.
 import ./batches { Delivery, Kind, Outcome }
 import ./cases { Case }
 import ./docket { Entry }
 import ./ids { BatchId, CaseId, WorkerName }
 import ./policy { Policy }
 import ./state { State }
-import ./verdicts
+import ./verdicts { Disposal }
 import ./workers { Accusation }
 
 pub fn end_batch(edit state: State, name: WorkerName, outcome: Outcome, now: Moment) {
@@ -91,6 +91,18 @@ fn advance_case(edit state: State, id: CaseId, take case: Case, delivery: Delive
   // These messages have waited since their last delivery, which puts them ahead of the case that
   // they left. They're the likelier ones to be innocent.
   if departures.split_off is some(other) { open_case(edit state, other, other.latest().ended) }
+}
+
+// Returns false if that case isn't in quarantine.
+pub fn end_quarantine(edit state: State, id: CaseId, disposal: Disposal) -> Bool {
+  verdict = state.verdicts.get(id) else return false
+  state.verdicts.remove(id)
+  match disposal {
+    :release => state.messages.move_to(:ready, verdict.case.members)
+    :discard => state.messages.finish(verdict.case.members)
+  }
+
+  true
 }
 
 // Takes back a worker's batch, if it has one. This is for failures on the server's side, so it

@@ -6,7 +6,8 @@ import server/rules
 import ./messages { Body }
 import ./protocol { BadRequest, BodySize }
 import ./reports
-import ./state { database }
+import ./settle
+import ./state { change_even_if_full, database }
 import ./worker_session
 
 pub const options: listener.Options = listener.Options {
@@ -37,8 +38,13 @@ fn serve_requests(edit connection: Connection, batch_timeout: Duration) {
     match protocol.parse(connection.read_line(protocol.max_line_size)) {
       :put(sizes) => put(edit connection, sizes)
       :worker(name) => return worker_session.serve(edit connection, name, batch_timeout)
+      :end_quarantine(id, disposal) => {
+        was_found =
+          change_even_if_full((state, _) => settle.end_quarantine(edit state, id, disposal))
+        connection.send(if was_found { "OK\n" } else { "ERR missing\n" })
+      }
       :query(query) => {
-        reply = reports.answer(database.state(), query)
+        reply = reports.answer(database.state(), query, Clock.now())
         connection.send(reply)
       }
     }

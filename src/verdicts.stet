@@ -19,3 +19,8 @@ pub fn judge(case: Case, allowance: Allowance) -> Verdict? {
 
   if case.strikes.size >= allowance { Verdict { case } } else { none }
 }
+
+// What an operator can do with quarantined messages.
+pub type Disposal =
+  | release  // They go back in the queue, with a clean record.
+  | discard  // They're deleted.
