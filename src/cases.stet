@@ -176,6 +176,12 @@ fn history_of(ids: [MessageId], history: [Delivery]) -> List<Delivery> {
     .filter(delivery => not delivery.messages.is_empty())
 }
 
+// Returns as many of these messages as any one batch has confirmed.
+pub fn most_confirmed_together(ids: [MessageId], history: [Delivery]) -> List<MessageId> {
+  confirmed = history_of(ids, history).filter(delivery => delivery.outcome is :confirmed)
+  confirmed.max_by(delivery => delivery.messages.size)?.messages else []
+}
+
 // ## Strikes
 
 fn Case.has_strike_from(self, worker: WorkerName) -> Bool {

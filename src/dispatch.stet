@@ -7,6 +7,8 @@ import ./state { State }
 import ./waits
 import ./workers { Worker }
 
+const wait_for_health = 5m
+
 // What a worker is sent.
 pub data Shipment { id: BatchId, messages: List<(MessageId, Body)> }
 
@@ -32,9 +34,16 @@ fn case_for(state: State, name: WorkerName, worker: Worker, now: Moment) -> Case
     is_overdue = waits.has_passed(case.patience(), since, now)
     if worker.is_healthy() { return is_overdue or case.can_learn_from(name) }
 
-    // A loss on this machine would say little, so it's only worth the risk if work is waiting.
-    is_overdue and case.stage is not :search(_)
+    // A loss on this machine could mislead the case, so it's a last resort for work that's waiting.
+    is_overdue and case.stage is not :search(_) and checks_have_failed(state, since, now)
   })
+}
+
+// Whether it's no use waiting for a health check to produce a healthy worker. Either there are no
+// harmless messages yet, or they've turned into poison, and nothing gets confirmed.
+fn checks_have_failed(state: State, waiting_since: Moment, now: Moment) -> Bool {
+  quiet_since = max(waiting_since, state.workers.last_confirmed)
+  not state.messages.has_harmless() or waits.has_passed(wait_for_health, quiet_since, now)
 }
 
 pub fn assign(edit state: State, name: WorkerName, now: Moment) -> Shipment? {

@@ -38,7 +38,7 @@ pub type Messages {
   // from different batches might not be. They keep their bodies even once they're finished.
   harmless: store.Table<MessageId, ()> = store.Table(),
   harmless_since: Moment = Moment.epoch(),
-  is_harmless_in_doubt: Bool = false,
+  is_harmless_in_doubt: Bool = false,  // If so, any finished batch will take their place.
   bodies: store.Table<MessageId, Body> = store.Table(),
 }
 
@@ -105,7 +105,7 @@ pub fn Messages.harmless_ids(self) -> List<MessageId> { @harmless.all().keys() }
 // test.
 pub fn Messages.note_confirmed(edit self, ids: [MessageId], now: Moment) {
   is_stale = @is_harmless_in_doubt or waits.has_passed(harmless_lifetime, @harmless_since, now)
-  if ids.size <= @harmless.size() and not is_stale { return }
+  if ids.is_empty() or (ids.size <= @harmless.size() and not is_stale) { return }
 
   replaced = @harmless_ids()
   for id in replaced { @harmless.remove(id) }
@@ -115,6 +115,14 @@ pub fn Messages.note_confirmed(edit self, ids: [MessageId], now: Moment) {
   @is_harmless_in_doubt = false
 }
 
+// Suspects are used only for want of anything else. If their combination were quarantined, there
+// would be nothing left to check workers with.
+pub fn Messages.note_confirmed_suspects(edit self, ids: [MessageId]) {
+  if @has_harmless() { return }
+  for id in ids { @harmless.insert(id, ()) }
+  @is_harmless_in_doubt = true
+}
+
 // A lost check usually means a bad machine, but a new release of the workers may have turned a
-// harmless message into poison. So the next batch that's confirmed takes their place.
+// harmless message into poison. So the next batch that's finished takes their place.
 pub fn Messages.note_lost_check(edit self) { @is_harmless_in_doubt = true }

@@ -30,3 +30,15 @@ test "after a lost check, the next confirmed batch replaces the harmless message
   _ = confirm_new(edit messages, 1, start)
   expect messages.harmless_ids() == next
 }
+
+test "suspects serve as harmless messages only until some batch is finished" {
+  var messages = Messages.new()
+  suspect = messages.add([Body { bytes: Frozen.of(concat(["body"])) }])
+  messages.note_confirmed_suspects([suspect])
+  expect messages.harmless_ids() == [suspect]
+
+  finished = confirm_new(edit messages, 1, start)
+  messages.note_lost_check()
+  messages.note_confirmed_suspects([suspect])
+  expect messages.harmless_ids() == finished
+}

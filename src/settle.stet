@@ -17,10 +17,6 @@ pub fn end_batch(edit state: State, name: WorkerName, outcome: Outcome, now: Mom
     follow_up(edit state, accusation, batch.id, outcome)
   }
 
-  if outcome is :confirmed and batch.purpose is not :check {
-    state.messages.note_confirmed(batch.messages, now)
-  }
-
   delivery = Delivery {
     batch: batch.id,
     worker: name,
@@ -34,7 +30,10 @@ pub fn end_batch(edit state: State, name: WorkerName, outcome: Outcome, now: Mom
   }
 
   match (batch.purpose, outcome) {
-    (:ordinary, :confirmed) => state.messages.finish(batch.messages)
+    (:ordinary, :confirmed) => {
+      state.messages.note_confirmed(batch.messages, now)
+      state.messages.finish(batch.messages)
+    }
     (:ordinary, :lost) => open_case(edit state, Case(delivery), now)
     (:probe(id), _) => {
       case = state.docket.case(id)
@@ -79,7 +78,12 @@ fn open_case(edit state: State, case: Case, waiting_since: Moment) {
 }
 
 fn advance_case(edit state: State, id: CaseId, take case: Case, delivery: Delivery) {
+  if delivery.outcome is :confirmed { state.messages.note_confirmed_suspects(delivery.messages) }
+
+  history = case.history + [delivery]
   departures = case.record(delivery)
+  harmless = cases.most_confirmed_together(departures.finished, history)
+  state.messages.note_confirmed(harmless, delivery.ended)
   state.messages.finish(departures.finished)
 
   // Until some batch is confirmed, no worker can be checked. Dividing one case all the way gets

@@ -72,6 +72,7 @@ WorkerIndexes is store.Indexes<WorkerName, Worker> {
 }
 
 pub type Workers {
+  pub readonly last_confirmed: Moment = Moment.epoch(),  // When any of them last confirmed a batch.
   pub readonly by_name: store.Table<WorkerName, Worker, store.InMemory, WorkerIndexes> =
     store.Table(),
 }
@@ -89,5 +90,6 @@ pub fn Workers.put(edit self, name: WorkerName, take worker: Worker) {
     }
   }
 
+  if worker.is_healthy() { @last_confirmed = worker.last_ended }
   @by_name.put(name, worker)
 }

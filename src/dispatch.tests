@@ -1,0 +1,238 @@
+// Runs whole fleets against the queue, a second at a time. The rules in NOTES.md are judged from
+// what the workers were sent and what became of them, and not from the server's own records.
+import random
+import ./batches { Outcome }
+import ./policy { Policy }
+import ./settle
+
+type Nature =
+  | sound  // Only poison crashes it.
+  | dead   // It loses every batch.
+  | small  // It also loses any batch of more than three messages.
+  | flaky  // It also loses one batch in four, at random.
+
+data Job { messages: List<Int>, is_investigation: Bool }
+
+data Machine {
+  name: WorkerName,
+  nature: Nature,
+  job: Job? = none,
+  log: List<(List<Int>, Outcome)> = [],
+}
+
+type Fleet {
+  state: State,
+  rng: random.Rng,
+  machines: List<Machine>,
+  poisons: List<List<Int>>,  // A batch that holds all of any one of these is lost.
+  now: Moment = Moment.epoch() + 24h,
+  added: Int = 0,
+  fresh: Set<Int> = Set(),  // The messages that haven't been in any batch that ended.
+  confirmed: Set<Int> = Set(),
+}
+
+fn Fleet.new(seed: Int, policy: Policy, natures: [Nature], take poisons: List<List<Int>>) -> Fleet {
+  machines = List.filled_by(natures.size, i => Machine { name: "m{i}", nature: natures[i] })
+  Fleet { state: State { policy }, rng: random.new(seed), machines, poisons }
+}
+
+fn Fleet.put(edit self, count: Size) {
+  _ = @state.messages.add(List.filled(count, Body { bytes: Frozen.of(List<u8>()) }))
+  for _ in 0..count {
+    @added += 1
+    @fresh.add(@added)
+  }
+}
+
+fn Fleet.jobs(self) -> List<Job> { @machines.filter_map(machine => machine.job) }
+
+fn Fleet.take_job(edit self, at: Size) {
+  waiting =
+    @fresh.size - @jobs().sum(job => if job.is_investigation { 0 } else { job.messages.size })
+  shipment = assign(edit @state, @machines[at].name, @now) else {
+    // Rule 4: a worker in good standing is never left idle while there's fresh work.
+    expect waiting == 0 or @machines[at].log.last() is some((_, :lost))
+    return
+  }
+
+  messages = shipment.messages.map(((id, _)) => Int(id))
+  expect 1 <= messages.size <= @state.policy.batch_size and Set.of(messages).size == messages.size
+  expect not messages.any(id => @state.messages.places.get(MessageId(id)) is some(:quarantined(_)))
+
+  // Rule 4: fresh work goes out by itself, at full size.
+  is_investigation = not messages.any(id => @fresh.has(id))
+  if not is_investigation {
+    expect messages.all(id => @fresh.has(id))
+    expect messages.size == min(waiting, @state.policy.batch_size)
+  }
+
+  // Rule 3.
+  @machines[at].job = Job { messages, is_investigation }
+  expect @jobs().count(job => job.is_investigation) <= @state.policy.investigators
+}
+
+fn Fleet.end_job(edit self, at: Size, job: Job) {
+  is_poisoned = @poisons.any(poison => poison.all(id => job.messages.has(id)))
+  breaks_down = match @machines[at].nature {
+    :sound => false
+    :dead => true
+    :small => job.messages.size > 3
+    :flaky => @rng.below(4) == 0
+  }
+
+  outcome: Outcome = if is_poisoned or breaks_down { :lost } else { :confirmed }
+  if outcome is :confirmed { @confirmed.extend(job.messages) }
+  for id in job.messages { @fresh.swap_remove(id) }
+  @machines[at].job = none
+  @machines[at].log.push((job.messages, outcome))
+  settle.end_batch(edit @state, @machines[at].name, outcome, @now)
+}
+
+fn Fleet.restart_server(edit self) {
+  settle.restart(edit @state, @state.policy, @now)
+  for edit machine in @machines { machine.job = none }
+}
+
+fn Fleet.run(edit self, seconds: Int) {
+  for _ in 0..seconds {
+    @now += 1s
+    at = @rng.below(@machines.size)
+    match @machines[at].job {
+      some(job) => @end_job(at, job)
+      none => @take_job(at)
+    }
+
+    if @rng.below(200) == 0 { @restart_server() }
+  }
+
+  @check_findings()
+}
+
+// Runs until nothing is ready, out or suspect, and fails the test if that takes too long.
+fn Fleet.run_until_settled(edit self) {
+  for _ in 0..200 {
+    @run(100)
+    if @state.messages.places.size() == @quarantined().sum(group => group.size) { return }
+  }
+
+  panic("the queue never settled")
+}
+
+fn Fleet.quarantined(self) -> List<List<Int>> {
+  @state.verdicts.all().map(row => row.value().case.members.map(id => Int(id))).sorted()
+}
+
+fn Machine.lost_while_healthy(self, group: List<Int>) -> Bool {
+  List.filled_by(max(@log.size - 2, 0), i => i).any(i => {
+    @log[i].1 is :confirmed and @log[i + 1] == (group, :lost) and @log[i + 2].1 is :confirmed
+  })
+}
+
+fn Fleet.check_findings(self) {
+  // Rule 1.
+  for group in @quarantined() {
+    expect @machines.count(machine => machine.lost_while_healthy(group)) >= @state.policy.retries
+  }
+
+  // Rule 2. Only a flaky machine can lose an innocent message alone and then look healthy.
+  flaky_count = @machines.count(machine => machine.nature is :flaky)
+  for id in 1..=@added {
+    is_innocent = not @poisons.any(poison => poison.has(id))
+    match @state.messages.places.get(MessageId(id)) {
+      none => expect @confirmed.has(id)  // Rule 5.
+      some(:suspect(case)) if is_innocent =>
+        expect @state.docket.case(case).strikes.size <= flaky_count
+      some(:quarantined(_)) if is_innocent => expect flaky_count >= @state.policy.retries
+      else => {}
+    }
+  }
+}
+
+type Seed = Int where 0 <= it < 1 << 30
+type FewIds = List<Id> where 1 <= it.size <= 3
+type Id = Int where 2 <= it <= 60  // Message 1 is always harmless.
+type Few = Int where 1 <= it <= 3
+
+test "in any fleet with enough sound machines, the rules hold and all poison is found" (
+  seed: Seed,
+  others: List<Nature>,
+  groups: List<FewIds>,
+  investigators: Few,
+  batch_scale: Few,
+  is_strict: Bool,
+) {
+  retries = if is_strict { 3 } else { 2 }
+  policy = Policy { batch_size: batch_scale.pow(3), investigators, retries }
+  poisons = groups.first_items(8).map(group => Set.of(group.map(id => Int(id))).keys().sorted())
+  find_all_poison(seed, policy, List.filled(retries, Nature.sound) + others.first_items(4), poisons)
+}
+
+// Here message 22 once became the only harmless one, and then went into quarantine.
+test "quarantining one pair leaves harmless messages for the trial of another" {
+  find_all_poison(1, Policy { batch_size: 8 }, [:sound, :sound, :dead], [[2, 4], [21, 22]])
+}
+
+fn find_all_poison(seed: Seed, policy: Policy, natures: [Nature], poisons: List<List<Int>>) {
+  var fleet = Fleet(seed, policy, natures, poisons)
+  for _ in 0..3 {
+    fleet.put(20)
+    fleet.run(10)
+  }
+
+  // Rule 5 then shows that every other message was confirmed.
+  fleet.run_until_settled()
+  expect poisons.all(poison => poison.size > 1 or fleet.quarantined().has(poison))
+}
+
+test "a pair is found though one machine is dead" (seed: Seed) { find_pair_beside_dead(seed) }
+
+// With this seed, the dead machine once lost a half, and so split the pair between two cases.
+test "a dead machine doesn't mislead a case" { find_pair_beside_dead(961_902_265) }
+
+fn find_pair_beside_dead(seed: Seed) {
+  var fleet = Fleet(seed, Policy { batch_size: 32 }, [:sound, :dead, :sound], [[40, 60]])
+  fleet.put(32)
+  fleet.run_until_settled()
+  fleet.put(64)
+  fleet.run_until_settled()
+  expect fleet.quarantined() == [[40, 60]]
+}
+
+test "a pair is found when it's all that the queue has ever held" (seed: Seed) {
+  var fleet = Fleet(seed, Policy {}, [:sound, :sound], [[1, 2]])
+  fleet.put(2)
+  fleet.run_until_settled()
+  expect fleet.quarantined() == [[1, 2]]
+}
+
+test "one worker finishes all the innocent messages, and quarantines nothing" (seed: Seed) {
+  var fleet = Fleet(seed, Policy { batch_size: 32 }, [:sound], [[1], [20]])
+  fleet.put(64)
+  fleet.run(1_500)
+  expect fleet.confirmed.size == 62
+  expect fleet.quarantined().is_empty()
+}
+
+test "while every machine is dead, nothing is quarantined, and afterward all is finished" (
+  seed: Seed,
+) {
+  var fleet = Fleet(seed, Policy { batch_size: 4 }, [:sound, :sound, :sound], [])
+  fleet.put(20)
+  fleet.run_until_settled()
+  for edit machine in fleet.machines { machine.nature = :dead }
+  fleet.put(6)
+  fleet.run(2_000)
+  for edit machine in fleet.machines { machine.nature = :sound }
+  fleet.run_until_settled()
+  expect fleet.confirmed.size == 26
+}
+
+test "the queue recovers when a harmless message turns into poison" (seed: Seed) {
+  var fleet = Fleet(seed, Policy { batch_size: 16 }, [:sound, :sound], [])
+  fleet.put(16)
+  fleet.run_until_settled()
+  fleet.poisons = [[1], [20]]
+  fleet.put(8)
+  fleet.run_until_settled()
+  expect fleet.quarantined() == [[20]]
+}
