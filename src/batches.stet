@@ -14,6 +14,8 @@ pub data Batch {
   harmless: List<MessageId> = [],  // These are sent too, but nothing is decided about them.
 }
 
+pub fn Batch.size(self) -> Size { @harmless.size + @messages.size }
+
 // This is all that the server ever learns from a worker.
 pub type Outcome = confirmed | lost
 
@@ -28,7 +30,8 @@ pub data Delivery {
   kind: Kind,
   outcome: Outcome,
   confirmed_before: BatchId? = none,  // The worker's previous batch, if it confirmed that.
-  size: Size,                         // How many messages the worker was sent.
-  harmless: Size = 0,                 // How many of them were known to be harmless.
-  messages: List<MessageId>,          // Those of them that this record is kept for.
+  capacity: Size = 0,  // The size of the largest batch that the worker had ever confirmed.
+  size: Size,  // How many messages the worker was sent.
+  harmless: Size = 0,  // How many of them were known to be harmless.
+  messages: List<MessageId>,  // Those of them that this record is kept for.
 }

@@ -32,7 +32,8 @@ pub type Case {
   // A lost trial whose worker has yet to show whether it's healthy.
   awaited: BatchId? = none,
 }
-  // A retry is used only by a batch that held the members and nothing else.
+  // A retry is used only by a batch that held the members and nothing else, on a worker that had
+  // shown that it could handle that many.
   // allow(slow-guard): there are only as many strikes as the operator allows retries
   claim every strike in @strikes {
     any delivery in @history {
@@ -41,6 +42,7 @@ pub type Case {
         and delivery.outcome is :lost
         and delivery.messages == @members
         and delivery.size == @members.size
+        and delivery.capacity >= @members.size
         and delivery.confirmed_before == strike.confirmed_before
     }
   }
@@ -73,8 +75,11 @@ pub fn Case.latest(self) -> Delivery {
 }
 
 // Whether a healthy worker's result would tell this case something new.
-pub fn Case.can_learn_from(self, worker: WorkerName) -> Bool {
-  if @stage is :trial { return @awaited is none and not @has_strike_from(worker) }
+pub fn Case.can_learn_from(self, worker: WorkerName, capacity: Size) -> Bool {
+  if @stage is :trial {
+    return @awaited is none and @can_bear_witness(worker, capacity)
+  }
+
   not (@latest().outcome is :lost and @latest().worker == worker)
 }
 
@@ -137,7 +142,7 @@ pub fn Case.record(edit self, delivery: Delivery) -> Departures {
     }
     (:whole | :trial, :confirmed) => return @close()
     (:trial, :lost) => if delivery.confirmed_before is not none
-        and not @has_strike_from(delivery.worker) {
+        and @can_bear_witness(delivery.worker, delivery.capacity) {
       @awaited = delivery.batch
     }
   }
@@ -184,8 +189,9 @@ pub fn most_confirmed_together(ids: [MessageId], history: [Delivery]) -> List<Me
 
 // ## Strikes
 
-fn Case.has_strike_from(self, worker: WorkerName) -> Bool {
-  @strikes.any(strike => strike.worker == worker)
+// A machine that's short of memory may lose any few messages, so its loss says nothing about them.
+fn Case.can_bear_witness(self, worker: WorkerName, capacity: Size) -> Bool {
+  capacity >= @members.size and not @strikes.any(strike => strike.worker == worker)
 }
 
 // Takes in how the worker that lost `trial` did with its next batch.
@@ -208,7 +214,8 @@ pub fn Case.follow_up(edit self, trial: BatchId, next: BatchId, outcome: Outcome
 
   // One outage can take down many healthy workers, so trials that overlap count only once.
   overlaps = @strikes.any(strike => strike.confirmed_after >= trial)
-  if not was_lost_alone or overlaps or @has_strike_from(delivery.worker) { return }
+  if not was_lost_alone or overlaps { return }
+  if not @can_bear_witness(delivery.worker, delivery.capacity) { return }
   @strikes.push(Strike {
     worker: delivery.worker,
     confirmed_before,

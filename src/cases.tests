@@ -141,6 +141,7 @@ fn Case.lose_trial(edit self, batch: Int, worker: WorkerName, was_healthy: Bool 
     worker,
     kind: :trial,
     confirmed_before,
+    capacity: 1,
   })
 }
 
@@ -148,11 +149,20 @@ test "a lost trial is a strike only if the worker confirmed the batches before a
   (was_healthy, next) = (each(true, false), each(Outcome.all))
   var case = on_trial()
   case.lose_trial(10, "v", was_healthy)
-  expect case.can_learn_from("w") == not was_healthy
+  expect case.can_learn_from("w", 1) == not was_healthy
 
   case.follow_up(BatchId(10), BatchId(11), next)
   expect case.strikes.size == if was_healthy and next is :confirmed { 1 } else { 0 }
-  expect case.can_learn_from("w")
+  expect case.can_learn_from("w", 1)
+}
+
+test "a worker that has only ever confirmed single messages is no witness against a pair" {
+  var case = copy investigate(2, batch => batch.size == 2).on_trial[0]
+  expect case.can_learn_from("v", 2) and not case.can_learn_from("v", 1)
+
+  case.lose_trial(10, "v")
+  case.follow_up(BatchId(10), BatchId(11), :confirmed)
+  expect case.strikes.is_empty()
 }
 
 test "a worker gives one strike at most" {
@@ -163,7 +173,7 @@ test "a worker gives one strike at most" {
   }
 
   expect case.strikes.size == 1
-  expect not case.can_learn_from("v")
+  expect not case.can_learn_from("v", 1)
 }
 
 test "two trials that were lost in one outage are one strike" {

@@ -1,6 +1,7 @@
 // Decides what a worker gets next, and hands it out.
 import ./batches { Batch, Purpose }
 import ./cases { Case }
+import ./combinations
 import ./ids { BatchId, CaseId, MessageId, WorkerName }
 import ./messages { Body }
 import ./state { State }
@@ -26,13 +27,22 @@ pub fn choose(state: State, name: WorkerName, now: Moment) -> Purpose? {
   if has_ready { return :ordinary }
 
   // With nothing else to do, a worker can show that it's fit for the cases.
-  if can_check and not worker.is_healthy() and state.docket.size() > 0 { :check } else { none }
+  could_show = min(check_size(state), combinations.max_size)
+  is_proven = worker.is_healthy() and worker.capacity >= could_show
+  if can_check and not is_proven and state.docket.size() > 0 { :check } else { none }
+}
+
+// No batch of harmless messages is larger than one that was confirmed, in case size is what kills.
+fn check_size(state: State) -> Size {
+  min(state.messages.harmless_count(), state.policy.batch_size)
 }
 
 fn case_for(state: State, name: WorkerName, worker: Worker, now: Moment) -> CaseId? {
   state.docket.first_waiting((case, since) => {
     is_overdue = waits.has_passed(case.patience(), since, now)
-    if worker.is_healthy() { return is_overdue or case.can_learn_from(name) }
+    if worker.is_healthy() {
+      return is_overdue or case.can_learn_from(name, worker.capacity)
+    }
 
     // A loss on this machine could mislead the case, so it's a last resort for work that's waiting.
     is_overdue and case.stage is not :search(_) and checks_have_failed(state, since, now)
@@ -65,7 +75,7 @@ pub fn assign(edit state: State, name: WorkerName, now: Moment) -> Shipment? {
       state.investigating.insert(name, batch)
     }
     :check => {
-      batch.harmless = state.messages.harmless_ids().first_items(state.policy.batch_size)
+      batch.harmless = state.messages.harmless_ids().first_items(check_size(state))
       state.investigating.insert(name, batch)
     }
   }
@@ -73,14 +83,12 @@ pub fn assign(edit state: State, name: WorkerName, now: Moment) -> Shipment? {
   ship(state, batch)
 }
 
-// Padding never makes a batch larger than one that was confirmed, in case size is what kills. A
-// case's own members may have been confirmed apart, but mustn't be put back together by accident.
+// A case's own members may have been confirmed apart, but mustn't be put back together by accident.
 fn padding(state: State, case: Case) -> List<MessageId> {
-  harmless = state.messages.harmless_ids()
-  size = min(case.padded_size(), min(harmless.size, state.policy.batch_size))
+  size = min(case.padded_size(), check_size(state))
   room = Size.of(size - case.next_suspects().size) else return []
   members = Set.of(case.members)
-  harmless.filter(id => not members.has(id)).first_items(room)
+  state.messages.harmless_ids().filter(id => not members.has(id)).first_items(room)
 }
 
 fn ship(state: State, batch: Batch) -> Shipment {

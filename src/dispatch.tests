@@ -108,14 +108,28 @@ fn Fleet.run(edit self, seconds: Int) {
   @check_findings()
 }
 
-// Runs until nothing is ready, out or suspect, and fails the test if that takes too long.
-fn Fleet.run_until_settled(edit self) {
+// Fails the test if that takes too long. `traffic` more messages arrive every 100 seconds.
+fn Fleet.run_until(edit self, traffic: Size, is_done: fn(Fleet) -> Bool) {
   for _ in 0..200 {
+    @put(traffic)
     @run(100)
-    if @state.messages.places.size() == @quarantined().sum(group => group.size) { return }
+    if is_done(self) { return }
   }
 
   panic("the queue never settled")
+}
+
+// Runs until nothing is ready, out or suspect.
+fn Fleet.run_until_settled(edit self, traffic: Size = 0) {
+  @run_until(
+    traffic,
+    fleet => fleet.state.messages.places.size() == fleet.quarantined().sum(group => group.size),
+  )
+}
+
+fn Fleet.is_all_work_done(self) -> Bool {
+  quarantined = @quarantined()
+  List.filled_by(@added, i => i + 1).all(id => @confirmed.has(id) or quarantined.has([id]))
 }
 
 fn Fleet.quarantined(self) -> List<List<Int>> {
@@ -169,19 +183,34 @@ test "in any fleet with enough sound machines, the rules hold and all poison is 
 
 // Here message 22 once became the only harmless one, and then went into quarantine.
 test "quarantining one pair leaves harmless messages for the trial of another" {
-  find_all_poison(1, Policy { batch_size: 8 }, [:sound, :sound, :dead], [[2, 4], [21, 22]])
+  var fleet = Fleet(1, Policy { batch_size: 8 }, [:sound, :sound, :dead], [[2, 4], [21, 22]])
+  fleet.put_sixty()
+  fleet.run_until_settled()
+  expect fleet.quarantined() == [[2, 4], [21, 22]]
+}
+
+// Here two small machines once struck messages 1, 2, 4 and 7, just for being four.
+test "machines that can't handle a few messages don't make a combination of them" {
+  policy = Policy { batch_size: 8, investigators: 3, retries: 3 }
+  natures = List.filled(3, Nature.sound) + List.filled(4, Nature.small)
+  find_all_poison(5_000_000, policy, natures, [[16], [20], [2, 8]])
+}
+
+fn Fleet.put_sixty(edit self) {
+  for _ in 0..3 {
+    @put(20)
+    @run(10)
+  }
 }
 
 fn find_all_poison(seed: Seed, policy: Policy, natures: [Nature], poisons: List<List<Int>>) {
   var fleet = Fleet(seed, policy, natures, poisons)
-  for _ in 0..3 {
-    fleet.put(20)
-    fleet.run(10)
-  }
-
-  // Rule 5 then shows that every other message was confirmed.
-  fleet.run_until_settled()
+  fleet.put_sixty()
+  fleet.run_until(0, it => it.is_all_work_done())
   expect poisons.all(poison => poison.size > 1 or fleet.quarantined().has(poison))
+
+  // A combination's trial may need new work, on which the workers can show their capacity.
+  fleet.run_until_settled(traffic: policy.batch_size)
 }
 
 test "a pair is found though one machine is dead" (seed: Seed) { find_pair_beside_dead(seed) }
@@ -198,8 +227,12 @@ fn find_pair_beside_dead(seed: Seed) {
   expect fleet.quarantined() == [[40, 60]]
 }
 
-test "a pair is found when it's all that the queue has ever held" (seed: Seed) {
+test "a pair that's all the queue has held is quarantined once other pairs succeed" (seed: Seed) {
   var fleet = Fleet(seed, Policy {}, [:sound, :sound], [[1, 2]])
+  fleet.put(2)
+  fleet.run(1_000)
+  expect fleet.is_all_work_done() and fleet.quarantined().is_empty()
+
   fleet.put(2)
   fleet.run_until_settled()
   expect fleet.quarantined() == [[1, 2]]

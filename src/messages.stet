@@ -97,7 +97,9 @@ fn Messages.drop_body_if_unused(edit self, id: MessageId) {
 
 // ## Harmless messages
 
-pub fn Messages.has_harmless(self) -> Bool { @harmless.size() > 0 }
+pub fn Messages.harmless_count(self) -> Size { @harmless.size() }
+
+pub fn Messages.has_harmless(self) -> Bool { @harmless_count() > 0 }
 
 pub fn Messages.harmless_ids(self) -> List<MessageId> { @harmless.all().keys() }
 

@@ -11,7 +11,7 @@ import ./workers { Accusation }
 pub fn end_batch(edit state: State, name: WorkerName, outcome: Outcome, now: Moment) {
   batch = state.remove_batch(name) else panic("only a worker that has a batch can end one")
   var worker = state.workers.get(name)
-  confirmed_before = worker.just_confirmed()
+  (confirmed_before, capacity) = (worker.just_confirmed(), worker.capacity)
   worker.record(batch, outcome, now)
   if worker.accusation.take() is some(accusation) {
     follow_up(edit state, accusation, batch.id, outcome)
@@ -24,7 +24,8 @@ pub fn end_batch(edit state: State, name: WorkerName, outcome: Outcome, now: Mom
     kind: :ordinary,
     outcome,
     confirmed_before,
-    size: batch.harmless.size + batch.messages.size,
+    capacity,
+    size: batch.size(),
     harmless: batch.harmless.size,
     messages: batch.messages,
   }

@@ -24,6 +24,7 @@ pub data Worker {
   standing: Standing = :unknown,
   accusation: Accusation? = none,
   losses_in_a_row: Int = 0,
+  capacity: Size = 0,  // The size of the largest batch that it has confirmed.
   last_ended: Moment = Moment.epoch(),
   rest: Duration = 0s,        // For this long after `last_ended`, it gets no real work.
   probed_last: Bool = false,  // Whether its latest batch, apart from checks, was a probe.
@@ -49,6 +50,7 @@ pub fn Worker.record(edit self, batch: Batch, outcome: Outcome, now: Moment) {
     :confirmed => {
       @standing = :confirmed(batch.id)
       @losses_in_a_row = 0
+      @capacity = max(@capacity, batch.size())
     }
     :lost => {
       @standing = if is_check { :lost_check } else { :lost_work }
