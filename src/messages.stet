@@ -75,6 +75,10 @@ pub fn Messages.oldest_ready(self, limit: Int) -> List<MessageId> {
 pub fn Messages.has_ready(self) -> Bool { not @oldest_ready(1).is_empty() }
 
 pub fn Messages.move_to(edit self, place: Place, ids: [MessageId]) {
+  claim every id: MessageId {
+    @places.row(id) == if ids.has(id) { some(place) } else { (old @places).row(id) }
+  }
+
   for id in ids { @places.put(id, place) }
 }
 

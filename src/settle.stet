@@ -125,5 +125,6 @@ pub fn take_back(edit state: State, name: WorkerName, now: Moment) {
 // No connection outlives the server, so the batches that were out are taken back.
 pub fn restart(edit state: State, policy: Policy, now: Moment) {
   for name in state.busy_workers() { take_back(edit state, name, now) }
+  if state.ordinary.size() + state.investigating.size() > 0 { panic("every batch was taken back") }
   state.policy = policy
 }

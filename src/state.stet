@@ -30,26 +30,33 @@ pub const database = saved_state.Database<State>.new()
 pub State is saved_state.Stored {
   // This runs after every change, and nothing is saved if a rule is broken.
   fn rules(before: State, after: State, edit tx: saved_state.Tx) {
-    tx.guard_rule(
-      "investigations stay within their allotment of workers",
-      after.investigating.size() <= after.policy.investigators,
-    )
+    // An empty queue is within its allotment, so this keeps every later state within it.
+    within_allotment = after.is_within_allotment() or not before.is_within_allotment()
+    kept_within_allotment =
+      tx.keeps_rule("investigations stay within their allotment of workers", within_allotment)
+    proved require kept_within_allotment
 
     only_ready = after.ordinary.all_new_values(
       before.ordinary,
       batch => batch.messages,
       ids => ids.all(id => before.messages.places.get(id) is some(:ready)),
     )
-    tx.guard_rule("an ordinary batch takes only messages that were ready", only_ready)
+    kept_only_ready =
+      tx.keeps_rule("an ordinary batch takes only messages that were ready", only_ready)
+    proved require kept_only_ready
 
     has_verdict = after.messages.places.all_changes(before.messages.places, (id, _, place) => {
       some(:quarantined(case)) = place else return true
       after.verdicts.get(case) is some(verdict) and verdict.case.members.has(id)
     })
 
-    tx.guard_rule("a message is quarantined only by a verdict that names it", has_verdict)
+    kept_has_verdict =
+      tx.keeps_rule("a message is quarantined only by a verdict that names it", has_verdict)
+    proved require kept_has_verdict
   }
 }
+
+fn State.is_within_allotment(self) -> Bool { @investigating.size() <= @policy.investigators }
 
 pub fn State.has_free_slot(self) -> Bool { @investigating.size() < @policy.investigators }
 

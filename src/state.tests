@@ -1,0 +1,38 @@
+// Each rule has to refuse a bad change, or else its proof would say nothing.
+import ./batches { Purpose }
+import ./ids { BatchId, MessageId }
+import ./messages { Body }
+
+// One message is ready, one is a suspect, and the only investigator is busy.
+fn busy_state() -> State {
+  var state = State {}
+  _ = state.messages.add(List.filled(2, Body { bytes: Frozen.of(List<u8>()) }))
+  state.messages.move_to(:suspect(CaseId(1)), [MessageId(2)])
+  state.investigating.insert("v", batch_of(:probe(CaseId(1)), 2))
+  state
+}
+
+fn batch_of(purpose: Purpose, message: Int) -> Batch {
+  Batch { id: BatchId(1), purpose, sent: Moment.epoch(), messages: [MessageId(message)] }
+}
+
+fn is_allowed(change: fn(edit State)) -> Bool {
+  before = busy_state()
+  var after = copy before, tx = saved_state.fake_tx("", Moment.epoch())
+  change(edit after)
+  saved_state.run_rules(before, after, edit tx)
+  tx.broken_rule is none
+}
+
+test "one investigation too many is refused" {
+  expect not is_allowed(state => state.investigating.insert("w", batch_of(:check, 1)))
+}
+
+test "an ordinary batch can take a message that's ready, but not a suspect" {
+  expect is_allowed(state => state.ordinary.insert("w", batch_of(:ordinary, 1)))
+  expect not is_allowed(state => state.ordinary.insert("w", batch_of(:ordinary, 2)))
+}
+
+test "a quarantine without a verdict is refused" {
+  expect not is_allowed(state => state.messages.quarantine(CaseId(1), [MessageId(2)]))
+}
