@@ -17,10 +17,10 @@ import ./talk
 data Options is cli.Cli {
   listen: net.Address,            // where producers, workers and operators connect
   data: cli.File?,                // the folder that holds the queue (data by default)
-  batch_size: BatchSize = 100,    // how many messages a batch may have, up to 1000
+  batch_size: BatchSize = 100,    // how many messages a batch may have
   batch_timeout: Duration = 10m,  // how long a worker may take before its batch counts as lost
   investigators: Allotment = 1,   // how many workers investigations may occupy at once
-  retries: Allowance = 2,         // how many healthy workers a message may crash alone, at least 2
+  retries: Allowance = 2,         // how many healthy workers a message may crash alone
 } where batch_timeout > 0s, "--batch-timeout has to be above zero"
 
 fn run_listener(options: Options) {

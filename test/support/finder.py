@@ -1,0 +1,69 @@
+"""Starts the built program, and talks to it."""
+import contextlib
+import os
+import socket
+import subprocess
+import time
+
+PORT = int(os.environ["PORT"])
+
+
+@contextlib.contextmanager
+def running(command, **options):
+    with subprocess.Popen(command, **options) as process:
+        try:
+            yield process
+        finally:
+            process.kill()
+
+
+@contextlib.contextmanager
+def server(*flags):
+    command = [os.environ["PROGRAM"], "--listen", f"127.0.0.1:{PORT}", *flags]
+    with running(command, stdout=subprocess.PIPE, text=True) as process:
+        assert process.stdout.readline() == f"listening on 127.0.0.1:{PORT}\n"
+        yield process
+
+
+def wait_until(is_done, seconds=90):
+    deadline = time.monotonic() + seconds
+    while not is_done():
+        assert time.monotonic() < deadline, "timed out"
+        time.sleep(0.1)
+
+
+class Client:
+    def __init__(self):
+        self.link = socket.create_connection(("127.0.0.1", PORT), timeout=90)
+        self.replies = self.link.makefile("rb")
+
+    def close(self):
+        self.replies.close()
+        self.link.close()
+
+    def read_line(self):
+        return self.replies.readline().decode().rstrip("\n")
+
+    def read_body(self, size):
+        return self.replies.read(int(size) + 1)[:-1]
+
+    def ask(self, request, bodies=()):
+        self.link.sendall(b"\n".join([request.encode(), *bodies, b""]))
+        return self.read_line()
+
+    def put(self, bodies):
+        return self.ask("PUT " + " ".join(str(len(body)) for body in bodies), bodies)
+
+    def listing(self, request):
+        """Returns each line's fields."""
+        count = int(self.ask(request).removeprefix("OK "))
+        return [dict(field.split("=") for field in self.read_line().split()) for _ in range(count)]
+
+    def take(self):
+        """Returns the batch's id, and its bodies by their ids."""
+        _, batch, count = self.ask("TAKE 60000").split()
+        bodies = {}
+        for _ in range(int(count)):
+            id, size = self.read_line().split()
+            bodies[int(id)] = self.read_body(size)
+        return batch, bodies
