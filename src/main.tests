@@ -82,6 +82,10 @@ test "a bad request closes the connection, and nothing after it is run" {
       ("PUT -1", "bad"),
       ("PUT 1\nab", "bad"),
       ("PUT 1 1\na\nbcde", "bad"),
+      ("WORKER {"w".repeat(65)}", "bad"),
+      ("WORKER é", "bad"),
+      ("STATUS 99999999999999999999", "bad"),
+      ("TAKE 0", "bad"),
       ("PUT 1048577", "too_large"),
       ("PUT{" 1048576".repeat(17)}", "too_large"),
       ("PUT{" 0".repeat(1_001)}", "too_large"),
@@ -171,6 +175,14 @@ test "a batch is lost if its worker disconnects, says the wrong thing or takes t
 
     wait(1s)
     expect status(1) == "OK suspect case=1 retries_used=0"
+  })
+}
+
+test "a worker that has no batch can only ask for one, and wait up to an hour" {
+  with_server(() => {
+    (request, reason) = each(("TAKE 3600001", "too_large"), ("ACK 1", "bad"), ("STATS", "bad"))
+    join("w")
+    expect send("w", "{request}\n") == "ERR {reason}\n"
   })
 }
 
