@@ -89,7 +89,7 @@ fn Fleet.end_job(edit self, at: Size, job: Job) {
 }
 
 fn Fleet.restart_server(edit self) {
-  settle.restart(edit @state, @state.policy, @now)
+  for name in @state.busy_workers() { settle.take_back(edit @state, name, @now) }
   for edit machine in @machines { machine.job = none }
 }
 

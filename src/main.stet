@@ -23,6 +23,16 @@ data Options is cli.Cli {
   retries: Allowance = 2,         // how many healthy workers a message may crash alone
 } where batch_timeout > 0s, "--batch-timeout has to be above zero"
 
+// No connection outlives the server, so the batches that were out are taken back. Each has a change
+// of its own, since a large fleet's would be too much for one.
+fn restart(policy: Policy) {
+  for name in database.state().busy_workers() {
+    change_even_if_full((state, now) => settle.take_back(edit state, name, now))
+  }
+
+  change_even_if_full((state, _) => state.set_policy(policy))
+}
+
 fn run_listener(options: Options) {
   address = options.listen
   has_listened = listener.serve(
@@ -51,7 +61,7 @@ fn main() {
       retries: options.retries,
     }
 
-    change_even_if_full((state, now) => settle.restart(edit state, policy, now))
+    restart(policy)
     database.upkeep().run(() => run_listener(options))
   }
 }

@@ -3,7 +3,6 @@ import ./batches { Delivery, Kind, Outcome }
 import ./cases { Case }
 import ./docket { Entry }
 import ./ids { BatchId, CaseId, WorkerName }
-import ./policy { Policy }
 import ./state { State }
 import ./verdicts { Disposal }
 import ./workers { Accusation }
@@ -120,11 +119,4 @@ pub fn take_back(edit state: State, name: WorkerName, now: Moment) {
       file_case(edit state, id, Entry { case: state.docket.case(id), waiting_since: now })
     :check => {}
   }
-}
-
-// No connection outlives the server, so the batches that were out are taken back.
-pub fn restart(edit state: State, policy: Policy, now: Moment) {
-  for name in state.busy_workers() { take_back(edit state, name, now) }
-  if state.ordinary.size() + state.investigating.size() > 0 { panic("every batch was taken back") }
-  state.policy = policy
 }

@@ -60,6 +60,11 @@ fn State.is_within_allotment(self) -> Bool { @investigating.size() <= @policy.in
 
 pub fn State.has_free_slot(self) -> Bool { @investigating.size() < @policy.investigators }
 
+pub fn State.set_policy(edit self, policy: Policy) {
+  if @investigating.size() > 0 { panic("the allotment changes only while no batch is out") }
+  @policy = policy
+}
+
 pub fn State.busy_workers(self) -> List<WorkerName> {
   @ordinary.all().keys() + @investigating.all().keys()
 }
