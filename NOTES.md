@@ -1,7 +1,7 @@
 # Notes
 
 ## Open questions
-- **What makes a worker "otherwise healthy"?** We take it to mean that it confirmed the batch just before the failure, and the one just after. So a worker has to come back under the same name after a crash.
+- **What makes a worker "otherwise healthy"?** We take it to mean that it confirmed the batch just before the failure, and the one just after, and has at some time confirmed a batch as large as the one that it lost. So a worker has to come back under the same name after a crash.
 - **May a confirmed message be delivered again?** We assume so, since mixing in harmless messages and finding a combination both need it. Workers have to be idempotent.
 - **What happens when a retry allowance runs out?** We take that to be the quarantine. There's no other way for the server to give up on a message.
 - **Who may connect?** The spec names no sign-in, so there is none. Anyone who can reach the port can read, add and discard messages.
@@ -13,3 +13,20 @@
 4. Healthy work keeps flowing at full size, and never shares a batch with a suspect.
 5. A message that was accepted is never lost. It stays until a worker confirms it or an operator discards it, even through a power failure.
 6. Every quarantine comes with the deliveries that point to it.
+
+## Other rules
+- Ordinary batches take the oldest ready messages, and never wait to fill up. A suspect never goes back into one.
+- While both kinds of work are waiting, a worker takes turns at ordinary batches and investigations.
+- With fewer healthy workers than `--retries`, nothing is quarantined. The message stays a suspect, and is tried again after 40 seconds, then eight times as long each time, up to once a day.
+- A worker can be shown to be healthy only by confirming something. So a queue that has held nothing but poison quarantines nothing until good messages arrive, and a combination may wait for a batch of its size.
+- A case waits 5 seconds for a different worker before the one that just lost it may have it again. A worker that isn't known to be healthy gets a case only if there are no harmless messages, or nothing has been confirmed for 5 minutes.
+- Trials that overlap in time count as one strike, since one outage could explain them all.
+- A worker rests after a lost health check, or three losses in a row. The rest doubles with each loss, up to a minute, plus the time for which it held a lost check.
+- The harmless messages are the largest batch that was finished lately. They're replaced after an hour or a lost health check, once another batch is finished. Their bodies stay on disk until then.
+- A combination's members have each been confirmed apart, so its quarantine holds up no work. It tells the operator what crashed.
+- The search is best effort. It finds at most one combination in a group, and may miss one if a machine happens to fail meanwhile, or it has more than four members. The messages are then finished, since each was confirmed.
+- A batch that's out when the server stops, or whose end can't be saved, is taken back. That counts against nobody, and isn't in any history.
+- Lowering `--batch-size` doesn't shrink the batches of a case that's already open.
+- A released message keeps its id, and starts with a clean record. A discarded one shows as `done`. Either way, the case's history is deleted.
+- The server remembers 10,000 workers, and then forgets the one that has been quiet longest.
+- A connection is closed after 5 idle minutes, unless it's waiting in `TAKE` or holds a batch. A second connection with a worker's name waits 5 seconds for the first to end.

@@ -1,3 +1,69 @@
 # Poison Message Finder
 
-A TCP batch queue that finds which messages crash its workers. SPEC.md has the brief.
+A TCP batch queue that finds which messages crash its workers, while healthy work keeps flowing at full size. It sees only confirmed batches and lost connections. It divides a lost batch, pads the parts with harmless messages and tries them on different workers. Then it quarantines the message or small combination at fault, with the deliveries that point to it.
+
+## Run it
+```sh
+stet build src/main.stet -o tmp/finder
+tmp/finder --listen 127.0.0.1:7070 &
+sleep 1
+demo/worker.py 7070 ann & demo/worker.py 7070 bob &
+demo/worker.py 7070 faulty --broken &
+
+exec 3<>/dev/tcp/127.0.0.1/7070  # in bash
+printf 'PUT 2 2 6 2\nhi\nho\npoison\nha\nQUARANTINED\n' >&3
+timeout 1 cat <&3                # OK 1, and an empty quarantine
+sleep 20
+printf 'STATUS 3\nSTATUS 4\n' >&3
+timeout 1 cat <&3                # 3 is quarantined, and 4 is done
+```
+
+| Option | Default | |
+|-|-|-|
+| `--data DIR` | `data` | Where the queue is saved. It's also held in memory. |
+| `--batch-size N` | 100 | The most messages in a batch, up to 1,000. |
+| `--batch-timeout TIME` | `10m` | How long a worker may take before its batch counts as lost. |
+| `--investigators N` | 1 | How many workers investigations may occupy at once. Health checks count. |
+| `--retries N` | 2 | The retry allowance: how many different healthy workers a message has to crash, by itself, to be quarantined. At least 2. |
+
+There's no sign-in, so listen only on a network that you trust. **Workers have to be idempotent,** since an investigation sends messages that were already confirmed, and a worker has to **keep its name** when it restarts.
+
+## Protocol
+Requests and replies are lines. A body is any bytes, and is followed by a newline that its size doesn't count. A write is on disk before its reply.
+
+| Request | Reply |
+|-|-|
+| `PUT size…`, then the bodies | `OK id`, for the first message. The others follow in order. Up to 1 MiB each, and 1,000 or 16 MiB in all. |
+| `WORKER name` | `OK`, and from then on the connection takes only `TAKE` and `ACK`. The name is up to 64 printable ASCII characters. `ERR busy` if it's connected already. |
+| `TAKE wait_ms` | `BATCH batch count`, and then `id size` and the body for each message. Or `EMPTY` after that wait, of up to an hour. |
+| `ACK batch` | `OK`. Any other line, a lost connection or the timeout loses the batch. |
+| `STATUS id` | `OK ready`, `OK out`, `OK done`, `OK suspect case=C retries_used=N` or `OK quarantined case=C` |
+| `BODY id` | `OK size` and the body, unless the message is done. |
+| `STATS` | `OK ready=N out=N suspect=N quarantined=N cases=N investigating=N` |
+| `WORKERS [after]` | A list of `worker=W health=healthy\|doubtful\|resting losses_in_a_row=N` |
+| `QUARANTINED [after]` | A list of `case=C messages=id,…` |
+| `HISTORY case` | A list of `batch=B ended=TIME worker=W kind=ordinary\|probe\|trial outcome=confirmed\|lost size=N harmless=N held=id,…`. A trial that used a retry also has `strike=B,B`, the batches that its worker confirmed before and after it. |
+| `RELEASE case`, `DISCARD case` | `OK`. The quarantined messages go back in the queue, or are deleted. |
+
+A list is `OK count` and then that many lines. `WORKERS` and `QUARANTINED` give up to 100, so pass the last name or case to get more. `ERR missing` is for an unknown id, and `ERR full` for a lack of memory or disk. `ERR bad`, `ERR too_large`, `ERR busy` and `ERR down` close the connection. After `ERR down`, a write may or may not have been saved.
+
+## How it finds them
+1. A lost batch becomes a *case*, and is tried whole, on another healthy worker if there is one. The worker that lost it gets a *health check*, a batch of messages that were confirmed before. One that fails that is rested.
+2. If the batch is lost again, it's halved, and halved again. Each part is padded with harmless messages, so that a machine that dies on large batches can't make a small part look innocent.
+3. If both halves are confirmed, a search looks for up to four messages that crash a worker only together.
+4. What's left goes on *trial*, with no companions. Only a lost trial uses a retry, and only if the worker confirmed its batches just before and after. One confirmed trial clears it.
+
+In src/, `dispatch` chooses each worker's next batch, and `settle` acts on how it ended. `cases`, `combinations` and `verdicts` are the investigation, and `state` has what's saved and the rules for changing it. `talk` and `worker_session` serve connections.
+
+## What's proved, and what's tested
+The rules are in NOTES.md. These parts of them are **proved**, assuming that the store library works:
+- A message is quarantined only by a verdict that names it, and every verdict has strikes from two different workers.
+- Each strike, which is one used retry, has a delivery in the case's history that was lost, and held the accused messages and nothing else. That record shows a confirmed batch before it, and that the worker had handled a batch that large. So losing a batch with companions never uses a retry.
+- The batches that are recorded as investigations never outnumber the allotment.
+- An ordinary batch takes only messages that were ready, and so no suspects.
+
+That a quarantine has its verdict, the allotment and what an ordinary batch takes are also **checked on every write**. That no investigation is under way when the allotment is set is checked at startup.
+
+The rest is **only tested**: that the records match what workers were really sent and did, including the batch after a strike; that ordinary batches are full; that poison is found at all; that no message is lost; and the protocol. Simulated fleets with dead, flaky and undersized machines judge rules 1 to 5 from the workers' side. Other tests run the server through races, power failures and disk faults, and the scripts in test/ run the built program.
+
+On a four-core machine, one producer added a million 100-byte messages in 5 seconds, using 230 MB, and one worker drained them in 16. A batch of 1,000 messages of 1 MiB went out in 2 seconds.
