@@ -27,6 +27,7 @@
 - The search is best effort. It finds at most one combination in a group, and may miss one if a machine happens to fail meanwhile, or it has more than four members. The messages are then finished, since each was confirmed.
 - A batch that's out when the server stops, or whose end can't be saved, is taken back. That counts against nobody, and isn't in any history.
 - Lowering `--batch-size` doesn't shrink the batches of a case that's already open.
+- A history has the batches that held a case's members as work or as suspects, since they were put or last released. A member that was confirmed may also be lent as a harmless message, and those batches aren't listed.
 - A released message keeps its id, and starts with a clean record. A discarded one shows as `done`. Either way, the case's history is deleted.
 - The server remembers 10,000 workers, and then forgets the one that has been quiet longest.
 - A connection is closed after 5 idle minutes, unless it's waiting in `TAKE` or holds a batch. A second connection with a worker's name waits 5 seconds for the first to end.

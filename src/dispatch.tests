@@ -3,7 +3,9 @@
 import random
 import ./batches { Outcome }
 import ./policy { Policy }
+import ./reports
 import ./settle
+import ./verdicts { Disposal }
 
 type Nature =
   | sound  // Only poison crashes it.
@@ -11,14 +13,15 @@ type Nature =
   | small  // It also loses any batch of more than three messages.
   | flaky  // It also loses one batch in four, at random.
 
-data Job { messages: List<Int>, is_investigation: Bool }
+// The first `harmless` of its messages are padding. A worker can't see how many that is, so the
+// number is the server's, and `take_job` checks that they really are harmless.
+data Job { batch: BatchId, messages: List<Int>, harmless: Size, is_investigation: Bool }
 
-data Machine {
-  name: WorkerName,
-  nature: Nature,
-  job: Job? = none,
-  log: List<(List<Int>, Outcome)> = [],
-}
+fn Job.held(self) -> List<Int> { @messages[@harmless..] }
+
+data EndedJob { job: Job, worker: WorkerName, outcome: Outcome, ended: Moment }
+
+data Machine { name: WorkerName, nature: Nature, job: Job? = none, log: List<EndedJob> = [] }
 
 type Fleet {
   state: State,
@@ -29,6 +32,11 @@ type Fleet {
   added: Int = 0,
   fresh: Set<Int> = Set(),  // The messages that haven't been in any batch that ended.
   confirmed: Set<Int> = Set(),
+  discarded: Set<Int> = Set(),
+  quarantines_ended: Int = 0,
+  log: List<EndedJob> = [],
+  // Where in `log` each message was held, since it was put or last released.
+  trails: Map<Int, List<Size>> = Map(),
 }
 
 fn Fleet.new(seed: Int, policy: Policy, natures: [Nature], take poisons: List<List<Int>>) -> Fleet {
@@ -36,8 +44,10 @@ fn Fleet.new(seed: Int, policy: Policy, natures: [Nature], take poisons: List<Li
   Fleet { state: State { policy }, rng: random.new(seed), machines, poisons }
 }
 
+fn body_of(id: Int) -> Body { Body { bytes: Frozen.of(concat(["file {id}"])) } }
+
 fn Fleet.put(edit self, count: Size) {
-  _ = @state.messages.add(List.filled(count, Body { bytes: Frozen.of(List<u8>()) }))
+  _ = @state.messages.add(List.filled_by(count, i => body_of(@added + 1 + i)))
   for _ in 0..count {
     @added += 1
     @fresh.add(@added)
@@ -51,24 +61,45 @@ fn Fleet.take_job(edit self, at: Size) {
     @fresh.size - @jobs().sum(job => if job.is_investigation { 0 } else { job.messages.size })
   shipment = assign(edit @state, @machines[at].name, @now) else {
     // Rule 4: a worker in good standing is never left idle while there's fresh work.
-    expect waiting == 0 or @machines[at].log.last() is some((_, :lost))
+    expect waiting == 0 or @machines[at].log.last()?.outcome == :lost
     return
   }
 
   messages = shipment.messages.map(((id, _)) => Int(id))
   expect 1 <= messages.size <= @state.policy.batch_size and Set.of(messages).size == messages.size
   expect not messages.any(id => @state.messages.places.get(MessageId(id)) is some(:quarantined(_)))
+  expect shipment.messages.all(((id, body)) => body == body_of(Int(id)))
+
+  // Whatever is sent as harmless was confirmed in one batch, and nothing else is sent once it's
+  // done.
+  harmless = @state.batch_of(@machines[at].name)?.harmless.size else panic("it has a batch")
+  job = Job {
+    batch: shipment.id,
+    messages,
+    harmless,
+    is_investigation: not messages.any(id => @fresh.has(id)),
+  }
+
+  expect @were_confirmed_together(messages[..harmless])
+  expect job.held().all(id => @state.messages.places.has(MessageId(id)))
+  expect not messages.any(id => @discarded.has(id))
 
   // Rule 4: fresh work goes out by itself, at full size.
-  is_investigation = not messages.any(id => @fresh.has(id))
-  if not is_investigation {
+  if not job.is_investigation {
     expect messages.all(id => @fresh.has(id))
     expect messages.size == min(waiting, @state.policy.batch_size)
   }
 
   // Rule 3.
-  @machines[at].job = Job { messages, is_investigation }
-  expect @jobs().count(job => job.is_investigation) <= @state.policy.investigators
+  @machines[at].job = job
+  expect @jobs().count(other => other.is_investigation) <= @state.policy.investigators
+}
+
+fn Fleet.were_confirmed_together(self, ids: [Int]) -> Bool {
+  first = ids.first() else return true
+  (@trails.get(first) else []).any(at => {
+    @log[at].outcome is :confirmed and ids.all(id => @log[at].job.messages.has(id))
+  })
 }
 
 fn Fleet.end_job(edit self, at: Size, job: Job) {
@@ -81,11 +112,32 @@ fn Fleet.end_job(edit self, at: Size, job: Job) {
   }
 
   outcome: Outcome = if is_poisoned or breaks_down { :lost } else { :confirmed }
-  if outcome is :confirmed { @confirmed.extend(job.messages) }
-  for id in job.messages { @fresh.swap_remove(id) }
+  if outcome is :confirmed { @confirmed.extend(job.held()) }
+  for id in job.held() {
+    @fresh.swap_remove(id)
+    @trails.get_or_insert(id, []).push(@log.size)
+  }
+
+  ended = EndedJob { job, worker: @machines[at].name, outcome, ended: @now }
+  @log.push(ended)
   @machines[at].job = none
-  @machines[at].log.push((job.messages, outcome))
+  @machines[at].log.push(ended)
   settle.end_batch(edit @state, @machines[at].name, outcome, @now)
+}
+
+// An operator ends the oldest quarantine, if there is one.
+fn Fleet.end_quarantine(edit self, disposal: Disposal) {
+  [(case, verdict), ..] = @state.verdicts.all().to_list()[..] else return
+  expect settle.end_quarantine(edit @state, case, disposal)
+  @quarantines_ended += 1
+  for id in verdict.case.members.map(id => Int(id)) {
+    @confirmed.swap_remove(id)
+    @trails.swap_remove(id)
+    match disposal {
+      :release => @fresh.add(id)
+      :discard => @discarded.add(id)
+    }
+  }
 }
 
 fn Fleet.restart_server(edit self) {
@@ -136,16 +188,73 @@ fn Fleet.quarantined(self) -> List<List<Int>> {
   @state.verdicts.all().map(row => row.value().case.members.map(id => Int(id))).sorted()
 }
 
-fn Machine.lost_while_healthy(self, group: List<Int>) -> Bool {
-  List.filled_by(max(@log.size - 2, 0), i => i).any(i => {
-    @log[i].1 is :confirmed and @log[i + 1] == (group, :lost) and @log[i + 2].1 is :confirmed
+// Returns a line like "9 strike=6,10" for each batch of just this group that it lost while it was
+// otherwise healthy, as NOTES.md defines that.
+fn Machine.losses_while_healthy(self, group: List<Int>) -> List<Text> {
+  List.filled_by(max(@log.size - 2, 0), i => i + 1).filter_map(i => {
+    if @log[i].outcome is :confirmed or @log[i].job.messages != group { return none }
+    (previous, next) = (@log[i - 1], @log[i + 1])
+    if previous.outcome is :lost or next.outcome is :lost { return none }
+    if not @log[..i].any(it => it.outcome is :confirmed and it.job.messages.size >= group.size) {
+      return none
+    }
+
+    "{@log[i].job.batch} strike={previous.job.batch},{next.job.batch}"
   })
+}
+
+// Rule 6: HISTORY lists each batch that held any of the members, as its worker saw it. Returns the
+// workers that it says gave a strike.
+fn Fleet.check_history(self, case: CaseId, members: List<Int>) -> Set<WorkerName> {
+  places = Set.of(members.flat_map(id => @trails.get(id) else [])).keys().sorted()
+  reply = reports.answer(@state, :history(case), @now).utf8_lossy()
+  lines = reply.lines()
+  expect lines[0] == "OK {places.size}" and lines.size == 1 + places.size
+
+  first_trial = places.size - lines.count(line => line.contains("kind=trial"))
+  var witnesses = Set<WorkerName>()
+  for i, at in places {
+    EndedJob { job, worker, outcome, ended } = @log[at]
+    held = job.held().filter(id => members.has(id)).map(id => "{id}").join(",")
+    (line, strike) = lines[1 + i].cut_text(" strike=")
+    kind = if i == 0 { "ordinary" } else if i < first_trial { "probe" } else { "trial" }
+    expect job.is_investigation == (i > 0)
+    expect if kind == "trial" { job.messages == members } else { strike is none }
+    expect line
+      == "batch={job.batch} ended={ended} worker={worker} kind={kind}"
+        + " outcome={outcome.name} size={job.messages.size} harmless={job.harmless} held={held}"
+
+    if strike is some(neighbors) {
+      machine = @machines.first_where(it => it.name == worker) else panic("it's in the fleet")
+      expect machine.losses_while_healthy(members).has("{job.batch} strike={neighbors}")
+      expect witnesses.add(worker)
+    }
+  }
+
+  witnesses
 }
 
 fn Fleet.check_findings(self) {
   // Rule 1.
   for group in @quarantined() {
-    expect @machines.count(machine => machine.lost_while_healthy(group)) >= @state.policy.retries
+    witnesses = @machines.count(machine => not machine.losses_while_healthy(group).is_empty())
+    expect witnesses >= @state.policy.retries
+  }
+
+  for (id, verdict) in @state.verdicts.all().to_list() {
+    members = verdict.case.members.map(member => Int(member))
+    expect @check_history(id, members).size >= @state.policy.retries
+  }
+
+  var open_cases = Map<CaseId, List<Int>>()
+  for (id, place) in @state.messages.places.all().to_list() {
+    expect @state.messages.body(id) == body_of(Int(id))  // Rule 5.
+    if place is :suspect(case) { open_cases.get_or_insert(case, []).push(Int(id)) }
+  }
+
+  expect open_cases.size == @state.docket.size()
+  for id, members in open_cases {
+    expect @check_history(id, members).size == @state.docket.case(id).strikes.size
   }
 
   // Rule 2. Only a flaky machine can lose an innocent message alone and then look healthy.
@@ -153,7 +262,7 @@ fn Fleet.check_findings(self) {
   for id in 1..=@added {
     is_innocent = not @poisons.any(poison => poison.has(id))
     match @state.messages.places.get(MessageId(id)) {
-      none => expect @confirmed.has(id)  // Rule 5.
+      none => expect @confirmed.has(id) or @discarded.has(id)  // Rule 5.
       some(:suspect(case)) if is_innocent =>
         expect @state.docket.case(case).strikes.size <= flaky_count
       some(:quarantined(_)) if is_innocent => expect flaky_count >= @state.policy.retries
@@ -179,6 +288,29 @@ test "in any fleet with enough sound machines, the rules hold and all poison is 
   policy = Policy { batch_size: batch_scale.pow(3), investigators, retries }
   poisons = groups.first_items(8).map(group => Set.of(group.map(id => Int(id))).keys().sorted())
   find_all_poison(seed, policy, List.filled(retries, Nature.sound) + others.first_items(4), poisons)
+}
+
+// This looks after every second, since most cases don't last long.
+test "the rules hold throughout, while an operator releases and discards what's found" (
+  seed: Seed,
+  others: List<Nature>,
+  investigators: Few,
+) {
+  natures = List.filled(2, Nature.sound) + others.first_items(2)
+  poisons: List<List<Int>> = [[1, 3], [6], [9, 10, 12]]
+  var fleet = Fleet(seed, Policy { batch_size: 4, investigators }, natures, poisons)
+  fleet.put(4)
+  for second in 1..=2_000 {
+    if fleet.quarantines_ended == 4 { break }
+    if second % 30 == 0 { fleet.put(4) }
+    if fleet.rng.below(20) == 0 {
+      fleet.end_quarantine(if fleet.rng.below(3) == 0 { :discard } else { :release })
+    }
+
+    fleet.run(1)
+  }
+
+  expect fleet.quarantines_ended > 0
 }
 
 // Here message 22 once became the only harmless one, and then went into quarantine.
