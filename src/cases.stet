@@ -3,7 +3,7 @@
 import server/store
 import ./batches { Delivery, Outcome }
 import ./combinations { Search }
-import ./ids { BatchId, MessageId, WorkerName }
+import ./ids { BatchId, MessageId, WorkerName, are_distinct, is_among }
 import ./waits
 
 // What a case's next batch is.
@@ -62,6 +62,35 @@ pub Case is store.Row
 // own.
 pub data Departures { finished: List<MessageId> = [], split_off: Case? = none }
 
+pub spec fn Departures.moves(self, id: MessageId) -> Bool {
+  @split_off is some(other) and other.members.has(id)
+}
+
+// Halves mustn't overlap, and a search mustn't bring in messages from outside.
+pub spec fn Case.is_well_formed(self) -> Bool {
+  (@stage is :trial or are_distinct(@members))
+    and if @stage is :search(search) { is_among(search.found, @members) }
+}
+
+// Whether these are the suspects that its stage calls for.
+pub spec fn Case.calls_for(self, ids: [MessageId]) -> Bool {
+  is_among(ids, @members) and match @stage {
+    :whole | :trial => ids == @members
+    :first_half => ids == @members[..@members.size / 2]
+    :second_half => ids == @members[@members.size / 2..]
+    :search(_) => true
+  }
+}
+
+// Whether its stage takes it that a worker has confirmed this member.
+pub spec fn Case.takes_as_confirmed(self, id: MessageId) -> Bool {
+  match @stage {
+    :whole | :first_half | :trial => false
+    :second_half => @members[..@members.size / 2].has(id)
+    :search(_) => @members.has(id)
+  }
+}
+
 pub fn Case.new(lost: Delivery) -> Case { Case { members: lost.messages, history: [lost] } }
 
 pub fn Case.is_closed(self) -> Bool { @members.is_empty() }
@@ -90,6 +119,8 @@ pub fn Case.patience(self) -> Duration {
 }
 
 pub fn Case.next_suspects(self) -> List<MessageId> {
+  claim if @is_well_formed() { @calls_for(result) }
+
   match @stage {
     :whole | :trial => @members
     :first_half => @first_half()
@@ -114,6 +145,31 @@ fn Case.second_half(self) -> List<MessageId> { @members[@members.size / 2..] }
 
 // Takes in how a batch of `next_suspects()` ended.
 pub fn Case.record(edit self, delivery: Delivery) -> Departures {
+  spec was = old self
+
+  // Each member goes just one way: it stays, is finished or moves to the new case.
+  claim if was.is_well_formed() {
+    every id: MessageId {
+      was.members.has(id) == (@members.has(id) or result.finished.has(id) or result.moves(id))
+        and not (@members.has(id) and result.finished.has(id))
+        and not (result.moves(id) and (@members.has(id) or result.finished.has(id)))
+    }
+  }
+
+  // None is finished, or taken as confirmed, until a batch that held it was confirmed.
+  claim if was.calls_for(delivery.messages) {
+    every id: MessageId {
+      if result.finished.has(id) or @takes_as_confirmed(id) {
+        was.takes_as_confirmed(id) or (delivery.outcome is :confirmed and delivery.messages.has(id))
+      }
+    }
+  }
+
+  claim if was.is_well_formed() { @is_closed() or @is_well_formed() }
+  claim if was.is_well_formed() and result.split_off is some(other) {
+    other.is_well_formed() and other.stage is :whole and other.strikes.is_empty()
+  }
+
   @history.push(delivery)
   match (@stage, delivery.outcome) {
     (:whole, :lost) => @divide(@members)
@@ -183,6 +239,8 @@ fn history_of(ids: [MessageId], history: [Delivery]) -> List<Delivery> {
 
 // Returns as many of these messages as any one batch has confirmed.
 pub fn most_confirmed_together(ids: [MessageId], history: [Delivery]) -> List<MessageId> {
+  claim is_among(result, ids)
+
   confirmed = history_of(ids, history).filter(delivery => delivery.outcome is :confirmed)
   confirmed.max_by(delivery => delivery.messages.size)?.messages else []
 }

@@ -5,7 +5,7 @@
 // the search finds that by bisection, keeps it, and repeats with the messages before it, until the
 // ones that it has kept crash by themselves.
 import ./batches { Outcome }
-import ./ids { MessageId }
+import ./ids { MessageId, is_among }
 
 pub const max_size = 4
 
@@ -30,6 +30,8 @@ pub data Search { step: Step = :repeat, found: List<MessageId> = [], attempt: In
 pub type Progress = searching(Search) | found(List<MessageId>) | nothing_found
 
 pub fn Search.next_batch(self, group: [MessageId]) -> List<MessageId> {
+  claim if is_among(@found, group) { is_among(result, group) }
+
   match @step {
     :repeat => group
     :bisect(safe, fatal) => group[..midpoint(safe, fatal)] + @found
@@ -42,6 +44,14 @@ fn midpoint(low: Size, high: Size) -> Size { (low + high) / 2 }
 
 // Takes in how `next_batch(group)` ended.
 pub fn Search.after(self, outcome: Outcome, group: [MessageId]) -> Progress {
+  claim if is_among(@found, group) {
+    match result {
+      :searching(next) => is_among(next.found, group)
+      :found(combination) => is_among(combination, group)
+      :nothing_found => true
+    }
+  }
+
   match (@step, outcome) {
     (:repeat, :confirmed) => :nothing_found
     (:repeat, :lost) => @bisect(0, group.size, group)

@@ -10,3 +10,13 @@ pub type WorkerName = Text where is_worker_name(it)
 fn is_worker_name(text: Str) -> Bool {
   1 <= text.size <= 64 and text.bytes.all(c => c is '!'..='~')
 }
+
+pub spec fn is_among(ids: [MessageId], group: [MessageId]) -> Bool {
+  every id in ids { group.has(id) }
+}
+
+pub spec fn are_distinct(ids: [MessageId]) -> Bool {
+  every later in 0..ids.size {
+    every earlier in 0..later { ids[earlier] != ids[later] }
+  }
+}
