@@ -167,7 +167,10 @@ pub fn Case.record(edit self, delivery: Delivery) -> Departures {
 
   claim if was.is_well_formed() { @is_closed() or @is_well_formed() }
   claim if was.is_well_formed() and result.split_off is some(other) {
-    other.is_well_formed() and other.stage is :whole and other.strikes.is_empty()
+    other.is_well_formed()
+      and other.stage is :whole
+      and other.strikes.is_empty()
+      and (was.is_closed() or not other.is_closed())
   }
 
   @history.push(delivery)
@@ -254,6 +257,8 @@ fn Case.can_bear_witness(self, worker: WorkerName, capacity: Size) -> Bool {
 
 // Takes in how the worker that lost `trial` did with its next batch.
 pub fn Case.follow_up(edit self, trial: BatchId, next: BatchId, outcome: Outcome) {
+  claim @members == old @members and @stage == old @stage and @history == old @history
+
   // A worker that fails again never adds a strike.
   claim @strikes == old @strikes
     or (outcome is :confirmed

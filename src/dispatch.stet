@@ -1,5 +1,6 @@
 // Decides what a worker gets next, and hands it out.
 import ./batches { Batch, Purpose }
+import ./bookkeeping { is_consistent }
 import ./cases { Case }
 import ./combinations
 import ./ids { BatchId, CaseId, MessageId, WorkerName }
@@ -57,6 +58,9 @@ fn checks_have_failed(state: State, waiting_since: Moment, now: Moment) -> Bool 
 }
 
 pub fn assign(edit state: State, name: WorkerName, now: Moment) -> Shipment? {
+  require state.batch_of(name) is none
+  claim if is_consistent(old state) { is_consistent(state) }
+
   purpose = try choose(state, name, now)
   state.last_batch += 1
   var batch = Batch { id: BatchId(state.last_batch), purpose, sent: now }

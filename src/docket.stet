@@ -16,7 +16,7 @@ EntryIndexes is store.Indexes<CaseId, Entry> {
 
 pub type Docket {
   last_id: Int = 0,
-  entries: store.Table<CaseId, Entry, store.InMemory, EntryIndexes> = store.Table(),
+  pub readonly entries: store.Table<CaseId, Entry, store.InMemory, EntryIndexes> = store.Table(),
 }
 
 pub Docket is store.Tables
@@ -33,6 +33,10 @@ pub fn Docket.open(edit self, take case: Case, waiting_since: Moment) -> CaseId 
 
 // Returns the case that has waited longest, of those that `suits` accepts.
 pub fn Docket.first_waiting(self, suits: fn(Case, Moment) -> Bool) -> CaseId? {
+  claim if result is some(id) {
+    @entries.row(id) is some(entry) and entry.waiting_since is not none
+  }
+
   for row in @entries.all_by(it => it.waiting_since) {
     entry = row.value()
     if entry.waiting_since is some(since) and suits(entry.case, since) { return row.key() }

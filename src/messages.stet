@@ -1,6 +1,6 @@
 // The messages that the server holds, and where each one is.
 import server/store
-import ./ids { CaseId, MessageId }
+import ./ids { CaseId, MessageId, are_distinct }
 import ./waits
 
 // After this long, the harmless messages give way to newer ones.
@@ -36,18 +36,33 @@ pub type Messages {
   pub readonly places: store.Table<MessageId, Place, store.InMemory, PlaceIndexes> = store.Table(),
   // These were confirmed in one batch, so they're known to be harmless together, which messages
   // from different batches might not be. They keep their bodies even once they're finished.
-  harmless: store.Table<MessageId, ()> = store.Table(),
+  pub readonly harmless: store.Table<MessageId, ()> = store.Table(),
   harmless_since: Moment = Moment.epoch(),
   is_harmless_in_doubt: Bool = false,  // If so, any finished batch will take their place.
-  bodies: store.Table<MessageId, Body> = store.Table(),
+  pub readonly bodies: store.Table<MessageId, Body> = store.Table(),
 }
 
 pub Messages is store.Tables
 
 pub fn Messages.new() -> Messages { Messages {} }
 
+// Whatever may be sent has a body, and nothing that's quarantined counts as harmless.
+pub spec fn Messages.is_valid(self) -> Bool {
+  every id: MessageId {
+    (if @places.row(id) is not none or @harmless.row(id) is not none {
+      @bodies.row(id) is not none
+    }) and not (@harmless.row(id) is not none and @places.row(id) is some(:quarantined(_)))
+  }
+}
+
 // Returns the first one's id. The others follow it in order.
 pub fn Messages.add(edit self, bodies: [Body]) -> MessageId {
+  claim if (old self).is_valid() { @is_valid() }
+  claim every id: MessageId {
+    @places.row(id) == (old @places).row(id)
+      or ((old @places).row(id) is none and @places.row(id) is some(:ready))
+  }
+
   first = MessageId(@last_id + 1)
   for body in bodies {
     @last_id += 1
@@ -69,10 +84,21 @@ pub fn Messages.counts(self) -> List<(Text, Int)> {
 }
 
 pub fn Messages.oldest_ready(self, limit: Int) -> List<MessageId> {
+  claim are_distinct(result)
+  claim every id in result { @places.row(id) is some(:ready) }
+  claim result.size <= max(limit, 0)
+  claim every id: MessageId {
+    if result.size < limit and @places.row(id) is some(:ready) { result.has(id) }
+  }
+
   @places.all_with_key(it => it.word, Place.ready.word()).limit(limit).keys()
 }
 
-pub fn Messages.has_ready(self) -> Bool { not @oldest_ready(1).is_empty() }
+pub fn Messages.has_ready(self) -> Bool {
+  claim result == any id: MessageId { @places.row(id) is some(:ready) }
+
+  not @oldest_ready(1).is_empty()
+}
 
 pub fn Messages.move_to(edit self, place: Place, ids: [MessageId]) {
   claim every id: MessageId {
@@ -84,11 +110,24 @@ pub fn Messages.move_to(edit self, place: Place, ids: [MessageId]) {
 
 // A member of a combination may have been confirmed apart from the others, and kept as harmless.
 pub fn Messages.quarantine(edit self, case: CaseId, ids: [MessageId]) {
+  claim every id: MessageId {
+    @places.row(id) == if ids.has(id) { some(:quarantined(case)) } else { (old @places).row(id) }
+  }
+
+  claim every id: MessageId {
+    @harmless.row(id) == if ids.has(id) { none } else { (old @harmless).row(id) }
+  }
+
   @move_to(:quarantined(case), ids)
   for id in ids { @harmless.remove(id) }
 }
 
 pub fn Messages.finish(edit self, ids: [MessageId]) {
+  claim if (old self).is_valid() { @is_valid() }
+  claim every id: MessageId {
+    @places.row(id) == if ids.has(id) { none } else { (old @places).row(id) }
+  }
+
   for id in ids {
     @places.remove(id)
     @drop_body_if_unused(id)
@@ -107,9 +146,16 @@ pub fn Messages.has_harmless(self) -> Bool { @harmless_count() > 0 }
 
 pub fn Messages.harmless_ids(self) -> List<MessageId> { @harmless.all().keys() }
 
+// Whether each of them is neither finished nor quarantined.
+spec fn Messages.are_in_play(self, ids: [MessageId]) -> Bool {
+  every id in ids { @places.row(id) is some(:ready | :out | :suspect(_)) }
+}
+
 // Call this before finishing them. The largest batch is kept, since it makes the most realistic
 // test.
 pub fn Messages.note_confirmed(edit self, ids: [MessageId], now: Moment) {
+  claim if (old self).is_valid() and @are_in_play(ids) { @is_valid() }
+
   is_stale = @is_harmless_in_doubt or waits.has_passed(harmless_lifetime, @harmless_since, now)
   if ids.is_empty() or (ids.size <= @harmless.size() and not is_stale) { return }
 
@@ -124,6 +170,8 @@ pub fn Messages.note_confirmed(edit self, ids: [MessageId], now: Moment) {
 // Suspects are used only for want of anything else. If their combination were quarantined, there
 // would be nothing left to check workers with.
 pub fn Messages.note_confirmed_suspects(edit self, ids: [MessageId]) {
+  claim if (old self).is_valid() and @are_in_play(ids) { @is_valid() }
+
   if @has_harmless() { return }
   for id in ids { @harmless.insert(id, ()) }
   @is_harmless_in_doubt = true

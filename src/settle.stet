@@ -1,5 +1,6 @@
 // Acts on the end of a batch, or of a quarantine.
 import ./batches { Delivery, Kind, Outcome }
+import ./bookkeeping { describes, is_consistent }
 import ./cases { Case }
 import ./docket { Entry }
 import ./ids { BatchId, CaseId, WorkerName }
@@ -8,7 +9,9 @@ import ./verdicts { Disposal }
 import ./workers { Accusation }
 
 pub fn end_batch(edit state: State, name: WorkerName, outcome: Outcome, now: Moment) {
-  batch = state.remove_batch(name) else panic("only a worker that has a batch can end one")
+  claim if is_consistent(old state) { is_consistent(state) }
+
+  batch = state.batch_of(name) else panic("only a worker that has a batch can end one")
   var worker = state.workers.get(name)
   (confirmed_before, capacity) = (worker.just_confirmed(), worker.capacity)
   worker.record(batch, outcome, now)
@@ -29,47 +32,47 @@ pub fn end_batch(edit state: State, name: WorkerName, outcome: Outcome, now: Mom
     messages: batch.messages,
   }
 
-  match (batch.purpose, outcome) {
-    (:ordinary, :confirmed) => {
-      state.messages.note_confirmed(batch.messages, now)
-      state.messages.finish(batch.messages)
-    }
-    (:ordinary, :lost) => open_case(edit state, Case(delivery), now)
-    (:probe(id), _) => {
+  match batch.purpose {
+    :ordinary => end_ordinary(edit state, delivery)
+    :probe(id) => {
       case = state.docket.case(id)
       kind: Kind = if case.stage is :trial { :trial } else { :probe }
       if kind is :trial and outcome is :lost {
         worker.accusation = Accusation { case: id, trial: batch.id }
       }
 
-      advance_case(edit state, id, case, Delivery { ..delivery, kind })
+      end_probe(edit state, id, case, Delivery { ..delivery, kind })
+      quarantine_if_decided(edit state, id)
     }
-    (:check, :confirmed) => {}
-    (:check, :lost) => state.messages.note_lost_check()
+    :check => {
+      state.investigating.remove(name)
+      if outcome is :lost { state.messages.note_lost_check() }
+    }
   }
 
   state.workers.put(name, worker)
 }
 
 fn follow_up(edit state: State, accusation: Accusation, next: BatchId, outcome: Outcome) {
+  claim if is_consistent(old state) { is_consistent(state) }
+
   var entry = state.docket.get(accusation.case) else return  // It was decided without this worker.
   entry.case.follow_up(accusation.trial, next, outcome)
-  file_case(edit state, accusation.case, entry)
+  state.docket.put(accusation.case, entry)
+  quarantine_if_decided(edit state, accusation.case)
 }
 
-// Saves a case that has changed, or ends it if it's decided.
-fn file_case(edit state: State, id: CaseId, take entry: Entry) {
-  if entry.case.is_closed() { return state.docket.remove(id) }
+fn quarantine_if_decided(edit state: State, id: CaseId) {
+  claim if is_consistent(old state) { is_consistent(state) }
+
+  entry = state.docket.get(id) else return
 
   // A batch that's out may yet clear the case, so the verdict waits for it.
-  if entry.waiting_since is not none
-      and verdicts.judge(entry.case, state.policy.retries) is some(verdict) {
-    state.docket.remove(id)
-    state.messages.quarantine(id, verdict.case.members)
-    state.verdicts.insert(id, verdict)
-  } else {
-    state.docket.put(id, entry)
-  }
+  if entry.waiting_since is none { return }
+  verdict = verdicts.judge(entry.case, state.policy.retries) else return
+  state.docket.remove(id)
+  state.messages.quarantine(id, verdict.case.members)
+  state.verdicts.insert(id, verdict)
 }
 
 fn open_case(edit state: State, case: Case, waiting_since: Moment) {
@@ -77,7 +80,33 @@ fn open_case(edit state: State, case: Case, waiting_since: Moment) {
   state.messages.move_to(:suspect(id), case.members)
 }
 
-fn advance_case(edit state: State, id: CaseId, take case: Case, delivery: Delivery) {
+fn end_ordinary(edit state: State, delivery: Delivery) {
+  claim if is_consistent(old state)
+      and (old state).ordinary.row(delivery.worker) is some(batch)
+      and describes(delivery, batch) {
+    is_consistent(state)
+  }
+
+  state.ordinary.remove(delivery.worker)
+  match delivery.outcome {
+    :confirmed => {
+      state.messages.note_confirmed(delivery.messages, delivery.ended)
+      state.messages.finish(delivery.messages)
+    }
+    :lost => open_case(edit state, Case(delivery), delivery.ended)
+  }
+}
+
+fn end_probe(edit state: State, id: CaseId, take case: Case, delivery: Delivery) {
+  claim if is_consistent(old state)
+      and (old state).investigating.row(delivery.worker) is some(batch)
+      and batch.purpose == :probe(id)
+      and (old state).docket.entries.row(id)?.case == old case
+      and describes(delivery, batch) {
+    is_consistent(state)
+  }
+
+  state.investigating.remove(delivery.worker)
   if delivery.outcome is :confirmed { state.messages.note_confirmed_suspects(delivery.messages) }
 
   history = case.history + [delivery]
@@ -90,7 +119,11 @@ fn advance_case(edit state: State, id: CaseId, take case: Case, delivery: Delive
   // there sooner than taking turns would, so the case keeps its place in line.
   keeps_place = not state.messages.has_harmless() and case.stage is not :trial
   waiting_since = if keeps_place { case.earliest().ended } else { delivery.ended }
-  file_case(edit state, id, Entry { case, waiting_since })
+  if case.is_closed() {
+    state.docket.remove(id)
+  } else {
+    state.docket.put(id, Entry { case, waiting_since })
+  }
 
   // These messages have waited since their last delivery, which puts them ahead of the case that
   // they left. They're the likelier ones to be innocent.
@@ -99,6 +132,8 @@ fn advance_case(edit state: State, id: CaseId, take case: Case, delivery: Delive
 
 // Returns false if that case isn't in quarantine.
 pub fn end_quarantine(edit state: State, id: CaseId, disposal: Disposal) -> Bool {
+  claim if is_consistent(old state) { is_consistent(state) }
+
   verdict = state.verdicts.get(id) else return false
   state.verdicts.remove(id)
   match disposal {
@@ -112,11 +147,15 @@ pub fn end_quarantine(edit state: State, id: CaseId, disposal: Disposal) -> Bool
 // Takes back a worker's batch, if it has one. This is for failures on the server's side, so it
 // counts against neither the worker nor the messages.
 pub fn take_back(edit state: State, name: WorkerName, now: Moment) {
+  claim if is_consistent(old state) { is_consistent(state) }
+
   batch = state.remove_batch(name) else return
   match batch.purpose {
     :ordinary => state.messages.move_to(:ready, batch.messages)
-    :probe(id) =>
-      file_case(edit state, id, Entry { case: state.docket.case(id), waiting_since: now })
+    :probe(id) => {
+      state.docket.put(id, Entry { case: state.docket.case(id), waiting_since: now })
+      quarantine_if_decided(edit state, id)
+    }
     :check => {}
   }
 }

@@ -3,6 +3,7 @@ import server/rules
 import server/saved_state
 import server/store
 import ./batches { Batch }
+import ./bookkeeping { is_consistent }
 import ./docket { Docket }
 import ./ids { CaseId, WorkerName }
 import ./messages { Messages }
@@ -53,6 +54,12 @@ pub State is saved_state.Stored {
     kept_has_verdict =
       tx.keeps_rule("a message is quarantined only by a verdict that names it", has_verdict)
     proved require kept_has_verdict
+
+    // This never runs, since it's about every row. A new State is consistent, so all later ones
+    // are.
+    if not tx.skips_proof {
+      proved require if is_consistent(before) { is_consistent(after) }
+    }
   }
 }
 
