@@ -16,6 +16,13 @@ pub data Shipment { id: BatchId, messages: List<(MessageId, Body)> }
 
 // Returns none if the worker has to wait.
 pub fn choose(state: State, name: WorkerName, now: Moment) -> Purpose? {
+  // While any message is ready, only a rest keeps a worker idle, and one that's healthy doesn't get
+  // two probes in a row.
+  spec asker = state.workers.get(name)
+  claim if state.messages.has_ready() and not asker.is_resting(now) {
+    result is not none and if asker.is_healthy() and asker.probed_last { result is some(:ordinary) }
+  }
+
   worker = state.workers.get(name)
   can_check = state.has_free_slot() and state.messages.has_harmless()
   if can_check and worker.standing is :lost_work { return :check }
@@ -60,6 +67,21 @@ fn checks_have_failed(state: State, waiting_since: Moment, now: Moment) -> Bool 
 pub fn assign(edit state: State, name: WorkerName, now: Moment) -> Shipment? {
   require state.batch_of(name) is none
   claim if is_consistent(old state) { is_consistent(state) }
+
+  // The worker is sent just what's recorded as its batch, with the bodies that were saved.
+  claim if result is some(shipment) {
+    (state.ordinary.row(name) else state.investigating.row(name)) is some(batch)
+      and shipment.id == batch.id
+      and shipment.messages.map(((id, _)) => id) == batch.harmless + batch.messages
+      and every (id, body) in shipment.messages { state.messages.bodies.row(id) == body }
+  }
+
+  // An ordinary batch is full, unless it took all that was ready.
+  claim if state.ordinary.row(name) is some(batch) {
+    batch.messages.size == state.policy.batch_size
+      or (batch.messages.size < state.policy.batch_size
+        and every id: MessageId { state.messages.places.row(id) is not some(:ready) })
+  }
 
   purpose = try choose(state, name, now)
   state.last_batch += 1

@@ -55,6 +55,12 @@ pub spec fn Messages.is_valid(self) -> Bool {
   }
 }
 
+pub spec fn Messages.rewrites_no_body(self, was: Messages) -> Bool {
+  every id: MessageId {
+    @bodies.row(id) is none or identical(@bodies.row(id), was.bodies.row(id))
+  }
+}
+
 // Returns the first one's id. The others follow it in order.
 pub fn Messages.add(edit self, bodies: [Body]) -> MessageId {
   claim if (old self).is_valid() { @is_valid() }
@@ -123,6 +129,7 @@ pub fn Messages.quarantine(edit self, case: CaseId, ids: [MessageId]) {
 }
 
 pub fn Messages.finish(edit self, ids: [MessageId]) {
+  claim @rewrites_no_body(old self)
   claim if (old self).is_valid() { @is_valid() }
   claim every id: MessageId {
     @places.row(id) == if ids.has(id) { none } else { (old @places).row(id) }
@@ -154,6 +161,7 @@ spec fn Messages.are_in_play(self, ids: [MessageId]) -> Bool {
 // Call this before finishing them. The largest batch is kept, since it makes the most realistic
 // test.
 pub fn Messages.note_confirmed(edit self, ids: [MessageId], now: Moment) {
+  claim @rewrites_no_body(old self)
   claim if (old self).is_valid() and @are_in_play(ids) { @is_valid() }
 
   is_stale = @is_harmless_in_doubt or waits.has_passed(harmless_lifetime, @harmless_since, now)

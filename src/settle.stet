@@ -9,6 +9,7 @@ import ./verdicts { Disposal }
 import ./workers { Accusation }
 
 pub fn end_batch(edit state: State, name: WorkerName, outcome: Outcome, now: Moment) {
+  claim state.messages.rewrites_no_body((old state).messages)
   claim if is_consistent(old state) { is_consistent(state) }
 
   batch = state.batch_of(name) else panic("only a worker that has a batch can end one")

@@ -55,10 +55,32 @@ pub State is saved_state.Stored {
       tx.keeps_rule("a message is quarantined only by a verdict that names it", has_verdict)
     proved require kept_has_verdict
 
-    // This never runs, since it's about every row. A new State is consistent, so all later ones
-    // are.
+    keeps_body = after.messages.bodies.all_changes(before.messages.bodies, (id, old_body, _) => {
+      old_body is none or not after.messages.places.has(id)
+    })
+
+    tx.guard_rule("a message keeps its body for as long as it has a place", keeps_body)
+
+    pads_safely = after.ordinary.all_new_values(
+      before.ordinary,
+      batch => batch.harmless,
+      ids => ids.is_empty(),
+    )
+      and after.investigating.all_new_values(
+        before.investigating,
+        batch => batch.harmless,
+        ids => ids.all(id => {
+          before.messages.harmless.has(id)
+            and after.messages.places.get(id) is not some(:quarantined(_))
+        }),
+      )
+    tx.guard_rule("only investigations are padded, and only with harmless messages", pads_safely)
+
+    // These never run. A new State is consistent, so every later one is, and passes both guards.
     if not tx.skips_proof {
       proved require if is_consistent(before) { is_consistent(after) }
+      proved require if is_consistent(before) { keeps_body }
+      proved require if is_consistent(before) { pads_safely }
     }
   }
 }

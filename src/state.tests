@@ -3,10 +3,13 @@ import ./batches { Purpose }
 import ./ids { BatchId, MessageId }
 import ./messages { Body }
 
-// One message is ready, one is a suspect, and the only investigator is busy.
+// Message 1 is ready, 2 is a suspect, 3 is finished and harmless, and the only investigator is
+// busy.
 fn busy_state() -> State {
   var state = State {}
-  _ = state.messages.add(List.filled(2, Body { bytes: Frozen.of(List<u8>()) }))
+  _ = state.messages.add(List.filled(3, Body { bytes: Frozen.of(List<u8>()) }))
+  state.messages.note_confirmed([MessageId(3)], Moment.epoch())
+  state.messages.finish([MessageId(3)])
   state.messages.move_to(:suspect(CaseId(1)), [MessageId(2)])
   state.investigating.insert("v", batch_of(:probe(CaseId(1)), 2))
   state
@@ -35,4 +38,26 @@ test "an ordinary batch can take a message that's ready, but not a suspect" {
 
 test "a quarantine without a verdict is refused" {
   expect not is_allowed(state => state.messages.quarantine(CaseId(1), [MessageId(2)]))
+}
+
+test "a message's body can't be dropped while it has a place" {
+  expect is_allowed(state => state.messages.finish([MessageId(1)]))
+  expect not is_allowed(state => {
+    state.messages.finish([MessageId(1)])
+    state.messages.move_to(:ready, [MessageId(1)])
+  })
+}
+
+fn padded_with(message: Int, purpose: Purpose) -> Batch {
+  Batch { id: BatchId(2), purpose, sent: Moment.epoch(), harmless: [MessageId(message)] }
+}
+
+test "a health check can hold a harmless message, but no other" {
+  message = each(1, 2, 3)
+  expect is_allowed(state => state.investigating.put("v", padded_with(message, :check)))
+    == (message == 3)
+}
+
+test "an ordinary batch can't be padded" {
+  expect not is_allowed(state => state.ordinary.insert("w", padded_with(3, :ordinary)))
 }
