@@ -31,7 +31,7 @@ PlaceIndexes is store.Indexes<MessageId, Place> {
 }
 
 pub type Messages {
-  last_id: Int = 0,
+  pub readonly last_id: Int = 0,
   // A message has a place until it's finished.
   pub readonly places: store.Table<MessageId, Place, store.InMemory, PlaceIndexes> = store.Table(),
   // These were confirmed in one batch, so they're known to be harmless together, which messages
@@ -63,6 +63,15 @@ pub spec fn Messages.rewrites_no_body(self, was: Messages) -> Bool {
 
 // Returns the first one's id. The others follow it in order.
 pub fn Messages.add(edit self, bodies: [Body]) -> MessageId {
+  // Each body is saved under its own id, and is ready.
+  claim Int(result) == old @last_id + 1 and @last_id == old @last_id + bodies.size
+  claim every id: MessageId {
+    if old @last_id < Int(id) <= @last_id {
+      @places.row(id) is some(:ready)
+        and identical(@bodies.row(id), some(bodies[Int(id) - Int(result)]))
+    }
+  }
+
   claim if (old self).is_valid() { @is_valid() }
   claim every id: MessageId {
     @places.row(id) == (old @places).row(id)
@@ -161,6 +170,10 @@ spec fn Messages.are_in_play(self, ids: [MessageId]) -> Bool {
 // Call this before finishing them. The largest batch is kept, since it makes the most realistic
 // test.
 pub fn Messages.note_confirmed(edit self, ids: [MessageId], now: Moment) {
+  claim every id: MessageId {
+    @harmless.row(id) is none or (old @harmless).row(id) is not none or ids.has(id)
+  }
+
   claim @rewrites_no_body(old self)
   claim if (old self).is_valid() and @are_in_play(ids) { @is_valid() }
 
@@ -178,6 +191,10 @@ pub fn Messages.note_confirmed(edit self, ids: [MessageId], now: Moment) {
 // Suspects are used only for want of anything else. If their combination were quarantined, there
 // would be nothing left to check workers with.
 pub fn Messages.note_confirmed_suspects(edit self, ids: [MessageId]) {
+  claim every id: MessageId {
+    @harmless.row(id) is none or (old @harmless).row(id) is not none or ids.has(id)
+  }
+
   claim if (old self).is_valid() and @are_in_play(ids) { @is_valid() }
 
   if @has_harmless() { return }

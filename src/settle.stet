@@ -1,4 +1,5 @@
 // Acts on the end of a batch, or of a quarantine.
+import ./audit { accounts_for_messages, is_noted }
 import ./batches { Delivery, Kind, Outcome }
 import ./bookkeeping { describes, is_consistent }
 import ./cases { Case }
@@ -9,10 +10,16 @@ import ./verdicts { Disposal }
 import ./workers { Accusation }
 
 pub fn end_batch(edit state: State, name: WorkerName, outcome: Outcome, now: Moment) {
+  claim (old state).batch_of(name) is some(ended)
+    and identical(state.ledger.facts(), (old state).ledger.facts().after_batch(ended, outcome))
   claim state.messages.rewrites_no_body((old state).messages)
   claim if is_consistent(old state) { is_consistent(state) }
+  claim if is_consistent(old state) and accounts_for_messages(old state) {
+    accounts_for_messages(state)
+  }
 
   batch = state.batch_of(name) else panic("only a worker that has a batch can end one")
+  state.ledger.note_batch(batch, outcome)
   var worker = state.workers.get(name)
   (confirmed_before, capacity) = (worker.just_confirmed(), worker.capacity)
   worker.record(batch, outcome, now)
@@ -56,6 +63,9 @@ pub fn end_batch(edit state: State, name: WorkerName, outcome: Outcome, now: Mom
 
 fn follow_up(edit state: State, accusation: Accusation, next: BatchId, outcome: Outcome) {
   claim if is_consistent(old state) { is_consistent(state) }
+  claim if is_consistent(old state) and accounts_for_messages(old state) {
+    accounts_for_messages(state)
+  }
 
   var entry = state.docket.get(accusation.case) else return  // It was decided without this worker.
   entry.case.follow_up(accusation.trial, next, outcome)
@@ -65,6 +75,9 @@ fn follow_up(edit state: State, accusation: Accusation, next: BatchId, outcome: 
 
 fn quarantine_if_decided(edit state: State, id: CaseId) {
   claim if is_consistent(old state) { is_consistent(state) }
+  claim if is_consistent(old state) and accounts_for_messages(old state) {
+    accounts_for_messages(state)
+  }
 
   entry = state.docket.get(id) else return
 
@@ -82,10 +95,12 @@ fn open_case(edit state: State, case: Case, waiting_since: Moment) {
 }
 
 fn end_ordinary(edit state: State, delivery: Delivery) {
-  claim if is_consistent(old state)
-      and (old state).ordinary.row(delivery.worker) is some(batch)
-      and describes(delivery, batch) {
-    is_consistent(state)
+  spec is_due = is_consistent(old state)
+    and (old state).ordinary.row(delivery.worker) is some(batch)
+    and describes(delivery, batch)
+  claim if is_due { is_consistent(state) }
+  claim if is_due and accounts_for_messages(old state) and is_noted(state, delivery) {
+    accounts_for_messages(state)
   }
 
   state.ordinary.remove(delivery.worker)
@@ -99,12 +114,14 @@ fn end_ordinary(edit state: State, delivery: Delivery) {
 }
 
 fn end_probe(edit state: State, id: CaseId, take case: Case, delivery: Delivery) {
-  claim if is_consistent(old state)
-      and (old state).investigating.row(delivery.worker) is some(batch)
-      and batch.purpose == :probe(id)
-      and (old state).docket.entries.row(id)?.case == old case
-      and describes(delivery, batch) {
-    is_consistent(state)
+  spec is_due = is_consistent(old state)
+    and (old state).investigating.row(delivery.worker) is some(batch)
+    and batch.purpose == :probe(id)
+    and (old state).docket.entries.row(id)?.case == old case
+    and describes(delivery, batch)
+  claim if is_due { is_consistent(state) }
+  claim if is_due and accounts_for_messages(old state) and is_noted(state, delivery) {
+    accounts_for_messages(state)
   }
 
   state.investigating.remove(delivery.worker)
@@ -133,9 +150,22 @@ fn end_probe(edit state: State, id: CaseId, take case: Case, delivery: Delivery)
 
 // Returns false if that case isn't in quarantine.
 pub fn end_quarantine(edit state: State, id: CaseId, disposal: Disposal) -> Bool {
+  claim match (old state).verdicts.row(id) {
+    some(verdict) => result
+      and identical(
+        state.ledger.facts(),
+        (old state).ledger.facts().after_disposal(verdict.case.members, disposal),
+      )
+    none => not result and identical(state, old state)
+  }
+
   claim if is_consistent(old state) { is_consistent(state) }
+  claim if is_consistent(old state) and accounts_for_messages(old state) {
+    accounts_for_messages(state)
+  }
 
   verdict = state.verdicts.get(id) else return false
+  state.ledger.note_disposal(verdict.case.members, disposal)
   state.verdicts.remove(id)
   match disposal {
     :release => state.messages.move_to(:ready, verdict.case.members)
@@ -149,6 +179,9 @@ pub fn end_quarantine(edit state: State, id: CaseId, disposal: Disposal) -> Bool
 // counts against neither the worker nor the messages.
 pub fn take_back(edit state: State, name: WorkerName, now: Moment) {
   claim if is_consistent(old state) { is_consistent(state) }
+  claim if is_consistent(old state) and accounts_for_messages(old state) {
+    accounts_for_messages(state)
+  }
 
   batch = state.remove_batch(name) else return
   match batch.purpose {

@@ -2,10 +2,12 @@
 import server/rules
 import server/saved_state
 import server/store
+import ./audit { accounts_for_messages }
 import ./batches { Batch }
 import ./bookkeeping { is_consistent }
 import ./docket { Docket }
 import ./ids { CaseId, WorkerName }
+import ./ledger { Ledger }
 import ./messages { Messages }
 import ./policy { Policy }
 import ./verdicts { Verdict }
@@ -22,6 +24,7 @@ pub data State {
   // against the investigations' allotment.
   ordinary: store.Table<WorkerName, Batch> = store.Table(),
   investigating: store.Table<WorkerName, Batch> = store.Table(),
+  ledger: Ledger = Ledger.new(),
 }
 
 pub State is store.Tables
@@ -81,6 +84,11 @@ pub State is saved_state.Stored {
       proved require if is_consistent(before) { is_consistent(after) }
       proved require if is_consistent(before) { keeps_body }
       proved require if is_consistent(before) { pads_safely }
+      proved require if is_consistent(before) and accounts_for_messages(before) {
+        accounts_for_messages(after)
+      }
+
+      proved require after.messages.last_id >= before.messages.last_id
     }
   }
 }
