@@ -1,8 +1,17 @@
 // How the server's records have to agree with the ledger of what really happened. Every change is
 // proved to keep this true.
-import ./batches { Delivery }
-import ./ids { CaseId, MessageId, is_among }
+import ./bookkeeping { is_consistent }
+import ./histories { has_true_history, is_latest }
+import ./ids { BatchId, CaseId, MessageId, WorkerName }
+import ./ledger { Ending }
 import ./state { State }
+
+pub spec fn is_sound(state: State) -> Bool {
+  is_consistent(state)
+    and accounts_for_messages(state)
+    and has_true_histories(state)
+    and has_fresh_batch_ids(state)
+}
 
 // Rule 5. No message is lost, and none is taken for harmless until a worker has confirmed it.
 pub spec fn accounts_for_messages(state: State) -> Bool {
@@ -28,8 +37,65 @@ pub spec fn accounts_for_messages(state: State) -> Bool {
   none_is_lost and harmless_are_confirmed and cases_are_right
 }
 
-pub spec fn is_noted(state: State, delivery: Delivery) -> Bool {
-  delivery.outcome is :lost or is_among(delivery.messages, state.ledger.facts().confirmed)
+// Rule 6, both for a quarantine and for a case that's still open.
+pub spec fn has_true_histories(state: State) -> Bool {
+  endings = state.ledger.facts().endings
+  every id: CaseId {
+    (if state.docket.entries.row(id)?.case is some(case) { has_true_history(case, endings) })
+      and if state.verdicts.row(id)?.case is some(case) { has_true_history(case, endings) }
+  }
 }
 
-pub proof fn new_state_passes() { claim accounts_for_messages(State {}) }
+// No id is used twice, so what the ledger says of a batch never changes.
+pub spec fn has_fresh_batch_ids(state: State) -> Bool {
+  endings = state.ledger.facts().endings
+  were_issued = every id: BatchId {
+    if endings.has(id) { Int(id) <= state.last_batch }
+  }
+
+  have_not_ended = every name: WorkerName {
+    if state.batch_out(name) is some(batch) {
+      Int(batch.id) <= state.last_batch and not endings.has(batch.id)
+    }
+  }
+
+  differ = every name: WorkerName, other: WorkerName {
+    if state.batch_out(name) is some(batch) and state.batch_out(other)?.id == batch.id {
+      name == other
+    }
+  }
+
+  are_latest = every name: WorkerName {
+    if state.ordinary.row(name) is some(batch) { is_latest(batch, endings) }
+  }
+
+  were_issued and have_not_ended and differ and are_latest
+}
+
+pub proof fn new_state_is_sound() { claim is_sound(State {}) }
+
+// A batch holds no members of any case but the one that it probes, so its end concerns no others.
+pub proof fn others_survive(state: State, ending: Ending) {
+  spec endings = state.ledger.facts().endings
+  spec later = endings.with_entry(ending.batch.id, ending)
+  spec is_due = is_sound(state) and state.batch_out(ending.worker) == ending.batch
+  claim every id: CaseId {
+    if is_due
+        and state.docket.entries.row(id)?.case is some(case)
+        and ending.batch.purpose != :probe(id) {
+      has_true_history(case, later)
+    }
+  } by {
+    if state.docket.entries.row(id)?.case is some(case) {
+      histories.survives_other_batch(case, ending, endings)
+    }
+  }
+
+  claim every id: CaseId {
+    if is_due and state.verdicts.row(id)?.case is some(case) { has_true_history(case, later) }
+  } by {
+    if state.verdicts.row(id)?.case is some(case) {
+      histories.survives_other_batch(case, ending, endings)
+    }
+  }
+}

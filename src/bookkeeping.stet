@@ -1,6 +1,6 @@
 // How the State's tables fit together, so that no message is stranded or in two places. Every
 // change is proved to keep this true.
-import ./batches { Batch, Delivery }
+import ./batches { Batch }
 import ./ids { CaseId, MessageId, WorkerName, are_distinct }
 import ./state { State }
 
@@ -101,11 +101,4 @@ spec fn is_investigation(state: State, batch: Batch) -> Bool {
 
 spec fn is_probing(state: State, name: WorkerName, case: CaseId) -> Bool {
   state.investigating.row(name) is some(batch) and batch.purpose == :probe(case)
-}
-
-pub proof fn new_state_is_consistent() { claim is_consistent(State {}) }
-
-// Whether this is the record of the batch that its worker has out.
-pub spec fn describes(delivery: Delivery, batch: Batch) -> Bool {
-  delivery.batch == batch.id and delivery.messages == batch.messages
 }

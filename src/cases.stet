@@ -3,7 +3,7 @@
 import server/store
 import ./batches { Delivery, Outcome }
 import ./combinations { Search }
-import ./ids { BatchId, MessageId, WorkerName, are_distinct, is_among }
+import ./ids { BatchId, MessageId, WorkerName, are_distinct, is_among, is_share }
 import ./waits
 
 // What a case's next batch is.
@@ -62,14 +62,24 @@ pub Case is store.Row
 // own.
 pub data Departures { finished: List<MessageId> = [], split_off: Case? = none }
 
-pub spec fn Departures.moves(self, id: MessageId) -> Bool {
+spec fn Departures.moves(self, id: MessageId) -> Bool {
   @split_off is some(other) and other.members.has(id)
 }
 
-// Halves mustn't overlap, and a search mustn't bring in messages from outside.
+// Whether each member went just one way: it stayed, was finished or moved to the new case.
+pub spec fn Departures.divides(self, members: [MessageId], stayed: [MessageId]) -> Bool {
+  every id: MessageId {
+    members.has(id) == (stayed.has(id) or @finished.has(id) or @moves(id))
+      and not (stayed.has(id) and @finished.has(id))
+      and not (@moves(id) and (stayed.has(id) or @finished.has(id)))
+  }
+}
+
+// Halves mustn't overlap, and nothing may bring in messages from outside.
 pub spec fn Case.is_well_formed(self) -> Bool {
   (@stage is :trial or are_distinct(@members))
-    and if @stage is :search(search) { is_among(search.found, @members) }
+    and (if @stage is :search(search) { is_among(search.found, @members) })
+    and every delivery in @history { is_among(delivery.messages, @members) }
 }
 
 // Whether these are the suspects that its stage calls for.
@@ -147,14 +157,7 @@ fn Case.second_half(self) -> List<MessageId> { @members[@members.size / 2..] }
 pub fn Case.record(edit self, delivery: Delivery) -> Departures {
   spec was = old self
 
-  // Each member goes just one way: it stays, is finished or moves to the new case.
-  claim if was.is_well_formed() {
-    every id: MessageId {
-      was.members.has(id) == (@members.has(id) or result.finished.has(id) or result.moves(id))
-        and not (@members.has(id) and result.finished.has(id))
-        and not (result.moves(id) and (@members.has(id) or result.finished.has(id)))
-    }
-  }
+  claim if was.is_well_formed() { result.divides(was.members, @members) }
 
   // None is finished, or taken as confirmed, until a batch that held it was confirmed.
   claim if was.calls_for(delivery.messages) {
@@ -165,8 +168,18 @@ pub fn Case.record(edit self, delivery: Delivery) -> Departures {
     }
   }
 
-  claim if was.is_well_formed() { @is_closed() or @is_well_formed() }
-  claim if was.is_well_formed() and result.split_off is some(other) {
+  // The delivery is added to the history, and each case keeps all of that which concerns it.
+  spec is_due = was.is_well_formed() and was.calls_for(delivery.messages)
+  claim if is_due and not @is_closed() {
+    is_history_of(@history, @members, was.history + [delivery])
+  }
+
+  claim if is_due and result.split_off is some(other) {
+    is_history_of(other.history, other.members, was.history + [delivery])
+  }
+
+  claim if is_due { @is_closed() or @is_well_formed() }
+  claim if is_due and result.split_off is some(other) {
     other.is_well_formed()
       and other.stage is :whole
       and other.strikes.is_empty()
@@ -229,15 +242,40 @@ fn Case.close(edit self) -> Departures {
   Departures { finished: replace(edit @members, []) }
 }
 
+// Whether `kept` has each of the deliveries that held any of these messages, and nothing made up.
+pub spec fn is_history_of(kept: [Delivery], ids: [MessageId], history: [Delivery]) -> Bool {
+  (every excerpt in kept {
+    any delivery in history { is_excerpt(excerpt, delivery, ids) }
+  })
+    and every delivery in history {
+      every id in ids {
+        if delivery.messages.has(id) {
+          any excerpt in kept { is_excerpt(excerpt, delivery, ids) }
+        }
+      }
+    }
+}
+
+spec fn is_excerpt(excerpt: Delivery, delivery: Delivery, ids: [MessageId]) -> Bool {
+  excerpt == Delivery { ..delivery, messages: excerpt.messages }
+    and is_share(excerpt.messages, delivery.messages, ids)
+}
+
 // Returns the deliveries that held any of these messages, without the others' ids.
 fn history_of(ids: [MessageId], history: [Delivery]) -> List<Delivery> {
+  claim is_history_of(result, ids, history)
+
   wanted = Set.of(ids)
-  history
-    .map(delivery => Delivery {
-      ..delivery,
-      messages: delivery.messages.filter(id => wanted.has(id)),
-    })
-    .filter(delivery => not delivery.messages.is_empty())
+  var kept = List<Delivery>()
+  for at, delivery in history {
+    invariant is_history_of(kept, ids, history[..at])
+
+    excerpt = Delivery { ..delivery, messages: delivery.messages.filter(id => wanted.has(id)) }
+    prove is_excerpt(excerpt, delivery, ids)
+    if not excerpt.messages.is_empty() { kept.push(excerpt) }
+  }
+
+  kept
 }
 
 // Returns as many of these messages as any one batch has confirmed.

@@ -1,7 +1,6 @@
 // Decides what a worker gets next, and hands it out.
-import ./audit { accounts_for_messages }
+import ./audit { is_sound }
 import ./batches { Batch, Purpose }
-import ./bookkeeping { is_consistent }
 import ./cases { Case }
 import ./combinations
 import ./ids { BatchId, CaseId, MessageId, WorkerName }
@@ -67,10 +66,7 @@ fn checks_have_failed(state: State, waiting_since: Moment, now: Moment) -> Bool 
 
 pub fn assign(edit state: State, name: WorkerName, now: Moment) -> Shipment? {
   require state.batch_of(name) is none
-  claim if is_consistent(old state) { is_consistent(state) }
-  claim if is_consistent(old state) and accounts_for_messages(old state) {
-    accounts_for_messages(state)
-  }
+  claim if is_sound(old state) { is_sound(state) }
 
   // The worker is sent just what's recorded as its batch, with the bodies that were saved.
   claim if result is some(shipment) {

@@ -20,3 +20,9 @@ pub spec fn are_distinct(ids: [MessageId]) -> Bool {
     every earlier in 0..later { ids[earlier] != ids[later] }
   }
 }
+
+// Whether `part` is those of `whole` that are in the group.
+pub spec fn is_share(part: [MessageId], whole: [MessageId], group: [MessageId]) -> Bool {
+  (part.size < whole.size or part == whole)
+    and every id: MessageId { part.has(id) == (whole.has(id) and group.has(id)) }
+}

@@ -4,19 +4,28 @@
 // Only proofs can read it. It's never worked out or saved.
 import server/store
 import ./batches { Batch, Outcome }
-import ./ids { MessageId }
+import ./ids { BatchId, MessageId, WorkerName }
 import ./verdicts { Disposal }
 
+pub spec data Ending { batch: Batch, worker: WorkerName, outcome: Outcome, time: Moment }
+pub type Endings = SpecMap<BatchId, Ending>
+
 pub spec data Facts {
+  endings: Endings = SpecMap<BatchId, Ending>(),
   // The messages that a worker has confirmed since they were put, or last released.
   confirmed: List<MessageId> = [],
   discarded: List<MessageId> = [],
 }
 
-pub spec fn Facts.after_batch(self, batch: Batch, outcome: Outcome) -> Facts {
+pub spec fn Facts.after_batch(self, ending: Ending) -> Facts {
   Facts {
     ..self,
-    confirmed: if outcome is :confirmed { @confirmed + batch.messages } else { @confirmed },
+    endings: @endings.with_entry(ending.batch.id, ending),
+    confirmed: if ending.outcome is :confirmed {
+      @confirmed + ending.batch.messages
+    } else {
+      @confirmed
+    },
   }
 }
 
@@ -38,10 +47,10 @@ pub fn Ledger.new() -> Ledger { Ledger {} }
 
 pub spec fn Ledger.facts(self) -> Facts { @rows.row(0) else Facts {} }
 
-pub fn Ledger.note_batch(edit self, batch: Batch, outcome: Outcome) {
-  claim identical(@facts(), (old self).facts().after_batch(batch, outcome))
+pub fn Ledger.note_batch(edit self, ending: ProofOnly<Ending>) {
+  claim identical(@facts(), (old self).facts().after_batch(ending))
 
-  @rows.put(0, proof_only(@facts().after_batch(batch, outcome)))
+  @rows.put(0, proof_only(@facts().after_batch(ending)))
 }
 
 pub fn Ledger.note_disposal(edit self, ids: [MessageId], disposal: Disposal) {

@@ -1,25 +1,28 @@
 // Acts on the end of a batch, or of a quarantine.
-import ./audit { accounts_for_messages, is_noted }
+import ./audit { is_sound }
 import ./batches { Delivery, Kind, Outcome }
-import ./bookkeeping { describes, is_consistent }
-import ./cases { Case }
+import ./bookkeeping { is_consistent }
+import ./cases { Case, Departures }
 import ./docket { Entry }
-import ./ids { BatchId, CaseId, WorkerName }
+import ./histories { describes }
+import ./ids { BatchId, CaseId, MessageId, WorkerName }
+import ./ledger { Ending }
 import ./state { State }
 import ./verdicts { Disposal }
 import ./workers { Accusation }
 
 pub fn end_batch(edit state: State, name: WorkerName, outcome: Outcome, now: Moment) {
-  claim (old state).batch_of(name) is some(ended)
-    and identical(state.ledger.facts(), (old state).ledger.facts().after_batch(ended, outcome))
+  claim (old state).batch_out(name) is some(out)
+    and identical(
+      state.ledger.facts(),
+      (old state).ledger.facts()
+        .after_batch(Ending { batch: out, worker: name, outcome, time: now }),
+    )
   claim state.messages.rewrites_no_body((old state).messages)
-  claim if is_consistent(old state) { is_consistent(state) }
-  claim if is_consistent(old state) and accounts_for_messages(old state) {
-    accounts_for_messages(state)
-  }
+  claim if is_sound(old state) { is_sound(state) }
 
   batch = state.batch_of(name) else panic("only a worker that has a batch can end one")
-  state.ledger.note_batch(batch, outcome)
+  ending: ProofOnly<Ending> = proof_only(Ending { batch, worker: name, outcome, time: now })
   var worker = state.workers.get(name)
   (confirmed_before, capacity) = (worker.just_confirmed(), worker.capacity)
   worker.record(batch, outcome, now)
@@ -41,7 +44,7 @@ pub fn end_batch(edit state: State, name: WorkerName, outcome: Outcome, now: Mom
   }
 
   match batch.purpose {
-    :ordinary => end_ordinary(edit state, delivery)
+    :ordinary => end_ordinary(edit state, delivery, ending)
     :probe(id) => {
       case = state.docket.case(id)
       kind: Kind = if case.stage is :trial { :trial } else { :probe }
@@ -49,23 +52,17 @@ pub fn end_batch(edit state: State, name: WorkerName, outcome: Outcome, now: Mom
         worker.accusation = Accusation { case: id, trial: batch.id }
       }
 
-      end_probe(edit state, id, case, Delivery { ..delivery, kind })
+      end_probe(edit state, id, case, Delivery { ..delivery, kind }, ending)
       quarantine_if_decided(edit state, id)
     }
-    :check => {
-      state.investigating.remove(name)
-      if outcome is :lost { state.messages.note_lost_check() }
-    }
+    :check => end_check(edit state, delivery, ending)
   }
 
   state.workers.put(name, worker)
 }
 
 fn follow_up(edit state: State, accusation: Accusation, next: BatchId, outcome: Outcome) {
-  claim if is_consistent(old state) { is_consistent(state) }
-  claim if is_consistent(old state) and accounts_for_messages(old state) {
-    accounts_for_messages(state)
-  }
+  claim if is_sound(old state) { is_sound(state) }
 
   var entry = state.docket.get(accusation.case) else return  // It was decided without this worker.
   entry.case.follow_up(accusation.trial, next, outcome)
@@ -74,10 +71,7 @@ fn follow_up(edit state: State, accusation: Accusation, next: BatchId, outcome: 
 }
 
 fn quarantine_if_decided(edit state: State, id: CaseId) {
-  claim if is_consistent(old state) { is_consistent(state) }
-  claim if is_consistent(old state) and accounts_for_messages(old state) {
-    accounts_for_messages(state)
-  }
+  claim if is_sound(old state) { is_sound(state) }
 
   entry = state.docket.get(id) else return
 
@@ -94,15 +88,36 @@ fn open_case(edit state: State, case: Case, waiting_since: Moment) {
   state.messages.move_to(:suspect(id), case.members)
 }
 
-fn end_ordinary(edit state: State, delivery: Delivery) {
-  spec is_due = is_consistent(old state)
-    and (old state).ordinary.row(delivery.worker) is some(batch)
-    and describes(delivery, batch)
-  claim if is_due { is_consistent(state) }
-  claim if is_due and accounts_for_messages(old state) and is_noted(state, delivery) {
-    accounts_for_messages(state)
+// Whether both of these tell of the batch that a worker has out.
+spec fn is_ending(state: State, delivery: Delivery, ending: Ending) -> Bool {
+  state.batch_out(ending.worker) == ending.batch
+    and describes(delivery, ending, delivery.messages)
+    and delivery.messages == ending.batch.messages
+}
+
+fn end_check(edit state: State, delivery: Delivery, ending: ProofOnly<Ending>) {
+  claim if is_sound(old state)
+      and is_ending(old state, delivery, ending)
+      and ending.batch.purpose is :check {
+    is_sound(state)
   }
 
+  proof audit.others_survive(state, ending)
+  state.ledger.note_batch(ending)
+  state.investigating.remove(delivery.worker)
+  if delivery.outcome is :lost { state.messages.note_lost_check() }
+}
+
+fn end_ordinary(edit state: State, delivery: Delivery, ending: ProofOnly<Ending>) {
+  claim if is_sound(old state)
+      and is_ending(old state, delivery, ending)
+      and ending.batch.purpose is :ordinary {
+    is_sound(state)
+  }
+
+  proof audit.others_survive(state, ending)
+  proof histories.starts_true(delivery, ending, state.ledger.facts().endings)
+  state.ledger.note_batch(ending)
   state.ordinary.remove(delivery.worker)
   match delivery.outcome {
     :confirmed => {
@@ -113,35 +128,78 @@ fn end_ordinary(edit state: State, delivery: Delivery) {
   }
 }
 
-fn end_probe(edit state: State, id: CaseId, take case: Case, delivery: Delivery) {
-  spec is_due = is_consistent(old state)
-    and (old state).investigating.row(delivery.worker) is some(batch)
-    and batch.purpose == :probe(id)
-    and (old state).docket.entries.row(id)?.case == old case
-    and describes(delivery, batch)
-  claim if is_due { is_consistent(state) }
-  claim if is_due and accounts_for_messages(old state) and is_noted(state, delivery) {
-    accounts_for_messages(state)
+fn end_probe(
+  edit state: State,
+  id: CaseId,
+  take case: Case,
+  delivery: Delivery,
+  ending: ProofOnly<Ending>,
+) {
+  claim if is_sound(old state)
+      and is_ending(old state, delivery, ending)
+      and ending.batch.purpose == :probe(id)
+      and (old state).docket.entries.row(id)?.case == old case {
+    is_sound(state)
   }
 
-  state.investigating.remove(delivery.worker)
+  proof audit.others_survive(state, ending)
+  proof histories.survives_probe(case, delivery, ending, state.ledger.facts().endings)
+  state.ledger.note_batch(ending)
   if delivery.outcome is :confirmed { state.messages.note_confirmed_suspects(delivery.messages) }
 
   history = case.history + [delivery]
   departures = case.record(delivery)
   harmless = cases.most_confirmed_together(departures.finished, history)
   state.messages.note_confirmed(harmless, delivery.ended)
-  state.messages.finish(departures.finished)
 
   // Until some batch is confirmed, no worker can be checked. Dividing one case all the way gets
   // there sooner than taking turns would, so the case keeps its place in line.
   keeps_place = not state.messages.has_harmless() and case.stage is not :trial
   waiting_since = if keeps_place { case.earliest().ended } else { delivery.ended }
-  if case.is_closed() {
-    state.docket.remove(id)
-  } else {
-    state.docket.put(id, Entry { case, waiting_since })
+  file_case(edit state, delivery.worker, id, Entry { case, waiting_since }, departures)
+}
+
+// Takes a case back from the worker that probed it, and sends each member its way.
+fn file_case(
+  edit state: State,
+  name: WorkerName,
+  id: CaseId,
+  take entry: Entry,
+  departures: Departures,
+) {
+  spec case = (old entry).case
+  claim if is_consistent(old state)
+      and (old state).investigating.row(name)?.purpose == :probe(id)
+      and (old state).docket.entries.row(id) is some(was)
+      and departures.divides(was.case.members, case.members)
+      and (old entry).waiting_since is not none
+      and (case.is_closed() or case.is_well_formed())
+      and (if departures.split_off is some(other) {
+        other.is_well_formed() and not other.is_closed()
+      }) {
+    is_consistent(state)
   }
+
+  // Nothing else changes.
+  claim state.investigating.row(name) is none
+    and state.investigating.differs_only_at((old state).investigating, name)
+  claim every each: CaseId {
+    if state.docket.entries.row(each) is some(now) {
+      (each != id and (old state).docket.entries.row(each) == now)
+        or (now.case == case and not case.is_closed())
+        or departures.split_off == now.case
+    }
+  }
+
+  claim every message: MessageId {
+    state.messages.places.row(message) is not none
+      or (old state).messages.places.row(message) is none
+      or departures.finished.has(message)
+  }
+
+  state.investigating.remove(name)
+  state.messages.finish(departures.finished)
+  if entry.case.is_closed() { state.docket.remove(id) } else { state.docket.put(id, entry) }
 
   // These messages have waited since their last delivery, which puts them ahead of the case that
   // they left. They're the likelier ones to be innocent.
@@ -159,10 +217,7 @@ pub fn end_quarantine(edit state: State, id: CaseId, disposal: Disposal) -> Bool
     none => not result and identical(state, old state)
   }
 
-  claim if is_consistent(old state) { is_consistent(state) }
-  claim if is_consistent(old state) and accounts_for_messages(old state) {
-    accounts_for_messages(state)
-  }
+  claim if is_sound(old state) { is_sound(state) }
 
   verdict = state.verdicts.get(id) else return false
   state.ledger.note_disposal(verdict.case.members, disposal)
@@ -178,10 +233,7 @@ pub fn end_quarantine(edit state: State, id: CaseId, disposal: Disposal) -> Bool
 // Takes back a worker's batch, if it has one. This is for failures on the server's side, so it
 // counts against neither the worker nor the messages.
 pub fn take_back(edit state: State, name: WorkerName, now: Moment) {
-  claim if is_consistent(old state) { is_consistent(state) }
-  claim if is_consistent(old state) and accounts_for_messages(old state) {
-    accounts_for_messages(state)
-  }
+  claim if is_sound(old state) { is_sound(state) }
 
   batch = state.remove_batch(name) else return
   match batch.purpose {

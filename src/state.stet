@@ -2,9 +2,8 @@
 import server/rules
 import server/saved_state
 import server/store
-import ./audit { accounts_for_messages }
+import ./audit { is_sound }
 import ./batches { Batch }
-import ./bookkeeping { is_consistent }
 import ./docket { Docket }
 import ./ids { CaseId, WorkerName }
 import ./ledger { Ledger }
@@ -79,15 +78,11 @@ pub State is saved_state.Stored {
       )
     tx.guard_rule("only investigations are padded, and only with harmless messages", pads_safely)
 
-    // These never run. A new State is consistent, so every later one is, and passes both guards.
+    // These never run. A new State is sound, so every later one is, and passes both guards.
     if not tx.skips_proof {
-      proved require if is_consistent(before) { is_consistent(after) }
-      proved require if is_consistent(before) { keeps_body }
-      proved require if is_consistent(before) { pads_safely }
-      proved require if is_consistent(before) and accounts_for_messages(before) {
-        accounts_for_messages(after)
-      }
-
+      proved require if is_sound(before) { is_sound(after) }
+      proved require if is_sound(before) { keeps_body }
+      proved require if is_sound(before) { pads_safely }
       proved require after.messages.last_id >= before.messages.last_id
     }
   }
@@ -104,6 +99,10 @@ pub fn State.set_policy(edit self, policy: Policy) {
 
 pub fn State.busy_workers(self) -> List<WorkerName> {
   @ordinary.all().keys() + @investigating.all().keys()
+}
+
+pub spec fn State.batch_out(self, name: WorkerName) -> Batch? {
+  @ordinary.row(name) else @investigating.row(name)
 }
 
 pub fn State.batch_of(self, name: WorkerName) -> Batch? {
