@@ -5,8 +5,12 @@ import ./histories { has_true_history, is_latest }
 import ./ids { BatchId, CaseId, MessageId, WorkerName }
 import ./ledger { Ending }
 import ./state { State }
+import ./witnesses
 
-pub spec fn is_sound(state: State) -> Bool {
+pub spec fn is_sound(state: State) -> Bool { has_true_records(state) and witnesses.are_true(state) }
+
+// This much holds even partway through the end of a batch, before the worker's row is saved.
+pub spec fn has_true_records(state: State) -> Bool {
   is_consistent(state)
     and accounts_for_messages(state)
     and has_true_histories(state)
@@ -78,7 +82,7 @@ pub proof fn new_state_is_sound() { claim is_sound(State {}) }
 pub proof fn others_survive(state: State, ending: Ending) {
   spec endings = state.ledger.facts().endings
   spec later = endings.with_entry(ending.batch.id, ending)
-  spec is_due = is_sound(state) and state.batch_out(ending.worker) == ending.batch
+  spec is_due = has_true_records(state) and state.batch_out(ending.worker) == ending.batch
   claim every id: CaseId {
     if is_due
         and state.docket.entries.row(id)?.case is some(case)

@@ -168,6 +168,8 @@ pub fn Case.record(edit self, delivery: Delivery) -> Departures {
     }
   }
 
+  claim @strikes == was.strikes or @strikes.is_empty()
+
   // The delivery is added to the history, and each case keeps all of that which concerns it.
   spec is_due = was.is_well_formed() and was.calls_for(delivery.messages)
   claim if is_due and not @is_closed() {
@@ -300,8 +302,8 @@ pub fn Case.follow_up(edit self, trial: BatchId, next: BatchId, outcome: Outcome
   // A worker that fails again never adds a strike.
   claim @strikes == old @strikes
     or (outcome is :confirmed
-      and @strikes.size == (old @strikes).size + 1
       and @strikes.last() is some(strike)
+      and @strikes == old @strikes + [strike]
       and strike.lost == trial
       and strike.confirmed_after == next)
 

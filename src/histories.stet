@@ -42,6 +42,12 @@ pub spec fn describes(delivery: Delivery, ending: Ending, members: [MessageId]) 
     and delivery.harmless == ending.batch.harmless.size
     and delivery.size == ending.batch.harmless.size + ending.batch.messages.size
     and is_share(delivery.messages, ending.batch.messages, members)
+    and delivery.capacity <= (ending.previous?.capacity else 0)
+    and if delivery.confirmed_before is some(batch) {
+      ending.previous is some(previous)
+        and previous.batch == batch
+        and previous.outcome is :confirmed
+    }
 }
 
 pub spec fn held(endings: Endings, batch: BatchId, id: MessageId) -> Bool {

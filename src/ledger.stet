@@ -7,25 +7,47 @@ import ./batches { Batch, Outcome }
 import ./ids { BatchId, MessageId, WorkerName }
 import ./verdicts { Disposal }
 
-pub spec data Ending { batch: Batch, worker: WorkerName, outcome: Outcome, time: Moment }
+// The last batch that a worker ended, and the size of the largest that it had confirmed by then.
+pub spec data Track { batch: BatchId, outcome: Outcome, capacity: Int } where capacity >= 0
+
+// A batch that was taken back has no ending.
+pub spec data Ending {
+  batch: Batch,
+  worker: WorkerName,
+  outcome: Outcome,
+  time: Moment,
+  previous: Track?,
+}
+
 pub type Endings = SpecMap<BatchId, Ending>
 
 pub spec data Facts {
   endings: Endings = SpecMap<BatchId, Ending>(),
+  tracks: SpecMap<WorkerName, Track> = SpecMap<WorkerName, Track>(),
   // The messages that a worker has confirmed since they were put, or last released.
   confirmed: List<MessageId> = [],
   discarded: List<MessageId> = [],
 }
 
+pub spec fn Facts.ending(
+  self,
+  worker: WorkerName,
+  batch: Batch,
+  outcome: Outcome,
+  time: Moment,
+) -> Ending {
+  Ending { batch, worker, outcome, time, previous: @tracks.get(worker) }
+}
+
 pub spec fn Facts.after_batch(self, ending: Ending) -> Facts {
+  Ending { batch, worker, outcome, previous, .. } = ending
+  confirmed_size = if outcome is :confirmed { batch.harmless.size + batch.messages.size } else { 0 }
+  capacity = max(previous?.capacity else 0, confirmed_size)
   Facts {
     ..self,
-    endings: @endings.with_entry(ending.batch.id, ending),
-    confirmed: if ending.outcome is :confirmed {
-      @confirmed + ending.batch.messages
-    } else {
-      @confirmed
-    },
+    endings: @endings.with_entry(batch.id, ending),
+    tracks: @tracks.with_entry(worker, Track { batch: batch.id, outcome, capacity }),
+    confirmed: if outcome is :confirmed { @confirmed + batch.messages } else { @confirmed },
   }
 }
 
@@ -34,6 +56,24 @@ pub spec fn Facts.after_disposal(self, ids: [MessageId], disposal: Disposal) -> 
     :release => Facts { ..self, confirmed: @confirmed.filter(id => not ids.has(id)) }
     :discard => Facts { ..self, discarded: @discarded + ids }
   }
+}
+
+// A track names a batch that the same worker ended, and says how.
+pub spec fn Facts.links_each_worker(self) -> Bool {
+  (every name: WorkerName {
+    if @tracks.get(name) is some(track) { @is_track_of(name, track) }
+  })
+    and every id: BatchId {
+      if @endings.get(id) is some(ending) and ending.previous is some(track) {
+        @is_track_of(ending.worker, track)
+      }
+    }
+}
+
+spec fn Facts.is_track_of(self, name: WorkerName, track: Track) -> Bool {
+  @endings.get(track.batch) is some(ending)
+    and ending.worker == name
+    and ending.outcome == track.outcome
 }
 
 // The facts are a table's only row, since an unsaved table leaves the saved format alone. No code

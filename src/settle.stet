@@ -1,28 +1,27 @@
 // Acts on the end of a batch, or of a quarantine.
-import ./audit { is_sound }
-import ./batches { Delivery, Kind, Outcome }
+import ./audit { has_true_records, is_sound }
+import ./batches { Delivery, Kind, Outcome, Purpose }
 import ./bookkeeping { is_consistent }
-import ./cases { Case, Departures }
+import ./cases { Case, Departures, Strike }
 import ./docket { Entry }
 import ./histories { describes }
 import ./ids { BatchId, CaseId, MessageId, WorkerName }
 import ./ledger { Ending }
 import ./state { State }
 import ./verdicts { Disposal }
+import ./witnesses { adds_no_strike, has_strike }
 import ./workers { Accusation }
 
 pub fn end_batch(edit state: State, name: WorkerName, outcome: Outcome, now: Moment) {
+  spec facts = (old state).ledger.facts()
   claim (old state).batch_out(name) is some(out)
-    and identical(
-      state.ledger.facts(),
-      (old state).ledger.facts()
-        .after_batch(Ending { batch: out, worker: name, outcome, time: now }),
-    )
+    and identical(state.ledger.facts(), facts.after_batch(facts.ending(name, out, outcome, now)))
   claim state.messages.rewrites_no_body((old state).messages)
-  claim if is_sound(old state) { is_sound(state) }
+  claim if is_sound(old state) { has_true_records(state) }
+  claim if is_sound(old state) { witnesses.are_true(state) }
 
   batch = state.batch_of(name) else panic("only a worker that has a batch can end one")
-  ending: ProofOnly<Ending> = proof_only(Ending { batch, worker: name, outcome, time: now })
+  ending: ProofOnly<Ending> = proof_only(state.ledger.facts().ending(name, batch, outcome, now))
   var worker = state.workers.get(name)
   (confirmed_before, capacity) = (worker.just_confirmed(), worker.capacity)
   worker.record(batch, outcome, now)
@@ -34,7 +33,7 @@ pub fn end_batch(edit state: State, name: WorkerName, outcome: Outcome, now: Mom
     batch: batch.id,
     worker: name,
     ended: now,
-    kind: :ordinary,
+    kind: kind_of(state, batch.purpose),
     outcome,
     confirmed_before,
     capacity,
@@ -43,26 +42,39 @@ pub fn end_batch(edit state: State, name: WorkerName, outcome: Outcome, now: Mom
     messages: batch.messages,
   }
 
-  match batch.purpose {
-    :ordinary => end_ordinary(edit state, delivery, ending)
-    :probe(id) => {
-      case = state.docket.case(id)
-      kind: Kind = if case.stage is :trial { :trial } else { :probe }
-      if kind is :trial and outcome is :lost {
-        worker.accusation = Accusation { case: id, trial: batch.id }
-      }
-
-      end_probe(edit state, id, case, Delivery { ..delivery, kind }, ending)
-      quarantine_if_decided(edit state, id)
-    }
-    :check => end_check(edit state, delivery, ending)
+  if batch.purpose is :probe(id) and delivery.kind is :trial and outcome is :lost {
+    worker.accusation = Accusation { case: id, trial: batch.id }
   }
 
+  spec was_sound = is_sound(old state)
+  prove if was_sound { has_true_records(state) }
+  prove if was_sound { state.batch_out(name) == ending.batch }
+  prove if was_sound { describes(delivery, ending, delivery.messages) }
+  prove if was_sound { is_ending(state, delivery, ending) }
+  prove if was_sound { not facts.endings.has(ending.batch.id) }
+  act_on(edit state, batch.purpose, delivery, ending)
+  prove if was_sound { has_true_records(state) }
+  prove if was_sound { state.ledger.facts().links_each_worker() }
+  prove if was_sound { witnesses.matches_track(worker, name, state.ledger.facts()) }
   state.workers.put(name, worker)
 }
 
+fn kind_of(state: State, purpose: Purpose) -> Kind {
+  match purpose {
+    :ordinary => :ordinary
+    :probe(id) if state.docket.case(id).stage is :trial => :trial
+    :probe(_) | :check => :probe
+  }
+}
+
 fn follow_up(edit state: State, accusation: Accusation, next: BatchId, outcome: Outcome) {
-  claim if is_sound(old state) { is_sound(state) }
+  claim every id: CaseId, strike: Strike {
+    if has_strike(state, id, strike) and not has_strike(old state, id, strike) {
+      outcome is :confirmed and strike.lost == accusation.trial and strike.confirmed_after == next
+    }
+  }
+
+  claim if has_true_records(old state) { has_true_records(state) }
 
   var entry = state.docket.get(accusation.case) else return  // It was decided without this worker.
   entry.case.follow_up(accusation.trial, next, outcome)
@@ -71,7 +83,8 @@ fn follow_up(edit state: State, accusation: Accusation, next: BatchId, outcome: 
 }
 
 fn quarantine_if_decided(edit state: State, id: CaseId) {
-  claim if is_sound(old state) { is_sound(state) }
+  claim adds_no_strike(old state, state)
+  claim if has_true_records(old state) { has_true_records(state) }
 
   entry = state.docket.get(id) else return
 
@@ -95,11 +108,30 @@ spec fn is_ending(state: State, delivery: Delivery, ending: Ending) -> Bool {
     and delivery.messages == ending.batch.messages
 }
 
+fn act_on(edit state: State, purpose: Purpose, delivery: Delivery, ending: ProofOnly<Ending>) {
+  claim identical(state.ledger.facts(), (old state).ledger.facts().after_batch(ending))
+  claim state.messages.rewrites_no_body((old state).messages)
+  claim if has_true_records(old state)
+      and is_ending(old state, delivery, ending)
+      and ending.batch.purpose == purpose {
+    has_true_records(state) and adds_no_strike(old state, state)
+  }
+
+  match purpose {
+    :ordinary => end_ordinary(edit state, delivery, ending)
+    :probe(id) => {
+      end_probe(edit state, id, state.docket.case(id), delivery, ending)
+      quarantine_if_decided(edit state, id)
+    }
+    :check => end_check(edit state, delivery, ending)
+  }
+}
+
 fn end_check(edit state: State, delivery: Delivery, ending: ProofOnly<Ending>) {
-  claim if is_sound(old state)
+  claim if has_true_records(old state)
       and is_ending(old state, delivery, ending)
       and ending.batch.purpose is :check {
-    is_sound(state)
+    has_true_records(state)
   }
 
   proof audit.others_survive(state, ending)
@@ -109,10 +141,10 @@ fn end_check(edit state: State, delivery: Delivery, ending: ProofOnly<Ending>) {
 }
 
 fn end_ordinary(edit state: State, delivery: Delivery, ending: ProofOnly<Ending>) {
-  claim if is_sound(old state)
+  claim if has_true_records(old state)
       and is_ending(old state, delivery, ending)
       and ending.batch.purpose is :ordinary {
-    is_sound(state)
+    has_true_records(state) and adds_no_strike(old state, state)
   }
 
   proof audit.others_survive(state, ending)
@@ -135,11 +167,11 @@ fn end_probe(
   delivery: Delivery,
   ending: ProofOnly<Ending>,
 ) {
-  claim if is_sound(old state)
+  claim if has_true_records(old state)
       and is_ending(old state, delivery, ending)
       and ending.batch.purpose == :probe(id)
       and (old state).docket.entries.row(id)?.case == old case {
-    is_sound(state)
+    has_true_records(state) and adds_no_strike(old state, state)
   }
 
   proof audit.others_survive(state, ending)
@@ -186,7 +218,7 @@ fn file_case(
   claim every each: CaseId {
     if state.docket.entries.row(each) is some(now) {
       (each != id and (old state).docket.entries.row(each) == now)
-        or (now.case == case and not case.is_closed())
+        or (each == id and now.case == case and not case.is_closed())
         or departures.split_off == now.case
     }
   }

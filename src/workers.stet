@@ -86,6 +86,12 @@ pub fn Workers.new() -> Workers { Workers {} }
 pub fn Workers.get(self, name: WorkerName) -> Worker { @by_name.get(name) else Worker {} }
 
 pub fn Workers.put(edit self, name: WorkerName, take worker: Worker) {
+  claim every each: WorkerName {
+    if @by_name.row(each) is some(row) {
+      row == if each == name { old worker } else { (old @by_name).row(each) }
+    }
+  }
+
   if @by_name.size() >= max_remembered and not @by_name.has(name) {
     for quietest in @by_name.all_by(it => it.last_ended).limit(1).keys() {
       @by_name.remove(quietest)

@@ -1,0 +1,97 @@
+// Rule 1: each strike stands for a worker that really was otherwise healthy.
+import ./audit { is_sound }
+import ./cases { Strike }
+import ./ids { CaseId, MessageId, WorkerName }
+import ./ledger { Endings, Facts }
+import ./state { State }
+import ./workers { Worker }
+
+// A quarantined message has a verdict, whose case has two different witnesses.
+pub proof fn quarantine_has_two_witnesses(state: State, id: MessageId, case: CaseId) {
+  claim if is_sound(state) and state.messages.places.row(id) == some(:quarantined(case)) {
+    state.verdicts.row(case)?.case is some(found)
+      and found.members.has(id)
+      and any first in found.strikes {
+        any second in found.strikes {
+          first.worker != second.worker
+            and is_witnessed(first, found.members, state.ledger.facts().endings)
+            and is_witnessed(second, found.members, state.ledger.facts().endings)
+        }
+      }
+  } by {
+    strikes_are_witnessed(state, case)
+  }
+}
+
+// Rule 2: that goes for every retry that's used, even if the case is still open.
+pub proof fn strikes_are_witnessed(state: State, id: CaseId) {
+  claim if is_sound(state) and state.docket.entries.row(id)?.case is some(case) {
+    every strike in case.strikes {
+      is_witnessed(strike, case.members, state.ledger.facts().endings)
+    }
+  }
+
+  claim if is_sound(state) and state.verdicts.row(id)?.case is some(case) {
+    every strike in case.strikes {
+      is_witnessed(strike, case.members, state.ledger.facts().endings)
+    }
+  }
+}
+
+// One worker ended three batches in a row. It confirmed the first and the last, and lost the one
+// between, which held these messages and no others. It had once confirmed a batch that large.
+spec fn is_witnessed(strike: Strike, members: [MessageId], endings: Endings) -> Bool {
+  endings.get(strike.lost) is some(trial)
+    and trial.worker == strike.worker
+    and trial.outcome is :lost
+    and trial.batch.messages == members
+    and trial.batch.harmless.is_empty()
+    and trial.previous is some(previous)
+    and previous.batch == strike.confirmed_before
+    and previous.outcome is :confirmed
+    and previous.capacity >= members.size
+    and endings.get(strike.confirmed_after) is some(next)
+    and next.worker == strike.worker
+    and next.outcome is :confirmed
+    and next.previous?.batch == strike.lost
+}
+
+// ## What every change keeps true
+
+pub spec fn are_true(state: State) -> Bool {
+  facts = state.ledger.facts()
+  workers_match = every name: WorkerName {
+    if state.workers.by_name.row(name) is some(worker) { matches_track(worker, name, facts) }
+  }
+
+  were_followed_up = every id: CaseId, strike: Strike {
+    if has_strike(state, id, strike) {
+      facts.endings.get(strike.confirmed_after) is some(next)
+        and next.outcome is :confirmed
+        and next.previous?.batch == strike.lost
+    }
+  }
+
+  facts.links_each_worker() and workers_match and were_followed_up
+}
+
+// A worker's row is about the last batch that it ended.
+pub spec fn matches_track(worker: Worker, name: WorkerName, facts: Facts) -> Bool {
+  facts.tracks.get(name) is some(track)
+    and worker.capacity <= track.capacity
+    and (if worker.standing is :confirmed(batch) {
+      track.batch == batch and track.outcome is :confirmed
+    })
+    and if worker.accusation is some(accusation) { track.batch == accusation.trial }
+}
+
+pub spec fn has_strike(state: State, id: CaseId, strike: Strike) -> Bool {
+  (state.docket.entries.row(id) is some(entry) and entry.case.strikes.has(strike))
+    or (state.verdicts.row(id) is some(verdict) and verdict.case.strikes.has(strike))
+}
+
+pub spec fn adds_no_strike(was: State, state: State) -> Bool {
+  every id: CaseId, strike: Strike {
+    if has_strike(state, id, strike) { has_strike(was, id, strike) }
+  }
+}
