@@ -7,12 +7,15 @@ import system
 import tasks
 import server/listener
 import server/saved_state
+import ./ledger { Ledger }
 import ./policy { Allotment, Allowance, BatchSize, Policy }
+import ./protocol
 import ./roster { Roster }
 import ./settle
 import ./state { change_even_if_full, database }
 import ./sweeper
 import ./talk
+import ./worker_session
 
 data Options is cli.Cli {
   listen: net.Address,            // where producers, workers and operators connect
@@ -22,6 +25,17 @@ data Options is cli.Cli {
   investigators: Allotment = 1,   // how many workers investigations may occupy at once
   retries: Allowance = 2,         // how many healthy workers a message may crash alone
 } where batch_timeout > 0s, "--batch-timeout has to be above zero"
+
+// The proofs trust the ledger, so each kind of news has just one way into it.
+claim never uses Ledger.note_batch except [settle.end_batch]
+claim never uses Ledger.note_disposal except [settle.end_quarantine]
+claim never uses settle.end_batch except [worker_session.record]
+claim never uses worker_session.record except [worker_session.deliver]
+claim never uses settle.end_quarantine except [talk.end_quarantine]
+
+claim before talk.end_quarantine(id, disposal) inside talk.serve_requests {
+  last protocol.parse returned request and request == :end_quarantine(id, disposal)
+}
 
 // No connection outlives the server, so the batches that were out are taken back. Each has a change
 // of its own, since a large fleet's would be too much for one.

@@ -3,11 +3,13 @@ import error
 import net
 import server/listener { Connection }
 import server/rules
+import ./ids { CaseId }
 import ./messages { Body }
 import ./protocol { BadRequest, BodySize }
 import ./reports
 import ./settle
 import ./state { change_even_if_full, database }
+import ./verdicts { Disposal }
 import ./worker_session
 
 pub const options: listener.Options = listener.Options {
@@ -38,17 +40,20 @@ fn serve_requests(edit connection: Connection, batch_timeout: Duration) {
     match protocol.parse(connection.read_line(protocol.max_line_size)) {
       :put(sizes) => put(edit connection, sizes)
       :worker(name) => return worker_session.serve(edit connection, name, batch_timeout)
-      :end_quarantine(id, disposal) => {
-        was_found =
-          change_even_if_full((state, _) => settle.end_quarantine(edit state, id, disposal))
-        connection.send(if was_found { "OK\n" } else { "ERR missing\n" })
-      }
+      :end_quarantine(id, disposal) =>
+        connection.send(if end_quarantine(id, disposal) { "OK\n" } else { "ERR missing\n" })
       :query(query) => {
         reply = reports.answer(database.state(), query, Clock.now())
         connection.send(reply)
       }
     }
   }
+}
+
+fn end_quarantine(id: CaseId, disposal: Disposal) -> Bool {
+  claim before settle.end_quarantine(_, case, chosen) { case == id and chosen == disposal }
+
+  change_even_if_full((state, _) => settle.end_quarantine(edit state, id, disposal))
 }
 
 fn put(edit connection: Connection, sizes: [BodySize]) {

@@ -48,6 +48,14 @@ fn wait_for_batch(edit connection: Connection, name: WorkerName, patience: Durat
 
 // Returns once the batch is confirmed. If it isn't, the connection ends.
 fn deliver(edit connection: Connection, name: WorkerName, shipment: Shipment, timeout: Duration) {
+  // A batch counts as confirmed just when its worker has answered it with its ACK.
+  claim if succeeds { record(name, :confirmed) returned _ }
+  claim before record(worker, outcome) {
+    worker == name
+      and (outcome is :confirmed)
+        == (last exchange returned answer and protocol.is_ack(answer, shipment.id))
+  }
+
   reply = exchange(edit connection, shipment, timeout) catch reason {
     if is_workers_doing(reason) { record(name, :lost) }
     fail reason
@@ -70,6 +78,8 @@ fn is_workers_doing(reason: EndReason) -> Bool {
 }
 
 fn record(name: WorkerName, outcome: Outcome) {
+  claim before settle.end_batch(_, worker, told, _) { worker == name and told == outcome }
+
   change_even_if_full((state, now) => settle.end_batch(edit state, name, outcome, now))
 }
 
