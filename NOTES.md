@@ -25,7 +25,7 @@
 - The harmless messages are the largest batch that was finished lately. They're replaced after an hour or a lost health check, once another batch is finished. Their bodies stay on disk until then.
 - A combination's members have each been confirmed apart, so its quarantine holds up no work. It tells the operator what crashed.
 - The search is best effort. It finds at most one combination in a group, and may miss one if a machine happens to fail meanwhile, or it has more than four members. The messages are then finished, since each was confirmed.
-- A batch that's out when the server stops, or whose end can't be saved, is taken back. That counts against nobody, and isn't in any history.
+- A batch that's out when the server stops, or whose end can't be saved, is taken back. That counts against nobody, and isn't in any history. So the batches "just before" and "just after" a trial are the nearest ones that weren't taken back.
 - Lowering `--batch-size` doesn't shrink the batches of a case that's already open.
 - A history has the batches that held a case's members as work or as suspects, since they were put or last released. A member that was confirmed may also be lent as a harmless message, and those batches aren't listed.
 - A released message keeps its id, and starts with a clean record. A discarded one shows as `done`. Either way, the case's history is deleted.

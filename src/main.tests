@@ -6,12 +6,11 @@ import server/scenarios {
 
 with scenarios
 
-fn with_server(scenario: fn()) {
-  scenarios.run(
-    main,
-    settings: ["--listen", "127.0.0.1:8090", "--batch-size", "4", "--batch-timeout", "8m"],
-    scenario,
-  )
+fn with_server(scenario: fn()) { with_flags([], scenario) }
+
+fn with_flags(flags: [Text], scenario: fn()) {
+  usual: List<Text> = ["--listen", "127.0.0.1:8090", "--batch-size", "4", "--batch-timeout", "8m"]
+  scenarios.run(main, settings: usual + flags, scenario)
 }
 
 // Sends text on the named connection, which stays open, and returns what arrives within a second.
@@ -268,6 +267,19 @@ test "when workers ask at once, only the allotted one investigates, and the rest
   })
 }
 
+test "--investigators sets how many cases may be out at once" {
+  allotment = each(1, 2)
+  with_flags(["--investigators", "{allotment}"], () => {
+    put("abcdefghijkl")
+    workers = ["u", "v", "w"]
+    for worker in workers { join(worker) }
+    for worker in workers { _ = crash(worker) }
+    wait(5s)
+    expect workers.count(worker => try_take(worker) is not none) == allotment
+    expect ask("STATS").ends_with("cases=3 investigating={allotment}")
+  })
+}
+
 // ## Quarantine
 
 // Leaves message 4 with one strike against it, from v, and both workers healthy.
@@ -304,6 +316,18 @@ test "a message is quarantined once two workers have lost it alone and come back
     wait(1h, jumps: 5)
     join("new")
     expect try_take("new") is none
+  })
+}
+
+test "--retries sets how many workers have to lose it" {
+  with_flags(["--retries", "3"], () => {
+    strike_once()
+    expect crash("w") == "X"
+    expect process("w") == "12"
+    expect status(4) == "OK suspect case=1 retries_used=2"
+    join("third")
+    expect [process("third"), crash("third"), process("third")] == ["12", "X", "12"]
+    expect status(4) == "OK quarantined case=1"
   })
 }
 
@@ -349,6 +373,7 @@ test "the operator sees what's where, and which workers are in doubt" {
     strike_once()
     put("bcdef")
     expect crash("w") == "bcde"
+    expect ask("WORKERS v") == "OK 1\nworker=w health=doubtful losses_in_a_row=1"
     expect crash("w") == "12"
     expect take_batch("v").letters == "f"
     expect ask("STATS") == "OK ready=0 out=1 suspect=5 quarantined=0 cases=2 investigating=0"
@@ -412,6 +437,27 @@ test "a restart keeps the evidence, and a trial that it cuts off is no strike" {
   })
 }
 
+test "if the batch after a lost trial is taken back, the one after that decides the strike" {
+  with_server(() => {
+    strike_once()
+    expect crash("w") == "X"
+    expect take_batch("w").letters == "12"
+    kill()
+    for connection in ["producer", "operator", "w"] { close(connection) }
+    start([])
+
+    join("w")
+    expect status(4) == "OK suspect case=1 retries_used=1"
+    if each(true, false) {
+      expect process("w") == "12"
+      expect ask("HISTORY 1").ends_with("strike=8,13")
+      expect status(4) == "OK quarantined case=1"
+    } else {
+      expect [crash("w"), status(4)] == ["12", "OK suspect case=1 retries_used=1"]
+    }
+  })
+}
+
 test "a batch whose end can't be saved goes back to the queue when the disk recovers" {
   with_server(() => {
     put("ab")
@@ -441,5 +487,49 @@ test "whatever fails, an accepted message is kept until a worker has confirmed i
     wait(10s)
     join("next")
     if was_accepted and not was_confirmed { expect process("next") == "a" }
+  })
+}
+
+test "whatever fails, messages that a worker took and never confirmed are delivered again" {
+  with_server(() => {
+    put("ab")
+    simulate(() => {
+      for _ in 0..2 {
+        _ = send("w", "WORKER w\nTAKE 6000\n")
+        wait(6s)
+        close("w")
+      }
+    })
+
+    wait(1m)
+    expect send("reader", "BODY 1\nBODY 2\n") == "OK 1\na\nOK 1\nb\n"
+    join("next")
+    var delivered = ""
+    for _ in 0..2 {
+      if try_take("next") is some(batch) {
+        confirm("next", batch)
+        delivered.add(batch.letters)
+      }
+    }
+
+    expect delivered.contains("a") and delivered.contains("b")
+  })
+}
+
+test "whatever fails while it's released, a message is either still in quarantine or ready" {
+  with_server(() => {
+    quarantine_one()
+    history = ask("HISTORY 1")
+    was_released = simulate(() => ask("RELEASE 1") == "OK")
+
+    close("operator")
+    wait(10s)
+    expect ask("BODY 4") == "OK 1\nX"
+    if status(4) == "OK ready" {
+      expect ask("QUARANTINED") == "OK 0"
+    } else {
+      expect not was_released
+      expect [status(4), ask("HISTORY 1")] == ["OK quarantined case=1", history]
+    }
   })
 }

@@ -57,6 +57,15 @@ pub fn parse_take(line: [u8]) -> Duration {
 
 pub fn is_ack(line: [u8], batch: BatchId) -> Bool { line.trim() == "ACK {batch}" }
 
+test is_ack {
+  "ACK 12", BatchId(12)        => true
+  "ACK 1", BatchId(12)         => false
+  "ACK 123", BatchId(12)       => false
+  "ACK 12 failed", BatchId(12) => false
+  "NACK 12", BatchId(12)       => false
+  "", BatchId(12)              => false
+}
+
 fn words_of(line: [u8]) -> List<Str> { (line.utf8() else fail BadRequest.bad).words().list() }
 
 fn parse_number(word: Str) -> Int { word.parse_digits(10) else fail BadRequest.bad }
