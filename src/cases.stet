@@ -269,9 +269,7 @@ fn history_of(ids: [MessageId], history: [Delivery]) -> List<Delivery> {
 
   wanted = Set.of(ids)
   var kept = List<Delivery>()
-  for at, delivery in history {
-    invariant is_history_of(kept, ids, history[..at])
-
+  for delivery in history {
     excerpt = Delivery { ..delivery, messages: delivery.messages.filter(id => wanted.has(id)) }
     prove is_excerpt(excerpt, delivery, ids)
     if not excerpt.messages.is_empty() { kept.push(excerpt) }

@@ -4,7 +4,7 @@ import ./batches { Delivery, Kind, Outcome, Purpose }
 import ./bookkeeping { is_consistent }
 import ./cases { Case, Departures, Strike }
 import ./docket { Entry }
-import ./histories { describes }
+import ./histories { describes, has_true_history }
 import ./ids { BatchId, CaseId, MessageId, WorkerName }
 import ./ledger { Ending }
 import ./state { State }
@@ -46,6 +46,7 @@ pub fn end_batch(edit state: State, name: WorkerName, outcome: Outcome, now: Mom
     worker.accusation = Accusation { case: id, trial: batch.id }
   }
 
+  // The delivery says what the ledger is about to, since the worker's row matched its track.
   spec was_sound = is_sound(old state)
   prove if was_sound { has_true_records(state) }
   prove if was_sound { state.batch_out(name) == ending.batch }
@@ -53,7 +54,6 @@ pub fn end_batch(edit state: State, name: WorkerName, outcome: Outcome, now: Mom
   prove if was_sound { is_ending(state, delivery, ending) }
   prove if was_sound { not facts.endings.has(ending.batch.id) }
   act_on(edit state, batch.purpose, delivery, ending)
-  prove if was_sound { has_true_records(state) }
   prove if was_sound { state.ledger.facts().links_each_worker() }
   prove if was_sound { witnesses.matches_track(worker, name, state.ledger.facts()) }
   state.workers.put(name, worker)
@@ -167,12 +167,11 @@ fn end_probe(
   delivery: Delivery,
   ending: ProofOnly<Ending>,
 ) {
-  claim if has_true_records(old state)
-      and is_ending(old state, delivery, ending)
-      and ending.batch.purpose == :probe(id)
-      and (old state).docket.entries.row(id)?.case == old case {
-    has_true_records(state) and adds_no_strike(old state, state)
-  }
+  spec is_due = has_true_records(old state)
+    and is_ending(old state, delivery, ending)
+    and ending.batch.purpose == :probe(id)
+    and (old state).docket.entries.row(id)?.case == old case
+  claim if is_due { has_true_records(state) and adds_no_strike(old state, state) }
 
   proof audit.others_survive(state, ending)
   proof histories.survives_probe(case, delivery, ending, state.ledger.facts().endings)
@@ -184,11 +183,20 @@ fn end_probe(
   harmless = cases.most_confirmed_together(departures.finished, history)
   state.messages.note_confirmed(harmless, delivery.ended)
 
+  // So far the case is only changed here, and not in the docket.
+  prove if is_due { is_consistent(state) and audit.accounts_for_messages(state) }
+  prove if is_due {
+    has_true_history(case, state.ledger.facts().endings) or case.is_closed()
+  }
+
   // Until some batch is confirmed, no worker can be checked. Dividing one case all the way gets
   // there sooner than taking turns would, so the case keeps its place in line.
   keeps_place = not state.messages.has_harmless() and case.stage is not :trial
   waiting_since = if keeps_place { case.earliest().ended } else { delivery.ended }
   file_case(edit state, delivery.worker, id, Entry { case, waiting_since }, departures)
+  prove if is_due { is_consistent(state) }
+  prove if is_due { audit.accounts_for_messages(state) }
+  prove if is_due { audit.has_true_histories(state) }
 }
 
 // Takes a case back from the worker that probed it, and sends each member its way.
@@ -265,6 +273,7 @@ pub fn end_quarantine(edit state: State, id: CaseId, disposal: Disposal) -> Bool
 // Takes back a worker's batch, if it has one. This is for failures on the server's side, so it
 // counts against neither the worker nor the messages.
 pub fn take_back(edit state: State, name: WorkerName, now: Moment) {
+  claim state.batch_out(name) is none
   claim if is_sound(old state) { is_sound(state) }
 
   batch = state.remove_batch(name) else return
@@ -272,6 +281,11 @@ pub fn take_back(edit state: State, name: WorkerName, now: Moment) {
     :ordinary => state.messages.move_to(:ready, batch.messages)
     :probe(id) => {
       state.docket.put(id, Entry { case: state.docket.case(id), waiting_since: now })
+
+      // The case is only back in line, so its evidence stands.
+      prove adds_no_strike(old state, state)
+      prove if is_sound(old state) { is_consistent(state) }
+      prove if is_sound(old state) { has_true_records(state) }
       quarantine_if_decided(edit state, id)
     }
     :check => {}
