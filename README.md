@@ -53,17 +53,27 @@ A list is `OK count` and then that many lines. `WORKERS` and `QUARANTINED` give 
 3. If both halves are confirmed, a search looks for up to four messages that crash a worker only together.
 4. What's left goes on *trial*, with no companions. Only a lost trial uses a retry, and only if the worker confirmed its batches just before and after. One confirmed trial clears it.
 
-In src/, `dispatch` chooses each worker's next batch, and `settle` acts on how it ended. `cases`, `combinations` and `verdicts` are the investigation, and `state` has what's saved and the rules for changing it. `talk` and `worker_session` serve connections.
+In src/, `dispatch` chooses each worker's next batch, and `settle` acts on how it ended. `cases`, `combinations` and `verdicts` are the investigation, and `state` has what's saved and the rules for changing it. `talk` and `worker_session` serve connections. `ledger`, `audit`, `bookkeeping`, `histories` and `witnesses` are only for the proofs.
 
 ## What's proved, and what's tested
-The rules are in NOTES.md. These parts of them are **proved**, assuming that the store library works:
-- A message is quarantined only by a verdict that names it, and every verdict has strikes from two different workers.
-- Each strike, which is one used retry, has a delivery in the case's history that was lost, and held the accused messages and nothing else. That record shows a confirmed batch before it, and that the worker had handled a batch that large. So losing a batch with companions never uses a retry.
-- The batches that are recorded as investigations never outnumber the allotment.
-- An ordinary batch takes only messages that were ready, and so no suspects.
+The rules are in NOTES.md. These parts of them are **proved**, for every change that the server can make:
+- **Rules 1 and 2.** A retry is used only when one worker ended three batches in a row: it confirmed the first and the last, and lost the one between, which held the accused messages and nothing else. It had also confirmed a batch that large before. A quarantine needs that from two different workers.
+- **Rule 3.** The batches that are out as investigations never outnumber the allotment.
+- **Rule 4.** An ordinary batch takes only messages that were ready, has no padding, and is full unless it took all that were ready. While any are ready, a worker that asks is given some batch unless it's resting. Padding and health checks hold only messages that were confirmed, and none that's in quarantine when they're handed out.
+- **Rule 5.** A message stays until a batch that held it is confirmed or it's discarded, and a released one has to be confirmed again. Until then it keeps its body, and is either ready, in just one worker's batch, a suspect in an open case that names it, or in a quarantine that names it. A case is either waiting in line or with just one worker.
+- **Rule 6.** A case's history has the ordinary batch that was lost, and every later batch that held a member as a suspect and wasn't taken back. Each entry has the true worker, time, outcome, sizes and members.
+- A batch counts as confirmed only when the line that its worker answered with was its `ACK`. A quarantine ends only when that was requested, and in the way that was requested.
 
-That a quarantine has its verdict, the allotment and what an ordinary batch takes are also **checked on every write**. That no investigation is under way when the allotment is set is checked at startup.
+**Where the proofs stop.** They compare the saved records with a ledger of how each batch and quarantine ended, which exists only in the proofs. They assume that the store library works, so that a restart finds what was saved, and that the data folder began empty and only this server has changed it. They're about requests that finish: one that panics saves nothing. They don't show that anything ever happens, such as a quarantine.
 
-The rest is **only tested**: that the records match what workers were really sent and did, including the batch after a strike; that ordinary batches are full; that poison is found at all; that no message is lost; and the protocol. Simulated fleets with dead, flaky and undersized machines judge rules 1 to 5 from the workers' side. Other tests run the server through races, power failures and disk faults, and the scripts in test/ run the built program.
+These are also **checked on every write**: that a quarantine has its verdict, the allotment, what an ordinary batch takes, what padding holds, and that a message's body stays as it was. That no investigation is under way when the allotment is set is checked at startup, and that a worker has no batch already is checked when it's given one.
+
+The rest is **only tested**:
+- The protocol: parsing, what counts as an `ACK`, the bytes of a batch or a reply, and that a reply waits for the disk.
+- That a connection's answer is applied to the batch that it was sent, which lost connections are the worker's doing, and that abandoned batches are taken back.
+- That poison is found and innocent messages are finished, that a `--retries` above 2 is honored, and when a worker rests.
+- That the harmless messages were all confirmed in one batch, the order of a history, and which of its entries are called trials.
+
+Simulated fleets with dead, flaky and undersized machines judge all six rules from the workers' side, and compare each line of `HISTORY` with what the workers were sent. Other tests run the server through races, power failures and disk faults, and the scripts in test/ run the built program.
 
 On a four-core machine, one producer added a million 100-byte messages in 5 seconds, using 230 MB, and one worker drained them in 16. A batch of 1,000 messages of 1 MiB went out in 2 seconds.
