@@ -59,10 +59,10 @@ In src/, `dispatch` chooses each worker's next batch, and `settle` acts on how i
 The rules are in NOTES.md. These parts of them are **proved**, for every change that the server can make:
 - **Rules 1 and 2.** A retry is used only when one worker ended three batches in a row: it confirmed the first and the last, and lost the one between, which held the accused messages and nothing else. It had also confirmed a batch that large before. A quarantine needs that from two different workers.
 - **Rule 3.** The batches that are out as investigations never outnumber the allotment.
-- **Rule 4.** An ordinary batch takes only messages that were ready, has no padding, and is full unless it took all that were ready. While any are ready, a worker that asks is given some batch unless it's resting. Padding and health checks hold only messages that were confirmed, and none that's in quarantine when they're handed out.
+- **Rule 4.** An ordinary batch takes only messages that were ready, has no padding, and is full unless it took all that were ready. While any are ready, the dispatcher refuses only a worker that's resting. Padding and health checks hold only messages that were confirmed, and none that's in quarantine when they're handed out.
 - **Rule 5.** A message stays until a batch that held it is confirmed or it's discarded, and a released one has to be confirmed again. Until then it keeps its body, and is either ready, in just one worker's batch, a suspect in an open case that names it, or in a quarantine that names it. A case is either waiting in line or with just one worker.
 - **Rule 6.** A case's history has the ordinary batch that was lost, and every later batch that held a member as a suspect and wasn't taken back. Each entry has the true worker, time, outcome, sizes and members.
-- A batch counts as confirmed only when the line that its worker answered with was its `ACK`. A quarantine ends only when that was requested, and in the way that was requested.
+- A batch counts as confirmed only when the line that its worker answered with was its `ACK`. A message counts as discarded only when a `DISCARD` of its case was requested.
 
 **Where the proofs stop.** They compare the saved records with a ledger of how each batch and quarantine ended, which exists only in the proofs. They assume that the store library works, so that a restart finds what was saved, and that the data folder began empty and only this server has changed it. They're about requests that finish: one that panics saves nothing. They don't show that anything ever happens, such as a quarantine.
 
@@ -70,7 +70,7 @@ These are also **checked on every write**: that a quarantine has its verdict, th
 
 The rest is **only tested**:
 - The protocol: parsing, what counts as an `ACK`, the bytes of a batch or a reply, and that a reply waits for the disk.
-- That a connection's answer is applied to the batch that it was sent, which lost connections are the worker's doing, and that abandoned batches are taken back.
+- That a waiting worker is woken, that a connection's answer is applied to the batch that it was sent, which lost connections are the worker's doing, and that abandoned batches are taken back.
 - That poison is found and innocent messages are finished, that a `--retries` above 2 is honored, and when a worker rests.
 - That the harmless messages were all confirmed in one batch, the order of a history, and which of its entries are called trials.
 

@@ -76,6 +76,8 @@ pub fn assign(edit state: State, name: WorkerName, now: Moment) -> Shipment? {
       and every (id, body) in shipment.messages { state.messages.bodies.row(id) == body }
   }
 
+  claim (result is none) == (choose(old state, name, now) is none)
+
   // An ordinary batch is full, unless it took all that was ready.
   claim if state.ordinary.row(name) is some(batch) {
     batch.messages.size == state.policy.batch_size
