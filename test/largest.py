@@ -6,13 +6,6 @@ from support.finder import Client, server, wait_until
 
 MIB = 1 << 20
 
-
-def join(name):
-    worker = Client()
-    assert worker.ask(f"WORKER {name}") == "OK"
-    return worker
-
-
 largest = [os.urandom(MIB) for _ in range(16)]
 most = [os.urandom(16 * MIB // 1_000) for _ in range(1_000)]
 sent = dict(enumerate(largest + most, start=1))
@@ -23,7 +16,7 @@ with server("--batch-size", "1000"):
     assert producer.put(most) == "OK 17"
     assert producer.ask("BODY 16") == f"OK {MIB}" and producer.read_body(MIB) == largest[-1]
 
-    worker = join("w" * 64)
+    worker = Client.worker("w" * 64)
     received = {}
     for count in (1_000, 16):
         batch, bodies = worker.take()
@@ -35,6 +28,6 @@ with server("--batch-size", "1000"):
 with server("--data", "stalled", "--batch-timeout", "2s"):
     producer = Client()
     assert producer.put(largest) == "OK 1"
-    stalled = join("stalled")
+    stalled = Client.worker("stalled")
     assert stalled.ask("TAKE 3600000") == "BATCH 1 16"
     wait_until(lambda: producer.ask("STATUS 1") == "OK suspect case=1 retries_used=0")

@@ -37,6 +37,12 @@ class Client:
         self.link = socket.create_connection(("127.0.0.1", PORT), timeout=90)
         self.replies = self.link.makefile("rb")
 
+    @classmethod
+    def worker(cls, name):
+        client = cls()
+        assert client.ask(f"WORKER {name}") == "OK"
+        return client
+
     def close(self):
         self.replies.close()
         self.link.close()
@@ -61,7 +67,9 @@ class Client:
 
     def take(self):
         """Returns the batch's id, and its bodies by their ids."""
-        _, batch, count = self.ask("TAKE 60000").split()
+        reply = self.ask("TAKE 60000")
+        assert reply.startswith("BATCH "), reply
+        _, batch, count = reply.split()
         bodies = {}
         for _ in range(int(count)):
             id, size = self.read_line().split()
