@@ -29,5 +29,6 @@
 - Lowering `--batch-size` doesn't shrink the batches of a case that's already open.
 - A history has the batches that held a case's members as work or as suspects, since they were put or last released. A member that was confirmed may also be lent as a harmless message, and those batches aren't listed.
 - A released message keeps its id, and starts with a clean record. A discarded one shows as `done`. Either way, the case's history is deleted.
+- `PUT` gets `ERR full` before 70% of the memory limit (`STET_MEMORY`) is in use, and nearer 50% if the messages are tiny. The rest is kept for handing out and investigating batches.
 - The server remembers 10,000 workers, and then forgets the one that has been quiet longest.
 - A connection is closed after 5 idle minutes, unless it's waiting in `TAKE` or holds a batch. A second connection with a worker's name waits 5 seconds for the first to end.

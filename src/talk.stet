@@ -1,6 +1,7 @@
 // Handles one connection. A write gets its reply only once it's safely on disk.
 import error
 import net
+import server/config
 import server/listener { Connection }
 import server/rules
 import ./ids { CaseId }
@@ -56,14 +57,31 @@ fn end_quarantine(id: CaseId, disposal: Disposal) -> Bool {
   change_even_if_full((state, _) => settle.end_quarantine(edit state, id, disposal))
 }
 
-fn put(edit connection: Connection, sizes: [BodySize]) {
-  var bodies = List<Body>()
+// A store that's full refuses to hand out a large batch, so a PUT has to leave this much unused.
+fn spare_memory(sizes: [BodySize]) -> Int {
+  to_save_it = 2 * sizes.sum(size => Int(size))
+  to_send_batches = 8 << 20
+  to_suspect_everything = 64 * database.state().messages.places.size()
+  to_save_it + to_send_batches + to_suspect_everything
+}
+
+// Reads a whole PUT, and returns none if there's no room to keep it.
+fn read_bodies(edit connection: Connection, sizes: [BodySize]) -> List<Body>? {
+  spare = spare_memory(sizes)
+  var bodies: List<Body>? = List<Body>()
   for size in sizes {
-    bodies.push(Body { bytes: Frozen.of(connection.read_exact(size)) })
+    bytes = connection.read_exact(size)
     ending = connection.read_line(1) catch :too_long { fail BadRequest.bad }
     if not ending.is_empty() { fail BadRequest.bad }
+    if not config.has_memory_for_growth(spare) { bodies = none }
+    if edit bodies is some(kept) { kept.push(Body { bytes: Frozen.of(bytes) }) }
   }
 
+  bodies
+}
+
+fn put(edit connection: Connection, sizes: [BodySize]) {
+  bodies = read_bodies(edit connection, sizes) else return connection.send("ERR full\n")
   first = database.change(rules.no_caller(), (state, _) => state.messages.add(bodies)) catch e {
     if e.status == 507 and e.had_no_effect() { return connection.send("ERR full\n") }
     fail e
