@@ -344,6 +344,26 @@ test "a worker that goes on failing isn't a witness, and one confirmation clears
   })
 }
 
+test "a worker that never comes back from a trial holds up only the next one" {
+  with_server(() => {
+    strike_once()
+    expect take_batch("w").letters == "X"
+    close("w")
+    join("third")
+    expect process("third") == "12"
+    for _ in 0..2 {
+      for worker in ["v", "third"] { expect try_take(worker) is none }
+      expect status(4) == "OK suspect case=1 retries_used=1"
+      wait(3m)
+    }
+
+    // The case has stopped waiting for w. It goes to v, who asks first, but has already struck it.
+    expect [crash("v"), process("v")] == ["X", "12"]
+    expect [crash("third"), process("third")] == ["X", "12"]
+    expect status(4) == "OK quarantined case=1"
+  })
+}
+
 // ## Operators
 
 fn without_times(reply: Str) -> List<Text> {
