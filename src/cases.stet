@@ -170,6 +170,11 @@ pub fn Case.record(edit self, delivery: Delivery) -> Departures {
 
   claim @strikes == was.strikes or @strikes.is_empty()
 
+  // A worker that never came back from an earlier trial can't hold up the next one.
+  claim if was.stage is :trial and not @is_closed() {
+    (@awaited else delivery.batch) == delivery.batch
+  }
+
   // The delivery is added to the history, and each case keeps all of that which concerns it.
   spec is_due = was.is_well_formed() and was.calls_for(delivery.messages)
   claim if is_due and not @is_closed() {
