@@ -20,6 +20,7 @@
 - With fewer healthy workers than `--retries`, nothing is quarantined. The message stays a suspect, and is tried again after 40 seconds, then eight times as long each time, up to once a day.
 - A worker can be shown to be healthy only by confirming something. So a queue that has held nothing but poison quarantines nothing until good messages arrive, and a combination may wait for a batch of its size.
 - A case waits 5 seconds for a different worker before the one that just lost it may have it again. A worker that isn't known to be healthy gets a case only if there are no harmless messages, or nothing has been confirmed for 5 minutes.
+- After a lost trial that could be a strike, the next trial waits to hear how that worker's next batch ends. If the worker doesn't come back, the case is tried again on the same schedule of 40 seconds and up.
 - Trials that overlap in time count as one strike, since one outage could explain them all.
 - A worker rests after a lost health check, or three losses in a row. The rest doubles with each loss, up to a minute, plus the time for which it held a lost check.
 - The harmless messages are the largest batch that was finished lately. They're replaced after an hour or a lost health check, once another batch is finished. Their bodies stay on disk until then.

@@ -29,7 +29,7 @@ pub type Case {
   // The deliveries that held any of the members, oldest first.
   pub readonly history: List<Delivery>,
   pub readonly strikes: List<Strike> = [],
-  // A lost trial whose worker has yet to show whether it's healthy.
+  // The latest trial, if its worker has yet to show whether it's healthy.
   awaited: BatchId? = none,
 }
   // A retry is used only by a batch that held the members and nothing else, on a worker that had
@@ -220,9 +220,10 @@ pub fn Case.record(edit self, delivery: Delivery) -> Departures {
       }
     }
     (:whole | :trial, :confirmed) => return @close()
-    (:trial, :lost) => if delivery.confirmed_before is not none
-        and @can_bear_witness(delivery.worker, delivery.capacity) {
-      @awaited = delivery.batch
+    (:trial, :lost) => {
+      may_count = delivery.confirmed_before is not none
+        and @can_bear_witness(delivery.worker, delivery.capacity)
+      @awaited = if may_count { delivery.batch } else { none }
     }
   }
 
