@@ -8,9 +8,12 @@ with scenarios
 
 fn with_server(scenario: fn()) { with_flags([], scenario) }
 
+const usual_flags: List<Text> = [
+  "--listen", "127.0.0.1:8090", "--batch-size", "4", "--batch-timeout", "8m",
+]
+
 fn with_flags(flags: [Text], scenario: fn()) {
-  usual: List<Text> = ["--listen", "127.0.0.1:8090", "--batch-size", "4", "--batch-timeout", "8m"]
-  scenarios.run(main, settings: usual + flags, scenario)
+  scenarios.run(main, settings: usual_flags + flags, scenario)
 }
 
 // Sends text on the named connection, which stays open, and returns what arrives within a second.
@@ -327,6 +330,16 @@ test "--retries sets how many workers have to lose it" {
     expect status(4) == "OK suspect case=1 retries_used=2"
     join("third")
     expect [process("third"), crash("third"), process("third")] == ["12", "X", "12"]
+    expect status(4) == "OK quarantined case=1"
+  })
+}
+
+test "lowering --retries quarantines a message that has used that many" {
+  with_flags(["--retries", "3"], () => {
+    strike_once()
+    expect [crash("w"), process("w")] == ["X", "12"]
+    close("operator")
+    start(usual_flags + ["--retries", "2"])
     expect status(4) == "OK quarantined case=1"
   })
 }
