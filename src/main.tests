@@ -334,13 +334,22 @@ test "--retries sets how many workers have to lose it" {
   })
 }
 
-test "lowering --retries quarantines a message that has used that many" {
-  with_flags(["--retries", "3"], () => {
+test "after a restart with any --retries, a message is in quarantine just if it has used them" {
+  (used, allowance) = (each(1..=3), each(2..=4))
+  with_flags(["--retries", "4"], () => {
     strike_once()
-    expect [crash("w"), process("w")] == ["X", "12"]
+    for i in 1..used {
+      join("w{i}")
+      expect [process("w{i}"), crash("w{i}"), process("w{i}")] == ["12", "X", "12"]
+    }
+
     close("operator")
-    start(usual_flags + ["--retries", "2"])
-    expect status(4) == "OK quarantined case=1"
+    start(usual_flags + ["--retries", "{allowance}"])
+    if used < allowance {
+      expect status(4) == "OK suspect case=1 retries_used={used}"
+    } else {
+      expect status(4) == "OK quarantined case=1"
+    }
   })
 }
 
