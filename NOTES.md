@@ -27,7 +27,7 @@
 - A combination's members have each been confirmed apart, so its quarantine holds up no work. It tells the operator what crashed.
 - The search is best effort. It finds at most one combination in a group, and may miss one if a machine happens to fail meanwhile, or it has more than four members. The messages are then finished, since each was confirmed.
 - A batch that's out when the server stops, or whose end can't be saved, is taken back. That counts against nobody, and isn't in any history. So the batches "just before" and "just after" a trial are the nearest ones that weren't taken back.
-- Lowering `--batch-size` doesn't shrink the batches of a case that's already open.
+- Lowering `--batch-size` doesn't shrink the batches of a case that's already open. Lowering `--retries` quarantines, at startup, whatever has used that many.
 - A history has the batches that held a case's members as work or as suspects, since they were put or last released. A member that was confirmed may also be lent as a harmless message, and those batches aren't listed.
 - A released message keeps its id, and starts with a clean record. A discarded one shows as `done`. Either way, the case's history is deleted.
 - `PUT` gets `ERR full` before 70% of the memory limit (`STET_MEMORY`) is in use, and nearer 50% if the messages are tiny. The rest is kept for handing out and investigating batches.

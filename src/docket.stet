@@ -45,6 +45,11 @@ pub fn Docket.first_waiting(self, suits: fn(Case, Moment) -> Bool) -> CaseId? {
   none
 }
 
+pub fn Docket.with_strikes(self, at_least: Int) -> List<CaseId> {
+  @entries.all()
+    .filter_map(row => if row.value().case.strikes.size >= at_least { row.key() } else { none })
+}
+
 pub fn Docket.get(self, id: CaseId) -> Entry? { @entries.get(id) }
 
 pub fn Docket.case(self, id: CaseId) -> Case {

@@ -45,6 +45,11 @@ fn restart(policy: Policy) {
   }
 
   change_even_if_full((state, _) => state.set_policy(policy))
+
+  // The allowance may be lower than it was.
+  for id in database.state().docket.with_strikes(policy.retries) {
+    change_even_if_full((state, _) => settle.quarantine_if_decided(edit state, id))
+  }
 }
 
 fn run_listener(options: Options) {

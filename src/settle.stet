@@ -82,9 +82,10 @@ fn follow_up(edit state: State, accusation: Accusation, next: BatchId, outcome: 
   quarantine_if_decided(edit state, accusation.case)
 }
 
-fn quarantine_if_decided(edit state: State, id: CaseId) {
+pub fn quarantine_if_decided(edit state: State, id: CaseId) {
   claim adds_no_strike(old state, state)
   claim if has_true_records(old state) { has_true_records(state) }
+  claim if is_sound(old state) { is_sound(state) }
 
   entry = state.docket.get(id) else return
 
