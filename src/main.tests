@@ -1,7 +1,7 @@
 // These tests run the real main on a simulated network, disk and clock.
 import tasks
 import server/scenarios {
-  close, kill, power_loss, send_sigterm, set_disk_fault, start, wait, write_bytes,
+  close, kill, move_clock, power_loss, send_sigterm, set_disk_fault, start, wait, write_bytes,
 }
 
 with scenarios
@@ -240,6 +240,19 @@ test "a machine that loses harmless messages is rested, and another finishes its
     expect try_take("bad") is none
     expect process("good") == "abcd"
     expect process("good") == "efgh"
+  })
+}
+
+test "setting the date a year ahead during a health check doesn't rest the worker for a year" {
+  with_server(() => {
+    put("1234abcdefgh")
+    join("w")
+    expect [process("w"), crash("w"), take_batch("w").letters] == ["1234", "abcd", "1234"]
+    move_clock(24h * 365)
+    close("w")
+    wait(10m)
+    join("w")
+    expect process("w") == "abcd"
   })
 }
 
