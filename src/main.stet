@@ -76,6 +76,7 @@ fn main() {
       Roster = roster.Names.new() {
     policy = Policy {
       batch_size: options.batch_size,
+      batch_timeout: options.batch_timeout,
       investigators: options.investigators,
       retries: options.retries,
     }

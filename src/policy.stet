@@ -10,6 +10,7 @@ pub type Allowance = Int where it >= 2
 
 pub data Policy {
   batch_size: BatchSize = 100,
+  batch_timeout: Duration = 10m,
   investigators: Allotment = 1,
   retries: Allowance = 2,
 }

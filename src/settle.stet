@@ -24,7 +24,7 @@ pub fn end_batch(edit state: State, name: WorkerName, outcome: Outcome, now: Mom
   ending: ProofOnly<Ending> = proof_only(state.ledger.facts().ending(name, batch, outcome, now))
   var worker = state.workers.get(name)
   (confirmed_before, capacity) = (worker.just_confirmed(), worker.capacity)
-  worker.record(batch, outcome, now)
+  worker.record(batch, outcome, now, state.policy.batch_timeout)
   if worker.accusation.take() is some(accusation) {
     follow_up(edit state, accusation, batch.id, outcome)
   }

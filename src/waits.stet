@@ -7,6 +7,8 @@ pub fn has_passed(wait: Duration, since: Moment, now: Moment) -> Bool {
 
 // Returns `first`, multiplied by `factor` for each repeat, up to `longest`.
 pub fn backoff(first: Duration, factor: Int, repeats: Int, longest: Duration) -> Duration {
+  claim result <= longest
+
   var wait = first
   for _ in 0..repeats {
     if wait >= longest { break }

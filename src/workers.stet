@@ -10,6 +10,8 @@ const max_remembered = 10_000
 // A healthy worker can be unlucky twice, so only a longer run of losses earns a rest.
 const losses_before_rest = 3
 
+const longest_backoff = 1m
+
 // How a worker's latest batch ended.
 pub type Standing =
   | unknown
@@ -41,7 +43,10 @@ pub fn Worker.is_resting(self, now: Moment) -> Bool {
   not waits.has_passed(@rest, @last_ended, now)
 }
 
-pub fn Worker.record(edit self, batch: Batch, outcome: Outcome, now: Moment) {
+pub fn Worker.record(edit self, batch: Batch, outcome: Outcome, now: Moment, timeout: Duration) {
+  // Whatever happens to the date, no worker is left without work for longer than this.
+  claim @rest <= longest_backoff + max(timeout, 0s)
+
   is_check = batch.purpose is :check
   if not is_check { @probed_last = batch.purpose is :probe(_) }
   @last_ended = now
@@ -58,7 +63,7 @@ pub fn Worker.record(edit self, batch: Batch, outcome: Outcome, now: Moment) {
 
       // Otherwise a machine that crashes in a loop would turn the whole queue into suspects.
       if is_check or @losses_in_a_row >= losses_before_rest {
-        @rest = waits.backoff(1s, 2, @losses_in_a_row - 1, 1m)
+        @rest = waits.backoff(1s, 2, @losses_in_a_row - 1, longest_backoff)
       }
 
       // A machine that hangs has to leave the investigations as much time as it took from them.
