@@ -16,6 +16,11 @@ pub data Batch {
 
 pub fn Batch.size(self) -> Size { @harmless.size + @messages.size }
 
+// The date may have been changed meanwhile, but no batch is really out beyond its timeout.
+pub fn Batch.time_held(self, now: Moment, timeout: Duration) -> Duration {
+  max(min(now - @sent, timeout), 0s)
+}
+
 // This is all that the server ever learns from a worker.
 pub type Outcome = confirmed | lost
 

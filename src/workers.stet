@@ -67,7 +67,7 @@ pub fn Worker.record(edit self, batch: Batch, outcome: Outcome, now: Moment, tim
       }
 
       // A machine that hangs has to leave the investigations as much time as it took from them.
-      if is_check { @rest += max(now - batch.sent, 0s) }
+      if is_check { @rest += batch.time_held(now, timeout) }
     }
   }
 }
