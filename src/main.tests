@@ -243,6 +243,22 @@ test "a machine that loses harmless messages is rested, and another finishes its
   })
 }
 
+test "machines that hang can't take turns at keeping a case from a healthy worker" {
+  with_server(() => {
+    put("1234abcd")
+    for worker in ["good", "h1", "h2"] { join(worker) }
+    expect process("good") == "1234"
+    expect [crash("h1"), crash("h1"), crash("h2")] == ["abcd", "1234", "1234"]
+    wait(5s)
+    expect take_batch("h1").letters == "1234"
+    wait(4m)
+    close("h1")
+
+    expect try_take("h2") is none
+    expect process("good") == "abcd"
+  })
+}
+
 test "setting the date a year ahead during a health check doesn't rest the worker for a year" {
   with_server(() => {
     put("1234abcdefgh")
