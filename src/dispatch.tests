@@ -15,13 +15,25 @@ type Nature =
 
 // The first `harmless` of its messages are padding. A worker can't see how many that is, so the
 // number is the server's, and `take_job` checks that they really are harmless.
-data Job { batch: BatchId, messages: List<Int>, harmless: Size, is_investigation: Bool }
+data Job {
+  batch: BatchId,
+  sent: Moment,
+  messages: List<Int>,
+  harmless: Size,
+  is_investigation: Bool,
+}
 
 fn Job.held(self) -> List<Int> { @messages[@harmless..] }
 
 data EndedJob { job: Job, worker: WorkerName, outcome: Outcome, ended: Moment }
 
-data Machine { name: WorkerName, nature: Nature, job: Job? = none, log: List<EndedJob> = [] }
+data Machine {
+  name: WorkerName,
+  nature: Nature,
+  pace: Duration = 0s,  // It holds each batch for at least this long.
+  job: Job? = none,
+  log: List<EndedJob> = [],
+}
 
 type Fleet {
   state: State,
@@ -29,6 +41,7 @@ type Fleet {
   machines: List<Machine>,
   poisons: List<List<Int>>,  // A batch that holds all of any one of these is lost.
   now: Moment = Moment.epoch() + 24h,
+  has_restarts: Bool = true,
   added: Int = 0,
   fresh: Set<Int> = Set(),  // The messages that haven't been in any batch that ended.
   confirmed: Set<Int> = Set(),
@@ -75,6 +88,7 @@ fn Fleet.take_job(edit self, at: Size) {
   harmless = @state.batch_of(@machines[at].name)?.harmless.size else panic("it has a batch")
   job = Job {
     batch: shipment.id,
+    sent: @now,
     messages,
     harmless,
     is_investigation: not messages.any(id => @fresh.has(id)),
@@ -150,11 +164,11 @@ fn Fleet.run(edit self, seconds: Int) {
     @now += 1s
     at = @rng.below(@machines.size)
     match @machines[at].job {
-      some(job) => @end_job(at, job)
+      some(job) => if @now - job.sent >= @machines[at].pace { @end_job(at, job) }
       none => @take_job(at)
     }
 
-    if @rng.below(200) == 0 { @restart_server() }
+    if @has_restarts and @rng.below(200) == 0 { @restart_server() }
   }
 
   @check_findings()
@@ -400,4 +414,29 @@ test "the queue recovers when a harmless message turns into poison" (seed: Seed)
   fleet.put(8)
   fleet.run_until_settled()
   expect fleet.quarantined() == [[20]]
+}
+
+test "however many machines are known to hang, poison is found within a few timeouts" (
+  seed: Seed,
+  scale: Few,
+  investigators: Few,
+  is_busy: Bool,
+) {
+  natures = List.filled(3, Nature.sound) + List.filled(2 * scale, Nature.dead)
+  var fleet = Fleet(seed, Policy { batch_size: 8, investigators }, natures, [])
+  fleet.run_until(80, it => it.machines.all(machine => machine.log.size >= 2))
+  fleet.run_until_settled()
+
+  // From now on the dead machines hang. A restart would let them off.
+  timeout = fleet.state.policy.batch_timeout
+  for edit machine in fleet.machines[3..] { machine.pace = timeout }
+  fleet.has_restarts = false
+  fleet.poisons = [[fleet.added + 8]]
+  fleet.put(8)
+  for _ in 0..8 {
+    fleet.run(timeout.seconds() / 2)
+    if is_busy { fleet.put(8) }
+  }
+
+  expect fleet.quarantined() == fleet.poisons
 }
