@@ -23,6 +23,7 @@
 - After a lost trial that could be a strike, the next trial waits to hear how that worker's next batch ends. If the worker doesn't come back, the case is tried again on the same schedule of 40 seconds and up.
 - Trials that overlap in time count as one strike, since one outage could explain them all.
 - A worker rests after a lost health check, or three losses in a row. The rest doubles with each loss, up to a minute, plus the time for which it held a lost check, up to `--batch-timeout`.
+- A worker is *failing* if it has just lost a health check, or two batches in a row. When one loses a check or a case's batch, no failing worker gets another for as long as that one was held. So machines that are known to hang take only about half of the allotment's time, though it takes a timeout or two to find out about each.
 - The harmless messages are the largest batch that was finished lately. They're replaced after an hour or a lost health check, once another batch is finished. Their bodies stay on disk until then.
 - A combination's members have each been confirmed apart, so its quarantine holds up no work. It tells the operator what crashed.
 - The search is best effort. It finds at most one combination in a group, and may miss one if a machine happens to fail meanwhile, or it has more than four members. The messages are then finished, since each was confirmed.

@@ -24,14 +24,16 @@ pub fn choose(state: State, name: WorkerName, now: Moment) -> Purpose? {
   }
 
   worker = state.workers.get(name)
-  can_check = state.has_free_slot() and state.messages.has_harmless()
+  is_barred = worker.is_failing() and state.workers.bars_failing(now)
+  may_investigate = state.has_free_slot() and not is_barred
+  can_check = may_investigate and state.messages.has_harmless()
   if can_check and worker.standing is :lost_work { return :check }
   if worker.is_resting(now) { return none }
 
   // A worker takes turns at the two kinds of work, so that neither starves in a small fleet.
   has_ready = state.messages.has_ready()
   if has_ready and worker.probed_last { return :ordinary }
-  if state.has_free_slot() and case_for(state, name, worker, now) is some(id) { return :probe(id) }
+  if may_investigate and case_for(state, name, worker, now) is some(id) { return :probe(id) }
   if has_ready { return :ordinary }
 
   // With nothing else to do, a worker can show that it's fit for the cases.

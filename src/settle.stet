@@ -25,6 +25,10 @@ pub fn end_batch(edit state: State, name: WorkerName, outcome: Outcome, now: Mom
   var worker = state.workers.get(name)
   (confirmed_before, capacity) = (worker.just_confirmed(), worker.capacity)
   worker.record(batch, outcome, now, state.policy.batch_timeout)
+  if worker.is_failing() and batch.purpose is not :ordinary {
+    state.workers.bar_failing(batch.time_held(now, state.policy.batch_timeout), now)
+  }
+
   if worker.accusation.take() is some(accusation) {
     follow_up(edit state, accusation, batch.id, outcome)
   }

@@ -39,6 +39,9 @@ pub fn Worker.just_confirmed(self) -> BatchId? {
 
 pub fn Worker.is_healthy(self) -> Bool { @just_confirmed() is not none }
 
+// One lost batch may be bad luck, but a second, or a lost check, points to the machine.
+pub fn Worker.is_failing(self) -> Bool { @standing is :lost_check or @losses_in_a_row >= 2 }
+
 pub fn Worker.is_resting(self, now: Moment) -> Bool {
   not waits.has_passed(@rest, @last_ended, now)
 }
@@ -82,6 +85,9 @@ pub type Workers {
   pub readonly last_confirmed: Moment = Moment.epoch(),  // When any of them last confirmed a batch.
   pub readonly by_name: store.Table<WorkerName, Worker, store.InMemory, WorkerIndexes> =
     store.Table(),
+  // For `bar_length` after `barred_since`, no failing worker gets a probe or a check.
+  barred_since: Moment = Moment.epoch(),
+  bar_length: Duration = 0s,
 }
 
 pub Workers is store.Tables
@@ -89,6 +95,18 @@ pub Workers is store.Tables
 pub fn Workers.new() -> Workers { Workers {} }
 
 pub fn Workers.get(self, name: WorkerName) -> Worker { @by_name.get(name) else Worker {} }
+
+pub fn Workers.bars_failing(self, now: Moment) -> Bool {
+  not waits.has_passed(@bar_length, @barred_since, now)
+}
+
+// Machines that hang could take turns at filling the allotment. So all of them have to leave it to
+// the others, for as long as any one has just held it.
+pub fn Workers.bar_failing(edit self, held: Duration, now: Moment) {
+  if @bars_failing(now) and now + held <= @barred_since + @bar_length { return }
+  @barred_since = now
+  @bar_length = held
+}
 
 pub fn Workers.put(edit self, name: WorkerName, take worker: Worker) {
   claim every each: WorkerName {
