@@ -124,6 +124,17 @@ test "a search that an accidental loss led astray starts over, and finds the pai
   expect findings.accused() == [pair]
 }
 
+test "a message that gets by three times doesn't put its companion on trial" {
+  var count = 0
+  findings = investigate(2, batch => {
+    if not batch.has(MessageId(0)) { return false }
+    count += 1
+    count is not 2 | 4 | 6
+  })
+
+  expect findings.accused().all(accused => accused == ids([0]))
+}
+
 // `investigate` checks that every message is accounted for, and is finished only once confirmed.
 test "whatever the outcomes are, no message goes missing" (size: u8, crashes: List<Bool>) {
   var outcomes = crashes
