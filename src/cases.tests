@@ -135,6 +135,22 @@ test "a message that gets by three times doesn't put its companion on trial" {
   expect findings.accused().all(accused => accused == ids([0]))
 }
 
+test "a message that gets by up to four times, whenever that is, puts no companion on trial" {
+  poison = MessageId(each(0..4))
+  for mask in 0..(1 << 12) {
+    lucky = List.filled_by(12, i => i + 1).filter(turn => ((mask >> (turn - 1)) & 1) == 1)
+    if lucky.size > 4 { continue }
+    var count = 0
+    findings = investigate(4, batch => {
+      if not batch.has(poison) { return false }
+      count += 1
+      not lucky.has(count)
+    })
+
+    expect findings.accused().filter(accused => accused != [poison]) == []
+  }
+}
+
 // `investigate` checks that every message is accounted for, and is finished only once confirmed.
 test "whatever the outcomes are, no message goes missing" (size: u8, crashes: List<Bool>) {
   var outcomes = crashes
