@@ -50,7 +50,7 @@ A list is `OK count` and then that many lines. `WORKERS` and `QUARANTINED` give 
 ## How it finds them
 1. A lost batch becomes a *case*, and is tried whole, on another healthy worker if there is one. The worker that lost it gets a *health check*, a batch of messages that were confirmed before. One that fails that is rested.
 2. If the batch is lost again, it's halved, and halved again. Each part is padded with harmless messages, so that a machine that dies on large batches can't make a small part look innocent.
-3. If both halves are confirmed, a search looks for up to four messages that crash a worker only together.
+3. If both halves are confirmed, a search looks for up to four messages that crash a worker only together. Each is left out four times, and the rest have to be confirmed every time.
 4. What's left goes on *trial*, with no companions. Only a lost trial uses a retry, and only if the worker confirmed its batches just before and after. One confirmed trial clears it.
 
 In src/, `dispatch` chooses each worker's next batch, and `settle` acts on how it ended. `cases`, `combinations` and `verdicts` are the investigation, and `state` has what's saved and the rules for changing it. `talk` and `worker_session` serve connections. `ledger`, `audit`, `bookkeeping`, `histories` and `witnesses` are only for the proofs.

@@ -89,11 +89,11 @@ test "exactly a combination's members go on trial, wherever they are in a small 
   }
 }
 
-test "a pair in a thousand is found in about thirty batches, beside a poison message" {
+test "a pair in a thousand is found in about 35 batches, beside a poison message" {
   pair = ids([17, 400])
   findings = investigate(1_000, batch => pair.all(id => batch.has(id)))
   expect findings.accused() == [pair]
-  expect findings.batch_count <= 30
+  expect findings.batch_count <= 36
 
   both = investigate(1_000, batch => pair.all(id => batch.has(id)) or batch.has(MessageId(900)))
   expect both.accused() == [pair, ids([900])]

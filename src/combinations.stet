@@ -12,6 +12,10 @@ pub const max_size = 4
 // One accidental loss leads a search astray, so it may start over.
 const max_attempts = 3
 
+// A message that only usually crashes may get by alone, and that would make a companion look
+// guilty.
+const leave_out_rounds = 4
+
 // What the next batch is.
 pub type Step =
   // The whole group, to see whether the crash repeats.
@@ -21,7 +25,8 @@ pub type Step =
   | bisect(safe: Size, fatal: Size)
   // Only `found`. Any members that it lacks are among the group's first `candidates`.
   | found_alone(candidates: Size)
-  // All of `found` but one, to show that each of them is needed.
+  // All of `found` but one, to show that each of them is needed. `index` counts through every
+  // round.
   | leave_out(index: Size)
 
 // `found` is in the group's order, in case the crash depends on that.
@@ -36,7 +41,10 @@ pub fn Search.next_batch(self, group: [MessageId]) -> List<MessageId> {
     :repeat => group
     :bisect(safe, fatal) => group[..midpoint(safe, fatal)] + @found
     :found_alone(_) => @found
-    :leave_out(index) => @found[..index] + @found[index + 1..]
+    :leave_out(index) => {
+      at = index % @found.size
+      @found[..at] + @found[at + 1..]
+    }
   }
 }
 
@@ -68,7 +76,7 @@ pub fn Search.after(self, outcome: Outcome, group: [MessageId]) -> Progress {
       :searching(Search { ..self, step: :leave_out(0), found: lost })
     }
     (:leave_out(index), :confirmed) => {
-      if index + 1 == @found.size { return :found(@found) }
+      if index + 1 == leave_out_rounds * @found.size { return :found(@found) }
       :searching(Search { ..self, step: :leave_out(index + 1) })
     }
   }
