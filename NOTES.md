@@ -2,8 +2,12 @@
 
 ## Open questions
 - **What makes a worker "otherwise healthy"?** We take it to mean that it confirmed the batch just before the failure, and the one just after, and has at some time confirmed a batch as large as the one that it lost. So a worker has to come back under the same name after a crash.
+- **Should a worker have to confirm new work to count as healthy?** Today a health check will do, and it holds only messages that were confirmed before. Workers that skip those, or need no disk for them, pass it during an outage, and then every new message is quarantined, each in a case of its own. Asking for new work would prevent that, but a queue with no other traffic would then quarantine nothing.
+- **How much bad luck must an innocent message survive?** Two machines that each happen to lose its trial, between two confirmed batches, do quarantine it. A higher `--retries` makes that rarer. And a message that crashes only sometimes takes a companion with it if it gets by alone four times running. More rounds would make that rarer, but slow the search and miss more combinations.
 - **May a confirmed message be delivered again?** We assume so, since mixing in harmless messages and finding a combination both need it. Workers have to be idempotent.
 - **What happens when a retry allowance runs out?** We take that to be the quarantine. There's no other way for the server to give up on a message.
+- **Must the queue drain while the disk is full?** Today only small changes are saved then, so with a large `--batch-size`, `TAKE` gets `ERR down` until someone frees space. The alternative is to send smaller batches, against rule 4.
+- **Should a worker's new connection replace its old one?** Today it gets `ERR busy`. So a machine that dies without closing its connection can't come back until that is noticed or times out. But if it replaced the old one, two workers given one name would keep losing each other's batches.
 - **Who may connect?** The spec names no sign-in, so there is none. Anyone who can reach the port can read, add and discard messages.
 
 ## Rules that must always hold
@@ -26,7 +30,7 @@
 - A worker is *failing* if it has just lost a health check, or two batches in a row. When one loses a check or a case's batch, no failing worker gets another for as long as that one was held. So machines that are known to hang take only about half of the allotment's time, though it takes a timeout or two to find out about each.
 - The harmless messages are the largest batch that was finished lately. They're replaced after an hour or a lost health check, once another batch is finished. Their bodies stay on disk until then.
 - A combination's members have each been confirmed apart, so its quarantine holds up no work. It tells the operator what crashed.
-- The search is best effort. It finds at most one combination in a group, and may miss one if a machine happens to fail meanwhile, or it has more than four members. The messages are then finished, since each was confirmed.
+- The search is best effort. It finds at most one combination in a group, and may miss one if a machine happens to fail meanwhile, other poison gets the group divided, or it has more than four members. The messages are then finished, since each was confirmed.
 - A batch that's out when the server stops, or whose end can't be saved, is taken back. That counts against nobody, and isn't in any history. So the batches "just before" and "just after" a trial are the nearest ones that weren't taken back.
 - Lowering `--batch-size` doesn't shrink the batches of a case that's already open. Lowering `--retries` quarantines, at startup, whatever has used that many.
 - A history has the batches that held a case's members as work or as suspects, since they were put or last released. A member that was confirmed may also be lent as a harmless message, and those batches aren't listed.

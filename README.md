@@ -26,7 +26,7 @@ timeout 1 cat <&3                # 3 is quarantined, and 4 is done
 | `--investigators N` | 1 | How many workers investigations may occupy at once. Health checks count. |
 | `--retries N` | 2 | The retry allowance: how many different healthy workers a message has to crash, by itself, to be quarantined. At least 2. |
 
-There's no sign-in, so listen only on a network that you trust. **Workers have to be idempotent,** since an investigation sends messages that were already confirmed, and a worker has to **keep its name** when it restarts.
+There's no sign-in, so listen only on a network that you trust. **Workers have to be idempotent,** since an investigation sends messages that were already confirmed, and a worker has to **keep its name** when it restarts. It also has to **really process a repeated message**. If it just skips those, it passes every health check, and an outage can put good messages in quarantine.
 
 ## Protocol
 Requests and replies are lines. A body is any bytes, and is followed by a newline that its size doesn't count. A write is on disk before its reply.
@@ -45,7 +45,7 @@ Requests and replies are lines. A body is any bytes, and is followed by a newlin
 | `HISTORY case` | A list of `batch=B ended=TIME worker=W kind=ordinary\|probe\|trial outcome=confirmed\|lost size=N harmless=N held=id,…`. A trial that used a retry also has `strike=B,B`, the batches that its worker confirmed before and after it. |
 | `RELEASE case`, `DISCARD case` | `OK`. The quarantined messages go back in the queue, or are deleted. |
 
-A list is `OK count` and then that many lines. `WORKERS` and `QUARANTINED` give up to 100, so pass the last name or case to get more. `ERR missing` is for an unknown id, and `ERR full` for a lack of memory or disk. `ERR bad`, `ERR too_large`, `ERR busy` and `ERR down` close the connection. After `ERR down`, a write may or may not have been saved.
+A list is `OK count` and then that many lines. `WORKERS` and `QUARANTINED` give up to 100, so pass the last name or case to get more. `ERR missing` is for an unknown id, and `ERR full` for a lack of memory or disk. `ERR bad`, `ERR too_large`, `ERR busy` and `ERR down` close the connection, and so may `ERR full`. After `ERR down`, a write may or may not have been saved.
 
 ## How it finds them
 1. A lost batch becomes a *case*, and is tried whole, on another healthy worker if there is one. The worker that lost it gets a *health check*, a batch of messages that were confirmed before. One that fails that is rested.
@@ -64,7 +64,7 @@ The rules are in NOTES.md. These parts of them are **proved**, for every change 
 - **Rule 6.** A case's history has the ordinary batch that was lost, and every later batch that held a member as a suspect and wasn't taken back. Each entry has the true worker, time, outcome, sizes and members.
 - A batch counts as confirmed only when the line that its worker answered with was its `ACK`. A message counts as discarded only when a `DISCARD` of its case was requested.
 
-**Where the proofs stop.** They compare the saved records with a ledger of how each batch and quarantine ended, which exists only in the proofs. They assume that the store library works, so that a restart finds what was saved, and that the data folder began empty and only this server has changed it. They're about requests that finish: one that panics saves nothing. They don't show that anything ever happens, such as a quarantine.
+**Where the proofs stop.** They compare the saved records with a ledger of how each batch and quarantine ended, which exists only in the proofs. They assume that the store library works, so that a restart finds what was saved, and that the data folder began empty and only this server has changed it. They're about requests that finish: one that panics or runs out of memory saves nothing. They don't show that anything ever happens, such as a quarantine, or that what's quarantined is really at fault. NOTES.md's open questions say when it may not be.
 
 These are also **checked on every write**: that a quarantine has its verdict, the allotment, what an ordinary batch takes, what padding holds, and that a message's body stays as it was. That no investigation is under way when the allotment is set is checked at startup, and that a worker has no batch already is checked when it's given one.
 
@@ -72,8 +72,9 @@ The rest is **only tested**:
 - The protocol: parsing, what counts as an `ACK`, the bytes of a batch or a reply, and that a reply waits for the disk.
 - That a waiting worker is woken, that a connection's answer is applied to the batch that it was sent, which lost connections are the worker's doing, and that abandoned batches are taken back.
 - That poison is found and innocent messages are finished, that a `--retries` above 2 is honored, and when a worker rests.
+- That a queue which has filled the memory can be drained, and that machines which hang leave time for the investigations.
 - That the harmless messages were all confirmed in one batch, the order of a history, and which of its entries are called trials.
 
-Simulated fleets with dead, flaky and undersized machines judge all six rules from the workers' side, and compare each line of `HISTORY` with what the workers were sent. Other tests run the server through races, power failures and disk faults, and the scripts in test/ run the built program.
+Simulated fleets with dead, hanging, flaky and undersized machines judge all six rules from the workers' side, and compare each line of `HISTORY` with what the workers were sent. Other tests run the server through races, power failures and disk faults, and the scripts in test/ run the built program.
 
 On a four-core machine, one producer added a million 100-byte messages in 5 seconds, using 230 MB, and one worker drained them in 16. A batch of 1,000 messages of 1 MiB went out in 2 seconds.
