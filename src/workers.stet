@@ -47,7 +47,7 @@ pub fn Worker.is_resting(self, now: Moment) -> Bool {
 }
 
 pub fn Worker.record(edit self, batch: Batch, outcome: Outcome, now: Moment, timeout: Duration) {
-  // Whatever happens to the date, no worker is left without work for longer than this.
+  // No jump in the date earns a worker a longer rest than this.
   claim @rest <= longest_backoff + max(timeout, 0s)
 
   is_check = batch.purpose is :check
