@@ -415,6 +415,39 @@ test "a worker that never comes back from a trial holds up only the next one" {
   })
 }
 
+// ## Health takes new work
+
+// Each worker asks once, and crashes if its batch has any of the `fatal` letters.
+fn take_turns(workers: [Str], fatal: Str) {
+  for worker in workers {
+    batch = try_take(worker) else continue
+    if fatal.bytes.any(letter => batch.letters.bytes.has(letter)) {
+      close(worker)
+      join(worker)
+    } else {
+      confirm(worker, batch)
+    }
+  }
+}
+
+test "good messages wait out an outage in which the workers pass every health check" {
+  with_server(() => {
+    workers = ["u", "v", "w"]
+    for worker in workers { join(worker) }
+    put("12")
+    expect process("u") == "12"
+
+    put("ab")
+    for _ in 0..30 { take_turns(workers, "ab") }
+    expect ask("QUARANTINED") == "OK 0"
+    expect [3, 4].all(id => status(id).ends_with("retries_used=0"))
+
+    wait(40s)
+    take_turns(workers, "")
+    expect [status(3), status(4)] == ["OK done", "OK done"]
+  })
+}
+
 // ## Operators
 
 fn without_times(reply: Str) -> List<Text> {
