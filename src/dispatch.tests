@@ -42,6 +42,8 @@ type Fleet {
   poisons: List<List<Int>>,  // A batch that holds all of any one of these is lost.
   now: Moment = Moment.epoch() + 24h,
   has_restarts: Bool = true,
+  has_outage: Bool = false,  // If so, any message that wasn't confirmed before crashes any machine.
+  outages: Int = 0,
   added: Int = 0,
   fresh: Set<Int> = Set(),  // The messages that haven't been in any batch that ended.
   confirmed: Set<Int> = Set(),
@@ -125,7 +127,8 @@ fn Fleet.end_job(edit self, at: Size, job: Job) {
     :flaky => @rng.below(4) == 0
   }
 
-  outcome: Outcome = if is_poisoned or breaks_down { :lost } else { :confirmed }
+  meets_outage = @has_outage and not @confirmed.has_all(Set.of(job.messages))
+  outcome: Outcome = if is_poisoned or breaks_down or meets_outage { :lost } else { :confirmed }
   if outcome is :confirmed { @confirmed.extend(job.held()) }
   for id in job.held() {
     @fresh.swap_remove(id)
@@ -271,15 +274,15 @@ fn Fleet.check_findings(self) {
     expect @check_history(id, members).size == @state.docket.case(id).strikes.size
   }
 
-  // Rule 2. Only a flaky machine can lose an innocent message alone and then look healthy.
-  flaky_count = @machines.count(machine => machine.nature is :flaky)
+  // Rule 2. To lose an innocent message alone and then look healthy, a machine has to be flaky, or
+  // else an outage has to end just then.
+  excuses = @machines.count(machine => machine.nature is :flaky) + @outages
   for id in 1..=@added {
     is_innocent = not @poisons.any(poison => poison.has(id))
     match @state.messages.places.get(MessageId(id)) {
       none => expect @confirmed.has(id) or @discarded.has(id)  // Rule 5.
-      some(:suspect(case)) if is_innocent =>
-        expect @state.docket.case(case).strikes.size <= flaky_count
-      some(:quarantined(_)) if is_innocent => expect flaky_count >= @state.policy.retries
+      some(:suspect(case)) if is_innocent => expect @state.docket.case(case).strikes.size <= excuses
+      some(:quarantined(_)) if is_innocent => expect excuses >= @state.policy.retries
       else => {}
     }
   }
@@ -404,6 +407,32 @@ test "while every machine is dead, nothing is quarantined, and afterward all is 
   for edit machine in fleet.machines { machine.nature = :sound }
   fleet.run_until_settled()
   expect fleet.confirmed.size == 26
+}
+
+type OutageSeconds = Int where 1 <= it <= 1_500
+
+// `check_findings` lets an innocent message use one retry at most.
+test "whenever an outage begins and however long it lasts, every good message is finished" (
+  seed: Seed,
+  length: OutageSeconds,
+  scale: Few,
+  investigators: Few,
+) {
+  natures = List.filled(2 * scale, Nature.sound)
+  var fleet = Fleet(seed, Policy { batch_size: 4, investigators }, natures, [])
+  for edit machine in fleet.machines { machine.pace = 1s * fleet.rng.below(3).pow(6) }
+  fleet.put(24)
+  fleet.run(fleet.rng.below(100))
+
+  fleet.has_outage = true
+  fleet.outages += 1
+  fleet.put(6)
+  fleet.run(length)
+  expect fleet.quarantined() == [] and fleet.state.docket.with_strikes(1) == []
+
+  fleet.has_outage = false
+  fleet.run_until_settled(traffic: 1)
+  expect fleet.confirmed.size == fleet.added
 }
 
 test "the queue recovers when a harmless message turns into poison" (seed: Seed) {

@@ -39,7 +39,8 @@ pub proof fn strikes_are_witnessed(state: State, id: CaseId) {
 }
 
 // One worker ended three batches in a row. It confirmed the first and the last, and lost the one
-// between, which held these messages and no others. It had once confirmed a batch that large.
+// between, which held these messages and no others. It had once confirmed a batch that large, and
+// the last was an ordinary one.
 spec fn is_witnessed(strike: Strike, members: [MessageId], endings: Endings) -> Bool {
   endings.get(strike.lost) is some(trial)
     and trial.worker == strike.worker
@@ -52,6 +53,7 @@ spec fn is_witnessed(strike: Strike, members: [MessageId], endings: Endings) -> 
     and previous.capacity >= members.size
     and endings.get(strike.confirmed_after) is some(next)
     and next.worker == strike.worker
+    and next.batch.purpose is :ordinary
     and next.outcome is :confirmed
     and next.previous?.batch == strike.lost
 }
@@ -67,6 +69,7 @@ pub spec fn are_true(state: State) -> Bool {
   were_followed_up = every id: CaseId, strike: Strike {
     if has_strike(state, id, strike) {
       facts.endings.get(strike.confirmed_after) is some(next)
+        and next.batch.purpose is :ordinary
         and next.outcome is :confirmed
         and next.previous?.batch == strike.lost
     }
