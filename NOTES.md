@@ -1,8 +1,7 @@
 # Notes
 
 ## Open questions
-- **What makes a worker "otherwise healthy"?** We take it to mean that it confirmed the batch just before the failure, and the one just after, and has at some time confirmed a batch as large as the one that it lost. So a worker has to come back under the same name after a crash.
-- **Should a worker have to confirm new work to count as healthy?** Today a health check will do, and it holds only messages that were confirmed before. Workers that skip those, or need no disk for them, pass it during an outage, and then every new message is quarantined, each in a case of its own. Asking for new work would prevent that, but a queue with no other traffic would then quarantine nothing.
+- **What makes a worker "otherwise healthy"?** We take it to mean that it confirmed the batch just before the failure, had at some time confirmed one as large, and then met rule 7. So a worker has to come back under the same name after a crash.
 - **How much bad luck must an innocent message survive?** Two machines that each happen to lose its trial, between two confirmed batches, do quarantine it. A higher `--retries` makes that rarer. And a message that crashes only sometimes takes a companion with it if it gets by alone four times running. More rounds would make that rarer, but slow the search and miss more combinations.
 - **May a confirmed message be delivered again?** We assume so, since mixing in harmless messages and finding a combination both need it. Workers have to be idempotent.
 - **What happens when a retry allowance runs out?** We take that to be the quarantine. There's no other way for the server to give up on a message.
@@ -17,6 +16,7 @@
 4. Healthy work keeps flowing at full size, and never shares a batch with a suspect.
 5. A message that was accepted is never lost. It stays until a worker confirms it or an operator discards it, even through a power failure.
 6. Every quarantine comes with the deliveries that point to it.
+7. Without `--trust-checks`, no retry is used unless the worker that lost the trial went on to confirm an ordinary batch, with no loss in between.
 
 ## Other rules
 - Ordinary batches take the oldest ready messages, and never wait to fill up. A suspect never goes back into one.
@@ -24,7 +24,7 @@
 - With fewer healthy workers than `--retries`, nothing is quarantined. The message stays a suspect, and is tried again after 40 seconds, then eight times as long each time, up to once a day.
 - A worker can be shown to be healthy only by confirming something. So a queue that has held nothing but poison quarantines nothing until good messages arrive, and a combination may wait for a batch of its size.
 - A case waits 5 seconds for a different worker before the one that just lost it may have it again. A worker that isn't known to be healthy gets a case only if there are no harmless messages, or nothing has been confirmed for 5 minutes.
-- After a lost trial that could be a strike, the next trial waits to hear how that worker's next batch ends. If the worker doesn't come back, the case is tried again on the same schedule of 40 seconds and up.
+- After a lost trial that could be a strike, the next trial waits until that worker backs it up or cancels it. If it does neither, the case is tried again on the same schedule of 40 seconds and up.
 - Trials that overlap in time count as one strike, since one outage could explain them all.
 - A worker rests after a lost health check, or three losses in a row. The rest doubles with each loss, up to a minute, plus the time for which it held a lost check, up to `--batch-timeout`.
 - A worker is *failing* if it has just lost a health check, or two batches in a row. When one loses a check or a case's batch, no failing worker gets another for as long as that one was held. So machines that are known to hang take only about half of the allotment's time, though it takes a timeout or two to find out about each.

@@ -25,6 +25,7 @@ timeout 1 cat <&3                # 3 is quarantined, and 4 is done
 | `--batch-timeout TIME` | `10m` | How long a worker may take before its batch counts as lost. |
 | `--investigators N` | 1 | How many workers investigations may occupy at once. Health checks count. |
 | `--retries N` | 2 | The retry allowance: how many different healthy workers a message has to crash, by itself, to be quarantined. At least 2. |
+| `--trust-checks` | off | For workers that really process repeated messages. Any batch that one confirms after a trial then shows its health, so a quiet queue still quarantines. It lasts for that run. |
 
 There's no sign-in, so listen only on a network that you trust. **Workers have to be idempotent,** since an investigation sends messages that were already confirmed, and a worker has to **keep its name** when it restarts. It also has to **really process a repeated message**. If it just skips those, it passes every health check, and an outage can put good messages in quarantine.
 

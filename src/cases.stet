@@ -14,7 +14,7 @@ pub type Stage =
   | search(Search)  // Both halves were confirmed, so a combination may be at fault.
   | trial           // There's nothing left to divide.
 
-// One used retry: a worker confirmed a batch, lost the trial, and confirmed its next batch.
+// One used retry: a worker confirmed a batch, lost the trial, and then backed that up.
 pub data Strike {
   worker: WorkerName,
   confirmed_before: BatchId,
@@ -299,7 +299,7 @@ fn Case.can_bear_witness(self, worker: WorkerName, capacity: Size) -> Bool {
   capacity >= @members.size and not @strikes.any(strike => strike.worker == worker)
 }
 
-// Takes in how the worker that lost `trial` did with its next batch.
+// Takes in the batch with which the worker that lost `trial` backed that up, or canceled it.
 pub fn Case.follow_up(edit self, trial: BatchId, next: BatchId, outcome: Outcome) {
   claim @members == old @members and @stage == old @stage and @history == old @history
 

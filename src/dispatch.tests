@@ -196,6 +196,11 @@ fn Fleet.run_until_settled(edit self, traffic: Size = 0) {
   )
 }
 
+// The least traffic that gets poison quarantined.
+fn Fleet.needed_traffic(self) -> Size {
+  if @state.policy.trust_checks { 0 } else { 1 }
+}
+
 fn Fleet.is_all_work_done(self) -> Bool {
   quarantined = @quarantined()
   List.filled_by(@added, i => i + 1).all(id => @confirmed.has(id) or quarantined.has([id]))
@@ -207,10 +212,14 @@ fn Fleet.quarantined(self) -> List<List<Int>> {
 
 // Returns a line like "9 strike=6,10" for each batch of just this group that it lost while it was
 // otherwise healthy, as NOTES.md defines that.
-fn Machine.losses_while_healthy(self, group: List<Int>) -> List<Text> {
+fn Machine.losses_while_healthy(self, group: List<Int>, trust_checks: Bool) -> List<Text> {
   List.filled_by(max(@log.size - 2, 0), i => i + 1).filter_map(i => {
     if @log[i].outcome is :confirmed or @log[i].job.messages != group { return none }
-    (previous, next) = (@log[i - 1], @log[i + 1])
+    previous = @log[i - 1]
+    next = try @log[i + 1..].first_where(it => {
+      it.outcome is :lost or not it.job.is_investigation or trust_checks
+    })
+
     if previous.outcome is :lost or next.outcome is :lost { return none }
     if not @log[..i].any(it => it.outcome is :confirmed and it.job.messages.size >= group.size) {
       return none
@@ -243,7 +252,8 @@ fn Fleet.check_history(self, case: CaseId, members: List<Int>) -> Set<WorkerName
 
     if strike is some(neighbors) {
       machine = @machines.first_where(it => it.name == worker) else panic("it's in the fleet")
-      expect machine.losses_while_healthy(members).has("{job.batch} strike={neighbors}")
+      expect machine.losses_while_healthy(members, @state.policy.trust_checks)
+        .has("{job.batch} strike={neighbors}")
       expect witnesses.add(worker)
     }
   }
@@ -254,7 +264,9 @@ fn Fleet.check_history(self, case: CaseId, members: List<Int>) -> Set<WorkerName
 fn Fleet.check_findings(self) {
   // Rule 1.
   for group in @quarantined() {
-    witnesses = @machines.count(machine => not machine.losses_while_healthy(group).is_empty())
+    witnesses = @machines.count(
+      machine => not machine.losses_while_healthy(group, @state.policy.trust_checks).is_empty()
+    )
     expect witnesses >= @state.policy.retries
   }
 
@@ -300,9 +312,10 @@ test "in any fleet with enough sound machines, the rules hold and all poison is 
   investigators: Few,
   batch_scale: Few,
   is_strict: Bool,
+  trust_checks: Bool,
 ) {
   retries = if is_strict { 3 } else { 2 }
-  policy = Policy { batch_size: batch_scale.pow(3), investigators, retries }
+  policy = Policy { batch_size: batch_scale.pow(3), investigators, retries, trust_checks }
   poisons = groups.first_items(8).map(group => Set.of(group.map(id => Int(id))).keys().sorted())
   find_all_poison(seed, policy, List.filled(retries, Nature.sound) + others.first_items(4), poisons)
 }
@@ -312,10 +325,11 @@ test "the rules hold throughout, while an operator releases and discards what's 
   seed: Seed,
   others: List<Nature>,
   investigators: Few,
+  trust_checks: Bool,
 ) {
   natures = List.filled(2, Nature.sound) + others.first_items(2)
   poisons: List<List<Int>> = [[1, 3], [6], [9, 10, 12]]
-  var fleet = Fleet(seed, Policy { batch_size: 4, investigators }, natures, poisons)
+  var fleet = Fleet(seed, Policy { batch_size: 4, investigators, trust_checks }, natures, poisons)
   fleet.put(4)
   for second in 1..=2_000 {
     if fleet.quarantines_ended == 4 { break }
@@ -332,7 +346,12 @@ test "the rules hold throughout, while an operator releases and discards what's 
 
 // Here message 22 once became the only harmless one, and then went into quarantine.
 test "quarantining one pair leaves harmless messages for the trial of another" {
-  var fleet = Fleet(1, Policy { batch_size: 8 }, [:sound, :sound, :dead], [[2, 4], [21, 22]])
+  var fleet = Fleet(
+    1,
+    Policy { batch_size: 8, trust_checks: true },
+    [:sound, :sound, :dead],
+    [[2, 4], [21, 22]],
+  )
   fleet.put_sixty()
   fleet.run_until_settled()
   expect fleet.quarantined() == [[2, 4], [21, 22]]
@@ -340,7 +359,7 @@ test "quarantining one pair leaves harmless messages for the trial of another" {
 
 // Here two small machines once struck messages 1, 2, 4 and 7, just for being four.
 test "machines that can't handle a few messages don't make a combination of them" {
-  policy = Policy { batch_size: 8, investigators: 3, retries: 3 }
+  policy = Policy { batch_size: 8, investigators: 3, retries: 3, trust_checks: each(true, false) }
   natures = List.filled(3, Nature.sound) + List.filled(4, Nature.small)
   find_all_poison(5_000_000, policy, natures, [[16], [20], [2, 8]])
 }
@@ -355,7 +374,7 @@ fn Fleet.put_sixty(edit self) {
 fn find_all_poison(seed: Seed, policy: Policy, natures: [Nature], poisons: List<List<Int>>) {
   var fleet = Fleet(seed, policy, natures, poisons)
   fleet.put_sixty()
-  fleet.run_until(0, it => it.is_all_work_done())
+  fleet.run_until(fleet.needed_traffic(), it => it.is_all_work_done())
   expect poisons.all(poison => poison.size > 1 or fleet.quarantined().has(poison))
 
   // A combination's trial may need new work, on which the workers can show their capacity.
@@ -368,27 +387,29 @@ test "a pair is found though one machine is dead" (seed: Seed) { find_pair_besid
 test "a dead machine doesn't mislead a case" { find_pair_beside_dead(961_902_265) }
 
 fn find_pair_beside_dead(seed: Seed) {
-  var fleet = Fleet(seed, Policy { batch_size: 32 }, [:sound, :dead, :sound], [[40, 60]])
+  policy = Policy { batch_size: 32, trust_checks: each(true, false) }
+  var fleet = Fleet(seed, policy, [:sound, :dead, :sound], [[40, 60]])
   fleet.put(32)
   fleet.run_until_settled()
   fleet.put(64)
-  fleet.run_until_settled()
+  fleet.run_until_settled(fleet.needed_traffic())
   expect fleet.quarantined() == [[40, 60]]
 }
 
 test "a pair that's all the queue has held is quarantined once other pairs succeed" (seed: Seed) {
-  var fleet = Fleet(seed, Policy {}, [:sound, :sound], [[1, 2]])
+  var fleet = Fleet(seed, Policy { trust_checks: each(true, false) }, [:sound, :sound], [[1, 2]])
   fleet.put(2)
   fleet.run(1_000)
   expect fleet.is_all_work_done() and fleet.quarantined().is_empty()
 
   fleet.put(2)
-  fleet.run_until_settled()
+  fleet.run_until_settled(fleet.needed_traffic())
   expect fleet.quarantined() == [[1, 2]]
 }
 
 test "one worker finishes all the innocent messages, and quarantines nothing" (seed: Seed) {
-  var fleet = Fleet(seed, Policy { batch_size: 32 }, [:sound], [[1], [20]])
+  var fleet =
+    Fleet(seed, Policy { batch_size: 32, trust_checks: each(true, false) }, [:sound], [[1], [20]])
   fleet.put(64)
   fleet.run(1_500)
   expect fleet.confirmed.size == 62
@@ -397,8 +418,9 @@ test "one worker finishes all the innocent messages, and quarantines nothing" (s
 
 test "while every machine is dead, nothing is quarantined, and afterward all is finished" (
   seed: Seed,
+  trust_checks: Bool,
 ) {
-  var fleet = Fleet(seed, Policy { batch_size: 4 }, [:sound, :sound, :sound], [])
+  var fleet = Fleet(seed, Policy { batch_size: 4, trust_checks }, [:sound, :sound, :sound], [])
   fleet.put(20)
   fleet.run_until_settled()
   for edit machine in fleet.machines { machine.nature = :dead }
@@ -436,12 +458,13 @@ test "whenever an outage begins and however long it lasts, every good message is
 }
 
 test "the queue recovers when a harmless message turns into poison" (seed: Seed) {
-  var fleet = Fleet(seed, Policy { batch_size: 16 }, [:sound, :sound], [])
+  var fleet =
+    Fleet(seed, Policy { batch_size: 16, trust_checks: each(true, false) }, [:sound, :sound], [])
   fleet.put(16)
   fleet.run_until_settled()
   fleet.poisons = [[1], [20]]
   fleet.put(8)
-  fleet.run_until_settled()
+  fleet.run_until_settled(fleet.needed_traffic())
   expect fleet.quarantined() == [[20]]
 }
 
@@ -452,7 +475,7 @@ test "however many machines are known to hang, poison is found within a few time
   is_busy: Bool,
 ) {
   natures = List.filled(3, Nature.sound) + List.filled(2 * scale, Nature.dead)
-  var fleet = Fleet(seed, Policy { batch_size: 8, investigators }, natures, [])
+  var fleet = Fleet(seed, Policy { batch_size: 8, investigators, trust_checks: true }, natures, [])
   fleet.run_until(80, it => it.machines.all(machine => machine.log.size >= 2))
   fleet.run_until_settled()
 

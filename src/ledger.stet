@@ -7,8 +7,10 @@ import ./batches { Batch, Outcome }
 import ./ids { BatchId, MessageId, WorkerName }
 import ./verdicts { Disposal }
 
-// The last batch that a worker ended, and the size of the largest that it had confirmed by then.
-pub spec data Track { batch: BatchId, outcome: Outcome, capacity: Int } where capacity >= 0
+// The last batch that a worker ended, the size of the largest that it had confirmed by then, and
+// the last that it had lost.
+pub spec data Track { batch: BatchId, outcome: Outcome, capacity: Int, last_lost: BatchId? }
+  where capacity >= 0
 
 // A batch that was taken back has no ending.
 pub spec data Ending {
@@ -17,6 +19,7 @@ pub spec data Ending {
   outcome: Outcome,
   time: Moment,
   previous: Track?,
+  were_checks_trusted: Bool,
 }
 
 pub type Endings = SpecMap<BatchId, Ending>
@@ -29,24 +32,15 @@ pub spec data Facts {
   discarded: List<MessageId> = [],
 }
 
-pub spec fn Facts.ending(
-  self,
-  worker: WorkerName,
-  batch: Batch,
-  outcome: Outcome,
-  time: Moment,
-) -> Ending {
-  Ending { batch, worker, outcome, time, previous: @tracks.get(worker) }
-}
-
 pub spec fn Facts.after_batch(self, ending: Ending) -> Facts {
   Ending { batch, worker, outcome, previous, .. } = ending
   confirmed_size = if outcome is :confirmed { batch.harmless.size + batch.messages.size } else { 0 }
   capacity = max(previous?.capacity else 0, confirmed_size)
+  last_lost = if outcome is :lost { some(batch.id) } else { previous?.last_lost }
   Facts {
     ..self,
     endings: @endings.with_entry(batch.id, ending),
-    tracks: @tracks.with_entry(worker, Track { batch: batch.id, outcome, capacity }),
+    tracks: @tracks.with_entry(worker, Track { batch: batch.id, outcome, capacity, last_lost }),
     confirmed: if outcome is :confirmed { @confirmed + batch.messages } else { @confirmed },
   }
 }

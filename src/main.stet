@@ -24,6 +24,7 @@ data Options is cli.Cli {
   batch_timeout: Duration = 10m,  // how long a worker may take before its batch counts as lost
   investigators: Allotment = 1,   // how many workers investigations may occupy at once
   retries: Allowance = 2,         // how many healthy workers a message may crash alone
+  trust_checks: Bool = false,     // the workers really process repeated messages
 } where batch_timeout > 0s, "--batch-timeout has to be above zero"
 
 // The proofs trust the ledger, so each kind of news has just one way into it.
@@ -79,6 +80,7 @@ fn main() {
       batch_timeout: options.batch_timeout,
       investigators: options.investigators,
       retries: options.retries,
+      trust_checks: options.trust_checks,
     }
 
     restart(policy)

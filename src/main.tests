@@ -314,8 +314,17 @@ test "--investigators sets how many cases may be out at once" {
 
 // ## Quarantine
 
+fn with_trusted_checks(scenario: fn()) { with_flags(["--trust-checks"], scenario) }
+
 // Leaves message 4 with one strike against it, from v, and both workers healthy.
 fn strike_once() {
+  accuse()
+  expect process("v") == "12"
+  expect [status(3), status(4)] == ["OK done", "OK suspect case=1 retries_used=1"]
+}
+
+// Leaves v just back from losing the first trial of message 4, and w healthy.
+fn accuse() {
   for worker in ["v", "w"] { join(worker) }
   put("12")
   expect process("w") == "12"
@@ -329,8 +338,6 @@ fn strike_once() {
   expect crash("v") == "X"
   expect status(4) == "OK suspect case=1 retries_used=0"
   expect try_take("w") is none  // The next trial waits to hear whether v is healthy.
-  expect process("v") == "12"
-  expect [status(3), status(4)] == ["OK done", "OK suspect case=1 retries_used=1"]
 }
 
 fn quarantine_one() {
@@ -343,7 +350,7 @@ fn quarantine_one() {
 }
 
 test "a message is quarantined once two workers have lost it alone and come back healthy" {
-  with_server(() => {
+  with_trusted_checks(() => {
     quarantine_one()
     wait(1h, jumps: 5)
     join("new")
@@ -352,7 +359,7 @@ test "a message is quarantined once two workers have lost it alone and come back
 }
 
 test "--retries sets how many workers have to lose it" {
-  with_flags(["--retries", "3"], () => {
+  with_flags(["--trust-checks", "--retries", "3"], () => {
     strike_once()
     expect crash("w") == "X"
     expect process("w") == "12"
@@ -365,7 +372,7 @@ test "--retries sets how many workers have to lose it" {
 
 test "after a restart with any --retries, a message is in quarantine just if it has used them" {
   (used, allowance) = (each(1..=3), each(2..=4))
-  with_flags(["--retries", "4"], () => {
+  with_flags(["--trust-checks", "--retries", "4"], () => {
     strike_once()
     for i in 1..used {
       join("w{i}")
@@ -373,7 +380,7 @@ test "after a restart with any --retries, a message is in quarantine just if it 
     }
 
     close("operator")
-    start(usual_flags + ["--retries", "{allowance}"])
+    start(usual_flags + ["--trust-checks", "--retries", "{allowance}"])
     if used < allowance {
       expect status(4) == "OK suspect case=1 retries_used={used}"
     } else {
@@ -383,7 +390,7 @@ test "after a restart with any --retries, a message is in quarantine just if it 
 }
 
 test "a worker that goes on failing isn't a witness, and one confirmation clears the message" {
-  with_server(() => {
+  with_trusted_checks(() => {
     strike_once()
     expect crash("w") == "X"
     expect crash("w") == "12"
@@ -396,7 +403,7 @@ test "a worker that goes on failing isn't a witness, and one confirmation clears
 }
 
 test "a worker that never comes back from a trial holds up only the next one" {
-  with_server(() => {
+  with_trusted_checks(() => {
     strike_once()
     expect take_batch("w").letters == "X"
     close("w")
@@ -448,6 +455,90 @@ test "good messages wait out an outage in which the workers pass every health ch
   })
 }
 
+fn retries_used() -> Int? {
+  status(4).strip_prefix("OK suspect case=1 retries_used=")?.to_int()
+}
+
+fn do_new_work(worker: Str) {
+  put("n")
+  expect process(worker) == "n"
+}
+
+fn restart_with(flags: [Text]) {
+  power_loss()
+  for connection in ["producer", "operator", "v", "w"] { close(connection) }
+  start(usual_flags + flags)
+  for worker in ["v", "w"] { join(worker) }
+}
+
+test "a lost trial uses a retry once its own worker has confirmed an ordinary batch" {
+  with_server(() => {
+    accuse()
+    expect process("v") == "12"
+    do_new_work("w")
+    expect retries_used() == 0
+    do_new_work("v")
+    expect retries_used() == 1
+
+    expect [crash("w"), process("w")] == ["X", "12"]
+    expect retries_used() == 1
+    do_new_work("w")
+    expect status(4) == "OK quarantined case=1"
+    expect without_times(ask("HISTORY 1"))[4..] == [
+      "batch=9 worker=v kind=trial outcome=lost size=1 harmless=0 held=4 strike=6,12",
+      "batch=13 worker=w kind=trial outcome=lost size=1 harmless=0 held=4 strike=11,15",
+    ]
+  })
+}
+
+test "neither a restart nor another case's batch makes a lost trial count, or cancels it" {
+  with_server(() => {
+    accuse()
+    expect process("v") == "12"
+    if each(true, false) {
+      restart_with([])
+    } else {
+      put("b")
+      expect [crash("w"), process("v")] == ["b", "b"]
+    }
+
+    expect retries_used() == 0
+    do_new_work("v")
+    expect retries_used() == 1
+  })
+}
+
+test "a trial never counts if its worker loses any batch before it confirms new work" {
+  with_server(() => {
+    accuse()
+    if each(true, false) {
+      expect crash("v") == "12"
+      wait(5s)
+    } else {
+      put("b")
+      expect [process("v"), crash("v")] == ["12", "b"]
+    }
+
+    expect process("v") == "12"
+    put("c")
+    while not ask("STATS").starts_with("OK ready=0") { take_turns(["v"], "X") }
+    expect without_times(ask("HISTORY 1"))[4]
+      == "batch=9 worker=v kind=trial outcome=lost size=1 harmless=0 held=4"
+  })
+}
+
+test "--trust-checks lasts for one run, and the retries that were used in it stand" {
+  with_trusted_checks(() => {
+    strike_once()
+    restart_with([])
+    do_new_work("v")
+    expect [crash("w"), process("w")] == ["X", "12"]
+    expect retries_used() == 1
+    do_new_work("w")
+    expect status(4) == "OK quarantined case=1"
+  })
+}
+
 // ## Operators
 
 fn without_times(reply: Str) -> List<Text> {
@@ -455,7 +546,7 @@ fn without_times(reply: Str) -> List<Text> {
 }
 
 test "a quarantine comes with the deliveries that point to it" {
-  with_server(() => {
+  with_trusted_checks(() => {
     quarantine_one()
     expect ask("QUARANTINED") == "OK 1\ncase=1 messages=4"
     expect ask("QUARANTINED 1") == "OK 0"
@@ -473,7 +564,7 @@ test "a quarantine comes with the deliveries that point to it" {
 }
 
 test "the operator sees what's where, and which workers are in doubt" {
-  with_server(() => {
+  with_trusted_checks(() => {
     strike_once()
     put("bcdef")
     expect crash("w") == "bcde"
@@ -487,7 +578,7 @@ test "the operator sees what's where, and which workers are in doubt" {
 }
 
 test "of two operators who end a quarantine at once, only one does" {
-  with_server(() => {
+  with_trusted_checks(() => {
     quarantine_one()
     replies = simulate(only: [], () => {
       tasks.map(["RELEASE", "DISCARD"], command => send(command, "{command} 1\n"))
@@ -501,7 +592,7 @@ test "of two operators who end a quarantine at once, only one does" {
 }
 
 test "a released message is delivered again, and a discarded one is gone" {
-  with_server(() => {
+  with_trusted_checks(() => {
     quarantine_one()
     is_released = each(true, false)
     expect ask(if is_released { "RELEASE 1" } else { "DISCARD 1" }) == "OK"
@@ -524,7 +615,7 @@ test "a batch that's out when the server stops goes back to the queue" {
 }
 
 test "a restart keeps the evidence, and a trial that it cuts off is no strike" {
-  with_server(() => {
+  with_trusted_checks(() => {
     strike_once()
     expect take_batch("w").letters == "X"
     if each(true, false) { send_sigterm() } else { power_loss() }
@@ -542,7 +633,7 @@ test "a restart keeps the evidence, and a trial that it cuts off is no strike" {
 }
 
 test "if the batch after a lost trial is taken back, the one after that decides the strike" {
-  with_server(() => {
+  with_trusted_checks(() => {
     strike_once()
     expect crash("w") == "X"
     expect take_batch("w").letters == "12"
@@ -621,7 +712,7 @@ test "whatever fails, messages that a worker took and never confirmed are delive
 }
 
 test "whatever fails while it's released, a message is either still in quarantine or ready" {
-  with_server(() => {
+  with_trusted_checks(() => {
     quarantine_one()
     history = ask("HISTORY 1")
     was_released = simulate(() => ask("RELEASE 1") == "OK")

@@ -1,4 +1,5 @@
 // What the operator chooses at startup.
+import ./batches { Purpose }
 
 pub type BatchSize = Int where 1 <= it <= 1_000
 
@@ -13,4 +14,9 @@ pub data Policy {
   batch_timeout: Duration = 10m,
   investigators: Allotment = 1,
   retries: Allowance = 2,
+  trust_checks: Bool = false,
 }
+
+// Whether confirming such a batch backs up a trial that the worker lost. Only an ordinary batch is
+// sure to be new work, and a worker may skip the rest.
+pub fn Policy.trusts(self, purpose: Purpose) -> Bool { purpose is :ordinary or @trust_checks }

@@ -15,13 +15,16 @@ import ./workers { Accusation }
 pub fn end_batch(edit state: State, name: WorkerName, outcome: Outcome, now: Moment) {
   spec facts = (old state).ledger.facts()
   claim (old state).batch_out(name) is some(out)
-    and identical(state.ledger.facts(), facts.after_batch(facts.ending(name, out, outcome, now)))
+    and identical(
+      state.ledger.facts(),
+      facts.after_batch((old state).ending(name, out, outcome, now)),
+    )
   claim state.messages.rewrites_no_body((old state).messages)
   claim if is_sound(old state) { has_true_records(state) }
   claim if is_sound(old state) { witnesses.are_true(state) }
 
   batch = state.batch_of(name) else panic("only a worker that has a batch can end one")
-  ending: ProofOnly<Ending> = proof_only(state.ledger.facts().ending(name, batch, outcome, now))
+  ending: ProofOnly<Ending> = proof_only(state.ending(name, batch, outcome, now))
   var worker = state.workers.get(name)
   (confirmed_before, capacity) = (worker.just_confirmed(), worker.capacity)
   worker.record(batch, outcome, now, state.policy.batch_timeout)
@@ -29,7 +32,8 @@ pub fn end_batch(edit state: State, name: WorkerName, outcome: Outcome, now: Mom
     state.workers.bar_failing(batch.time_held(now, state.policy.batch_timeout), now)
   }
 
-  if worker.accusation.take() is some(accusation) {
+  is_telling = outcome is :lost or state.policy.trusts(batch.purpose)
+  if is_telling and worker.accusation.take() is some(accusation) {
     follow_up(edit state, accusation, batch.id, outcome)
   }
 

@@ -3,10 +3,10 @@ import server/rules
 import server/saved_state
 import server/store
 import ./audit { is_sound }
-import ./batches { Batch }
+import ./batches { Batch, Outcome }
 import ./docket { Docket }
 import ./ids { CaseId, WorkerName }
-import ./ledger { Ledger }
+import ./ledger { Ending, Ledger }
 import ./messages { Messages }
 import ./policy { Policy }
 import ./verdicts { Verdict }
@@ -103,6 +103,24 @@ pub fn State.busy_workers(self) -> List<WorkerName> {
 
 pub spec fn State.batch_out(self, name: WorkerName) -> Batch? {
   @ordinary.row(name) else @investigating.row(name)
+}
+
+// What the ledger would say of a batch that ended now.
+pub spec fn State.ending(
+  self,
+  worker: WorkerName,
+  batch: Batch,
+  outcome: Outcome,
+  time: Moment,
+) -> Ending {
+  Ending {
+    batch,
+    worker,
+    outcome,
+    time,
+    previous: @ledger.facts().tracks.get(worker),
+    were_checks_trusted: @policy.trust_checks,
+  }
 }
 
 pub fn State.batch_of(self, name: WorkerName) -> Batch? {

@@ -38,9 +38,8 @@ pub proof fn strikes_are_witnessed(state: State, id: CaseId) {
   }
 }
 
-// One worker ended three batches in a row. It confirmed the first and the last, and lost the one
-// between, which held these messages and no others. It had once confirmed a batch that large, and
-// the last was an ordinary one.
+// One worker confirmed a batch and lost its next, which held these messages and no others. It had
+// once confirmed a batch that large, and it went on to back the loss up.
 spec fn is_witnessed(strike: Strike, members: [MessageId], endings: Endings) -> Bool {
   endings.get(strike.lost) is some(trial)
     and trial.worker == strike.worker
@@ -51,11 +50,17 @@ spec fn is_witnessed(strike: Strike, members: [MessageId], endings: Endings) -> 
     and previous.batch == strike.confirmed_before
     and previous.outcome is :confirmed
     and previous.capacity >= members.size
-    and endings.get(strike.confirmed_after) is some(next)
-    and next.worker == strike.worker
-    and next.batch.purpose is :ordinary
-    and next.outcome is :confirmed
-    and next.previous?.batch == strike.lost
+    and endings.get(strike.confirmed_after)?.worker == strike.worker
+    and is_backed_up(strike, endings)
+}
+
+// Rule 7: with no other loss since the trial, the worker confirmed an ordinary batch. Under
+// --trust-checks, any batch will do.
+spec fn is_backed_up(strike: Strike, endings: Endings) -> Bool {
+  endings.get(strike.confirmed_after) is some(after)
+    and after.outcome is :confirmed
+    and (after.batch.purpose is :ordinary or after.were_checks_trusted)
+    and after.previous?.last_lost == strike.lost
 }
 
 // ## What every change keeps true
@@ -67,12 +72,7 @@ pub spec fn are_true(state: State) -> Bool {
   }
 
   were_followed_up = every id: CaseId, strike: Strike {
-    if has_strike(state, id, strike) {
-      facts.endings.get(strike.confirmed_after) is some(next)
-        and next.batch.purpose is :ordinary
-        and next.outcome is :confirmed
-        and next.previous?.batch == strike.lost
-    }
+    if has_strike(state, id, strike) { is_backed_up(strike, facts.endings) }
   }
 
   facts.links_each_worker() and workers_match and were_followed_up
@@ -85,7 +85,7 @@ pub spec fn matches_track(worker: Worker, name: WorkerName, facts: Facts) -> Boo
     and (if worker.standing is :confirmed(batch) {
       track.batch == batch and track.outcome is :confirmed
     })
-    and if worker.accusation is some(accusation) { track.batch == accusation.trial }
+    and if worker.accusation is some(accusation) { track.last_lost == accusation.trial }
 }
 
 pub spec fn has_strike(state: State, id: CaseId, strike: Strike) -> Bool {

@@ -19,7 +19,8 @@ pub type Standing =
   | lost_work   // That may be the fault of the messages.
   | lost_check  // The messages were harmless, so it's the machine's.
 
-// A trial that a worker lost, which its next batch will either back up or cancel.
+// A trial that a worker lost. Its next loss cancels this, unless it first backs it up by confirming
+// a batch that the policy trusts.
 pub data Accusation { case: CaseId, trial: BatchId }
 
 pub data Worker {
