@@ -20,6 +20,13 @@ pub data Strike {
   confirmed_before: BatchId,
   lost: BatchId,
   confirmed_after: BatchId,
+  // The newest batch that had been sent when `confirmed_after` ended. Old data doesn't have it.
+  last_sent: BatchId? = none,
+}
+
+// Whether the retry had been used by the time that this batch was sent.
+fn Strike.precedes(self, batch: BatchId) -> Bool {
+  @confirmed_after < batch and (@last_sent else @confirmed_after) < batch
 }
 
 pub type Case {
@@ -51,7 +58,7 @@ pub type Case {
   claim every later in 0..@strikes.size {
     every earlier in 0..later {
       @strikes[earlier].worker != @strikes[later].worker
-        and @strikes[earlier].confirmed_after < @strikes[later].lost
+        and @strikes[earlier].precedes(@strikes[later].lost)
     }
   }
   claim @stage is :trial or @strikes.is_empty()
@@ -220,11 +227,7 @@ pub fn Case.record(edit self, delivery: Delivery) -> Departures {
       }
     }
     (:whole | :trial, :confirmed) => return @close()
-    (:trial, :lost) => {
-      may_count = delivery.confirmed_before is not none
-        and @can_bear_witness(delivery.worker, delivery.capacity)
-      @awaited = if may_count { delivery.batch } else { none }
-    }
+    (:trial, :lost) => @awaited = if @may_count(delivery) { delivery.batch } else { none }
   }
 
   Departures {}
@@ -299,8 +302,26 @@ fn Case.can_bear_witness(self, worker: WorkerName, capacity: Size) -> Bool {
   capacity >= @members.size and not @strikes.any(strike => strike.worker == worker)
 }
 
+// Whether a trial would be a strike, if its worker backed it up now.
+fn Case.may_count(self, trial: Delivery) -> Bool {
+  was_lost_alone =
+    trial.outcome is :lost and trial.messages == @members and trial.size == @members.size
+
+  // One outage can take down many healthy workers, so trials that overlap count only once.
+  was_lost_alone
+    and @strikes.all(strike => strike.precedes(trial.batch))
+    and trial.confirmed_before is not none
+    and @can_bear_witness(trial.worker, trial.capacity)
+}
+
 // Takes in the batch with which the worker that lost `trial` backed that up, or canceled it.
-pub fn Case.follow_up(edit self, trial: BatchId, next: BatchId, outcome: Outcome) {
+pub fn Case.follow_up(
+  edit self,
+  trial: BatchId,
+  next: BatchId,
+  outcome: Outcome,
+  last_sent: BatchId,
+) {
   claim @members == old @members and @stage == old @stage and @history == old @history
 
   // A worker that fails again never adds a strike.
@@ -309,24 +330,22 @@ pub fn Case.follow_up(edit self, trial: BatchId, next: BatchId, outcome: Outcome
       and @strikes.last() is some(strike)
       and @strikes == old @strikes + [strike]
       and strike.lost == trial
-      and strike.confirmed_after == next)
+      and strike.confirmed_after == next
+      and strike.last_sent == last_sent)
 
   if @awaited == trial { @awaited = none }
   if outcome is :lost or @stage is not :trial { return }
 
   delivery = @history.first_where(delivery => delivery.batch == trial) else return
   confirmed_before = delivery.confirmed_before else return
-  was_lost_alone =
-    delivery.outcome is :lost and delivery.messages == @members and delivery.size == @members.size
+  if not @may_count(delivery) { return }
 
-  // One outage can take down many healthy workers, so trials that overlap count only once.
-  overlaps = @strikes.any(strike => strike.confirmed_after >= trial)
-  if not was_lost_alone or overlaps { return }
-  if not @can_bear_witness(delivery.worker, delivery.capacity) { return }
+  @awaited = none  // Any other trial that has been sent overlaps this one.
   @strikes.push(Strike {
     worker: delivery.worker,
     confirmed_before,
     lost: trial,
     confirmed_after: next,
+    last_sent,
   })
 }

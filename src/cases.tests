@@ -178,7 +178,7 @@ test "a lost trial is a strike only if the worker confirmed the batches before a
   case.lose_trial(10, "v", was_healthy)
   expect case.can_learn_from("w", 1) == not was_healthy
 
-  case.follow_up(BatchId(10), BatchId(11), next)
+  case.follow_up(BatchId(10), BatchId(11), next, BatchId(11))
   expect case.strikes.size == if was_healthy and next is :confirmed { 1 } else { 0 }
   expect case.can_learn_from("w", 1)
 }
@@ -188,7 +188,7 @@ test "a worker that has only ever confirmed single messages is no witness agains
   expect case.can_learn_from("v", 2) and not case.can_learn_from("v", 1)
 
   case.lose_trial(10, "v")
-  case.follow_up(BatchId(10), BatchId(11), :confirmed)
+  case.follow_up(BatchId(10), BatchId(11), :confirmed, BatchId(11))
   expect case.strikes.is_empty()
 }
 
@@ -196,7 +196,7 @@ test "a worker gives one strike at most" {
   var case = on_trial()
   for batch in [10, 20] {
     case.lose_trial(batch, "v")
-    case.follow_up(BatchId(batch), BatchId(batch + 1), :confirmed)
+    case.follow_up(BatchId(batch), BatchId(batch + 1), :confirmed, BatchId(batch + 1))
   }
 
   expect case.strikes.size == 1
@@ -207,8 +207,8 @@ test "two trials that were lost in one outage are one strike" {
   var case = on_trial()
   case.lose_trial(10, "v")
   case.lose_trial(20, "w")
-  case.follow_up(BatchId(20), BatchId(21), :confirmed)
-  case.follow_up(BatchId(10), BatchId(22), :confirmed)
+  case.follow_up(BatchId(20), BatchId(21), :confirmed, BatchId(21))
+  case.follow_up(BatchId(10), BatchId(22), :confirmed, BatchId(22))
   expect case.strikes.map(strike => strike.worker) == ["w"]
 }
 

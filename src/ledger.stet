@@ -18,6 +18,7 @@ pub spec data Ending {
   worker: WorkerName,
   outcome: Outcome,
   time: Moment,
+  last_sent: BatchId,  // The newest batch that had been sent to any worker.
   previous: Track?,
   were_checks_trusted: Bool,
 }

@@ -527,6 +527,30 @@ test "a trial never counts if its worker loses any batch before it confirms new 
   })
 }
 
+test "a trial doesn't count if it was sent before the last strike's new work was confirmed" {
+  with_server(() => {
+    accuse()
+    expect process("v") == "12"
+    put("b")
+    slow = take_batch("v")
+    wait(40s)
+    expect take_batch("w").letters == "X"
+    is_lost_first = each(true, false)
+    if not is_lost_first { confirm("v", slow) }
+    close("w")
+    join("w")
+    if is_lost_first { confirm("v", slow) }
+
+    expect process("w") == "12"
+    do_new_work("w")
+    expect retries_used() == 1
+
+    expect [crash("w"), process("w")] == ["X", "12"]
+    do_new_work("w")
+    expect status(4) == "OK quarantined case=1"
+  })
+}
+
 test "--trust-checks lasts for one run, and the retries that were used in it stand" {
   with_trusted_checks(() => {
     strike_once()

@@ -78,14 +78,17 @@ fn kind_of(state: State, purpose: Purpose) -> Kind {
 fn follow_up(edit state: State, accusation: Accusation, next: BatchId, outcome: Outcome) {
   claim every id: CaseId, strike: Strike {
     if has_strike(state, id, strike) and not has_strike(old state, id, strike) {
-      outcome is :confirmed and strike.lost == accusation.trial and strike.confirmed_after == next
+      outcome is :confirmed
+        and strike.lost == accusation.trial
+        and strike.confirmed_after == next
+        and strike.last_sent == BatchId(state.last_batch)
     }
   }
 
   claim if has_true_records(old state) { has_true_records(state) }
 
   var entry = state.docket.get(accusation.case) else return  // It was decided without this worker.
-  entry.case.follow_up(accusation.trial, next, outcome)
+  entry.case.follow_up(accusation.trial, next, outcome, BatchId(state.last_batch))
   state.docket.put(accusation.case, entry)
   quarantine_if_decided(edit state, accusation.case)
 }

@@ -5,7 +5,7 @@ import server/store
 import ./audit { is_sound }
 import ./batches { Batch, Outcome }
 import ./docket { Docket }
-import ./ids { CaseId, WorkerName }
+import ./ids { BatchId, CaseId, WorkerName }
 import ./ledger { Ending, Ledger }
 import ./messages { Messages }
 import ./policy { Policy }
@@ -118,6 +118,7 @@ pub spec fn State.ending(
     worker,
     outcome,
     time,
+    last_sent: BatchId(@last_batch),
     previous: @ledger.facts().tracks.get(worker),
     were_checks_trusted: @policy.trust_checks,
   }

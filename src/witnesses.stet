@@ -61,6 +61,7 @@ spec fn is_backed_up(strike: Strike, endings: Endings) -> Bool {
     and after.outcome is :confirmed
     and (after.batch.purpose is :ordinary or after.were_checks_trusted)
     and after.previous?.last_lost == strike.lost
+    and strike.last_sent == after.last_sent
 }
 
 // ## What every change keeps true
