@@ -51,12 +51,20 @@ fn case_for(state: State, name: WorkerName, worker: Worker, now: Moment) -> Case
   state.docket.first_waiting((case, since) => {
     is_overdue = waits.has_passed(case.patience(), since, now)
     if worker.is_healthy() {
-      return is_overdue or case.can_learn_from(name, worker.capacity)
+      return is_overdue or (may_hurry(state, case) and case.can_learn_from(name, worker.capacity))
     }
 
     // A loss on this machine could mislead the case, so it's a last resort for work that's waiting.
     is_overdue and case.stage is not :search(_) and checks_have_failed(state, since, now)
   })
+}
+
+// Whether a case may go out before its patience has run out. With no new work to show a worker's
+// health, repeating a trial would only crash another.
+fn may_hurry(state: State, case: Case) -> Bool {
+  case.latest().kind is not :trial
+    or state.policy.trust_checks
+    or Int(case.latest().batch) <= state.last_batch_at_new_work
 }
 
 // Whether it's no use waiting for a health check to produce a healthy worker. Either there are no

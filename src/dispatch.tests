@@ -106,9 +106,21 @@ fn Fleet.take_job(edit self, at: Size) {
     expect messages.size == min(waiting, @state.policy.batch_size)
   }
 
+  if @state.batch_of(@machines[at].name)?.purpose is some(:probe(id)) { @check_pace(id) }
+
   // Rule 3.
   @machines[at].job = job
   expect @jobs().count(other => other.is_investigation) <= @state.policy.investigators
+}
+
+// While no ordinary batch is being confirmed, a trial is repeated only on the schedule.
+fn Fleet.check_pace(self, id: CaseId) {
+  trials = @state.docket.case(id).history.filter(delivery => delivery.kind is :trial)
+  latest = trials.last() else return
+  trial = @log.last_where(it => it.job.batch == latest.batch) else panic("it was sent")
+  new_work = @log.last_where(it => it.outcome is :confirmed and not it.job.is_investigation)
+  if @state.policy.trust_checks or (new_work is some(it) and it.ended > trial.job.sent) { return }
+  expect @now - trial.ended >= ([40s, 320s, 2_560s, 20_480s].get(trials.size - 1) else 24h)
 }
 
 fn Fleet.were_confirmed_together(self, ids: [Int]) -> Bool {
@@ -429,6 +441,18 @@ test "while every machine is dead, nothing is quarantined, and afterward all is 
   for edit machine in fleet.machines { machine.nature = :sound }
   fleet.run_until_settled()
   expect fleet.confirmed.size == 26
+}
+
+test "a quiet queue finishes the companions of any number of poisons, and uses no retry" (
+  seed: Seed,
+  scale: Few,
+) {
+  poisons = List.filled_by(scale.pow(2), i => List.filled(1, 4 * (i + 1)))
+  var fleet = Fleet(seed, Policy { batch_size: 4 }, [:sound, :sound, :sound], poisons)
+  fleet.put(4 * poisons.size)
+  fleet.run(2_000)
+  expect fleet.confirmed.size == 3 * poisons.size
+  expect fleet.state.docket.size() == poisons.size and fleet.state.docket.with_strikes(1) == []
 }
 
 type OutageSeconds = Int where 1 <= it <= 1_500

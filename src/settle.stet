@@ -167,6 +167,7 @@ fn end_ordinary(edit state: State, delivery: Delivery, ending: ProofOnly<Ending>
     :confirmed => {
       state.messages.note_confirmed(delivery.messages, delivery.ended)
       state.messages.finish(delivery.messages)
+      state.last_batch_at_new_work = state.last_batch
     }
     :lost => open_case(edit state, Case(delivery), delivery.ended)
   }

@@ -19,6 +19,8 @@ pub data State {
   verdicts: store.Table<CaseId, Verdict> = store.Table(),
   workers: Workers = Workers.new(),
   last_batch: Int = 0,
+  // What `last_batch` was when an ordinary batch was last confirmed.
+  last_batch_at_new_work: Int = 0,
   // The batches that are out. A worker has at most one, and any that isn't ordinary counts
   // against the investigations' allotment.
   ordinary: store.Table<WorkerName, Batch> = store.Table(),
