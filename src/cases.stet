@@ -314,6 +314,10 @@ fn Case.may_count(self, trial: Delivery) -> Bool {
     and @can_bear_witness(trial.worker, trial.capacity)
 }
 
+pub fn Case.could_strike(self, trial: BatchId) -> Bool {
+  @history.any(delivery => delivery.batch == trial and @may_count(delivery))
+}
+
 // Takes in the batch with which the worker that lost `trial` backed that up, or canceled it.
 pub fn Case.follow_up(
   edit self,

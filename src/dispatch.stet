@@ -42,6 +42,13 @@ pub fn choose(state: State, name: WorkerName, now: Moment) -> Purpose? {
   if can_check and not is_proven and state.docket.size() > 0 { :check } else { none }
 }
 
+// Whether the worker has lost a trial that would be a strike, if it backed that up now.
+pub fn is_witness(state: State, name: WorkerName) -> Bool {
+  state.workers.get(name).accusation is some(accusation)
+    and state.docket.get(accusation.case) is some(entry)
+    and entry.case.could_strike(accusation.trial)
+}
+
 // No batch of harmless messages is larger than one that was confirmed, in case size is what kills.
 fn check_size(state: State) -> Size {
   min(state.messages.harmless_count(), state.policy.batch_size)

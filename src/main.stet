@@ -9,6 +9,7 @@ import server/listener
 import server/saved_state
 import ./ledger { Ledger }
 import ./policy { Allotment, Allowance, BatchSize, Policy }
+import ./precedence { Precedence }
 import ./protocol
 import ./roster { Roster }
 import ./settle
@@ -74,7 +75,8 @@ fn main() {
   options = cli.read<Options>("finder")
   data: Path = options.data?.path() else "data"
   with saved_state.Store = database.open_in(data, saved_state.Options {}),
-      Roster = roster.Names.new() {
+      Roster = roster.Names.new(),
+      Precedence = precedence.Line.new() {
     policy = Policy {
       batch_size: options.batch_size,
       batch_timeout: options.batch_timeout,

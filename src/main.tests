@@ -563,6 +563,72 @@ test "--trust-checks lasts for one run, and the retries that were used in it sta
   })
 }
 
+// Sends a request, and then answers batches until the worker is left waiting in TAKE. It crashes on
+// any that has an X.
+fn work_until_idle(worker: Str, request: Str) {
+  reply = write_bytes(worker, request, 20ms).bytes().utf8_lossy()
+  batch = read_batch(reply.trim_prefix("OK\n")) else return
+  if batch.letters.contains("X") {
+    close(worker)
+    join_and_wait(worker)
+  } else {
+    work_until_idle(worker, "ACK {batch.id}\nTAKE 3600000\n")
+  }
+}
+
+fn join_and_wait(worker: Str) { work_until_idle(worker, "WORKER {worker}\nTAKE 3600000\n") }
+
+fn put_and_work(workers: [Text], letters: Str) {
+  put(letters)
+  while not ask("STATS").contains("out=0") or not ask("STATS").ends_with("investigating=0") {
+    for worker in workers { work_until_idle(worker, "") }
+  }
+}
+
+test "however many workers are waiting, each good message after the poison uses one retry" {
+  workers = List.filled_by(each(2, 8, 30), i => "w{i}")
+  with_server(() => {
+    for worker in workers { join_and_wait(worker) }
+    for letters in ["123", "X"] { put_and_work(workers, letters) }
+    for used in 0..2 {
+      expect retries_used() == used
+      put_and_work(workers, "n")
+    }
+
+    expect status(4) == "OK quarantined case=1"
+  })
+}
+
+test "new work is never kept for a witness that isn't asking for it" {
+  with_server(() => {
+    accuse()
+    expect process("v") == "12"
+    match each("paused", "gave up", "left") {
+      "gave up" => expect send("v", "TAKE 500\n") == "EMPTY\n"
+      "left" => {
+        expect send("v", "TAKE 60000\n") == ""
+        close("v")
+      }
+      else => {}
+    }
+
+    put("b")
+    expect write_bytes("w", "TAKE 0\n", 20ms).bytes().starts_with("BATCH")
+  })
+}
+
+test "a waiting witness gets the first batch, and the next goes out with it, at full size" {
+  with_server(() => {
+    accuse()
+    expect process("v") == "12"
+    for worker in each(["v", "w"], ["w", "v"]) { expect send(worker, "TAKE 60000\n") == "" }
+    put("bcdefghij")
+    for (worker, letters) in [("v", "bcde"), ("w", "fghi")] {
+      expect read_batch(write_bytes(worker, "", 1ms).bytes().utf8_lossy())?.letters == letters
+    }
+  })
+}
+
 // ## Operators
 
 fn without_times(reply: Str) -> List<Text> {

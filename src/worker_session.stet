@@ -4,6 +4,7 @@ import server/listener { Connection, EndReason }
 import ./batches { Outcome }
 import ./dispatch { Shipment }
 import ./ids { WorkerName }
+import ./precedence
 import ./protocol { BadRequest }
 import ./roster
 import ./settle
@@ -32,6 +33,7 @@ fn wait_for_batch(edit connection: Connection, name: WorkerName, patience: Durat
   deadline = Clock.monotonic() + patience
   loop {
     if listener.is_stopping() { fail EndReason.draining }
+    turn = if dispatch.is_witness(database.state(), name) { some(precedence.enter()) } else { none }
     looked_at = Clock.now()
     news = database.watch(state => dispatch.choose(state, name, looked_at) is not none)
     time_left = max(deadline - Clock.monotonic(), 0s)
@@ -39,11 +41,20 @@ fn wait_for_batch(edit connection: Connection, name: WorkerName, patience: Durat
       :peer_closed => fail EndReason.closed
       :timed_out => if Clock.monotonic() >= deadline { return none }
       :condition_met => {
+        if turn is none and not let_witnesses_go_first(name) { continue }
         shipment = change_even_if_full((state, now) => dispatch.assign(edit state, name, now))
         if shipment is not none { return shipment }
       }
     }
   }
+}
+
+// Returns false if they leave nothing for this worker. A message that's ready has woken them too,
+// so this lasts only while their batches are being saved.
+fn let_witnesses_go_first(name: WorkerName) -> Bool {
+  if not precedence.is_anyone_waiting() { return true }
+  precedence.give_way(poll_interval, () => database.state().messages.has_ready())
+  dispatch.choose(database.state(), name, Clock.now()) is not none
 }
 
 // Returns once the batch is confirmed. If it isn't, the connection ends.
