@@ -55,10 +55,12 @@ fn check_size(state: State) -> Size {
 }
 
 fn case_for(state: State, name: WorkerName, worker: Worker, now: Moment) -> CaseId? {
+  to_witness = is_witness(state, name)
   state.docket.first_waiting((case, since) => {
     is_overdue = waits.has_passed(case.patience(), since, now)
     if worker.is_healthy() {
-      return is_overdue or (may_hurry(state, case) and case.can_learn_from(name, worker.capacity))
+      return is_overdue
+        or (may_hurry(state, case, to_witness) and case.can_learn_from(name, worker.capacity))
     }
 
     // A loss on this machine could mislead the case, so it's a last resort for work that's waiting.
@@ -66,9 +68,12 @@ fn case_for(state: State, name: WorkerName, worker: Worker, now: Moment) -> Case
   })
 }
 
-// Whether a case may go out before its patience has run out. With no new work to show a worker's
-// health, repeating a trial would only crash another.
-fn may_hurry(state: State, case: Case) -> Bool {
+// Whether a case may go out before its patience has run out.
+fn may_hurry(state: State, case: Case, to_witness: Bool) -> Bool {
+  // A witness would probably lose this trial too, and so cancel its last.
+  if to_witness and case.stage is :trial { return false }
+
+  // With no new work to show a worker's health, repeating a trial would only crash another.
   case.latest().kind is not :trial
     or state.policy.trust_checks
     or Int(case.latest().batch) <= state.last_batch_at_new_work

@@ -497,9 +497,10 @@ test "however many machines are known to hang, poison is found within a few time
   scale: Few,
   investigators: Few,
   is_busy: Bool,
+  trust_checks: Bool,
 ) {
   natures = List.filled(3, Nature.sound) + List.filled(2 * scale, Nature.dead)
-  var fleet = Fleet(seed, Policy { batch_size: 8, investigators, trust_checks: true }, natures, [])
+  var fleet = Fleet(seed, Policy { batch_size: 8, investigators, trust_checks }, natures, [])
   fleet.run_until(80, it => it.machines.all(machine => machine.log.size >= 2))
   fleet.run_until_settled()
 
@@ -510,7 +511,11 @@ test "however many machines are known to hang, poison is found within a few time
   fleet.poisons = [[fleet.added + 8]]
   fleet.put(8)
   for _ in 0..8 {
-    fleet.run(timeout.seconds() / 2)
+    for _ in 0..10 {
+      fleet.put(fleet.needed_traffic())
+      fleet.run(timeout.seconds() / 20)
+    }
+
     if is_busy { fleet.put(8) }
   }
 

@@ -599,6 +599,27 @@ test "however many workers are waiting, each good message after the poison uses 
   })
 }
 
+test "with more cases than workers, a trickle wastes no good message, and few trials" {
+  workers: List<Text> = ["v", "w"]
+  with_server(() => {
+    for worker in workers { join_and_wait(worker) }
+    for letters in ["1", "XXXXXX"] { put_and_work(workers, letters) }
+    for _ in 0..30 {
+      wait(1s)
+      for worker in workers { work_until_idle(worker, "") }
+    }
+
+    before = count_trials(6)
+    for _ in 0..12 { put_and_work(workers, "n") }
+    expect ask("QUARANTINED").starts_with("OK 6")
+    expect count_trials(6) - before <= 12
+  })
+}
+
+fn count_trials(cases: Size) -> Int {
+  List.filled_by(cases, i => ask("HISTORY {i + 1}").count("kind=trial")).sum()
+}
+
 test "new work is never kept for a witness that isn't asking for it" {
   with_server(() => {
     accuse()
