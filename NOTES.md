@@ -27,6 +27,7 @@
 - After a lost trial that could be a strike, the next trial waits until that worker backs it up or cancels it. If it does neither, the case is tried again on the same schedule of 40 seconds and up.
 - Without `--trust-checks`, a trial is repeated ahead of that schedule only if some ordinary batch has been confirmed since it was sent.
 - A *witness* is a worker whose lost trial needs only an ordinary batch to be a strike. Of the workers that are waiting in `TAKE`, witnesses are served first. No message is kept for one that isn't waiting. A witness gets another trial only once that case's wait is over.
+- After a restart with `--trust-checks`, an idle witness gets one more health check, which can make its trial count.
 - A later trial counts only if it was sent after the last strike's second batch was confirmed, since one outage could explain trials that overlap.
 - A worker rests after a lost health check, or three losses in a row. The rest doubles with each loss, up to a minute, plus the time for which it held a lost check, up to `--batch-timeout`.
 - A worker is *failing* if it has just lost a health check, or two batches in a row. When one loses a check or a case's batch, no failing worker gets another for as long as that one was held. So machines that are known to hang take only about half of the allotment's time, though it takes a timeout or two to find out about each.

@@ -36,10 +36,11 @@ pub fn choose(state: State, name: WorkerName, now: Moment) -> Purpose? {
   if may_investigate and case_for(state, name, worker, now) is some(id) { return :probe(id) }
   if has_ready { return :ordinary }
 
-  // With nothing else to do, a worker can show that it's fit for the cases.
+  // With nothing else to do, a worker can show that it's fit for the cases, or back up a trial.
   could_show = min(check_size(state), combinations.max_size)
   is_proven = worker.is_healthy() and worker.capacity >= could_show
-  if can_check and not is_proven and state.docket.size() > 0 { :check } else { none }
+  needs_check = not is_proven or (state.policy.trust_checks and is_witness(state, name))
+  if can_check and needs_check and state.docket.size() > 0 { :check } else { none }
 }
 
 // Whether the worker has lost a trial that would be a strike, if it backed that up now.

@@ -551,6 +551,17 @@ test "a trial doesn't count if it was sent before the last strike's new work was
   })
 }
 
+test "a restart with --trust-checks quarantines what was waiting for new work" {
+  with_server(() => {
+    accuse()
+    expect process("v") == "12" and try_take("v") is none
+    restart_with(["--trust-checks"])
+    expect retries_used() == 0
+    expect [process("v"), crash("w"), process("w")] == ["12", "X", "12"]
+    expect status(4) == "OK quarantined case=1"
+  })
+}
+
 test "--trust-checks lasts for one run, and the retries that were used in it stand" {
   with_trusted_checks(() => {
     strike_once()
