@@ -53,7 +53,7 @@ pub spec fn Facts.after_disposal(self, ids: [MessageId], disposal: Disposal) -> 
   }
 }
 
-// A track names a batch that the same worker ended, and says how.
+// A track names batches that the same worker ended, and says how the last did.
 pub spec fn Facts.links_each_worker(self) -> Bool {
   (every name: WorkerName {
     if @tracks.get(name) is some(track) { @is_track_of(name, track) }
@@ -69,6 +69,7 @@ spec fn Facts.is_track_of(self, name: WorkerName, track: Track) -> Bool {
   @endings.get(track.batch) is some(ending)
     and ending.worker == name
     and ending.outcome == track.outcome
+    and if track.last_lost is some(lost) { @endings.get(lost)?.worker == name }
 }
 
 // The facts are a table's only row, since an unsaved table leaves the saved format alone. No code
