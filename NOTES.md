@@ -17,6 +17,7 @@
 5. A message that was accepted is never lost. It stays until a worker confirms it or an operator discards it, even through a power failure.
 6. Every quarantine comes with the deliveries that point to it.
 7. Without `--trust-checks`, no retry is used unless the worker that lost the trial went on to confirm an ordinary batch, with no loss in between.
+8. Without it, one outage, however long and however many workers it hits, never quarantines a good message that had used no retry before.
 
 ## Other rules
 - Ordinary batches take the oldest ready messages, and never wait to fill up. A suspect never goes back into one.

@@ -54,7 +54,9 @@ pub spec fn has_true_histories(state: State) -> Bool {
 pub spec fn has_fresh_batch_ids(state: State) -> Bool {
   endings = state.ledger.facts().endings
   were_issued = every id: BatchId {
-    if endings.has(id) { Int(id) <= state.last_batch }
+    if endings.get(id) is some(ending) {
+      Int(id) <= state.last_batch and Int(ending.last_sent) <= state.last_batch
+    }
   }
 
   have_not_ended = every name: WorkerName {
@@ -73,7 +75,13 @@ pub spec fn has_fresh_batch_ids(state: State) -> Bool {
     if state.ordinary.row(name) is some(batch) { is_latest(batch, endings) }
   }
 
-  were_issued and have_not_ended and differ and are_latest
+  are_sent_in_turn = every id: BatchId {
+    if endings.get(id) is some(ending) and state.batch_out(ending.worker) is some(batch) {
+      ending.last_sent < batch.id
+    }
+  }
+
+  were_issued and have_not_ended and differ and are_latest and are_sent_in_turn
 }
 
 pub proof fn new_state_is_sound() { claim is_sound(State {}) }

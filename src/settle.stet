@@ -116,6 +116,7 @@ fn open_case(edit state: State, case: Case, waiting_since: Moment) {
 // Whether both of these tell of the batch that a worker has out.
 spec fn is_ending(state: State, delivery: Delivery, ending: Ending) -> Bool {
   state.batch_out(ending.worker) == ending.batch
+    and ending.last_sent == BatchId(state.last_batch)
     and describes(delivery, ending, delivery.messages)
     and delivery.messages == ending.batch.messages
 }

@@ -1,7 +1,7 @@
 // Rule 1: each strike stands for a worker that really was otherwise healthy.
 import ./audit { is_sound }
 import ./cases { Strike }
-import ./ids { CaseId, MessageId, WorkerName }
+import ./ids { BatchId, CaseId, MessageId, WorkerName }
 import ./ledger { Endings, Facts }
 import ./state { State }
 import ./workers { Worker }
@@ -38,6 +38,43 @@ pub proof fn strikes_are_witnessed(state: State, id: CaseId) {
   }
 }
 
+// Rule 8: one outage accounts for one of a quarantine's strikes at most.
+pub proof fn outage_is_not_enough(state: State, id: CaseId, outage: Outage) {
+  spec endings = state.ledger.facts().endings
+  claim if is_sound(state)
+      and outage.stops_new_work(endings)
+      and state.verdicts.row(id)?.case is some(case) {
+    every later in 0..case.strikes.size {
+      every earlier in 0..later {
+        not (outage.touches(case.strikes[earlier].lost, endings)
+          and outage.touches(case.strikes[later].lost, endings))
+      }
+    }
+  }
+}
+
+// Any stretch of time, given by the newest batch that had been sent when it began and when it
+// ended.
+pub spec data Outage { began: BatchId, ended: BatchId }
+
+// Whether none of the batches that were both sent and confirmed within it was ordinary, or ended
+// under --trust-checks.
+spec fn Outage.stops_new_work(self, endings: Endings) -> Bool {
+  every id: BatchId {
+    if endings.get(id) is some(ending)
+        and @began < id
+        and ending.last_sent < @ended
+        and ending.outcome is :confirmed {
+      ending.batch.purpose is not :ordinary and not ending.were_checks_trusted
+    }
+  }
+}
+
+// Whether the batch was out at any time during it.
+spec fn Outage.touches(self, id: BatchId, endings: Endings) -> Bool {
+  id <= @ended and endings.get(id) is some(ending) and @began <= ending.last_sent
+}
+
 // One worker confirmed a batch and lost its next, which held these messages and no others. It had
 // once confirmed a batch that large, and it went on to back the loss up.
 spec fn is_witnessed(strike: Strike, members: [MessageId], endings: Endings) -> Bool {
@@ -62,6 +99,8 @@ spec fn is_backed_up(strike: Strike, endings: Endings) -> Bool {
     and (after.batch.purpose is :ordinary or after.were_checks_trusted)
     and after.previous?.last_lost == strike.lost
     and strike.last_sent == after.last_sent
+    and endings.get(strike.lost) is some(trial)
+    and trial.last_sent < strike.confirmed_after
 }
 
 // ## What every change keeps true
