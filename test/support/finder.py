@@ -67,7 +67,9 @@ class Client:
 
     def take(self):
         """Returns the batch's id, and its bodies by their ids."""
-        reply = self.ask("TAKE 60000")
+        return self.read_batch(self.ask("TAKE 60000"))
+
+    def read_batch(self, reply):
         assert reply.startswith("BATCH "), reply
         _, batch, count = reply.split()
         bodies = {}
