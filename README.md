@@ -13,7 +13,9 @@ demo/worker.py 7070 faulty --broken &
 exec 3<>/dev/tcp/127.0.0.1/7070  # in bash
 printf 'PUT 2 2 6 2\nhi\nho\npoison\nha\nQUARANTINED\n' >&3
 timeout 1 cat <&3                # OK 1, and an empty quarantine
-sleep 20
+for i in {1..20}; do             # a quarantine takes more good work
+  printf 'PUT 2\nok\n' >&3; read -r <&3; sleep 1
+done
 printf 'STATUS 3\nSTATUS 4\n' >&3
 timeout 1 cat <&3                # 3 is quarantined, and 4 is done
 ```
@@ -27,7 +29,13 @@ timeout 1 cat <&3                # 3 is quarantined, and 4 is done
 | `--retries N` | 2 | The retry allowance: how many different healthy workers a message has to crash, by itself, to be quarantined. At least 2. |
 | `--trust-checks` | off | For workers that really process repeated messages. Any batch that one confirms after a trial then shows its health, so a quiet queue still quarantines. It lasts for that run. |
 
-There's no sign-in, so listen only on a network that you trust. **Workers have to be idempotent,** since an investigation sends messages that were already confirmed, and a worker has to **keep its name** when it restarts. It also has to **really process a repeated message**. If it just skips those, it passes every health check, and an outage can put good messages in quarantine.
+There's no sign-in, so listen only on a network that you trust. **Workers have to be idempotent,** since an investigation sends messages that were already confirmed, and a worker has to **keep its name** when it restarts.
+
+### Limits
+- **Without `--trust-checks`, nothing is quarantined until more good work arrives.** Until then poison stays a suspect, and crashes a worker again after 40 seconds, and then ever more rarely. Good messages that an outage left as suspects are tried on that schedule too, or sooner once new work is confirmed.
+- **With it, an outage can quarantine good messages,** if the workers still pass their health checks, as they do if they skip repeated messages.
+- Flaky machines can quarantine an innocent message by bad luck. So can a service that comes back and fails again, or comes back for one worker before another. A higher `--retries` is the remedy.
+- Several large `PUT`s at once, near a small memory limit, may be cut off without `ERR full`.
 
 ## Protocol
 Requests and replies are lines. A body is any bytes, and is followed by a newline that its size doesn't count. A write is on disk before its reply.
@@ -43,7 +51,7 @@ Requests and replies are lines. A body is any bytes, and is followed by a newlin
 | `STATS` | `OK ready=N out=N suspect=N quarantined=N cases=N investigating=N` |
 | `WORKERS [after]` | A list of `worker=W health=healthy\|doubtful\|resting losses_in_a_row=N` |
 | `QUARANTINED [after]` | A list of `case=C messages=id,…` |
-| `HISTORY case` | A list of `batch=B ended=TIME worker=W kind=ordinary\|probe\|trial outcome=confirmed\|lost size=N harmless=N held=id,…`. A trial that used a retry also has `strike=B,B`, the batches that its worker confirmed before and after it. |
+| `HISTORY case` | A list of `batch=B ended=TIME worker=W kind=ordinary\|probe\|trial outcome=confirmed\|lost size=N harmless=N held=id,…`. A trial that used a retry also has `strike=B,B`, the batch that its worker confirmed just before it, and the ordinary one that it went on to confirm. With `--trust-checks`, or in older data, the second may be any batch. |
 | `RELEASE case`, `DISCARD case` | `OK`. The quarantined messages go back in the queue, or are deleted. |
 
 A list is `OK count` and then that many lines. `WORKERS` and `QUARANTINED` give up to 100, so pass the last name or case to get more. `ERR missing` is for an unknown id, and `ERR full` for a lack of memory or disk. `ERR bad`, `ERR too_large`, `ERR busy` and `ERR down` close the connection, and so may `ERR full`. After `ERR down`, a write may or may not have been saved.
@@ -52,20 +60,21 @@ A list is `OK count` and then that many lines. `WORKERS` and `QUARANTINED` give 
 1. A lost batch becomes a *case*, and is tried whole, on another healthy worker if there is one. The worker that lost it gets a *health check*, a batch of messages that were confirmed before. One that fails that is rested.
 2. If the batch is lost again, it's halved, and halved again. Each part is padded with harmless messages, so that a machine that dies on large batches can't make a small part look innocent.
 3. If both halves are confirmed, a search looks for up to four messages that crash a worker only together. Each is left out four times, and the rest have to be confirmed every time.
-4. What's left goes on *trial*, with no companions. Only a lost trial uses a retry, and only if the worker confirmed its batches just before and after. One confirmed trial clears it.
+4. What's left goes on *trial*, with no companions. Only a lost trial uses a retry, and only if the worker confirmed the batch just before, and goes on to confirm an ordinary batch without losing another. One confirmed trial clears it.
 
-In src/, `dispatch` chooses each worker's next batch, and `settle` acts on how it ended. `cases`, `combinations` and `verdicts` are the investigation, and `state` has what's saved and the rules for changing it. `talk` and `worker_session` serve connections. `ledger`, `audit`, `bookkeeping`, `histories` and `witnesses` are only for the proofs.
+In src/, `dispatch` chooses each worker's next batch, and `settle` acts on how it ended. `cases`, `combinations` and `verdicts` are the investigation, and `state` has what's saved and the rules for changing it. `talk` and `worker_session` serve connections, and `precedence` says which waiting workers go first. `ledger`, `audit`, `bookkeeping`, `histories` and `witnesses` are only for the proofs.
 
 ## What's proved, and what's tested
 The rules are in NOTES.md. These parts of them are **proved**, for every change that the server can make:
-- **Rules 1 and 2.** A retry is used only when one worker ended three batches in a row: it confirmed the first and the last, and lost the one between, which held the accused messages and nothing else. It had also confirmed a batch that large before. A quarantine needs that from two different workers.
+- **Rules 1, 2 and 7.** A retry is used only when a worker confirmed one batch and lost its next, which held the accused messages and nothing else. It had confirmed a batch that large before. Then, with no other loss, it confirmed an ordinary batch, or any batch while `--trust-checks` was on. A quarantine needs that from two different workers.
 - **Rule 3.** The batches that are out as investigations never outnumber the allotment.
 - **Rule 4.** An ordinary batch takes only messages that were ready, has no padding, and is full unless it took all that were ready. While any are ready, the dispatcher refuses only a worker that's resting. Padding and health checks hold only messages that were confirmed, and none that's in quarantine when they're handed out.
 - **Rule 5.** A message stays until a batch that held it is confirmed or it's discarded, and a released one has to be confirmed again. Until then it keeps its body, and is either ready, in just one worker's batch, a suspect in an open case that names it, or in a quarantine that names it. A case is either waiting in line or with just one worker.
 - **Rule 6.** A case's history has the ordinary batch that was lost, and every later batch that held a member as a suspect and wasn't taken back. Each entry has the true worker, time, outcome, sizes and members.
-- A batch counts as confirmed only when the line that its worker answered with was its `ACK`. A message counts as discarded only when a `DISCARD` of its case was requested.
+- **Rule 8.** Take any stretch of time without `--trust-checks` in which no ordinary batch is both sent and confirmed. At most one of a quarantine's strikes is for a trial that was out during it.
+ only when the line that its worker answered with was its `ACK`. A message counts as discarded only when a `DISCARD` of its case was requested.
 
-**Where the proofs stop.** They compare the saved records with a ledger of how each batch and quarantine ended, which exists only in the proofs. They assume that the store library works, so that a restart finds what was saved, and that the data folder began empty and only this server has changed it. They're about requests that finish: one that panics or runs out of memory saves nothing. They don't show that anything ever happens, such as a quarantine, or that what's quarantined is really at fault. NOTES.md's open questions say when it may not be.
+**Where the proofs stop.** They compare the saved records with a ledger of how each batch and quarantine ended, which exists only in the proofs. They assume that the store library works, so that a restart finds what was saved, and that the data folder began empty and only this server has changed it. Retries from before `--trust-checks` existed were used as if it were on. They're about requests that finish: one that panics or runs out of memory saves nothing. They don't show that anything ever happens, such as a quarantine, or that what's quarantined is really at fault. The limits above and NOTES.md say when it may not be.
 
 These are also **checked on every write**: that a quarantine has its verdict, the allotment, what an ordinary batch takes, what padding holds, and that a message's body stays as it was. That no investigation is under way when the allotment is set is checked at startup, and that a worker has no batch already is checked when it's given one.
 
@@ -73,9 +82,10 @@ The rest is **only tested**:
 - The protocol: parsing, what counts as an `ACK`, the bytes of a batch or a reply, and that a reply waits for the disk.
 - That a waiting worker is woken, that a connection's answer is applied to the batch that it was sent, which lost connections are the worker's doing, and that abandoned batches are taken back.
 - That poison is found and innocent messages are finished, that a `--retries` above 2 is honored, and when a worker rests.
-- That a queue which has filled the memory can be drained, and that machines which hang leave time for the investigations.
+- That trials keep to their schedule in a quiet queue, that a trickle of good messages reaches the workers that lost them without holding up other work, and that each option reaches the rules.
+ filled the memory can be drained, and that machines which hang leave time for the investigations.
 - That the harmless messages were all confirmed in one batch, the order of a history, and which of its entries are called trials.
 
-Simulated fleets with dead, hanging, flaky and undersized machines judge all six rules from the workers' side, and compare each line of `HISTORY` with what the workers were sent. Other tests run the server through races, power failures and disk faults, and the scripts in test/ run the built program.
+Simulated fleets with dead, hanging, flaky and undersized machines, and with outages, judge all eight rules from the workers' side, and compare each line of `HISTORY` with what the workers were sent. Other tests run the server through races, power failures and disk faults, and the scripts in test/ run the built program. So does slow/outage.py, which takes two minutes and is run by hand.
 
 On a four-core machine, one producer added a million 100-byte messages in 5 seconds, using 230 MB, and one worker drained them in 16. A batch of 1,000 messages of 1 MiB went out in 2 seconds.
