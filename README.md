@@ -72,7 +72,7 @@ The rules are in NOTES.md. These parts of them are **proved**, for every change 
 - **Rule 5.** A message stays until a batch that held it is confirmed or it's discarded, and a released one has to be confirmed again. Until then it keeps its body, and is either ready, in just one worker's batch, a suspect in an open case that names it, or in a quarantine that names it. A case is either waiting in line or with just one worker.
 - **Rule 6.** A case's history has the ordinary batch that was lost, and every later batch that held a member as a suspect and wasn't taken back. Each entry has the true worker, time, outcome, sizes and members.
 - **Rule 8.** Take any stretch of time without `--trust-checks` in which no ordinary batch is both sent and confirmed. At most one of a quarantine's strikes is for a trial that was out during it.
- only when the line that its worker answered with was its `ACK`. A message counts as discarded only when a `DISCARD` of its case was requested.
+- A batch counts as confirmed only when the line that its worker answered with was its `ACK`. A message counts as discarded only when a `DISCARD` of its case was requested.
 
 **Where the proofs stop.** They compare the saved records with a ledger of how each batch and quarantine ended, which exists only in the proofs. They assume that the store library works, so that a restart finds what was saved, and that the data folder began empty and only this server has changed it. Retries from before `--trust-checks` existed were used as if it were on. They're about requests that finish: one that panics or runs out of memory saves nothing. They don't show that anything ever happens, such as a quarantine, or that what's quarantined is really at fault. The limits above and NOTES.md say when it may not be.
 
@@ -83,7 +83,7 @@ The rest is **only tested**:
 - That a waiting worker is woken, that a connection's answer is applied to the batch that it was sent, which lost connections are the worker's doing, and that abandoned batches are taken back.
 - That poison is found and innocent messages are finished, that a `--retries` above 2 is honored, and when a worker rests.
 - That trials keep to their schedule in a quiet queue, that a trickle of good messages reaches the workers that lost them without holding up other work, and that each option reaches the rules.
- filled the memory can be drained, and that machines which hang leave time for the investigations.
+- That a queue which has filled the memory can be drained, and that machines which hang leave time for the investigations.
 - That the harmless messages were all confirmed in one batch, the order of a history, and which of its entries are called trials.
 
 Simulated fleets with dead, hanging, flaky and undersized machines, and with outages, judge all eight rules from the workers' side, and compare each line of `HISTORY` with what the workers were sent. Other tests run the server through races, power failures and disk faults, and the scripts in test/ run the built program. So does slow/outage.py, which takes two minutes and is run by hand.
