@@ -1,7 +1,7 @@
 # Notes
 
 ## Open questions
-- **Should an ordinary batch show health even if a worker may have seen its messages before?** Today it does. That happens when a combination is released, since its members were each confirmed apart, or when a batch is taken back after it was processed. A worker that skips those could confirm one during an outage, and so use a good message's retry. It takes two such batches to break rule 8.
+None.
 
 ## Rules that must always hold
 1. A message is quarantined only after it, or its combination, has failed on two otherwise healthy workers.
@@ -11,7 +11,7 @@
 5. A message that was accepted is never lost. It stays until a worker confirms it or an operator discards it, even through a power failure.
 6. Every quarantine comes with the deliveries that point to it.
 7. Without `--trust-checks`, no retry is used unless the worker that lost the trial went on to confirm an ordinary batch, with no loss in between.
-8. Without it, one outage, however long and however many workers it hits, never quarantines a good message that had used no retry before.
+8. Without it, one outage, however long and however many workers it hits, never quarantines a good message that had used no retry before. An *outage* is any stretch of time in which no ordinary batch is both sent and confirmed.
 
 ## Other rules
 - A worker is "otherwise healthy" if it confirmed the batch just before the trial that it lost, had at some time confirmed one as large, and then *backs the trial up* as rule 7 says. Checks and cases' batches that it confirms meanwhile change nothing, and nor does a restart. With `--trust-checks`, any confirmed batch backs a trial up.

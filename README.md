@@ -34,6 +34,7 @@ There's no sign-in, so listen only on a network that you trust. **Workers have t
 ### Limits
 - **Without `--trust-checks`, nothing is quarantined until more good work arrives.** Until then poison stays a suspect, and crashes a worker again after 40 seconds, and then ever more rarely. Good messages that an outage left as suspects are tried on that schedule too, or sooner once new work is confirmed.
 - **With it, an outage can quarantine good messages,** if the workers still pass their health checks, as they do if they skip repeated messages.
+- Even without it, any confirmed ordinary batch shows a worker's health, though it may have seen those messages before. That happens when a combination is released, or a batch is taken back after it was processed. If workers skip repeated messages, two such batches while a service is down can quarantine a good message.
 - Flaky machines can quarantine an innocent message by bad luck. So can a service that comes back and fails again, or comes back for one worker before another. A higher `--retries` is the remedy.
 - Several large `PUT`s at once, near a small memory limit, may be cut off without `ERR full`.
 
