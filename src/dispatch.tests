@@ -2,6 +2,7 @@
 // what the workers were sent and what became of them, and not from the server's own records.
 import random
 import ./batches { Outcome }
+import ./messages { Arrival }
 import ./policy { Policy }
 import ./reports
 import ./settle
@@ -62,7 +63,7 @@ fn Fleet.new(seed: Int, policy: Policy, natures: [Nature], take poisons: List<Li
 fn body_of(id: Int) -> Body { Body { bytes: Frozen.of(concat(["file {id}"])) } }
 
 fn Fleet.put(edit self, count: Size) {
-  _ = @state.messages.add(List.filled_by(count, i => body_of(@added + 1 + i)))
+  _ = @state.messages.add(List.filled_by(count, i => Arrival { body: body_of(@added + 1 + i) }))
   for _ in 0..count {
     @added += 1
     @fresh.add(@added)

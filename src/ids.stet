@@ -11,6 +11,15 @@ fn is_worker_name(text: Str) -> Bool {
   1 <= text.size <= 64 and text.bytes.all(c => c is '!'..='~')
 }
 
+pub const max_key_size = 512
+
+// A producer's name for the file that a message is about.
+pub type MessageKey = Text where is_message_key(it)
+
+fn is_message_key(text: Str) -> Bool {
+  1 <= text.size <= max_key_size and text.bytes.all(c => c is '!'..='~' and c != ',')
+}
+
 pub spec fn is_among(ids: [MessageId], group: [MessageId]) -> Bool {
   every id in ids { group.has(id) }
 }

@@ -850,3 +850,94 @@ test "whatever fails while it's released, a message is either still in quarantin
     }
   })
 }
+
+// ## Keys
+
+// Adds a message for each letter of `keys`, whose body is the letter at that place in `letters`.
+fn kput(keys: Str, letters: Str) {
+  lines = List.filled_by(keys.size, i => "{Char(keys[i])}\n{Char(letters[i])}\n").join("")
+  expect send("producer", "KPUT{" 1".repeat(keys.size)}\n{lines}").starts_with("OK ")
+}
+
+test "a message can be found by its key until it's done, and shares a batch with any others" {
+  with_server(() => {
+    expect send("producer", "KPUT 2 0\nsrc/a.c\na1\n!~\r\n\r\n") == "OK 1\n"
+    put("c")
+    expect ask("BODY 1") == "OK 2\na1"
+    for worker in ["v", "w"] { join(worker) }
+    restart_with([])
+    expect [1, 2, 3].map(id => status(id))
+      == ["OK ready key=src/a.c", "OK ready key=!~", "OK ready"]
+    expect [ask("FIND src/a.c"), ask("FIND src/A.c")] == ["OK 1", "ERR missing"]
+
+    expect send("w", "TAKE 0\n") == "BATCH 1 3\n1 2\na1\n2 0\n\n3 1\nc\n"
+    expect [status(2), ask("FIND !~")] == ["OK out key=!~", "OK 2"]
+    expect send("w", "ACK 1\n") == "OK\n"
+    expect [status(2), ask("FIND !~")] == ["OK done", "ERR missing"]
+  })
+}
+
+test "a request with a bad key changes nothing, and a key may have 512 letters" {
+  with_server(() => {
+    kput("k", "1")
+    for (key, reason) in [
+      ("a b", "bad"),
+      ("a ", "bad"),
+      ("a,b", "bad"),
+      ("", "bad"),
+      ("é", "bad"),
+      ("a\tb", "bad"),
+      ("x".repeat(513), "too_large"),
+      ("x".repeat(20_000), "too_large"),
+    ] {
+      reply = write_bytes("stranger", "KPUT 1 1\nk\n2\n{key}\n3\n", 1s)
+      expect reply.bytes().utf8_lossy() == "ERR {reason}\n" and reply.is_closed()
+      close("stranger")
+    }
+
+    expect status(1) == "OK ready key=k"
+    expect send("producer", "KPUT 1\n{"x".repeat(512)}\r\n4\n") == "OK 2\n"
+    expect ask("FIND {"x".repeat(512)}") == "OK 2"
+    expect ask("FIND a,b") == "ERR bad"
+  })
+}
+
+// v and w take turns until `is_done`. They crash on a batch that has all of the `fatal` letters.
+fn work_until(fatal: Str, is_done: fn() -> Bool) {
+  for turn in 0..100 {
+    if is_done() { return }
+    worker = ["v", "w"][turn % 2]
+    batch = try_take(worker) else continue
+    if fatal.bytes.all(letter => batch.letters.bytes.has(letter)) {
+      close(worker)
+      join(worker)
+    } else {
+      confirm(worker, batch)
+    }
+  }
+
+  panic("it never happened")
+}
+
+// Leaves messages 1 and 2 harmless.
+fn warm_up() {
+  for worker in ["v", "w"] { join(worker) }
+  put("12")
+  expect process("w") == "12"
+}
+
+// Of messages 3 and 4, only the second has a key, which is j.
+fn quarantine_pair() {
+  warm_up()
+  put("X")
+  kput("j", "Y")
+  work_until("XY", () => status(3) == "OK quarantined case=1")
+}
+
+test "a quarantine lists its members' keys" {
+  with_trusted_checks(() => {
+    quarantine_pair()
+    expect ask("QUARANTINED") == "OK 1\ncase=1 messages=3,4 keys=,j"
+    expect [status(4), ask("FIND j")] == ["OK quarantined case=1 key=j", "OK 4"]
+  })
+}

@@ -1,6 +1,7 @@
 // The messages that the server holds, and where each one is.
 import server/store
-import ./ids { CaseId, MessageId, are_distinct }
+import ./ids { CaseId, MessageId, MessageKey, are_distinct }
+import ./versions { Version, Versions }
 import ./waits
 
 // After this long, the harmless messages give way to newer ones.
@@ -8,6 +9,9 @@ const harmless_lifetime = 1h
 
 // A body is shared, so that it can be sent without a copy while the state moves on.
 pub data Body { bytes: Frozen<List<u8>> }
+
+// A message as its producer sent it.
+pub data Arrival { key: MessageKey? = none, body: Body }
 
 pub type Place =
   | ready  // It's waiting for an ordinary batch.
@@ -40,6 +44,7 @@ pub type Messages {
   harmless_since: Moment = Moment.epoch(),
   is_harmless_in_doubt: Bool = false,  // If so, any finished batch will take their place.
   pub readonly bodies: store.Table<MessageId, Body> = store.Table(),
+  pub readonly versions: Versions = Versions.new(),
 }
 
 pub Messages is store.Tables
@@ -62,13 +67,13 @@ pub spec fn Messages.rewrites_no_body(self, was: Messages) -> Bool {
 }
 
 // Returns the first one's id. The others follow it in order.
-pub fn Messages.add(edit self, bodies: [Body]) -> MessageId {
+pub fn Messages.add(edit self, arrivals: [Arrival]) -> MessageId {
   // Each body is saved under its own id, and is ready.
-  claim Int(result) == old @last_id + 1 and @last_id == old @last_id + bodies.size
+  claim Int(result) == old @last_id + 1 and @last_id == old @last_id + arrivals.size
   claim every id: MessageId {
     if old @last_id < Int(id) <= @last_id {
       @places.row(id) is some(:ready)
-        and identical(@bodies.row(id), some(bodies[Int(id) - Int(result)]))
+        and identical(@bodies.row(id), some(arrivals[Int(id) - Int(result)].body))
     }
   }
 
@@ -79,10 +84,12 @@ pub fn Messages.add(edit self, bodies: [Body]) -> MessageId {
   }
 
   first = MessageId(@last_id + 1)
-  for body in bodies {
+  for arrival in arrivals {
     @last_id += 1
-    @places.insert(MessageId(@last_id), :ready)
-    @bodies.insert(MessageId(@last_id), body)
+    id = MessageId(@last_id)
+    @places.insert(id, :ready)
+    @bodies.insert(id, arrival.body)
+    if arrival.key is some(key) { @versions.add(id, Version { key }) }
   }
 
   first
@@ -146,12 +153,14 @@ pub fn Messages.finish(edit self, ids: [MessageId]) {
 
   for id in ids {
     @places.remove(id)
-    @drop_body_if_unused(id)
+    @forget_if_unused(id)
   }
 }
 
-fn Messages.drop_body_if_unused(edit self, id: MessageId) {
-  if not @places.has(id) and not @harmless.has(id) { @bodies.remove(id) }
+fn Messages.forget_if_unused(edit self, id: MessageId) {
+  if @places.has(id) or @harmless.has(id) { return }
+  @bodies.remove(id)
+  @versions.forget(id)
 }
 
 // ## Harmless messages
@@ -183,7 +192,7 @@ pub fn Messages.note_confirmed(edit self, ids: [MessageId], now: Moment) {
   replaced = @harmless_ids()
   for id in replaced { @harmless.remove(id) }
   for id in ids { @harmless.insert(id, ()) }
-  for id in replaced { @drop_body_if_unused(id) }
+  for id in replaced { @forget_if_unused(id) }
   @harmless_since = now
   @is_harmless_in_doubt = false
 }

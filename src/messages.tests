@@ -1,8 +1,12 @@
 const start = Moment.epoch() + 24h
 
+fn arrival(key: MessageKey? = none) -> Arrival {
+  Arrival { key, body: Body { bytes: Frozen.of(concat(["body"])) } }
+}
+
 // Adds that many messages, and has a worker confirm them.
 fn confirm_new(edit messages: Messages, count: Size, now: Moment) -> List<MessageId> {
-  first = messages.add(List.filled(count, Body { bytes: Frozen.of(concat(["body"])) }))
+  first = messages.add(List.filled(count, arrival()))
   ids = List.filled_by(count, i => MessageId(Int(first) + i))
   messages.note_confirmed(ids, now)
   messages.finish(ids)
@@ -33,7 +37,7 @@ test "after a lost check, the next confirmed batch replaces the harmless message
 
 test "suspects serve as harmless messages only until some batch is finished" {
   var messages = Messages.new()
-  suspect = messages.add([Body { bytes: Frozen.of(concat(["body"])) }])
+  suspect = messages.add([arrival()])
   messages.note_confirmed_suspects([suspect])
   expect messages.harmless_ids() == [suspect]
 
@@ -41,4 +45,17 @@ test "suspects serve as harmless messages only until some batch is finished" {
   messages.note_lost_check()
   messages.note_confirmed_suspects([suspect])
   expect messages.harmless_ids() == finished
+}
+
+fn Messages.has_keys(self) -> Bool { @versions.by_id.size() + @versions.newest.size() > 0 }
+
+test "a key is forgotten once its message is neither unfinished nor harmless" {
+  var messages = Messages.new()
+  id = messages.add([arrival("a")])
+  messages.note_confirmed([id], start)
+  messages.finish([id])
+  expect messages.has_keys()
+
+  _ = confirm_new(edit messages, 2, start)
+  expect not messages.has_keys()
 }

@@ -1,5 +1,5 @@
 // Parses a line into a request. README.md lists the commands.
-import ./ids { BatchId, CaseId, MessageId, WorkerName }
+import ./ids { BatchId, CaseId, MessageId, MessageKey, WorkerName, max_key_size }
 import ./verdicts { Disposal }
 
 pub const max_line_size = 16 << 10
@@ -11,7 +11,7 @@ const max_wait_ms = 3_600_000
 pub type BodySize = Int where 0 <= it <= max_body_size
 
 pub type Request =
-  | put(sizes: List<BodySize>)
+  | put(sizes: List<BodySize>, has_keys: Bool)
   | worker(WorkerName)
   | query(Query)
   | end_quarantine(CaseId, Disposal)
@@ -19,6 +19,7 @@ pub type Request =
 pub type Query =
   | body(MessageId)
   | status(MessageId)
+  | find(MessageKey)
   | stats
   | workers(after: WorkerName?)
   | quarantined(after: CaseId?)
@@ -31,10 +32,12 @@ pub type BadRequest = bad | too_large
 pub fn parse(line: [u8]) -> Request {
   words = words_of(line)
   match words[..] {
-    ["PUT", _, ..] => :put(parse_sizes(words[1..]))
+    ["PUT", _, ..] => :put(parse_sizes(words[1..]), has_keys: false)
+    ["KPUT", _, ..] => :put(parse_sizes(words[1..]), has_keys: true)
     ["WORKER", name] => :worker(parse_name(name))
     ["BODY", id] => :query(:body(MessageId(parse_number(id))))
     ["STATUS", id] => :query(:status(MessageId(parse_number(id))))
+    ["FIND", key] => :query(:find(parse_key(key)))
     ["STATS"] => :query(:stats)
     ["WORKERS"] => :query(:workers(none))
     ["WORKERS", after] => :query(:workers(parse_name(after)))
@@ -53,6 +56,11 @@ pub fn parse_take(line: [u8]) -> Duration {
   wait_ms = parse_number(word)
   if wait_ms > max_wait_ms { fail BadRequest.too_large }
   Duration.from_ms(wait_ms)
+}
+
+pub fn parse_key(line: [u8]) -> MessageKey {
+  if line.size > max_key_size { fail BadRequest.too_large }
+  MessageKey.of(line.utf8() else fail BadRequest.bad) else fail BadRequest.bad
 }
 
 pub fn is_ack(line: [u8], batch: BatchId) -> Bool { line.trim() == "ACK {batch}" }

@@ -1,7 +1,7 @@
 // The replies to requests that only read.
 import ./batches { Delivery }
 import ./cases { Strike }
-import ./ids { CaseId, MessageId, WorkerName }
+import ./ids { CaseId, MessageId, MessageKey, WorkerName }
 import ./protocol { Query }
 import ./state { State }
 
@@ -11,6 +11,7 @@ pub fn answer(state: State, query: Query, now: Moment) -> List<u8> {
   reply: Text = match query {
     :body(id) => return body(state, id)
     :status(id) => status(state, id)
+    :find(key) => find(state, key)
     :stats => stats(state)
     :workers(after) => listing(workers(state, after, now))
     :quarantined(after) => listing(quarantined(state, after))
@@ -34,11 +35,18 @@ fn body(state: State, id: MessageId) -> List<u8> {
 fn status(state: State, id: MessageId) -> Text {
   if not state.messages.was_added(id) { return "ERR missing" }
   place = state.messages.places.get(id) else return "OK done"
-  match place {
+  line: Text = match place {
     :ready | :out => "OK {place.word()}"
     :suspect(case) => "OK suspect case={case} retries_used={state.docket.case(case).strikes.size}"
     :quarantined(case) => "OK quarantined case={case}"
   }
+
+  if state.messages.versions.key(id) is some(key) { "{line} key={key}" } else { line }
+}
+
+fn find(state: State, key: MessageKey) -> Text {
+  id = state.messages.versions.newest.get(key) else return "ERR missing"
+  if state.messages.places.has(id) { "OK {id}" } else { "ERR missing" }
 }
 
 fn stats(state: State) -> Text {
@@ -65,7 +73,17 @@ fn quarantined(state: State, after: CaseId?) -> List<Text> {
     .after(after)
     .limit(page_size)
     .to_list()
-    .map(((id, verdict)) => { "case={id} messages={id_list(verdict.case.members)}" })
+    .map(((id, verdict)) => quarantine_line(state, id, verdict.case.members))
+}
+
+fn quarantine_line(state: State, case: CaseId, members: [MessageId]) -> Text {
+  var line = "case={case} messages={id_list(members)}"
+  keys = members.map(id => state.messages.versions.key(id))
+  if keys.any(key => key is not none) {
+    line.add(" keys={keys.map(key => if key is some(text) { "{text}" } else { "" }).join(",")}")
+  }
+
+  line
 }
 
 fn history(state: State, id: CaseId) -> Text {

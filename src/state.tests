@@ -1,13 +1,13 @@
 // Each rule has to refuse a bad change, or else its proof would say nothing.
 import ./batches { Purpose }
 import ./ids { BatchId, MessageId }
-import ./messages { Body }
+import ./messages { Arrival, Body }
 
 // Message 1 is ready, 2 is a suspect, 3 is finished and harmless, and the only investigator is
 // busy.
 fn busy_state() -> State {
   var state = State {}
-  _ = state.messages.add(List.filled(3, Body { bytes: Frozen.of(List<u8>()) }))
+  _ = state.messages.add(List.filled(3, Arrival { body: Body { bytes: Frozen.of(List<u8>()) } }))
   state.messages.note_confirmed([MessageId(3)], Moment.epoch())
   state.messages.finish([MessageId(3)])
   state.messages.move_to(:suspect(CaseId(1)), [MessageId(2)])

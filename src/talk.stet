@@ -4,8 +4,8 @@ import net
 import server/config
 import server/listener { Connection }
 import server/rules
-import ./ids { CaseId }
-import ./messages { Body }
+import ./ids { CaseId, MessageKey, max_key_size }
+import ./messages { Arrival, Body }
 import ./protocol { BadRequest, BodySize }
 import ./reports
 import ./settle
@@ -39,7 +39,7 @@ fn serve_requests(edit connection: Connection, batch_timeout: Duration) {
   loop {
     connection.mark_idle()  // A shutdown doesn't wait for a connection that is between requests.
     match protocol.parse(connection.read_line(protocol.max_line_size)) {
-      :put(sizes) => put(edit connection, sizes)
+      :put(sizes, has_keys) => put(edit connection, sizes, has_keys)
       :worker(name) => return worker_session.serve(edit connection, name, batch_timeout)
       :end_quarantine(id, disposal) =>
         connection.send(if end_quarantine(id, disposal) { "OK\n" } else { "ERR missing\n" })
@@ -58,31 +58,40 @@ fn end_quarantine(id: CaseId, disposal: Disposal) -> Bool {
 }
 
 // A store that's full refuses to hand out a large batch, so a PUT has to leave this much unused.
-fn spare_memory(sizes: [BodySize]) -> Int {
-  to_save_it = 2 * sizes.sum(size => Int(size))
+fn spare_memory(sizes: [BodySize], has_keys: Bool) -> Int {
+  for_key = if has_keys { 2 * max_key_size } else { 0 }  // A key is saved in two tables.
+  to_save_it = 2 * sizes.sum(size => size + for_key)
   to_send_batches = 8 << 20
   to_suspect_everything = 64 * database.state().messages.places.size()
   to_save_it + to_send_batches + to_suspect_everything
 }
 
-// Reads a whole PUT, and returns none if there's no room to keep it.
-fn read_bodies(edit connection: Connection, sizes: [BodySize]) -> List<Body>? {
-  spare = spare_memory(sizes)
-  var bodies: List<Body>? = List<Body>()
+fn read_key(edit connection: Connection) -> MessageKey {
+  protocol.parse_key(connection.read_line(protocol.max_line_size))
+}
+
+// Reads a whole PUT or KPUT, and returns none if there's no room to keep it.
+fn read_arrivals(edit connection: Connection, sizes: [BodySize], has_keys: Bool) -> List<Arrival>? {
+  spare = spare_memory(sizes, has_keys)
+  var arrivals: List<Arrival>? = List<Arrival>()
   for size in sizes {
+    key = if has_keys { some(read_key(edit connection)) } else { none }
     bytes = connection.read_exact(size)
     ending = connection.read_line(1) catch :too_long { fail BadRequest.bad }
     if not ending.is_empty() { fail BadRequest.bad }
-    if not config.has_memory_for_growth(spare) { bodies = none }
-    if edit bodies is some(kept) { kept.push(Body { bytes: Frozen.of(bytes) }) }
+    if not config.has_memory_for_growth(spare) { arrivals = none }
+    if edit arrivals is some(kept) {
+      kept.push(Arrival { key, body: Body { bytes: Frozen.of(bytes) } })
+    }
   }
 
-  bodies
+  arrivals
 }
 
-fn put(edit connection: Connection, sizes: [BodySize]) {
-  bodies = read_bodies(edit connection, sizes) else return connection.send("ERR full\n")
-  first = database.change(rules.no_caller(), (state, _) => state.messages.add(bodies)) catch e {
+fn put(edit connection: Connection, sizes: [BodySize], has_keys: Bool) {
+  arrivals =
+    read_arrivals(edit connection, sizes, has_keys) else return connection.send("ERR full\n")
+  first = database.change(rules.no_caller(), (state, _) => state.messages.add(arrivals)) catch e {
     if e.status == 507 and e.had_no_effect() { return connection.send("ERR full\n") }
     fail e
   }

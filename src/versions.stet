@@ -1,0 +1,28 @@
+// Messages that share a key are versions of one file, and each replaces those before it.
+import server/store
+import ./ids { MessageId, MessageKey }
+
+pub data Version { key: MessageKey }
+
+pub type Versions {
+  // These have rows only for the keyed messages that the server still holds.
+  pub readonly by_id: store.Table<MessageId, Version> = store.Table(),
+  pub readonly newest: store.Table<MessageKey, MessageId> = store.Table(),
+}
+
+pub Versions is store.Tables
+
+pub fn Versions.new() -> Versions { Versions {} }
+
+pub fn Versions.key(self, id: MessageId) -> MessageKey? { @by_id.get(id)?.key }
+
+pub fn Versions.add(edit self, id: MessageId, take version: Version) {
+  @newest.put(version.key, id)
+  @by_id.insert(id, version)
+}
+
+pub fn Versions.forget(edit self, id: MessageId) {
+  key = @key(id) else return
+  @by_id.remove(id)
+  if @newest.get(key) == id { @newest.remove(key) }
+}
