@@ -941,3 +941,62 @@ test "a quarantine lists its members' keys" {
     expect [status(4), ask("FIND j")] == ["OK quarantined case=1 key=j", "OK 4"]
   })
 }
+
+// ## Replacing
+
+test "a ready message is done as soon as it's replaced, even by the same request" {
+  with_server(() => {
+    expect send("producer", "KPUT 2 2 2\na\na1\nb\nb1\na\na2\n") == "OK 1\n"
+    expect [status(1), ask("BODY 1")] == ["OK done", "ERR missing"]
+    expect [status(3), ask("FIND a")] == ["OK ready key=a", "OK 3"]
+    kput("b", "B")
+    join("w")
+    expect process("w") == "a2B"
+  })
+}
+
+test "a message that's replaced while it's out is done when its batch ends, however that is" {
+  with_server(() => {
+    for worker in ["v", "w"] { join(worker) }
+    kput("a", "a")
+    batch = take_batch("w")
+    kput("a", "A")
+    expect [status(1), ask("FIND a")] == ["OK out key=a", "OK 2"]
+    match each("confirmed", "taken back") {
+      "confirmed" => confirm("w", batch)
+      else => restart_with([])
+    }
+
+    expect [status(1), status(2)] == ["OK done", "OK ready key=a"]
+    expect process("v") == "A"
+  })
+}
+
+test "a replaced message isn't used as a harmless one" {
+  with_server(() => {
+    join("w")
+    kput("abc", "abc")
+    batch = take_batch("w")
+    is_confirmed_first = each(true, false)
+    if is_confirmed_first { confirm("w", batch) }
+    kput("b", "X")
+    if not is_confirmed_first { confirm("w", batch) }
+    expect [crash("w"), process("w")] == ["X", "ac"]
+  })
+}
+
+test "a quarantine outlasts a member's replacement, and a release puts back only the others" {
+  with_trusted_checks(() => {
+    quarantine_pair()
+    history = ask("HISTORY 1")
+    kput("j", "J")
+    expect [ask("FIND j"), process("v")] == ["OK 5", "J"]
+    restart_with([])
+    expect ask("QUARANTINED") == "OK 1\ncase=1 messages=3,4 keys=,j replaced=4"
+    expect [ask("HISTORY 1"), ask("BODY 4"), ask("FIND j")] == [history, "OK 1\nY", "ERR missing"]
+
+    expect ask("RELEASE 1") == "OK"
+    expect [status(3), status(4)] == ["OK ready", "OK done"]
+    expect process("v") == "X"
+  })
+}

@@ -89,10 +89,19 @@ pub fn Messages.add(edit self, arrivals: [Arrival]) -> MessageId {
     id = MessageId(@last_id)
     @places.insert(id, :ready)
     @bodies.insert(id, arrival.body)
-    if arrival.key is some(key) { @versions.add(id, Version { key }) }
+    if arrival.key is some(key) { @make_newest(id, key) }
   }
 
   first
+}
+
+// Has a message that was just added replace the last one with its key.
+fn Messages.make_newest(edit self, id: MessageId, key: MessageKey) {
+  older = @versions.newest.get(key) else return @versions.add(id, Version { key })
+  @versions.add(id, Version { key })
+  if @places.get(older) is some(:ready) { @places.remove(older) }
+  @harmless.remove(older)
+  @forget_if_unused(older)
 }
 
 pub fn Messages.was_added(self, id: MessageId) -> Bool { 1 <= Int(id) <= @last_id }
@@ -128,6 +137,13 @@ pub fn Messages.move_to(edit self, place: Place, ids: [MessageId]) {
   }
 
   for id in ids { @places.put(id, place) }
+}
+
+// Puts them back in line, except that any which have been replaced are finished.
+pub fn Messages.requeue(edit self, ids: [MessageId]) {
+  for id in ids {
+    if @versions.is_replaced(id) { @finish([id]) } else { @places.put(id, :ready) }
+  }
 }
 
 // A member of a combination may have been confirmed apart from the others, and kept as harmless.
@@ -171,6 +187,10 @@ pub fn Messages.has_harmless(self) -> Bool { @harmless_count() > 0 }
 
 pub fn Messages.harmless_ids(self) -> List<MessageId> { @harmless.all().keys() }
 
+fn Messages.without_replaced(self, ids: [MessageId]) -> List<MessageId> {
+  ids.filter(id => not @versions.is_replaced(id))
+}
+
 // Whether each of them is neither finished nor quarantined.
 spec fn Messages.are_in_play(self, ids: [MessageId]) -> Bool {
   every id in ids { @places.row(id) is some(:ready | :out | :suspect(_)) }
@@ -187,12 +207,13 @@ pub fn Messages.note_confirmed(edit self, ids: [MessageId], now: Moment) {
   claim if (old self).is_valid() and @are_in_play(ids) { @is_valid() }
 
   is_stale = @is_harmless_in_doubt or waits.has_passed(harmless_lifetime, @harmless_since, now)
-  if ids.is_empty() or (ids.size <= @harmless.size() and not is_stale) { return }
+  usable = @without_replaced(ids)
+  if usable.is_empty() or (usable.size <= @harmless.size() and not is_stale) { return }
 
-  replaced = @harmless_ids()
-  for id in replaced { @harmless.remove(id) }
-  for id in ids { @harmless.insert(id, ()) }
-  for id in replaced { @forget_if_unused(id) }
+  retired = @harmless_ids()
+  for id in retired { @harmless.remove(id) }
+  for id in usable { @harmless.insert(id, ()) }
+  for id in retired { @forget_if_unused(id) }
   @harmless_since = now
   @is_harmless_in_doubt = false
 }
@@ -207,7 +228,7 @@ pub fn Messages.note_confirmed_suspects(edit self, ids: [MessageId]) {
   claim if (old self).is_valid() and @are_in_play(ids) { @is_valid() }
 
   if @has_harmless() { return }
-  for id in ids { @harmless.insert(id, ()) }
+  for id in @without_replaced(ids) { @harmless.insert(id, ()) }
   @is_harmless_in_doubt = true
 }
 

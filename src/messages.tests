@@ -59,3 +59,10 @@ test "a key is forgotten once its message is neither unfinished nor harmless" {
   _ = confirm_new(edit messages, 2, start)
   expect not messages.has_keys()
 }
+
+test "a file that keeps changing takes the room of one message" {
+  var messages = Messages.new()
+  _ = messages.add(List.filled(50, arrival("a")))
+  expect messages.bodies.all().keys() == [MessageId(50)]
+  expect messages.versions.by_id.all().keys() == [MessageId(50)]
+}

@@ -277,7 +277,7 @@ pub fn end_quarantine(edit state: State, id: CaseId, disposal: Disposal) -> Bool
   state.ledger.note_disposal(verdict.case.members, disposal)
   state.verdicts.remove(id)
   match disposal {
-    :release => state.messages.move_to(:ready, verdict.case.members)
+    :release => state.messages.requeue(verdict.case.members)
     :discard => state.messages.finish(verdict.case.members)
   }
 
@@ -292,7 +292,7 @@ pub fn take_back(edit state: State, name: WorkerName, now: Moment) {
 
   batch = state.remove_batch(name) else return
   match batch.purpose {
-    :ordinary => state.messages.move_to(:ready, batch.messages)
+    :ordinary => state.messages.requeue(batch.messages)
     :probe(id) => {
       state.docket.put(id, Entry { case: state.docket.case(id), waiting_since: now })
 

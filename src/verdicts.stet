@@ -22,5 +22,5 @@ pub fn judge(case: Case, allowance: Allowance) -> Verdict? {
 
 // What an operator can do with quarantined messages.
 pub type Disposal =
-  | release  // They go back in the queue, with a clean record.
+  | release  // They go back in the queue with a clean record, unless they've been replaced.
   | discard  // They're deleted.

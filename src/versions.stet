@@ -16,6 +16,11 @@ pub fn Versions.new() -> Versions { Versions {} }
 
 pub fn Versions.key(self, id: MessageId) -> MessageKey? { @by_id.get(id)?.key }
 
+// A key's newest message may be forgotten while an older one is still in quarantine.
+pub fn Versions.is_replaced(self, id: MessageId) -> Bool {
+  @key(id) is some(key) and @newest.get(key) != id
+}
+
 pub fn Versions.add(edit self, id: MessageId, take version: Version) {
   @newest.put(version.key, id)
   @by_id.insert(id, version)
