@@ -105,7 +105,7 @@ pub fn assign(edit state: State, name: WorkerName, now: Moment) -> Shipment? {
   claim if state.ordinary.row(name) is some(batch) {
     batch.messages.size == state.policy.batch_size
       or (batch.messages.size < state.policy.batch_size
-        and every id: MessageId { state.messages.places.row(id) is not some(:ready) })
+        and every id: MessageId { not state.messages.is_ready(id) })
   }
 
   purpose = try choose(state, name, now)
@@ -113,7 +113,7 @@ pub fn assign(edit state: State, name: WorkerName, now: Moment) -> Shipment? {
   var batch = Batch { id: BatchId(state.last_batch), purpose, sent: now }
   match purpose {
     :ordinary => {
-      batch.messages = state.messages.oldest_ready(state.policy.batch_size)
+      batch.messages = state.messages.first_in_line(state.policy.batch_size)
       state.messages.move_to(:out, batch.messages)
       state.ordinary.insert(name, batch)
     }

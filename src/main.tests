@@ -1000,3 +1000,21 @@ test "a quarantine outlasts a member's replacement, and a release puts back only
     expect process("v") == "X"
   })
 }
+
+test "a message takes the place in line of a ready one that it replaces, and keeps it" {
+  with_server(() => {
+    for worker in ["v", "w"] { join(worker) }
+    kput("ab", "ab")
+    put("cdef")
+    for letter in ["1", "2", "3"] { kput("a", letter) }
+    expect ask("STATS").starts_with("OK ready=6 ")
+    expect take_batch("w").letters == "3bcd"
+    restart_with([])
+
+    // Message 2 isn't in line when it's replaced, so its replacement goes last.
+    batch = take_batch("w")
+    kput("b", "B")
+    confirm("w", batch)
+    expect [batch.letters, process("w")] == ["3bcd", "efB"]
+  })
+}

@@ -14,24 +14,32 @@ pub data Body { bytes: Frozen<List<u8>> }
 pub data Arrival { key: MessageKey? = none, body: Body }
 
 pub type Place =
-  | ready  // It's waiting for an ordinary batch.
+  | ready  // It's in line for an ordinary batch, and its turn is its id.
   | out    // It's with a worker, in an ordinary batch.
   | suspect(CaseId)
   | quarantined(CaseId)
+  | ready_early(turn: MessageId)  // It's ready, and has the turn of a message that it replaced.
 
 pub fn Place.word(self) -> Str {
   match self {
-    :ready => "ready"
+    :ready | :ready_early(_) => "ready"
     :out => "out"
     :suspect(_) => "suspect"
     :quarantined(_) => "quarantined"
   }
 }
 
-data PlaceIndexes { word: store.Index<Text> }
+// Ready messages are found by their turn, and the others by their word.
+data PlaceIndexes { turn: store.Index<MessageId>, word: store.Index<Text> }
 
 PlaceIndexes is store.Indexes<MessageId, Place> {
-  fn add_keys(edit self, _id: MessageId, place: Place) { @word.add(place.word()) }
+  fn add_keys(edit self, id: MessageId, place: Place) {
+    match place {
+      :ready => @turn.add(id)
+      :ready_early(turn) => @turn.add(turn)
+      else => @word.add(place.word())
+    }
+  }
 }
 
 pub type Messages {
@@ -97,38 +105,49 @@ pub fn Messages.add(edit self, arrivals: [Arrival]) -> MessageId {
 
 // Has a message that was just added replace the last one with its key.
 fn Messages.make_newest(edit self, id: MessageId, key: MessageKey) {
-  older = @versions.newest.get(key) else return @versions.add(id, Version { key })
-  @versions.add(id, Version { key })
-  if @places.get(older) is some(:ready) { @places.remove(older) }
+  older = @versions.newest.get(key) else return @versions.add(id, Version { key, turn: id })
+  is_in_line = @is_ready(older)
+  @versions.add(id, Version { key, turn: if is_in_line { @versions.turn(older) } else { id } })
+  @make_ready(id)
+  if is_in_line { @places.remove(older) }
   @harmless.remove(older)
   @forget_if_unused(older)
+}
+
+fn Messages.make_ready(edit self, id: MessageId) {
+  turn = @versions.turn(id)
+  @places.put(id, if turn == id { :ready } else { :ready_early(turn) })
+}
+
+pub fn Messages.is_ready(self, id: MessageId) -> Bool {
+  @places.get(id) is some(:ready | :ready_early(_))
 }
 
 pub fn Messages.was_added(self, id: MessageId) -> Bool { 1 <= Int(id) <= @last_id }
 
 pub fn Messages.body(self, id: MessageId) -> Body? { @bodies.get(id) }
 
-// Returns how many messages are in each kind of place.
-pub fn Messages.counts(self) -> List<(Text, Int)> {
-  words: List<Text> = ["ready", "out", "suspect", "quarantined"]
-  words.map(word => (word, @places.count_by(it => it.word, word)))
+// Returns how many messages are in the kind of place that has this word.
+pub fn Messages.count(self, word: Text) -> Int {
+  if word == Place.ready.word() { return @places.all_by(it => it.turn).count() }
+  @places.count_by(it => it.word, word)
 }
 
-pub fn Messages.oldest_ready(self, limit: Int) -> List<MessageId> {
+pub fn Messages.first_in_line(self, limit: Int) -> List<MessageId> {
   claim are_distinct(result)
-  claim every id in result { @places.row(id) is some(:ready) }
+  claim every id in result { @is_ready(id) }
   claim result.size <= max(limit, 0)
   claim every id: MessageId {
-    if result.size < limit and @places.row(id) is some(:ready) { result.has(id) }
+    if result.size < limit and @is_ready(id) { result.has(id) }
   }
 
-  @places.all_with_key(it => it.word, Place.ready.word()).limit(limit).keys()
+  @places.all_by(it => it.turn).limit(limit).keys()
 }
 
 pub fn Messages.has_ready(self) -> Bool {
-  claim result == any id: MessageId { @places.row(id) is some(:ready) }
+  claim result == any id: MessageId { @is_ready(id) }
 
-  not @oldest_ready(1).is_empty()
+  not @first_in_line(1).is_empty()
 }
 
 pub fn Messages.move_to(edit self, place: Place, ids: [MessageId]) {
@@ -142,7 +161,7 @@ pub fn Messages.move_to(edit self, place: Place, ids: [MessageId]) {
 // Puts them back in line, except that any which have been replaced are finished.
 pub fn Messages.requeue(edit self, ids: [MessageId]) {
   for id in ids {
-    if @versions.is_replaced(id) { @finish([id]) } else { @places.put(id, :ready) }
+    if @versions.is_replaced(id) { @finish([id]) } else { @make_ready(id) }
   }
 }
 
@@ -193,7 +212,9 @@ fn Messages.without_replaced(self, ids: [MessageId]) -> List<MessageId> {
 
 // Whether each of them is neither finished nor quarantined.
 spec fn Messages.are_in_play(self, ids: [MessageId]) -> Bool {
-  every id in ids { @places.row(id) is some(:ready | :out | :suspect(_)) }
+  every id in ids {
+    @places.row(id) is some(:ready | :ready_early(_) | :out | :suspect(_))
+  }
 }
 
 // Call this before finishing them. The largest batch is kept, since it makes the most realistic

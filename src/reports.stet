@@ -36,7 +36,7 @@ fn status(state: State, id: MessageId) -> Text {
   if not state.messages.was_added(id) { return "ERR missing" }
   place = state.messages.places.get(id) else return "OK done"
   line: Text = match place {
-    :ready | :out => "OK {place.word()}"
+    :ready | :ready_early(_) | :out => "OK {place.word()}"
     :suspect(case) => "OK suspect case={case} retries_used={state.docket.case(case).strikes.size}"
     :quarantined(case) => "OK quarantined case={case}"
   }
@@ -50,7 +50,8 @@ fn find(state: State, key: MessageKey) -> Text {
 }
 
 fn stats(state: State) -> Text {
-  counts = state.messages.counts().map(((word, count)) => "{word}={count}").join(" ")
+  words: List<Text> = ["ready", "out", "suspect", "quarantined"]
+  counts = words.map(word => "{word}={state.messages.count(word)}").join(" ")
   "OK {counts} cases={state.docket.size()} investigating={state.investigating.size()}"
 }
 

@@ -44,7 +44,7 @@ pub State is saved_state.Stored {
     only_ready = after.ordinary.all_new_values(
       before.ordinary,
       batch => batch.messages,
-      ids => ids.all(id => before.messages.places.get(id) is some(:ready)),
+      ids => ids.all(id => before.messages.is_ready(id)),
     )
     kept_only_ready =
       tx.keeps_rule("an ordinary batch takes only messages that were ready", only_ready)

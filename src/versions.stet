@@ -2,7 +2,8 @@
 import server/store
 import ./ids { MessageId, MessageKey }
 
-pub data Version { key: MessageKey }
+// `turn` is its place in line: its own id, or that of an older message whose place it took.
+pub data Version { key: MessageKey, turn: MessageId }
 
 pub type Versions {
   // These have rows only for the keyed messages that the server still holds.
@@ -15,6 +16,8 @@ pub Versions is store.Tables
 pub fn Versions.new() -> Versions { Versions {} }
 
 pub fn Versions.key(self, id: MessageId) -> MessageKey? { @by_id.get(id)?.key }
+
+pub fn Versions.turn(self, id: MessageId) -> MessageId { @by_id.get(id)?.turn else id }
 
 // A key's newest message may be forgotten while an older one is still in quarantine.
 pub fn Versions.is_replaced(self, id: MessageId) -> Bool {
