@@ -16,6 +16,8 @@ pub data Batch {
 
 pub fn Batch.size(self) -> Size { @harmless.size + @messages.size }
 
+pub fn Batch.all_ids(self) -> List<MessageId> { @harmless + @messages }
+
 // The date may have been changed meanwhile, but no batch is really out beyond its timeout.
 pub fn Batch.time_held(self, now: Moment, timeout: Duration) -> Duration {
   max(min(now - @sent, timeout), 0s)

@@ -131,6 +131,7 @@ pub fn assign(edit state: State, name: WorkerName, now: Moment) -> Shipment? {
     }
   }
 
+  state.messages.note_sent(name, batch.all_ids())
   ship(state, batch)
 }
 
@@ -143,7 +144,7 @@ fn padding(state: State, case: Case) -> List<MessageId> {
 }
 
 fn ship(state: State, batch: Batch) -> Shipment {
-  messages = (batch.harmless + batch.messages).map(id => {
+  messages = batch.all_ids().map(id => {
     (id, state.messages.body(id) else panic("a message that can be sent has a body"))
   })
 

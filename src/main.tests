@@ -308,7 +308,7 @@ test "--investigators sets how many cases may be out at once" {
     for worker in workers { _ = crash(worker) }
     wait(5s)
     expect workers.count(worker => try_take(worker) is not none) == allotment
-    expect ask("STATS").ends_with("cases=3 investigating={allotment}")
+    expect ask("STATS").ends_with("cases=3 investigating={allotment} waiting=0")
   })
 }
 
@@ -591,7 +591,7 @@ fn join_and_wait(worker: Str) { work_until_idle(worker, "WORKER {worker}\nTAKE 3
 
 fn put_and_work(workers: [Text], letters: Str) {
   put(letters)
-  while not ask("STATS").contains("out=0") or not ask("STATS").ends_with("investigating=0") {
+  while not ask("STATS").contains("out=0") or not ask("STATS").contains("investigating=0") {
     for worker in workers { work_until_idle(worker, "") }
   }
 }
@@ -693,7 +693,8 @@ test "the operator sees what's where, and which workers are in doubt" {
     expect ask("WORKERS v") == "OK 1\nworker=w health=doubtful losses_in_a_row=1"
     expect crash("w") == "12"
     expect take_batch("v").letters == "f"
-    expect ask("STATS") == "OK ready=0 out=1 suspect=5 quarantined=0 cases=2 investigating=0"
+    expect ask("STATS")
+      == "OK ready=0 out=1 suspect=5 quarantined=0 cases=2 investigating=0 waiting=0"
     expect ask("WORKERS v") == "OK 1\nworker=w health=resting losses_in_a_row=2"
     expect ask("WORKERS").starts_with("OK 2\nworker=v health=healthy losses_in_a_row=0\n")
   })
@@ -1016,5 +1017,76 @@ test "a message takes the place in line of a ready one that it replaces, and kee
     kput("b", "B")
     confirm("w", batch)
     expect [batch.letters, process("w")] == ["3bcd", "efB"]
+  })
+}
+
+// ## Waiting
+
+test "a message waits while an older one is out, and others pass it" {
+  with_server(() => {
+    for worker in ["v", "w"] { join(worker) }
+    kput("aba", "1b2")
+    put("cde")
+    batch = take_batch("v")
+    expect batch.letters == "2bcd"
+
+    kput("aaf", "34f")
+    put("ghi")
+    expect [3, 7, 8].map(id => status(id)) == ["OK out key=a", "OK done", "OK waiting key=a"]
+    expect ask("STATS")
+      == "OK ready=5 out=4 suspect=0 quarantined=0 cases=0 investigating=0 waiting=1"
+    expect [process("w"), process("w"), send("w", "TAKE 60000\n")] == ["efgh", "i", ""]
+
+    confirm("v", batch)
+    expect read_batch(write_bytes("w", "", 20ms).bytes().utf8_lossy())?.letters == "4"
+  })
+}
+
+test "a message takes the place in line of a waiting one that it replaces" {
+  with_server(() => {
+    join("w")
+    kput("a", "1")
+    batch = take_batch("w")
+    kput("aba", "2b3")
+    confirm("w", batch)
+    expect process("w") == "3b"
+  })
+}
+
+test "a message waits for a health check that holds an older one, however that ends" {
+  with_server(() => {
+    for worker in ["v", "w"] { join(worker) }
+    for letters in ["def", "DEF"] {
+      kput("def", letters)
+      expect process("v") == letters
+    }
+
+    kput("g", "X")
+    expect crash("v") == "X"
+    check = take_batch("v")
+    kput("d", "1")
+    expect [check.letters, status(8)] == ["DEF", "OK waiting key=d"] and try_take("w") is none
+    match each("confirmed", "lost", "taken back") {
+      "confirmed" => confirm("v", check)
+      "lost" => close("v")
+      else => restart_with([])
+    }
+
+    wait(1s)
+    expect [status(8), process("w")] == ["OK ready key=d", "1"]
+  })
+}
+
+test "when producers and workers race over one key, one version is out at most" {
+  with_server(() => {
+    for worker in ["v", "w"] { join(worker) }
+    kput("a", "1")
+    requests = [("v", "TAKE 0"), ("p", "KPUT 1\na\n2"), ("w", "TAKE 0"), ("q", "KPUT 1\na\n3")]
+    replies =
+      simulate(only: [], () => tasks.map(requests, ((from, text)) => send(from, "{text}\n")))
+    expect replies.count(reply => reply.starts_with("BATCH 1 1\n")) == 1 and replies.has("EMPTY\n")
+    expect ask("FIND a") == "OK 3"
+    is_newest_out = replies.any(reply => reply.starts_with("BATCH 1 1\n3 "))
+    expect status(3) == if is_newest_out { "OK out key=a" } else { "OK waiting key=a" }
   })
 }

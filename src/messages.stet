@@ -1,6 +1,6 @@
 // The messages that the server holds, and where each one is.
 import server/store
-import ./ids { CaseId, MessageId, MessageKey, are_distinct }
+import ./ids { CaseId, MessageId, MessageKey, WorkerName, are_distinct }
 import ./versions { Version, Versions }
 import ./waits
 
@@ -19,10 +19,12 @@ pub type Place =
   | suspect(CaseId)
   | quarantined(CaseId)
   | ready_early(turn: MessageId)  // It's ready, and has the turn of a message that it replaced.
+  | waiting                       // A batch that's out holds an older message with its key.
 
 pub fn Place.word(self) -> Str {
   match self {
     :ready | :ready_early(_) => "ready"
+    :waiting => "waiting"
     :out => "out"
     :suspect(_) => "suspect"
     :quarantined(_) => "quarantined"
@@ -106,9 +108,10 @@ pub fn Messages.add(edit self, arrivals: [Arrival]) -> MessageId {
 // Has a message that was just added replace the last one with its key.
 fn Messages.make_newest(edit self, id: MessageId, key: MessageKey) {
   older = @versions.newest.get(key) else return @versions.add(id, Version { key, turn: id })
-  is_in_line = @is_ready(older)
+  was_waiting = @places.get(older) is some(:waiting)
+  is_in_line = was_waiting or @is_ready(older)
   @versions.add(id, Version { key, turn: if is_in_line { @versions.turn(older) } else { id } })
-  @make_ready(id)
+  if was_waiting or @versions.is_held(older) { @places.put(id, :waiting) } else { @make_ready(id) }
   if is_in_line { @places.remove(older) }
   @harmless.remove(older)
   @forget_if_unused(older)
@@ -195,7 +198,27 @@ pub fn Messages.finish(edit self, ids: [MessageId]) {
 fn Messages.forget_if_unused(edit self, id: MessageId) {
   if @places.has(id) or @harmless.has(id) { return }
   @bodies.remove(id)
-  @versions.forget(id)
+  if not @versions.is_held(id) { @versions.forget(id) }
+}
+
+// ## Batches that are out
+
+pub fn Messages.note_sent(edit self, worker: WorkerName, ids: [MessageId]) {
+  for id in ids { @versions.add_holder(id, worker) }
+}
+
+// Call this however the worker's batch ended. What was waiting only for that batch is then ready.
+pub fn Messages.note_returned(edit self, worker: WorkerName, ids: [MessageId]) {
+  for id in ids {
+    key = @versions.key(id) else continue
+    @versions.remove_holder(id, worker)
+    if @versions.is_held(id) { continue }
+    if @versions.newest.get(key) is some(newest) and @places.get(newest) is some(:waiting) {
+      @make_ready(newest)
+    }
+
+    @forget_if_unused(id)
+  }
 }
 
 // ## Harmless messages

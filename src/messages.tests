@@ -66,3 +66,23 @@ test "a file that keeps changing takes the room of one message" {
   expect messages.bodies.all().keys() == [MessageId(50)]
   expect messages.versions.by_id.all().keys() == [MessageId(50)]
 }
+
+test "a new message waits for every check that holds an older one, though that's no longer kept" {
+  var messages = Messages.new()
+  older = messages.add([arrival("a")])
+  messages.note_confirmed([older], start)
+  messages.finish([older])
+  workers: List<WorkerName> = ["v", "w"]
+  for worker in workers { messages.note_sent(worker, [older]) }
+  _ = confirm_new(edit messages, 2, start)
+
+  newer = messages.add([arrival("a")])
+  for worker in workers {
+    expect messages.places.get(newer) == :waiting
+    messages.note_returned(worker, [older])
+  }
+
+  expect messages.first_in_line(9) == [newer]
+  messages.finish([newer])
+  expect not messages.has_keys() and messages.versions.holders.size() == 0
+}

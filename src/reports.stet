@@ -36,7 +36,7 @@ fn status(state: State, id: MessageId) -> Text {
   if not state.messages.was_added(id) { return "ERR missing" }
   place = state.messages.places.get(id) else return "OK done"
   line: Text = match place {
-    :ready | :ready_early(_) | :out => "OK {place.word()}"
+    :ready | :ready_early(_) | :waiting | :out => "OK {place.word()}"
     :suspect(case) => "OK suspect case={case} retries_used={state.docket.case(case).strikes.size}"
     :quarantined(case) => "OK quarantined case={case}"
   }
@@ -53,6 +53,7 @@ fn stats(state: State) -> Text {
   words: List<Text> = ["ready", "out", "suspect", "quarantined"]
   counts = words.map(word => "{word}={state.messages.count(word)}").join(" ")
   "OK {counts} cases={state.docket.size()} investigating={state.investigating.size()}"
+    + " waiting={state.messages.count("waiting")}"
 }
 
 fn workers(state: State, after: WorkerName?, now: Moment) -> List<Text> {

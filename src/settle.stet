@@ -65,6 +65,7 @@ pub fn end_batch(edit state: State, name: WorkerName, outcome: Outcome, now: Mom
   prove if was_sound { state.ledger.facts().links_each_worker() }
   prove if was_sound { witnesses.matches_track(worker, name, state.ledger.facts()) }
   state.workers.put(name, worker)
+  state.messages.note_returned(name, batch.all_ids())
 }
 
 fn kind_of(state: State, purpose: Purpose) -> Kind {
@@ -291,6 +292,7 @@ pub fn take_back(edit state: State, name: WorkerName, now: Moment) {
   claim if is_sound(old state) { is_sound(state) }
 
   batch = state.remove_batch(name) else return
+  state.messages.note_returned(name, batch.all_ids())
   match batch.purpose {
     :ordinary => state.messages.requeue(batch.messages)
     :probe(id) => {

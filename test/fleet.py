@@ -7,7 +7,7 @@ import sys
 from support.finder import PORT, Client, running, server, wait_until
 
 WORKER = [sys.executable, pathlib.Path(__file__).parent.parent / "demo/worker.py", str(PORT)]
-SETTLED = "OK ready=0 out=0 suspect=0 quarantined=3 cases=0 investigating=0"
+SETTLED = "OK ready=0 out=0 suspect=0 quarantined=3 cases=0 investigating=0 waiting=0"
 
 bodies = {id: b"file %d" % id for id in range(1, 20_001)}
 bodies |= {7_777: b"poison", 12_310: b"bleach", 12_390: b"ammonia"}
