@@ -132,7 +132,12 @@ pub fn Case.can_learn_from(self, worker: WorkerName, capacity: Size) -> Bool {
 // How long the case waits for such a worker, before any other may have it. That grows quickly
 // with each trial, since the next one will probably crash a worker too.
 pub fn Case.patience(self) -> Duration {
-  waits.backoff(5s, 8, @history.count(delivery => delivery.kind is :trial), 24h)
+  waits.backoff(5s, 8, @history.count(delivery => @is_own_trial(delivery)), 24h)
+}
+
+// A trial that also held a message which has since left says nothing about those that remain.
+pub fn Case.is_own_trial(self, delivery: Delivery) -> Bool {
+  delivery.kind is :trial and delivery.size == @members.size
 }
 
 pub fn Case.next_suspects(self) -> List<MessageId> {
@@ -231,6 +236,28 @@ pub fn Case.record(edit self, delivery: Delivery) -> Departures {
   }
 
   Departures {}
+}
+
+// Lets some members go, since they've been replaced. No trial so far counts against the others.
+pub fn Case.drop(edit self, ids: [MessageId]) {
+  gone = Set.of(ids)
+  rest = Set.of(@members).difference(gone).keys()
+  stage: Stage = match @stage {
+    :whole | :trial => :whole
+    :first_half => :first_half
+    :second_half => if @keeps_first_half(rest) { :second_half } else { :first_half }
+    :search(search) => :search(search.without(gone, @members))
+  }
+
+  @strikes.clear()
+  @awaited = none
+  @narrow(rest, if rest.size > 1 { stage } else { :whole })
+}
+
+// Whether nothing would cross into the first half, if these were all the members.
+fn Case.keeps_first_half(self, rest: [MessageId]) -> Bool {
+  first_half = Set.of(@first_half())
+  rest[..rest.size / 2].all(id => first_half.has(id))
 }
 
 // Narrows the case to messages that were just lost together.

@@ -17,16 +17,38 @@ fn lost_batch_of(size: Size) -> Case {
 }
 
 // Where a lost batch's messages ended up.
-data Findings { finished: List<MessageId> = [], on_trial: List<Case> = [], batch_count: Int = 0 }
+data Findings {
+  finished: List<MessageId> = [],
+  dropped: List<MessageId> = [],
+  on_trial: List<Case> = [],
+  batch_count: Int = 0,
+}
 
 // Runs a lost batch's cases until each is closed or on trial.
 fn investigate(size: Size, crashes: fn([MessageId]) -> Bool) -> Findings {
+  investigate_while_replacing(size, crashes, (_, _) => false)
+}
+
+// `is_replaced` is also told how many batches there have been.
+fn investigate_while_replacing(
+  size: Size,
+  crashes: fn([MessageId]) -> Bool,
+  is_replaced: fn(MessageId, Int) -> Bool,
+) -> Findings {
   var open: List<Case> = [lost_batch_of(size)], findings = Findings {}, confirmed = Set<MessageId>()
   while open.pop() is some(next) {
     var case = next
     while not case.is_closed() and case.stage is not :trial {
+      replaced = case.members.filter(id => is_replaced(id, findings.batch_count))
+      if not replaced.is_empty() {
+        case.drop(replaced)
+        findings.dropped.extend(replaced)
+        continue
+      }
+
       suspects = case.next_suspects()
-      expect not suspects.is_empty()
+      expect not suspects.is_empty() and Set.of(suspects).size == suspects.size
+      expect not suspects.any(id => findings.dropped.has(id))
       outcome: Outcome = if crashes(suspects) { :lost } else { :confirmed }
       if outcome is :confirmed { confirmed.extend(suspects) }
       findings.batch_count += 1
@@ -40,7 +62,8 @@ fn investigate(size: Size, crashes: fn([MessageId]) -> Bool) -> Findings {
     if not case.is_closed() { findings.on_trial.push(case) }
   }
 
-  accounted_for = findings.finished + findings.on_trial.flat_map(case => case.members)
+  accounted_for =
+    findings.finished + findings.dropped + findings.on_trial.flat_map(case => case.members)
   expect accounted_for.sorted() == lost_batch_of(size).members
   findings
 }
@@ -161,14 +184,20 @@ test "whatever the outcomes are, no message goes missing" (size: u8, crashes: Li
 
 fn on_trial() -> Case { investigate(2, batch => batch.has(MessageId(0))).on_trial[0] }
 
-fn Case.lose_trial(edit self, batch: Int, worker: WorkerName, was_healthy: Bool = true) {
+fn Case.lose_trial(
+  edit self,
+  batch: Int,
+  worker: WorkerName,
+  was_healthy: Bool = true,
+  capacity: Size = 1,
+) {
   confirmed_before: BatchId? = if was_healthy { BatchId(batch - 1) } else { none }
   _ = @record(Delivery {
     ..delivery(batch, @members, :lost),
     worker,
     kind: :trial,
     confirmed_before,
-    capacity: 1,
+    capacity,
   })
 }
 
@@ -218,4 +247,61 @@ test "trials that no suitable worker takes get rarer, down to one a day" {
     expect case.patience() == wait
     case.lose_trial(10 + i, "v")
   }
+}
+
+// ## Replaced members
+
+test "whichever member is replaced, and whenever, just what's still at fault goes on trial" {
+  for fault in [ids([5]), ids([0, 8]), ids([3, 4]), ids([1, 4, 7])] {
+    usual_count = investigate(9, batch => fault.all(id => batch.has(id))).batch_count
+    for replaced in lost_batch_of(9).members {
+      for turn in 0..usual_count {
+        findings = investigate_while_replacing(
+          9,
+          batch => fault.all(id => batch.has(id)),
+          (id, count) => id == replaced and count >= turn,
+        )
+        is_mended = fault.any(id => findings.dropped.has(id))
+        expect findings.accused() == if is_mended { [] } else { [fault] }
+      }
+    }
+  }
+}
+
+test "a companion that's replaced during every batch doesn't keep a case from getting on" {
+  fault = each(ids([900]), ids([400, 900]))
+  findings = investigate_while_replacing(
+    1_000,
+    batch => fault.all(id => batch.has(id)),
+    (id, count) => Int(id) < count,
+  )
+  expect findings.accused() == [fault]
+  expect findings.batch_count <= 36
+}
+
+test "whatever the outcomes and replacements are, no message goes missing" (
+  turns: List<u8>,
+  crashes: List<Bool>,
+) {
+  var outcomes = crashes
+  _ = investigate_while_replacing(
+    turns.size,
+    _ => outcomes.pop() else false,
+    (id, count) => count >= turns[Int(id)] % 32,
+  )
+}
+
+test "no trial that held a replaced member counts against the other, or delays its own" {
+  var case = copy investigate(2, batch => batch.size == 2).on_trial[0]
+  case.lose_trial(30, "v", capacity: 2)
+  case.follow_up(BatchId(30), BatchId(31), :confirmed, BatchId(31))
+  case.lose_trial(40, "w", capacity: 2)
+  expect case.strikes.size == 1 and case.could_strike(BatchId(40))
+
+  case.drop(ids([0]))
+  expect case.strikes.is_empty() and case.patience() == 5s
+  _ = case.record(delivery(50, ids([1]), :lost))
+  expect case.stage is :trial and case.can_learn_from("v", 1)
+  case.follow_up(BatchId(40), BatchId(51), :confirmed, BatchId(51))
+  expect case.strikes.is_empty()
 }

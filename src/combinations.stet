@@ -97,3 +97,23 @@ fn Search.start_over(self) -> Progress {
     :searching(Search { attempt: @attempt + 1 })
   }
 }
+
+// Returns the search as it goes on once these messages have left the group. If one of them was at
+// fault, that leads it astray, just as an accident does.
+pub fn Search.without(self, gone: Set<MessageId>, group: [MessageId]) -> Search {
+  if @found.any(id => gone.has(id)) { return Search {} }
+  step: Step = match @step {
+    :repeat | :leave_out(_) => @step
+    :found_alone(candidates) => :found_alone(count_left(group[..candidates], gone))
+    :bisect(safe, fatal) =>
+      :bisect(count_left(group[..safe], gone), count_left(group[..fatal], gone))
+  }
+
+  if step is :bisect(safe, fatal) and fatal - safe <= 1 {
+    Search {}
+  } else {
+    Search { ..self, step }
+  }
+}
+
+fn count_left(ids: [MessageId], gone: Set<MessageId>) -> Size { ids.count(id => not gone.has(id)) }

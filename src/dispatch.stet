@@ -75,7 +75,7 @@ fn may_hurry(state: State, case: Case, to_witness: Bool) -> Bool {
   if to_witness and case.stage is :trial { return false }
 
   // With no new work to show a worker's health, repeating a trial would only crash another.
-  case.latest().kind is not :trial
+  not case.is_own_trial(case.latest())
     or state.policy.trust_checks
     or Int(case.latest().batch) <= state.last_batch_at_new_work
 }
