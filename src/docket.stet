@@ -56,6 +56,10 @@ pub fn Docket.case(self, id: CaseId) -> Case {
   @entries.get(id)?.case else panic("a case stays open while a batch or a message refers to it")
 }
 
+pub fn Docket.is_in_line(self, id: CaseId) -> Bool {
+  @entries.read(id, entry => entry.waiting_since is not none) else false
+}
+
 // Takes a case out of the line, while its batch is out.
 pub fn Docket.check_out(edit self, id: CaseId) -> Case {
   case = @case(id)

@@ -963,11 +963,14 @@ test "a message that's replaced while it's out is done when its batch ends, howe
     batch = take_batch("w")
     kput("a", "A")
     expect [status(1), ask("FIND a")] == ["OK out key=a", "OK 2"]
-    match each("confirmed", "taken back") {
+    match each("confirmed", "lost", "taken back") {
       "confirmed" => confirm("w", batch)
+      "lost" => close("w")
       else => restart_with([])
     }
 
+    wait(1s)
+    expect ask("STATS").contains(" cases=0 ")
     expect [status(1), status(2)] == ["OK done", "OK ready key=a"]
     expect process("v") == "A"
   })
@@ -1088,5 +1091,78 @@ test "when producers and workers race over one key, one version is out at most" 
     expect ask("FIND a") == "OK 3"
     is_newest_out = replies.any(reply => reply.starts_with("BATCH 1 1\n3 "))
     expect status(3) == if is_newest_out { "OK out key=a" } else { "OK waiting key=a" }
+  })
+}
+
+// ## Replaced suspects
+
+test "a replaced suspect leaves its case at once, and the last one closes it" {
+  with_server(() => {
+    join("w")
+    kput("ab", "aX")
+    expect crash("w") == "aX"
+    kput("a", "A")
+    expect [status(1), status(2)] == ["OK done", "OK suspect case=1 retries_used=0 key=b"]
+    expect ask("HISTORY 1").ends_with(" size=2 harmless=0 held=2")
+
+    kput("b", "B")
+    expect ask("STATS")
+      == "OK ready=2 out=0 suspect=0 quarantined=0 cases=0 investigating=0 waiting=0"
+    expect process("w") == "AB"
+  })
+}
+
+test "a suspect whose case is out leaves it when the batch ends, even if it's in the other half" {
+  with_server(() => {
+    for worker in ["v", "w"] { join(worker) }
+    kput("abcd", "aXcd")
+    expect crash("v") == "aXcd"
+    wait(5s)
+    expect crash("w") == "aXcd"
+    batch = take_batch("v")
+    expect batch.letters == "aX"
+
+    kput("ac", "AC")
+    expect [1, 3].all(id => status(id).starts_with("OK suspect case=1 "))
+    expect [status(5), status(6)] == ["OK waiting key=a", "OK ready key=c"]
+    match each("confirmed", "lost", "taken back") {
+      "confirmed" => confirm("v", batch)
+      "lost" => close("v")
+      else => restart_with([])
+    }
+
+    wait(1s)
+    expect [status(1), status(3)] == ["OK done", "OK done"]
+    expect ask("STATS").starts_with("OK ready=2 out=0 suspect=2 ")
+  })
+}
+
+test "a pair's trials don't count against one member once the other is replaced" {
+  with_server(() => {
+    warm_up()
+    kput("ij", "XY")
+    work_until("XY", () => ask("HISTORY 1").contains("kind=trial"))
+    (first, second) = if ask("HISTORY 1").contains("worker=v kind=trial") {
+      ("v", "w")
+    } else {
+      ("w", "v")
+    }
+
+    expect process(first) == "12"
+    do_new_work(first)
+    expect status(4) == "OK suspect case=1 retries_used=1 key=j"
+
+    // This trial would be the second strike.
+    expect take_batch(second).letters == "XY"
+    is_lost_first = each(true, false)
+    if not is_lost_first { kput("i", "i") }
+    close(second)
+    join(second)
+    if is_lost_first { kput("i", "i") }
+    expect [status(3), status(4)] == ["OK done", "OK suspect case=1 retries_used=0 key=j"]
+
+    expect [process(second), process(second)] == ["12", "i"]
+    expect status(4) == "OK suspect case=1 retries_used=0 key=j"
+    expect [process(first), status(4), ask("QUARANTINED")] == ["1Y", "OK done", "OK 0"]
   })
 }

@@ -6,6 +6,7 @@ import ./cases { Case, Departures, Strike }
 import ./docket { Entry }
 import ./histories { describes, has_true_history }
 import ./ids { BatchId, CaseId, MessageId, WorkerName }
+import ./intake { drop_replaced_suspects }
 import ./ledger { Ending }
 import ./state { State }
 import ./verdicts { Disposal }
@@ -132,9 +133,15 @@ fn act_on(edit state: State, purpose: Purpose, delivery: Delivery, ending: Proof
   }
 
   match purpose {
-    :ordinary => end_ordinary(edit state, delivery, ending)
+    :ordinary => {
+      end_ordinary(edit state, delivery, ending)
+      drop_replaced_suspects(edit state, delivery.messages)
+    }
     :probe(id) => {
-      end_probe(edit state, id, state.docket.case(id), delivery, ending)
+      case = state.docket.case(id)
+      members = case.members
+      end_probe(edit state, id, case, delivery, ending)
+      drop_replaced_suspects(edit state, members)
       quarantine_if_decided(edit state, id)
     }
     :check => end_check(edit state, delivery, ending)
@@ -296,12 +303,14 @@ pub fn take_back(edit state: State, name: WorkerName, now: Moment) {
   match batch.purpose {
     :ordinary => state.messages.requeue(batch.messages)
     :probe(id) => {
-      state.docket.put(id, Entry { case: state.docket.case(id), waiting_since: now })
+      case = state.docket.case(id)
+      state.docket.put(id, Entry { case, waiting_since: now })
 
       // The case is only back in line, so its evidence stands.
       prove adds_no_strike(old state, state)
       prove if is_sound(old state) { is_consistent(state) }
       prove if is_sound(old state) { has_true_records(state) }
+      drop_replaced_suspects(edit state, case.members)
       quarantine_if_decided(edit state, id)
     }
     :check => {}

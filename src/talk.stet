@@ -5,6 +5,7 @@ import server/config
 import server/listener { Connection }
 import server/rules
 import ./ids { CaseId, MessageKey, max_key_size }
+import ./intake
 import ./messages { Arrival, Body }
 import ./protocol { BadRequest, BodySize }
 import ./reports
@@ -91,7 +92,10 @@ fn read_arrivals(edit connection: Connection, sizes: [BodySize], has_keys: Bool)
 fn put(edit connection: Connection, sizes: [BodySize], has_keys: Bool) {
   arrivals =
     read_arrivals(edit connection, sizes, has_keys) else return connection.send("ERR full\n")
-  first = database.change(rules.no_caller(), (state, _) => state.messages.add(arrivals)) catch e {
+  first = database.change(
+    rules.no_caller(),
+    (state, _) => intake.accept(edit state, arrivals),
+  ) catch e {
     if e.status == 507 and e.had_no_effect() { return connection.send("ERR full\n") }
     fail e
   }
