@@ -2,7 +2,9 @@
 // what the workers were sent and what became of them, and not from the server's own records.
 import random
 import ./batches { Outcome }
+import ./ids { MessageKey }
 import ./messages { Arrival }
+import ./intake
 import ./policy { Policy }
 import ./reports
 import ./settle
@@ -46,7 +48,14 @@ type Fleet {
   has_outage: Bool = false,  // If so, any message that wasn't confirmed before crashes any machine.
   outages: Int = 0,
   added: Int = 0,
-  fresh: Set<Int> = Set(),  // The messages that haven't been in any batch that ended.
+  fresh: Set<Int> = Set(),  // The messages that haven't been replaced, or in any batch that ended.
+  file_count: Size = 0,     // If there are any, most messages are about one of them, at random.
+  keys: Map<Int, MessageKey> = Map(),
+  newest: Map<MessageKey, Int> = Map(),
+  replaced: Set<Int> = Set(),
+  replaced_in_quarantine: Set<Int> = Set(),
+  turns: Map<Int, Int> = Map(),  // Each message's place in line.
+  trials: Set<BatchId> = Set(),
   confirmed: Set<Int> = Set(),
   discarded: Set<Int> = Set(),
   quarantines_ended: Int = 0,
@@ -63,21 +72,49 @@ fn Fleet.new(seed: Int, policy: Policy, natures: [Nature], take poisons: List<Li
 fn body_of(id: Int) -> Body { Body { bytes: Frozen.of(concat(["file {id}"])) } }
 
 fn Fleet.put(edit self, count: Size) {
-  _ = @state.messages.add(List.filled_by(count, i => Arrival { body: body_of(@added + 1 + i) }))
-  for _ in 0..count {
-    @added += 1
-    @fresh.add(@added)
+  arrivals = List.filled_by(count, _ => @next_arrival())
+  _ = intake.accept(edit @state, arrivals)
+}
+
+fn Fleet.next_arrival(edit self) -> Arrival {
+  @added += 1
+  @fresh.add(@added)
+  @turns[@added] = @added
+  if @file_count == 0 or @rng.below(4) == 0 { return Arrival { body: body_of(@added) } }
+
+  key: MessageKey = "file{@rng.below(@file_count)}"
+  if @newest.get(key) is some(older) {
+    @replaced.add(older)
+    if @quarantined().any(group => group.has(older)) { @replaced_in_quarantine.add(older) }
+    if @fresh.swap_remove(older) and not @is_out(older) { @turns[@added] = @turns[older] }
   }
+
+  @keys[@added] = key
+  @newest[key] = @added
+  Arrival { key, body: body_of(@added) }
+}
+
+fn Fleet.is_out(self, id: Int) -> Bool {
+  @machines.any(it => it.job is some(job) and not job.is_investigation and job.messages.has(id))
+}
+
+fn Fleet.has_older_out(self, id: Int) -> Bool {
+  key = @keys.get(id) else return false
+  @jobs().any(job => job.messages.any(other => other < id and @keys.get(other) == key))
+}
+
+// The healthy work, in the order that it should go out.
+fn Fleet.line(self) -> List<Int> {
+  @fresh.keys().filter(id => not @is_out(id) and not @has_older_out(id)).sorted_by(id => @turns[id])
 }
 
 fn Fleet.jobs(self) -> List<Job> { @machines.filter_map(machine => machine.job) }
 
 fn Fleet.take_job(edit self, at: Size) {
-  waiting =
-    @fresh.size - @jobs().sum(job => if job.is_investigation { 0 } else { job.messages.size })
+  line = @line()
   shipment = assign(edit @state, @machines[at].name, @now) else {
     // Rule 4: a worker in good standing is never left idle while there's fresh work.
-    expect waiting == 0 or @machines[at].log.last()?.outcome == :lost
+    expect line.is_empty() or @machines[at].log.last()?.outcome == :lost
     return
   }
 
@@ -103,11 +140,16 @@ fn Fleet.take_job(edit self, at: Size) {
 
   // Rule 4: fresh work goes out by itself, at full size.
   if not job.is_investigation {
-    expect messages.all(id => @fresh.has(id))
-    expect messages.size == min(waiting, @state.policy.batch_size)
+    expect messages == line.first_items(@state.policy.batch_size)
   }
 
-  if @state.batch_of(@machines[at].name)?.purpose is some(:probe(id)) { @check_pace(id) }
+  // Rule 9.
+  expect not messages.any(id => @replaced.has(id) or @has_older_out(id))
+
+  if @state.batch_of(@machines[at].name)?.purpose is some(:probe(id)) {
+    @check_pace(id)
+    if @state.docket.case(id).stage is :trial { @trials.add(job.batch) }
+  }
 
   // Rule 3.
   @machines[at].job = job
@@ -116,7 +158,8 @@ fn Fleet.take_job(edit self, at: Size) {
 
 // While no ordinary batch is being confirmed, a trial is repeated only on the schedule.
 fn Fleet.check_pace(self, id: CaseId) {
-  trials = @state.docket.case(id).history.filter(delivery => delivery.kind is :trial)
+  case = @state.docket.case(id)
+  trials = case.history.filter(it => it.kind is :trial and it.size == case.members.size)
   latest = trials.last() else return
   trial = @log.last_where(it => it.job.batch == latest.batch) else panic("it was sent")
   new_work = @log.last_where(it => it.outcome is :confirmed and not it.job.is_investigation)
@@ -164,7 +207,7 @@ fn Fleet.end_quarantine(edit self, disposal: Disposal) {
     @confirmed.swap_remove(id)
     @trails.swap_remove(id)
     match disposal {
-      :release => @fresh.add(id)
+      :release => if not @replaced.has(id) { @fresh.add(id) }
       :discard => @discarded.add(id)
     }
   }
@@ -250,15 +293,25 @@ fn Fleet.check_history(self, case: CaseId, members: List<Int>) -> Set<WorkerName
   lines = reply.lines()
   expect lines[0] == "OK {places.size}" and lines.size == 1 + places.size
 
-  first_trial = places.size - lines.count(line => line.contains("kind=trial"))
+  first_trial = places.size
+    - lines.count(line => line.contains("kind=trial") and line.contains(" size={members.size} "))
   var witnesses = Set<WorkerName>()
   for i, at in places {
     EndedJob { job, worker, outcome, ended } = @log[at]
     held = job.held().filter(id => members.has(id)).map(id => "{id}").join(",")
     (line, strike) = lines[1 + i].cut_text(" strike=")
-    kind = if i == 0 { "ordinary" } else if i < first_trial { "probe" } else { "trial" }
+    has_lapsed =
+      @trials.has(job.batch) and job.messages.any(id => @replaced.has(id) and not members.has(id))
+    kind = if i == 0 {
+      "ordinary"
+    } else if i >= first_trial or has_lapsed {
+      "trial"
+    } else {
+      "probe"
+    }
+
     expect job.is_investigation == (i > 0)
-    expect if kind == "trial" { job.messages == members } else { strike is none }
+    expect if kind == "trial" and not has_lapsed { job.messages == members } else { strike is none }
     expect line
       == "batch={job.batch} ended={ended} worker={worker} kind={kind}"
         + " outcome={outcome.name} size={job.messages.size} harmless={job.harmless} held={held}"
@@ -305,12 +358,46 @@ fn Fleet.check_findings(self) {
   for id in 1..=@added {
     is_innocent = not @poisons.any(poison => poison.has(id))
     match @state.messages.places.get(MessageId(id)) {
-      none => expect @confirmed.has(id) or @discarded.has(id)  // Rule 5.
+      none => expect @confirmed.has(id) or @discarded.has(id) or @replaced.has(id)  // Rule 5.
       some(:suspect(case)) if is_innocent => expect @state.docket.case(case).strikes.size <= excuses
       some(:quarantined(_)) if is_innocent => expect excuses >= @state.policy.retries
       else => {}
     }
   }
+
+  // That goes for what's left of a combination, too.
+  for id, members in open_cases {
+    is_guilty = @poisons.any(poison => poison.all(member => members.has(member)))
+    expect is_guilty or @state.docket.case(id).strikes.size <= excuses
+  }
+
+  @check_keys()
+}
+
+fn Fleet.check_keys(self) {
+  messages = @state.messages
+  for id, _ in @keys {
+    place = messages.places.get(MessageId(id))
+    expect (place is some(:waiting)) == (@fresh.has(id) and @has_older_out(id))
+    if not @replaced.has(id) { continue }
+
+    // A replaced message is done as soon as it can be.
+    expect match place {
+      none => true
+      some(:out) => @is_out(id)
+      some(:suspect(case)) =>
+        @state.investigating.all().values().any(batch => batch.purpose == :probe(case))
+      some(:quarantined(_)) => @replaced_in_quarantine.has(id)
+      else => false
+    }
+  }
+
+  // Keys are remembered only for the messages that the server holds, or has out.
+  sent = @jobs().flat_map(job => job.messages).filter(id => @keys.has(id))
+  kept = @keys.keys().filter(id => messages.bodies.has(MessageId(id)) or sent.has(id))
+  expect messages.versions.by_id.all().keys() == kept.map(id => MessageId(id))
+  expect messages.versions.newest.size() == kept.count(id => not @replaced.has(id))
+  expect messages.versions.holders.size() == sent.size
 }
 
 type Seed = Int where 0 <= it < 1 << 30
@@ -355,6 +442,29 @@ test "the rules hold throughout, while an operator releases and discards what's 
   }
 
   expect fleet.quarantines_ended > 0
+}
+
+test "the rules hold throughout, while files keep changing" (
+  seed: Seed,
+  others: List<Nature>,
+  investigators: Few,
+  scale: Few,
+  trust_checks: Bool,
+) {
+  natures = List.filled(3, Nature.sound) + others.first_items(2)
+  poisons: List<List<Int>> = [[5, 7], [10], [13, 14, 16], [22], [25, 26], [33, 36], [43]]
+  var fleet = Fleet(seed, Policy { batch_size: 4, investigators, trust_checks }, natures, poisons)
+  fleet.file_count = 4 * scale.pow(2)
+  for edit machine in fleet.machines { machine.pace = 1s * fleet.rng.below(3).pow(3) }
+  for _ in 0..30 {
+    fleet.put(4)
+    for _ in 0..fleet.rng.below(3).pow(7) { fleet.run(1) }
+    if fleet.rng.below(4) == 0 {
+      fleet.end_quarantine(if fleet.rng.below(3) == 0 { :discard } else { :release })
+    }
+  }
+
+  fleet.run_until_settled(traffic: 4)
 }
 
 // Here message 22 once became the only harmless one, and then went into quarantine.
