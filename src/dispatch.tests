@@ -349,7 +349,8 @@ fn Fleet.check_findings(self) {
 
   expect open_cases.size == @state.docket.size()
   for id, members in open_cases {
-    expect @check_history(id, members).size == @state.docket.case(id).strikes.size
+    as_sent = members.sorted_by(member => @turns[member])
+    expect @check_history(id, as_sent).size == @state.docket.case(id).strikes.size
   }
 
   // Rule 2. To lose an innocent message alone and then look healthy, a machine has to be flaky, or
