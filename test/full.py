@@ -2,15 +2,24 @@
 """However producers fill the server's memory, workers can still lose and confirm all of it."""
 import concurrent.futures
 import os
+import secrets
 
 from support.finder import Client, server, wait_until
 
 os.environ["STET_MEMORY"] = "64M"
 
 
-def put_until_full(size, count):
+def put_with_longest_keys(producer, bodies):
+    return producer.kput([(secrets.token_hex(256), body) for body in bodies])
+
+
+def put_with_short_keys(producer, bodies):
+    return producer.kput([(secrets.token_hex(8), body) for body in bodies])
+
+
+def put_until_full(put, size, count):
     producer = Client()
-    while (reply := producer.put([b"x" * size] * count)) != "ERR full":
+    while (reply := put(producer, [b"x" * size] * count)) != "ERR full":
         assert reply.startswith("OK "), reply
 
 
@@ -25,14 +34,21 @@ def stats(operator):
     return {name: int(count) for name, count in fields}
 
 
-for size, count, producers in [(10_000, 100, 1), (0, 1_000, 20), (1 << 20, 16, 1)]:
-    flags = ["--data", f"size-{size}", "--batch-size", "1000"]
+for put, key_size, size, count, producers in [
+    (Client.put, 0, 10_000, 100, 1),
+    (Client.put, 0, 0, 1_000, 20),
+    (Client.put, 0, 1 << 20, 16, 1),
+    (put_with_short_keys, 16, 0, 1_000, 1),
+    (put_with_longest_keys, 512, 0, 1_000, 1),
+]:
+    flags = ["--data", f"size-{key_size}-{size}", "--batch-size", "1000"]
     with server(*flags), concurrent.futures.ThreadPoolExecutor(producers) as pool:
-        list(pool.map(put_until_full, [size] * producers, [count] * producers))
-        put_until_full(size, 1)
+        list(pool.map(put_until_full, [put] * producers, [size] * producers, [count] * producers))
+        put_until_full(put, size, 1)
         operator = Client()
         total = stats(operator)["ready"]
-        assert total * (size + 200) > 30 << 20, f"only {total} messages of {size} bytes fit"
+        held_bytes = total * (size + 2 * key_size + (400 if key_size else 200))
+        assert held_bytes > 30 << 20, f"only {total} messages of {size} bytes fit"
 
         # The first batch is still out when the server is killed. The second is confirmed, and an
         # outage loses all the others.

@@ -31,3 +31,14 @@ with server("--data", "stalled", "--batch-timeout", "2s"):
     stalled = Client.worker("stalled")
     assert stalled.ask("TAKE 3600000") == "BATCH 1 16"
     wait_until(lambda: producer.ask("STATUS 1") == "OK suspect case=1 retries_used=0")
+
+with server("--data", "keyed", "--batch-size", "1000"):
+    producer = Client()
+    keys = [f"{number:0512}" for number in range(1_000)]
+    assert producer.kput([(key, b"old") for key in keys]) == "OK 1"
+    crashed = Client.worker("crashed")
+    crashed.take()
+    assert producer.kput(list(zip(keys, most))) == "OK 1001"
+    assert producer.ask("STATS").endswith(" waiting=1000")
+    crashed.close()
+    assert Client.worker("w" * 64).take()[1] == dict(enumerate(most, start=1_001))

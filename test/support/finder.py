@@ -60,6 +60,11 @@ class Client:
     def put(self, bodies):
         return self.ask("PUT " + " ".join(str(len(body)) for body in bodies), bodies)
 
+    def kput(self, messages):
+        """Takes pairs of a key and a body."""
+        sizes = " ".join(str(len(body)) for _, body in messages)
+        return self.ask("KPUT " + sizes, [key.encode() + b"\n" + body for key, body in messages])
+
     def listing(self, request):
         """Returns each line's fields."""
         count = int(self.ask(request).removeprefix("OK "))
