@@ -4,10 +4,16 @@ import ./bookkeeping { is_consistent }
 import ./histories { has_true_history, is_latest }
 import ./ids { BatchId, CaseId, MessageId, WorkerName }
 import ./ledger { Ending }
+import ./ordering { holders_match, none_lingers }
 import ./state { State }
 import ./witnesses
 
-pub spec fn is_sound(state: State) -> Bool { has_true_records(state) and witnesses.are_true(state) }
+pub spec fn is_sound(state: State) -> Bool {
+  has_true_records(state)
+    and witnesses.are_true(state)
+    and holders_match(state)
+    and none_lingers(state)
+}
 
 // This much holds even partway through the end of a batch, before the worker's row is saved.
 pub spec fn has_true_records(state: State) -> Bool {
@@ -25,6 +31,7 @@ pub spec fn accounts_for_messages(state: State) -> Bool {
       state.messages.places.row(id) is not none
         or facts.confirmed.has(id)
         or facts.discarded.has(id)
+        or state.messages.key_facts().was_replaced(id)
     }
   }
 

@@ -2,10 +2,12 @@
 // change is proved to keep this true.
 import ./batches { Batch }
 import ./ids { CaseId, MessageId, WorkerName, are_distinct }
+import ./ordering { is_ordered }
 import ./state { State }
 
 pub spec fn is_consistent(state: State) -> Bool {
   state.messages.is_valid()
+    and is_ordered(state.messages)
     and ordinary_batches_match(state)
     and cases_match(state)
     and verdicts_match(state)

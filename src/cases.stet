@@ -240,6 +240,18 @@ pub fn Case.record(edit self, delivery: Delivery) -> Departures {
 
 // Lets some members go, since they've been replaced. No trial so far counts against the others.
 pub fn Case.drop(edit self, ids: [MessageId]) {
+  spec was = old self
+  claim every id: MessageId {
+    @members.has(id) == (was.members.has(id) and not ids.has(id))
+  }
+
+  claim @strikes.is_empty()
+  claim is_history_of(@history, @members, was.history)
+  claim if was.is_well_formed() { @is_well_formed() }
+  claim every id: MessageId {
+    if @takes_as_confirmed(id) { was.takes_as_confirmed(id) }
+  }
+
   gone = Set.of(ids)
   rest = Set.of(@members).difference(gone).keys()
   stage: Stage = match @stage {

@@ -101,6 +101,8 @@ fn Search.start_over(self) -> Progress {
 // Returns the search as it goes on once these messages have left the group. If one of them was at
 // fault, that leads it astray, just as an accident does.
 pub fn Search.without(self, gone: Set<MessageId>, group: [MessageId]) -> Search {
+  claim every id in result.found { @found.has(id) and not gone.has(id) }
+
   if @found.any(id => gone.has(id)) { return Search {} }
   step: Step = match @step {
     :repeat | :leave_out(_) => @step

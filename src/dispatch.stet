@@ -1,12 +1,15 @@
 // Decides what a worker gets next, and hands it out.
 import ./audit { is_sound }
 import ./batches { Batch, Purpose }
+import ./bookkeeping
 import ./cases { Case }
 import ./combinations
 import ./ids { BatchId, CaseId, MessageId, WorkerName }
 import ./messages { Body }
+import ./ordering { is_in_turn }
 import ./state { State }
 import ./waits
+import ./witnesses
 import ./workers { Worker }
 
 const wait_for_health = 5m
@@ -99,6 +102,18 @@ pub fn assign(edit state: State, name: WorkerName, now: Moment) -> Shipment? {
       and every (id, body) in shipment.messages { state.messages.bodies.row(id) == body }
   }
 
+  // No other batch changes, and the padding is all harmless messages.
+  claim state.ordinary.differs_only_at((old state).ordinary, name)
+    and state.investigating.differs_only_at((old state).investigating, name)
+  claim if state.investigating.row(name) is some(batch) {
+    every id in batch.harmless { (old state).messages.harmless.row(id) is not none }
+  }
+
+  // Rule 9.
+  claim if is_sound(old state) and state.batch_out(name) is some(batch) {
+    every id in batch.harmless + batch.messages { is_in_turn(state, id) }
+  }
+
   claim (result is none) == (choose(old state, name, now) is none)
 
   // An ordinary batch is full, unless it took all that was ready.
@@ -131,7 +146,23 @@ pub fn assign(edit state: State, name: WorkerName, now: Moment) -> Shipment? {
     }
   }
 
+  prove if is_sound(old state) {
+    every id in batch.harmless + batch.messages { state.messages.may_send(id) }
+  }
+
+  prove if is_sound(old state) { bookkeeping.is_consistent(state) }
+  prove if is_sound(old state) { audit.has_true_records(state) }
+  prove if is_sound(old state) { witnesses.are_true(state) }
+  prove if is_sound(old state) { ordering.none_lingers(state) }
+  prove every each: WorkerName {
+    state.batch_out(each) == if each == name { some(batch) } else { (old state).batch_out(each) }
+  }
+
   state.messages.note_sent(name, batch.all_ids())
+  prove if is_sound(old state) { ordering.is_ordered(state.messages) }
+  prove if is_sound(old state) { ordering.holders_match(state) }
+  prove if is_sound(old state) { bookkeeping.is_consistent(state) }
+  proof ordering.sendable_is_in_turn(state)
   ship(state, batch)
 }
 

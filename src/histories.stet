@@ -100,7 +100,7 @@ pub proof fn survives_probe(was: Case, delivery: Delivery, ending: Ending, endin
   }
 }
 
-proof fn survives_narrowing(
+pub proof fn survives_narrowing(
   history: [Delivery],
   members: [MessageId],
   case: Case,

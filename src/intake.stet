@@ -1,12 +1,27 @@
 // Accepts new messages, and takes the suspects that they replace out of their cases.
+import ./audit { has_true_records, is_sound }
+import ./histories
 import ./ids { CaseId, MessageId }
 import ./messages { Arrival }
+import ./ordering { lingers, none_lingers, only_these_linger }
 import ./state { State }
+import ./witnesses { adds_no_strike }
 
 // Returns the first one's id. The others follow it in order.
 pub fn accept(edit state: State, arrivals: [Arrival]) -> MessageId {
+  claim if is_sound(old state) { is_sound(state) }
+  claim every id: MessageId {
+    if is_sound(old state)
+        and (old state).messages.bodies.row(id) is not none
+        and state.messages.places.row(id) is not none {
+      identical(state.messages.bodies.row(id), (old state).messages.bodies.row(id))
+    }
+  }
+
   older = arrivals.filter_map(arrival => state.messages.versions.newest.get(try arrival.key))
   first = state.messages.add(arrivals)
+  prove if is_sound(old state) { has_true_records(state) }
+  prove if is_sound(old state) { only_these_linger(state, older) }
   drop_replaced_suspects(edit state, older)
   first
 }
@@ -14,7 +29,20 @@ pub fn accept(edit state: State, arrivals: [Arrival]) -> MessageId {
 // Finishes any of these that is a replaced suspect. A case that's out has to stay as its batch
 // found it, so call this again for its members when it's back.
 pub fn drop_replaced_suspects(edit state: State, ids: [MessageId]) {
-  for id in ids {
+  spec was_true = has_true_records(old state)
+  claim state.messages.rewrites_no_body((old state).messages)
+  claim adds_no_strike(old state, state)
+  claim if was_true { has_true_records(state) }
+  claim if was_true and only_these_linger(old state, ids) { none_lingers(state) }
+
+  for at, id in ids {
+    invariant state.messages.rewrites_no_body((old state).messages)
+    invariant adds_no_strike(old state, state)
+    invariant if was_true { has_true_records(state) }
+    invariant every each: MessageId {
+      if was_true and lingers(state, each) { lingers(old state, each) and not ids[..at].has(each) }
+    }
+
     if state.messages.versions.is_replaced(id)
         and state.messages.places.get(id) is some(:suspect(case))
         and state.docket.is_in_line(case) {
@@ -24,9 +52,27 @@ pub fn drop_replaced_suspects(edit state: State, ids: [MessageId]) {
 }
 
 fn drop_replaced_members(edit state: State, id: CaseId) {
+  spec is_due =
+    has_true_records(old state) and (old state).docket.entries.row(id)?.waiting_since is not none
+  claim state.messages.rewrites_no_body((old state).messages)
+  claim adds_no_strike(old state, state)
+  claim if is_due { has_true_records(state) }
+  claim every each: MessageId {
+    if is_due and lingers(state, each) {
+      lingers(old state, each) and (old state).messages.places.row(each) != some(:suspect(id))
+    }
+  }
+
   var entry = state.docket.get(id) else panic("a case that's in line is open")
-  replaced = entry.case.members.filter(member => state.messages.versions.is_replaced(member))
+  replaced = state.messages.replaced_among(entry.case.members)
+  spec was = entry.case
   entry.case.drop(replaced)
+  proof histories.survives_narrowing(
+    was.history,
+    was.members,
+    entry.case,
+    state.ledger.facts().endings,
+  )
   state.messages.finish(replaced)
   if entry.case.is_closed() { state.docket.remove(id) } else { state.docket.put(id, entry) }
 }

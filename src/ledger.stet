@@ -1,10 +1,10 @@
-// What workers and operators have really done since the queue was new. It's the truth that the
-// proofs in audit.stet hold the server's records to.
+// What producers, workers and operators have really done since the queue was new. It's the truth
+// that the proofs in audit.stet hold the server's records to.
 //
 // Only proofs can read it. It's never worked out or saved.
 import server/store
 import ./batches { Batch, Outcome }
-import ./ids { BatchId, MessageId, WorkerName }
+import ./ids { BatchId, MessageId, MessageKey, WorkerName }
 import ./verdicts { Disposal }
 
 // The last batch that a worker ended, the size of the largest that it had confirmed by then, and
@@ -93,4 +93,52 @@ pub fn Ledger.note_disposal(edit self, ids: [MessageId], disposal: Disposal) {
   claim identical(@facts(), (old self).facts().after_disposal(ids, disposal))
 
   @rows.put(0, proof_only(@facts().after_disposal(ids, disposal)))
+}
+
+// ## Keys
+
+// The key of every message that was ever accepted, and the last message that had each key.
+pub spec data KeyFacts {
+  keys: SpecMap<MessageId, MessageKey> = SpecMap<MessageId, MessageKey>(),
+  latest: SpecMap<MessageKey, MessageId> = SpecMap<MessageKey, MessageId>(),
+}
+
+pub spec fn KeyFacts.after_message(self, id: MessageId, key: MessageKey) -> KeyFacts {
+  KeyFacts { keys: @keys.with_entry(id, key), latest: @latest.with_entry(key, id) }
+}
+
+// The last message that was accepted with this one's key.
+pub spec fn KeyFacts.latest_of(self, id: MessageId) -> MessageId {
+  key = @keys.get(id) else return id
+  @latest.get(key) else id
+}
+
+pub spec fn KeyFacts.was_replaced(self, id: MessageId) -> Bool { @latest_of(id) != id }
+
+pub spec fn KeyFacts.share_key(self, id: MessageId, other: MessageId) -> Bool {
+  @keys.get(id) is some(key) and @keys.get(other) == key
+}
+
+pub spec fn KeyFacts.knows_the_latest(self) -> Bool {
+  (every id: MessageId {
+    if @keys.get(id) is some(key) { @latest.get(key) is some(latest) and id <= latest }
+  })
+    and every key: MessageKey {
+      if @latest.get(key) is some(latest) { @keys.get(latest) == key }
+    }
+}
+
+// This part of the ledger is kept beside the keys, so that their proofs need nothing else.
+pub type KeyLedger { rows: store.Table<Int, ProofOnly<KeyFacts>, store.Unsaved> = store.Table() }
+
+pub KeyLedger is store.Tables
+
+pub fn KeyLedger.new() -> KeyLedger { KeyLedger {} }
+
+pub spec fn KeyLedger.facts(self) -> KeyFacts { @rows.row(0) else KeyFacts {} }
+
+pub fn KeyLedger.note_message(edit self, id: MessageId, key: MessageKey) {
+  claim identical(@facts(), (old self).facts().after_message(id, key))
+
+  @rows.put(0, proof_only(@facts().after_message(id, key)))
 }

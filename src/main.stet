@@ -7,7 +7,8 @@ import system
 import tasks
 import server/listener
 import server/saved_state
-import ./ledger { Ledger }
+import ./intake
+import ./ledger { KeyLedger, Ledger }
 import ./policy { Allotment, Allowance, BatchSize, Policy }
 import ./precedence { Precedence }
 import ./protocol
@@ -31,6 +32,8 @@ data Options is cli.Cli {
 // The proofs trust the ledger, so each kind of news has just one way into it.
 claim never uses Ledger.note_batch except [settle.end_batch]
 claim never uses Ledger.note_disposal except [settle.end_quarantine]
+claim never uses KeyLedger.note_message except [intake.accept]
+claim never uses intake.accept except [talk.put]
 claim never uses settle.end_batch except [worker_session.record]
 claim never uses worker_session.record except [worker_session.deliver]
 claim never uses settle.end_quarantine except [talk.end_quarantine]

@@ -1,6 +1,8 @@
 // The messages that the server holds, and where each one is.
 import server/store
 import ./ids { CaseId, MessageId, MessageKey, WorkerName, are_distinct }
+import ./ledger { KeyFacts }
+import ./ordering { is_ordered }
 import ./versions { Version, Versions }
 import ./waits
 
@@ -76,45 +78,154 @@ pub spec fn Messages.rewrites_no_body(self, was: Messages) -> Bool {
   }
 }
 
+pub spec fn Messages.key_facts(self) -> KeyFacts { @versions.ledger.facts() }
+
+pub spec fn Messages.is_waiting(self, id: MessageId) -> Bool { @places.row(id) is some(:waiting) }
+
+pub spec fn Messages.is_in_line(self, id: MessageId) -> Bool {
+  @places.row(id) is some(:ready | :ready_early(_) | :waiting)
+}
+
+// Whether the only changes are new messages in line, and the end of some that they replaced.
+pub spec fn Messages.only_adds_to(self, was: Messages) -> Bool {
+  facts = @key_facts()
+  was.last_id <= @last_id
+    and identical(@versions.holders, was.versions.holders)
+    and every id: MessageId {
+      (@harmless.row(id) is none or was.harmless.row(id) is not none)
+        and if was.last_id < Int(id) <= @last_id {
+          was.bodies.row(id) is none
+            and (@is_in_line(id) or (@places.row(id) is none and facts.was_replaced(id)))
+        } else {
+          facts.keys.get(id) == was.key_facts().keys.get(id)
+            and (facts.was_replaced(id) or not was.key_facts().was_replaced(id))
+            and (identical(@bodies.row(id), was.bodies.row(id))
+              or (@places.row(id) is none and Int(id) <= was.last_id))
+            and (@places.row(id) == was.places.row(id)
+              or (was.is_in_line(id) and @places.row(id) is none and facts.was_replaced(id)))
+        }
+    }
+}
+
+// Whether this is what's saved under that id, unless it has been replaced already.
+spec fn Messages.has_arrival(self, id: MessageId, arrival: Arrival) -> Bool {
+  @key_facts().keys.get(id) == arrival.key
+    and (@places.row(id) is none or identical(@bodies.row(id), some(arrival.body)))
+    and (arrival.key is not none or @places.row(id) is some(:ready))
+}
+
 // Returns the first one's id. The others follow it in order.
 pub fn Messages.add(edit self, arrivals: [Arrival]) -> MessageId {
-  // Each body is saved under its own id, and is ready.
+  spec was = old self
   claim Int(result) == old @last_id + 1 and @last_id == old @last_id + arrivals.size
-  claim every id: MessageId {
-    if old @last_id < Int(id) <= @last_id {
-      @places.row(id) is some(:ready)
-        and identical(@bodies.row(id), some(arrivals[Int(id) - Int(result)].body))
+  claim if is_ordered(was) {
+    every id: MessageId {
+      if old @last_id < Int(id) <= @last_id { @has_arrival(id, arrivals[Int(id) - Int(result)]) }
     }
   }
 
-  claim if (old self).is_valid() { @is_valid() }
-  claim every id: MessageId {
-    @places.row(id) == (old @places).row(id)
-      or ((old @places).row(id) is none and @places.row(id) is some(:ready))
-  }
+  claim if is_ordered(was) and was.is_valid() { @is_valid() }
+  claim if is_ordered(was) { is_ordered(self) and @only_adds_to(was) }
 
   first = MessageId(@last_id + 1)
-  for arrival in arrivals {
-    @last_id += 1
-    id = MessageId(@last_id)
-    @places.insert(id, :ready)
-    @bodies.insert(id, arrival.body)
-    if arrival.key is some(key) { @make_newest(id, key) }
+  for at, arrival in arrivals {
+    invariant @last_id == was.last_id + at
+    invariant if is_ordered(was) and was.is_valid() { @is_valid() }
+    invariant if is_ordered(was) { is_ordered(self) and @only_adds_to(was) }
+    invariant if is_ordered(was) {
+      every id: MessageId {
+        if was.last_id < Int(id) <= @last_id { @has_arrival(id, arrivals[Int(id) - Int(first)]) }
+      }
+    }
+
+    @add_one(arrival)
   }
 
   first
 }
 
-// Has a message that was just added replace the last one with its key.
-fn Messages.make_newest(edit self, id: MessageId, key: MessageKey) {
-  older = @versions.newest.get(key) else return @versions.add(id, Version { key, turn: id })
-  was_waiting = @places.get(older) is some(:waiting)
-  is_in_line = was_waiting or @is_ready(older)
-  @versions.add(id, Version { key, turn: if is_in_line { @versions.turn(older) } else { id } })
-  if was_waiting or @versions.is_held(older) { @places.put(id, :waiting) } else { @make_ready(id) }
-  if is_in_line { @places.remove(older) }
-  @harmless.remove(older)
-  @forget_if_unused(older)
+fn Messages.add_one(edit self, arrival: Arrival) {
+  spec was = old self
+  claim @last_id == was.last_id + 1
+  claim if is_ordered(was) and was.is_valid() { @is_valid() }
+  claim if is_ordered(was) { is_ordered(self) }
+  claim if is_ordered(was) {
+    @only_adds_to(was) and @has_arrival(MessageId(@last_id), arrival)
+  }
+
+  @last_id += 1
+  id = MessageId(@last_id)
+  @bodies.insert(id, arrival.body)
+  prove if is_ordered(was) { is_ordered(self) and @is_unused(id) }
+  match arrival.key {
+    some(key) => @add_version(id, key)
+    none => @places.insert(id, :ready)
+  }
+}
+
+pub spec fn Messages.is_unused(self, id: MessageId) -> Bool {
+  Int(id) == @last_id
+    and @places.row(id) is none
+    and @harmless.row(id) is none
+    and not @key_facts().keys.has(id)
+}
+
+// Whether `id` has joined the line, and replaced the last message with its key.
+pub spec fn Messages.follows_version(self, was: Messages, id: MessageId, key: MessageKey) -> Bool {
+  older = was.key_facts().latest.get(key)
+  identical(@key_facts(), was.key_facts().after_message(id, key))
+    and identical(@versions.holders, was.versions.holders)
+    and @is_in_line(id)
+    and @is_waiting(id) == ordering.has_key_out(was, key)
+    and every each: MessageId {
+      @harmless.row(each) == (if older == each { none } else { was.harmless.row(each) })
+        and if each != id {
+          @places.row(each)
+            == if older == each and was.is_in_line(each) { none } else { was.places.row(each) }
+        }
+    }
+}
+
+fn Messages.add_version(edit self, id: MessageId, key: MessageKey) {
+  spec was = old self
+  spec is_due = is_ordered(was) and was.is_unused(id)
+  claim @rewrites_no_body(was)
+  claim every each: MessageId {
+    if is_due and (@places.row(each) is not none or each >= id) {
+      identical(@bodies.row(each), was.bodies.row(each))
+    }
+  }
+
+  claim if is_due and was.is_valid() and was.bodies.row(id) is not none { @is_valid() }
+  claim if is_due { @follows_version(was, id, key) and is_ordered(self) }
+
+  older = @versions.newest.get(key)
+  has_to_wait = @has_key_out(key)
+  var turn = id
+  if older is some(replaced) {
+    if @places.get(replaced) is some(:ready | :ready_early(_) | :waiting) {
+      turn = @versions.turn(replaced)
+      @places.remove(replaced)
+    }
+
+    @harmless.remove(replaced)
+    @forget_if_unused(replaced)
+  }
+
+  @versions.add(id, Version { key, turn })
+  if has_to_wait { @places.put(id, :waiting) } else { @make_ready(id) }
+  prove if is_due { @follows_version(was, id, key) }
+  prove if is_due { @versions.is_valid() }
+  prove if is_due { ordering.knows_each_key(self) }
+  proof ordering.survives_version(was, self, id, key)
+}
+
+// If a batch holds any but the key's newest message, then that one is waiting for it.
+fn Messages.has_key_out(self, key: MessageKey) -> Bool {
+  claim if is_ordered(self) { result == ordering.has_key_out(self, key) }
+
+  newest = @versions.newest.get(key) else return false
+  @places.get(newest) is some(:waiting) or @versions.is_held(newest)
 }
 
 fn Messages.make_ready(edit self, id: MessageId) {
@@ -144,7 +255,9 @@ pub fn Messages.first_in_line(self, limit: Int) -> List<MessageId> {
     if result.size < limit and @is_ready(id) { result.has(id) }
   }
 
-  @places.all_by(it => it.turn).limit(limit).keys()
+  ids = @places.all_by(it => it.turn).limit(limit).keys()
+  if Set.of(ids).keys() != ids { panic("a message has only one turn") }
+  ids
 }
 
 pub fn Messages.has_ready(self) -> Bool {
@@ -158,14 +271,67 @@ pub fn Messages.move_to(edit self, place: Place, ids: [MessageId]) {
     @places.row(id) == if ids.has(id) { some(place) } else { (old @places).row(id) }
   }
 
+  claim if is_ordered(old self)
+      and (old self).are_in_play(ids)
+      and place is :out | :suspect(_) | :quarantined(_) {
+    is_ordered(self)
+  }
+
   for id in ids { @places.put(id, place) }
+}
+
+pub fn Messages.replaced_among(self, ids: [MessageId]) -> List<MessageId> {
+  claim every id: MessageId {
+    result.has(id) == (ids.has(id) and @versions.is_replaced(id))
+  }
+
+  ids.filter(id => @versions.is_replaced(id))
+}
+
+fn Messages.without_replaced(self, ids: [MessageId]) -> List<MessageId> {
+  claim every id: MessageId {
+    result.has(id) == (ids.has(id) and not @versions.is_replaced(id))
+  }
+
+  ids.filter(id => not @versions.is_replaced(id))
 }
 
 // Puts them back in line, except that any which have been replaced are finished.
 pub fn Messages.requeue(edit self, ids: [MessageId]) {
-  for id in ids {
-    if @versions.is_replaced(id) { @finish([id]) } else { @make_ready(id) }
+  spec was = old self
+  spec is_due = is_ordered(was)
+    and every id in ids { was.places.row(id) is some(:out | :quarantined(_)) }
+  claim @rewrites_no_body(was)
+  claim if is_due and was.is_valid() { @is_valid() }
+  claim if is_due { is_ordered(self) }
+  claim if is_due {
+    every id: MessageId {
+      if not ids.has(id) {
+        @places.row(id) == was.places.row(id)
+      } else if @key_facts().was_replaced(id) {
+        @places.row(id) is none
+      } else {
+        @places.row(id) is some(:ready | :ready_early(_))
+      }
+    }
   }
+
+  replaced = @replaced_among(ids)
+  current = @without_replaced(ids)
+  for at, id in current {
+    invariant if is_due { is_ordered(self) }
+    invariant every each: MessageId {
+      if current[..at].has(each) {
+        @places.row(each) is some(:ready | :ready_early(_))
+      } else {
+        @places.row(each) == was.places.row(each)
+      }
+    }
+
+    @make_ready(id)
+  }
+
+  @finish(replaced)
 }
 
 // A member of a combination may have been confirmed apart from the others, and kept as harmless.
@@ -178,6 +344,8 @@ pub fn Messages.quarantine(edit self, case: CaseId, ids: [MessageId]) {
     @harmless.row(id) == if ids.has(id) { none } else { (old @harmless).row(id) }
   }
 
+  claim if is_ordered(old self) and (old self).are_in_play(ids) { is_ordered(self) }
+
   @move_to(:quarantined(case), ids)
   for id in ids { @harmless.remove(id) }
 }
@@ -185,6 +353,10 @@ pub fn Messages.quarantine(edit self, case: CaseId, ids: [MessageId]) {
 pub fn Messages.finish(edit self, ids: [MessageId]) {
   claim @rewrites_no_body(old self)
   claim if (old self).is_valid() { @is_valid() }
+  claim if is_ordered(old self) and (every id in ids { not (old self).is_waiting(id) }) {
+    is_ordered(self)
+  }
+
   claim every id: MessageId {
     @places.row(id) == if ids.has(id) { none } else { (old @places).row(id) }
   }
@@ -196,6 +368,8 @@ pub fn Messages.finish(edit self, ids: [MessageId]) {
 }
 
 fn Messages.forget_if_unused(edit self, id: MessageId) {
+  claim if is_ordered(old self) { is_ordered(self) }
+
   if @places.has(id) or @harmless.has(id) { return }
   @bodies.remove(id)
   if not @versions.is_held(id) { @versions.forget(id) }
@@ -203,22 +377,82 @@ fn Messages.forget_if_unused(edit self, id: MessageId) {
 
 // ## Batches that are out
 
+pub spec fn Messages.may_send(self, id: MessageId) -> Bool {
+  @harmless.row(id) is not none
+    or (@places.row(id) is some(:out | :suspect(_)) and not @key_facts().was_replaced(id))
+}
+
 pub fn Messages.note_sent(edit self, worker: WorkerName, ids: [MessageId]) {
+  spec is_due = is_ordered(old self) and every id in ids { (old self).may_send(id) }
+  claim if is_due { is_ordered(self) }
+  claim if is_due {
+    every id: MessageId, holder: WorkerName {
+      @versions.is_with(id, holder)
+        == ((old @versions).is_with(id, holder)
+          or (holder == worker and ids.has(id) and @key_facts().keys.has(id)))
+    }
+  }
+
   for id in ids { @versions.add_holder(id, worker) }
 }
 
 // Call this however the worker's batch ended. What was waiting only for that batch is then ready.
 pub fn Messages.note_returned(edit self, worker: WorkerName, ids: [MessageId]) {
-  for id in ids {
-    key = @versions.key(id) else continue
-    @versions.remove_holder(id, worker)
-    if @versions.is_held(id) { continue }
-    if @versions.newest.get(key) is some(newest) and @places.get(newest) is some(:waiting) {
-      @make_ready(newest)
+  spec was = old self
+  claim @rewrites_no_body(was) and @only_ends_waits(was)
+  claim if was.is_valid() { @is_valid() }
+  claim if is_ordered(was) { is_ordered(self) }
+  claim if is_ordered(was) {
+    every id: MessageId, holder: WorkerName {
+      @versions.is_with(id, holder)
+        == (was.versions.is_with(id, holder) and not (holder == worker and ids.has(id)))
     }
-
-    @forget_if_unused(id)
   }
+
+  for id in ids { @return_one(worker, id) }
+}
+
+pub spec fn Messages.only_ends_waits(self, was: Messages) -> Bool {
+  every id: MessageId {
+    @places.row(id) == was.places.row(id) or (was.is_waiting(id) and @is_in_line(id))
+  }
+}
+
+fn Messages.return_one(edit self, worker: WorkerName, id: MessageId) {
+  spec was = old self
+  claim @rewrites_no_body(was) and @only_ends_waits(was)
+  claim if was.is_valid() { @is_valid() }
+  claim if is_ordered(was) { is_ordered(self) }
+  claim if is_ordered(was) {
+    every each: MessageId, holder: WorkerName {
+      @versions.is_with(each, holder)
+        == (was.versions.is_with(each, holder) and not (holder == worker and each == id))
+    }
+  }
+
+  if not @versions.remove_holder(id, worker) { return }
+  key = @versions.key(id) else panic("a message keeps its key while a batch holds it")
+  if not @versions.is_held(id)
+      and @versions.newest.get(key) is some(newest)
+      and @places.get(newest) is some(:waiting) {
+    @make_ready(newest)
+  }
+
+  spec latest = was.key_facts().latest_of(id)
+  spec is_held = any holder: WorkerName { @versions.is_with(id, holder) }
+  prove if is_ordered(was) {
+    every each: MessageId {
+      @is_waiting(each) == (was.is_waiting(each) and (is_held or each != latest))
+    }
+  }
+
+  prove if is_ordered(was) { @versions.is_valid() }
+  prove if is_ordered(was) { ordering.knows_each_key(self) }
+  prove if is_ordered(was) { ordering.offers_only_the_latest(self) }
+  prove if is_ordered(was) { ordering.one_version_is_out(self) }
+  prove if is_ordered(was) { ordering.newer_ones_wait(self) }
+  prove if is_ordered(was) { ordering.none_waits_in_vain(self) }
+  @forget_if_unused(id)
 }
 
 // ## Harmless messages
@@ -228,10 +462,6 @@ pub fn Messages.harmless_count(self) -> Size { @harmless.size() }
 pub fn Messages.has_harmless(self) -> Bool { @harmless_count() > 0 }
 
 pub fn Messages.harmless_ids(self) -> List<MessageId> { @harmless.all().keys() }
-
-fn Messages.without_replaced(self, ids: [MessageId]) -> List<MessageId> {
-  ids.filter(id => not @versions.is_replaced(id))
-}
 
 // Whether each of them is neither finished nor quarantined.
 spec fn Messages.are_in_play(self, ids: [MessageId]) -> Bool {
@@ -249,6 +479,7 @@ pub fn Messages.note_confirmed(edit self, ids: [MessageId], now: Moment) {
 
   claim @rewrites_no_body(old self)
   claim if (old self).is_valid() and @are_in_play(ids) { @is_valid() }
+  claim if is_ordered(old self) and @are_in_play(ids) { is_ordered(self) }
 
   is_stale = @is_harmless_in_doubt or waits.has_passed(harmless_lifetime, @harmless_since, now)
   usable = @without_replaced(ids)
@@ -270,6 +501,7 @@ pub fn Messages.note_confirmed_suspects(edit self, ids: [MessageId]) {
   }
 
   claim if (old self).is_valid() and @are_in_play(ids) { @is_valid() }
+  claim if is_ordered(old self) and @are_in_play(ids) { is_ordered(self) }
 
   if @has_harmless() { return }
   for id in @without_replaced(ids) { @harmless.insert(id, ()) }

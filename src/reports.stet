@@ -85,7 +85,7 @@ fn quarantine_line(state: State, case: CaseId, members: [MessageId]) -> Text {
     line.add(" keys={keys.map(key => if key is some(text) { "{text}" } else { "" }).join(",")}")
   }
 
-  replaced = members.filter(id => state.messages.versions.is_replaced(id))
+  replaced = state.messages.replaced_among(members)
   if not replaced.is_empty() { line.add(" replaced={id_list(replaced)}") }
   line
 }

@@ -8,6 +8,7 @@ import ./histories { describes, has_true_history }
 import ./ids { BatchId, CaseId, MessageId, WorkerName }
 import ./intake { drop_replaced_suspects }
 import ./ledger { Ending }
+import ./ordering { holders_match, none_lingers, only_these_linger }
 import ./state { State }
 import ./verdicts { Disposal }
 import ./witnesses { adds_no_strike, has_strike }
@@ -23,6 +24,8 @@ pub fn end_batch(edit state: State, name: WorkerName, outcome: Outcome, now: Mom
   claim state.messages.rewrites_no_body((old state).messages)
   claim if is_sound(old state) { has_true_records(state) }
   claim if is_sound(old state) { witnesses.are_true(state) }
+  claim if is_sound(old state) { holders_match(state) and none_lingers(state) }
+  claim if is_sound(old state) { state.lacks_only_batch_of(name, old state) }
 
   batch = state.batch_of(name) else panic("only a worker that has a batch can end one")
   ending: ProofOnly<Ending> = proof_only(state.ending(name, batch, outcome, now))
@@ -66,6 +69,9 @@ pub fn end_batch(edit state: State, name: WorkerName, outcome: Outcome, now: Mom
   prove if was_sound { state.ledger.facts().links_each_worker() }
   prove if was_sound { witnesses.matches_track(worker, name, state.ledger.facts()) }
   state.workers.put(name, worker)
+  prove if was_sound { has_true_records(state) and none_lingers(state) }
+  prove identical(state.messages.key_facts(), (old state).messages.key_facts())
+  prove identical(state.messages.versions.holders, (old state).messages.versions.holders)
   state.messages.note_returned(name, batch.all_ids())
 }
 
@@ -88,6 +94,7 @@ fn follow_up(edit state: State, accusation: Accusation, next: BatchId, outcome: 
   }
 
   claim if has_true_records(old state) { has_true_records(state) }
+  claim if has_true_records(old state) and none_lingers(old state) { none_lingers(state) }
 
   var entry = state.docket.get(accusation.case) else return  // It was decided without this worker.
   entry.case.follow_up(accusation.trial, next, outcome, BatchId(state.last_batch))
@@ -98,6 +105,7 @@ fn follow_up(edit state: State, accusation: Accusation, next: BatchId, outcome: 
 pub fn quarantine_if_decided(edit state: State, id: CaseId) {
   claim adds_no_strike(old state, state)
   claim if has_true_records(old state) { has_true_records(state) }
+  claim if has_true_records(old state) and none_lingers(old state) { none_lingers(state) }
   claim if is_sound(old state) { is_sound(state) }
 
   entry = state.docket.get(id) else return
@@ -125,11 +133,17 @@ spec fn is_ending(state: State, delivery: Delivery, ending: Ending) -> Bool {
 
 fn act_on(edit state: State, purpose: Purpose, delivery: Delivery, ending: ProofOnly<Ending>) {
   claim identical(state.ledger.facts(), (old state).ledger.facts().after_batch(ending))
+  claim if is_consistent(old state) and (old state).batch_out(delivery.worker)?.purpose == purpose {
+    state.lacks_only_batch_of(delivery.worker, old state)
+  }
+
   claim state.messages.rewrites_no_body((old state).messages)
   claim if has_true_records(old state)
       and is_ending(old state, delivery, ending)
       and ending.batch.purpose == purpose {
-    has_true_records(state) and adds_no_strike(old state, state)
+    has_true_records(state)
+      and adds_no_strike(old state, state)
+      and if none_lingers(old state) { none_lingers(state) }
   }
 
   match purpose {
@@ -152,7 +166,7 @@ fn end_check(edit state: State, delivery: Delivery, ending: ProofOnly<Ending>) {
   claim if has_true_records(old state)
       and is_ending(old state, delivery, ending)
       and ending.batch.purpose is :check {
-    has_true_records(state)
+    has_true_records(state) and if none_lingers(old state) { none_lingers(state) }
   }
 
   proof audit.others_survive(state, ending)
@@ -165,7 +179,9 @@ fn end_ordinary(edit state: State, delivery: Delivery, ending: ProofOnly<Ending>
   claim if has_true_records(old state)
       and is_ending(old state, delivery, ending)
       and ending.batch.purpose is :ordinary {
-    has_true_records(state) and adds_no_strike(old state, state)
+    has_true_records(state)
+      and adds_no_strike(old state, state)
+      and if none_lingers(old state) { only_these_linger(state, delivery.messages) }
   }
 
   proof audit.others_survive(state, ending)
@@ -194,6 +210,7 @@ fn end_probe(
     and ending.batch.purpose == :probe(id)
     and (old state).docket.entries.row(id)?.case == old case
   claim if is_due { has_true_records(state) and adds_no_strike(old state, state) }
+  claim if is_due and none_lingers(old state) { only_these_linger(state, (old case).members) }
 
   proof audit.others_survive(state, ending)
   proof histories.survives_probe(case, delivery, ending, state.ledger.facts().endings)
@@ -295,7 +312,8 @@ pub fn end_quarantine(edit state: State, id: CaseId, disposal: Disposal) -> Bool
 // Takes back a worker's batch, if it has one. This is for failures on the server's side, so it
 // counts against neither the worker nor the messages.
 pub fn take_back(edit state: State, name: WorkerName, now: Moment) {
-  claim state.batch_out(name) is none
+  claim state.lacks_only_batch_of(name, old state)
+  claim state.messages.rewrites_no_body((old state).messages)
   claim if is_sound(old state) { is_sound(state) }
 
   batch = state.remove_batch(name) else return

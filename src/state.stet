@@ -8,6 +8,7 @@ import ./docket { Docket }
 import ./ids { BatchId, CaseId, WorkerName }
 import ./ledger { Ending, Ledger }
 import ./messages { Messages }
+import ./ordering
 import ./policy { Policy }
 import ./verdicts { Verdict }
 import ./workers { Workers }
@@ -85,6 +86,7 @@ pub State is saved_state.Stored {
       proved require if is_sound(before) { is_sound(after) }
       proved require if is_sound(before) { keeps_body }
       proved require if is_sound(before) { pads_safely }
+      proved require if is_sound(before) { ordering.hands_out_in_turn(before, after) }
       proved require after.messages.last_id >= before.messages.last_id
     }
   }
@@ -105,6 +107,12 @@ pub fn State.busy_workers(self) -> List<WorkerName> {
 
 pub spec fn State.batch_out(self, name: WorkerName) -> Batch? {
   @ordinary.row(name) else @investigating.row(name)
+}
+
+pub spec fn State.lacks_only_batch_of(self, worker: WorkerName, was: State) -> Bool {
+  every name: WorkerName {
+    @batch_out(name) == if name == worker { none } else { was.batch_out(name) }
+  }
 }
 
 // What the ledger would say of a batch that ended now.
