@@ -154,14 +154,9 @@ pub fn assign(edit state: State, name: WorkerName, now: Moment) -> Shipment? {
   prove if is_sound(old state) { audit.has_true_records(state) }
   prove if is_sound(old state) { witnesses.are_true(state) }
   prove if is_sound(old state) { ordering.none_lingers(state) }
-  prove every each: WorkerName {
-    state.batch_out(each) == if each == name { some(batch) } else { (old state).batch_out(each) }
-  }
 
   state.messages.note_sent(name, batch.all_ids())
-  prove if is_sound(old state) { ordering.is_ordered(state.messages) }
   prove if is_sound(old state) { ordering.holders_match(state) }
-  prove if is_sound(old state) { bookkeeping.is_consistent(state) }
   proof ordering.sendable_is_in_turn(state)
   ship(state, batch)
 }

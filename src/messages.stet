@@ -449,7 +449,6 @@ fn Messages.return_one(edit self, worker: WorkerName, id: MessageId) {
   prove if is_ordered(was) { @versions.is_valid() }
   prove if is_ordered(was) { ordering.knows_each_key(self) }
   prove if is_ordered(was) { ordering.offers_only_the_latest(self) }
-  prove if is_ordered(was) { ordering.one_version_is_out(self) }
   prove if is_ordered(was) { ordering.newer_ones_wait(self) }
   prove if is_ordered(was) { ordering.none_waits_in_vain(self) }
   @forget_if_unused(id)

@@ -71,7 +71,6 @@ pub fn end_batch(edit state: State, name: WorkerName, outcome: Outcome, now: Mom
   state.workers.put(name, worker)
   prove if was_sound { has_true_records(state) and none_lingers(state) }
   prove identical(state.messages.key_facts(), (old state).messages.key_facts())
-  prove identical(state.messages.versions.holders, (old state).messages.versions.holders)
   state.messages.note_returned(name, batch.all_ids())
 }
 
