@@ -1137,20 +1137,27 @@ test "a suspect whose case is out leaves it when the batch ends, even if it's in
   })
 }
 
+// Leaves messages 3 and 4, whose keys are i and j, with one strike. Returns the worker that gave
+// it, and then the other.
+fn strike_pair_once() -> (Text, Text) {
+  warm_up()
+  kput("ij", "XY")
+  work_until("XY", () => ask("HISTORY 1").contains("kind=trial"))
+  (first, second) = if ask("HISTORY 1").contains("worker=v kind=trial") {
+    ("v", "w")
+  } else {
+    ("w", "v")
+  }
+
+  expect process(first) == "12"
+  do_new_work(first)
+  expect status(4) == "OK suspect case=1 retries_used=1 key=j"
+  (first, second)
+}
+
 test "a pair's trials don't count against one member once the other is replaced" {
   with_server(() => {
-    warm_up()
-    kput("ij", "XY")
-    work_until("XY", () => ask("HISTORY 1").contains("kind=trial"))
-    (first, second) = if ask("HISTORY 1").contains("worker=v kind=trial") {
-      ("v", "w")
-    } else {
-      ("w", "v")
-    }
-
-    expect process(first) == "12"
-    do_new_work(first)
-    expect status(4) == "OK suspect case=1 retries_used=1 key=j"
+    (first, second) = strike_pair_once()
 
     // This trial would be the second strike.
     expect take_batch(second).letters == "XY"
@@ -1164,5 +1171,44 @@ test "a pair's trials don't count against one member once the other is replaced"
     expect [process(second), process(second)] == ["12", "i"]
     expect status(4) == "OK suspect case=1 retries_used=0 key=j"
     expect [process(first), status(4), ask("QUARANTINED")] == ["1Y", "OK done", "OK 0"]
+  })
+}
+
+test "a pair isn't quarantined if a member is replaced while a trial holds up its verdict" {
+  with_server(() => {
+    (first, second) = strike_pair_once()
+    expect [crash(second), process(second)] == ["XY", "12"]
+    for _ in 0..2 {
+      for worker in [first, second] { expect try_take(worker) is none }
+      expect status(4) == "OK suspect case=1 retries_used=1 key=j"
+      wait(3m)
+    }
+
+    close("producer")
+    expect take_batch(first).letters == "XY"
+    do_new_work(second)
+    expect status(4) == "OK suspect case=1 retries_used=2 key=j"
+
+    kput("i", "i")
+    if each(true, false) { close(first) } else { restart_with([]) }
+    wait(1s)
+    expect [status(3), status(4)] == ["OK done", "OK suspect case=1 retries_used=0 key=j"]
+  })
+}
+
+test "whatever fails while a message is replaced, just one of the two is left to deliver" {
+  with_server(() => {
+    join("w")
+    kput("a", "1")
+    _ = if each(true, false) { crash("w") } else { take_batch("w").letters }
+    was_accepted = simulate(() => send("producer", "KPUT 1\na\n2\n") == "OK 2\n")
+
+    close("w")
+    wait(10s)
+    is_replaced = ask("FIND a") == "OK 2"
+    expect is_replaced or not was_accepted
+    join("next")
+    expect process("next") == if is_replaced { "2" } else { "1" }
+    expect status(1) == "OK done" and try_take("next") is none
   })
 }
