@@ -37,7 +37,7 @@ None.
 - Lowering `--batch-size` doesn't shrink the batches of a case that's already open. Lowering `--retries` quarantines, at startup, whatever has used that many.
 - A history has the batches that held a case's members as work or as suspects, since they were put or last released. A member that was confirmed may also be lent as a harmless message, and those batches aren't listed.
 - A message's place in line is its id, unless it replaced a ready or waiting one and took that one's place. It keeps its place if it's taken back or released.
-- A case that a replaced suspect leaves goes on from where it was, as far as it can. If it was on trial, or has one member left, the rest are tried whole, with no retry used and their schedule begun again. Its history keeps the earlier batches, without the replaced id.
+- A case that a replaced suspect leaves goes on from where it was, as far as it can. If it was on trial, or has one member left, the rest are tried whole, with no retry used and their schedule begun again. Its history keeps the earlier batches, without the replaced id. While the case is out it stays as it was, so `STATUS` shows its old retries until that batch ends, but they can't quarantine it.
 - A suspect that's replaced while it's only lent as a harmless message is done at once, unless its case is out too. The new message still waits for that batch.
 - A batch that's lost or confirmed says as much about its worker if its messages were replaced meanwhile.
 - A key's length is counted in bytes, and keys don't count toward a request's 16 MiB. `FIND` refuses a bad key as `KPUT` does.

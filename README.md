@@ -31,11 +31,27 @@ timeout 1 cat <&3                # 3 is quarantined, and 4 is done
 
 There's no sign-in, so listen only on a network that you trust. **Workers have to be idempotent,** since an investigation sends messages that were already confirmed, and a worker has to **keep its name** when it restarts.
 
+### Keys
+A *key* says which file a message is about, so that the file's newest version wins.
+```sh
+printf 'KPUT 2 6 2\na.c\nv1\nb.c\npoison\na.c\nv2\nFIND b.c\n' >&3
+timeout 1 cat <&3                # OK 25, and OK 26. No worker ever gets v1
+printf 'STATUS 26\nKPUT 6\nb.c\nmended\nSTATUS 26\n' >&3
+timeout 1 cat <&3                # 26 is a suspect until 28 replaces it, and then it's done
+```
+A message **replaces** every earlier one with its key, and those are never handed out again.
+- A replaced message is `done` at once, or when the batch ends if it or its case is out. A suspect leaves its case, and no trial that held it counts against the others.
+- A quarantine stays, with its history, but `RELEASE` doesn't put a replaced member back.
+- The new message is `waiting` while any batch holds an older one, even as a harmless message. Other messages pass it.
+- If it replaces a ready or waiting message, it takes that one's place in line.
+
 ### Limits
 - **Without `--trust-checks`, nothing is quarantined until more good work arrives.** Until then poison stays a suspect, and crashes a worker again after 40 seconds, and then ever more rarely. Good messages that an outage left as suspects are tried on that schedule too, or sooner once new work is confirmed.
 - **With it, an outage can quarantine good messages,** if the workers still pass their health checks, as they do if they skip repeated messages.
 - Even without it, any confirmed ordinary batch shows a worker's health, though it may have seen those messages before. That happens when a combination is released, or a batch is taken back after it was processed. If workers skip repeated messages, two such batches while a service is down can quarantine a good message.
 - Flaky machines can quarantine an innocent message by bad luck. So can a service that comes back and fails again, or comes back for one worker before another. A higher `--retries` is the remedy.
+- A worker that goes on writing after its batch timed out or was taken back can still overwrite a newer version.
+- If a key's newest version is poison, those that it replaced aren't brought back.
 - Several large `PUT`s at once, near a small memory limit, may be cut off without `ERR full`.
 
 ## Protocol
@@ -44,14 +60,16 @@ Requests and replies are lines. A body is any bytes, and is followed by a newlin
 | Request | Reply |
 |-|-|
 | `PUT size…`, then the bodies | `OK id`, for the first message. The others follow in order. Up to 1 MiB each, and 1,000 or 16 MiB in all. |
+| `KPUT size…`, then a line with the key before each body | As for `PUT`. A key is 1 to 512 printable ASCII characters, without spaces or commas. A longer one is `ERR too_large`, and any other is `ERR bad`. |
 | `WORKER name` | `OK`, and from then on the connection takes only `TAKE` and `ACK`. The name is up to 64 printable ASCII characters. `ERR busy` if it's connected already. |
 | `TAKE wait_ms` | `BATCH batch count`, and then `id size` and the body for each message. Or `EMPTY` after that wait, of up to an hour. |
 | `ACK batch` | `OK`. Any other line, a lost connection or the timeout loses the batch. |
-| `STATUS id` | `OK ready`, `OK out`, `OK done`, `OK suspect case=C retries_used=N` or `OK quarantined case=C` |
+| `STATUS id` | `OK ready`, `OK waiting`, `OK out`, `OK done`, `OK suspect case=C retries_used=N` or `OK quarantined case=C`. For a keyed message that isn't done, it ends with ` key=K`. |
+| `FIND key` | `OK id` for that key's newest message, or `ERR missing` if there's none or it's done. |
 | `BODY id` | `OK size` and the body, unless the message is done. |
-| `STATS` | `OK ready=N out=N suspect=N quarantined=N cases=N investigating=N` |
+| `STATS` | `OK ready=N out=N suspect=N quarantined=N cases=N investigating=N waiting=N` |
 | `WORKERS [after]` | A list of `worker=W health=healthy\|doubtful\|resting losses_in_a_row=N` |
-| `QUARANTINED [after]` | A list of `case=C messages=id,…` |
+| `QUARANTINED [after]` | A list of `case=C messages=id,…`. If any member has a key, ` keys=K,…` follows in the same order, with an empty entry for a member without one. Then comes ` replaced=id,…`, if any are. |
 | `HISTORY case` | A list of `batch=B ended=TIME worker=W kind=ordinary\|probe\|trial outcome=confirmed\|lost size=N harmless=N held=id,…`. A trial that used a retry also has `strike=B,B`, the batch that its worker confirmed just before it, and the ordinary one that it went on to confirm. With `--trust-checks`, or in older data, the second may be any batch. |
 | `RELEASE case`, `DISCARD case` | `OK`. The quarantined messages go back in the queue, or are deleted. |
 
@@ -63,21 +81,22 @@ A list is `OK count` and then that many lines. `WORKERS` and `QUARANTINED` give 
 3. If both halves are confirmed, a search looks for up to four messages that crash a worker only together. Each is left out four times, and the rest have to be confirmed every time.
 4. What's left goes on *trial*, with no companions. Only a lost trial uses a retry, and only if the worker confirmed the batch just before, and goes on to confirm an ordinary batch without losing another. One confirmed trial clears it.
 
-In src/, `dispatch` chooses each worker's next batch, and `settle` acts on how it ended. `cases`, `combinations` and `verdicts` are the investigation, and `state` has what's saved and the rules for changing it. `talk` and `worker_session` serve connections, and `precedence` says which waiting workers go first. `ledger`, `audit`, `bookkeeping`, `histories` and `witnesses` are only for the proofs.
+In src/, `intake` accepts messages, `versions` has their keys, `dispatch` chooses each worker's next batch, and `settle` acts on how it ended. `cases`, `combinations` and `verdicts` are the investigation, and `state` has what's saved and the rules for changing it. `talk` and `worker_session` serve connections, and `precedence` says which waiting workers go first. `ledger`, `audit`, `bookkeeping`, `histories`, `ordering` and `witnesses` are only for the proofs.
 
 ## What's proved, and what's tested
 The rules are in NOTES.md. These parts of them are **proved**, for every change that the server can make:
 - **Rules 1, 2 and 7.** A retry is used only when a worker confirmed one batch and lost its next, which held the accused messages and nothing else. It had confirmed a batch that large before. Then, with no other loss, it confirmed an ordinary batch, or any batch while `--trust-checks` was on. A quarantine needs that from two different workers.
 - **Rule 3.** The batches that are out as investigations never outnumber the allotment.
 - **Rule 4.** An ordinary batch takes only messages that were ready, has no padding, and is full unless it took all that were ready. While any are ready, the dispatcher refuses only a worker that's resting. Padding and health checks hold only messages that were confirmed, and none that's in quarantine when they're handed out.
-- **Rule 5.** A message stays until a batch that held it is confirmed or it's discarded, and a released one has to be confirmed again. Until then it keeps its body, and is either ready, in just one worker's batch, a suspect in an open case that names it, or in a quarantine that names it. A case is either waiting in line or with just one worker.
+- **Rule 5.** A message stays until a batch that held it is confirmed, it's discarded or a newer one with its key is accepted, and a released one has to be confirmed again. Until then it keeps its body, and is either ready, waiting while a batch that's out holds its key, in just one worker's batch, a suspect in an open case that names it, or in a quarantine that names it. A case is either waiting in line or with just one worker.
 - **Rule 6.** A case's history has the ordinary batch that was lost, and every later batch that held a member as a suspect and wasn't taken back. Each entry has the true worker, time, outcome, sizes and members.
 - **Rule 8.** Take any stretch of time without `--trust-checks` in which no ordinary batch is both sent and confirmed. At most one of a quarantine's strikes is for a trial that was out during it.
+- **Rule 9.** When a batch is handed out, none of its messages, harmless ones included, has had a newer one accepted with its key, and no batch that's out holds an older one. A replaced message that isn't done is in an ordinary batch, in a case that's out, or in quarantine.
 - A batch counts as confirmed only when the line that its worker answered with was its `ACK`. A message counts as discarded only when a `DISCARD` of its case was requested.
 
-**Where the proofs stop.** They compare the saved records with a ledger of how each batch and quarantine ended, which exists only in the proofs. They assume that the store library works, so that a restart finds what was saved, and that the data folder began empty and only this server has changed it. Retries from before `--trust-checks` existed were used as if it were on. They're about requests that finish: one that panics or runs out of memory saves nothing. They don't show that anything ever happens, such as a quarantine, or that what's quarantined is really at fault. The limits above and NOTES.md say when it may not be.
+**Where the proofs stop.** They compare the saved records with a ledger of each message's key, and of how each batch and quarantine ended, which exists only in the proofs. They assume that the store library works, so that a restart finds what was saved, and that the data folder began empty and only this server has changed it. Retries from before `--trust-checks` existed were used as if it were on. They're about requests that finish: one that panics or runs out of memory saves nothing. They don't show that anything ever happens, such as a quarantine, or that what's quarantined is really at fault. The limits above and NOTES.md say when it may not be.
 
-These are also **checked on every write**: that a quarantine has its verdict, the allotment, what an ordinary batch takes, what padding holds, and that a message's body stays as it was. That no investigation is under way when the allotment is set is checked at startup, and that a worker has no batch already is checked when it's given one.
+These are also **checked on every write**: that a quarantine has its verdict, the allotment, what an ordinary batch takes, what padding holds, and that a message's body stays as it was. That no investigation is under way when the allotment is set is checked at startup. That a worker has no batch already, and that an ordinary batch has no message twice, are checked when it's given one.
 
 The rest is **only tested**:
 - The protocol: parsing, what counts as an `ACK`, the bytes of a batch or a reply, and that a reply waits for the disk.
@@ -85,8 +104,9 @@ The rest is **only tested**:
 - That poison is found and innocent messages are finished, that a `--retries` above 2 is honored, and when a worker rests.
 - That trials keep to their schedule in a quiet queue, that a trickle of good messages reaches the workers that lost them without holding up other work, and that each option reaches the rules.
 - That a queue which has filled the memory can be drained, and that machines which hang leave time for the investigations.
+- The order of the line, that a key is forgotten with its last message, that a replaced suspect never goes into quarantine, and that the rest of its case are still investigated.
 - That the harmless messages were all confirmed in one batch, the order of a history, and which of its entries are called trials.
 
-Simulated fleets with dead, hanging, flaky and undersized machines, and with outages, judge all eight rules from the workers' side, and compare each line of `HISTORY` with what the workers were sent. Other tests run the server through races, power failures and disk faults, and the scripts in test/ run the built program. So does slow/outage.py, which takes two minutes and is run by hand.
+Simulated fleets with dead, hanging, flaky and undersized machines, and with outages and files that keep changing, judge all nine rules from the workers' side, and compare each line of `HISTORY` with what the workers were sent. Other tests run the server through races, power failures and disk faults, and the scripts in test/ run the built program. So does slow/outage.py, which takes two minutes and is run by hand.
 
-On a four-core machine, one producer added a million 100-byte messages in 5 seconds, using 230 MB, and one worker drained them in 16. A batch of 1,000 messages of 1 MiB went out in 2 seconds.
+On a four-core machine, one producer added a million 100-byte messages in 5 seconds, using 230 MB, and one worker drained them in 16. A batch of 1,000 messages of 1 MiB went out in 2 seconds. With short keys, the million took 7 seconds, 290 MB and 26 seconds. Replacing 1,000 messages took under 20 ms, whether the queue held a thousand or a million.
