@@ -42,6 +42,6 @@ None.
 - A batch that's lost or confirmed says as much about its worker if its messages were replaced meanwhile.
 - A key's length is counted in bytes, and keys don't count toward a request's 16 MiB. `FIND` refuses a bad key as `KPUT` does.
 - A released message keeps its id, and starts with a clean record. A discarded one shows as `done`. Either way, the case's history is deleted.
-- `PUT` gets `ERR full` before 70% of the memory limit (`STET_MEMORY`) is in use, and nearer 50% if the messages are tiny. The rest is kept for handing out and investigating batches. `KPUT` gets it too, even if it would only replace messages.
+- `PUT` gets `ERR full` before 70% of the memory limit (`STET_MEMORY`) is in use, and nearer 50% if the messages are tiny. The rest is kept for handing out and investigating batches. `KPUT` gets it too, even if it would only replace messages. A key takes twice its size, and up to three times while the store rewrites its log.
 - The server remembers 10,000 workers, and then forgets the one that has been quiet longest.
 - A connection is closed after 5 idle minutes, unless it's waiting in `TAKE` or holds a batch. A second connection with a worker's name waits 5 seconds for the first to end.

@@ -47,7 +47,9 @@ for put, key_size, size, count, producers in [
         put_until_full(put, size, 1)
         operator = Client()
         total = stats(operator)["ready"]
-        held_bytes = total * (size + 2 * key_size + (400 if key_size else 200))
+
+        # A key is in two tables, and a rewrite of the store's log may be holding a third copy.
+        held_bytes = total * (size + 3 * key_size + (400 if key_size else 200))
         assert held_bytes > 30 << 20, f"only {total} messages of {size} bytes fit"
 
         # The first batch is still out when the server is killed. The second is confirmed, and an
