@@ -6,13 +6,15 @@ None.
 ## Rules that must always hold
 1. A message is quarantined only after it, or its combination, has failed on two otherwise healthy workers.
 2. An innocent message never uses up its retry allowance because of the batch that it was in.
-3. Investigations never occupy more than their allotted number of workers.
+3. Investigations never occupy more than their allotted number of workers. So a lower allotment comes into force only as their batches end, and none is handed out that would exceed the number last asked for.
 4. Healthy work keeps flowing at full size, and never shares a batch with a suspect. A waiting message isn't yet healthy work.
 5. A message that was accepted is never lost. It stays until a worker confirms it, an operator discards it or a newer one with its key replaces it, even through a power failure.
 6. Every quarantine comes with the deliveries that point to it.
 7. Without `--trust-checks`, no retry is used unless the worker that lost the trial went on to confirm an ordinary batch, with no loss in between.
 8. Without it, one outage, however long and however many workers it hits, never quarantines a good message that had used no retry before. An *outage* is any stretch of time in which no ordinary batch is both sent and confirmed.
 9. A key's messages reach workers in order. None is handed out after a newer one was accepted, or while an older one is out, even as a harmless message.
+10. Changing the allotment never costs a worker its batch or its connection, and counts against no worker or message.
+11. A refused request leaves the allotment as it was.
 
 ## Other rules
 - A worker is "otherwise healthy" if it confirmed the batch just before the trial that it lost, had at some time confirmed one as large, and then *backs the trial up* as rule 7 says. Checks and cases' batches that it confirms meanwhile change nothing, and nor does a restart. With `--trust-checks`, any confirmed batch backs a trial up.
@@ -34,6 +36,7 @@ None.
 - A combination's members have each been confirmed apart, so its quarantine holds up no work. It tells the operator what crashed.
 - The search is best effort. It finds at most one combination in a group, and may miss one if a machine happens to fail meanwhile, other poison gets the group divided, or it has more than four members. The messages are then finished, since each was confirmed. A message that crashes only sometimes takes a companion with it if it gets by alone four times running.
 - A batch that's out when the server stops, or whose end can't be saved, is taken back. That counts against nobody, and isn't in any history. So the batch "just before" a trial is the nearest one that wasn't taken back.
+- The allotment in force is the number last asked for, or the number of investigations that are out if that's more. `INVESTIGATORS n` doesn't wait for them before its `OK`. An n of 2^63 or more is `ERR bad`, like any such number in a request.
 - Lowering `--batch-size` doesn't shrink the batches of a case that's already open. Lowering `--retries` quarantines, at startup, whatever has used that many.
 - A history has the batches that held a case's members as work or as suspects, since they were put or last released. A member that was confirmed may also be lent as a harmless message, and those batches aren't listed.
 - A message's place in line is its id, unless it replaced a ready or waiting one and took that one's place. It keeps its place if it's taken back or released.
