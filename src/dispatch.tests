@@ -5,7 +5,7 @@ import ./batches { Outcome }
 import ./ids { MessageKey }
 import ./messages { Arrival }
 import ./intake
-import ./policy { Policy }
+import ./policy { Allotment, Policy }
 import ./reports
 import ./settle
 import ./verdicts { Disposal }
@@ -43,6 +43,8 @@ type Fleet {
   rng: random.Rng,
   machines: List<Machine>,
   poisons: List<List<Int>>,  // A batch that holds all of any one of these is lost.
+  asked_for: Allotment,
+  allotment: Allotment,  // It falls to `asked_for` as investigations end.
   now: Moment = Moment.epoch() + 24h,
   has_restarts: Bool = true,
   has_outage: Bool = false,  // If so, any message that wasn't confirmed before crashes any machine.
@@ -66,7 +68,8 @@ type Fleet {
 
 fn Fleet.new(seed: Int, policy: Policy, natures: [Nature], take poisons: List<List<Int>>) -> Fleet {
   machines = List.filled_by(natures.size, i => Machine { name: "m{i}", nature: natures[i] })
-  Fleet { state: State { policy }, rng: random.new(seed), machines, poisons }
+  (asked_for, allotment) = (policy.investigators, policy.investigators)
+  Fleet { state: State { policy }, rng: random.new(seed), machines, poisons, asked_for, allotment }
 }
 
 fn body_of(id: Int) -> Body { Body { bytes: Frozen.of(concat(["file {id}"])) } }
@@ -153,7 +156,21 @@ fn Fleet.take_job(edit self, at: Size) {
 
   // Rule 3.
   @machines[at].job = job
-  expect @jobs().count(other => other.is_investigation) <= @state.policy.investigators
+  expect @investigations() <= @allotment
+  if job.is_investigation { expect @investigations() <= @asked_for }
+}
+
+fn Fleet.investigations(self) -> Size { @jobs().count(job => job.is_investigation) }
+
+fn Fleet.ask_for_allotment(edit self, wanted: Allotment) {
+  @state.ask_for_allotment(wanted)
+  @asked_for = wanted
+  @allotment = max(@allotment, wanted)
+}
+
+fn Fleet.check_allotment(edit self) {
+  while @allotment > @asked_for and @allotment > @investigations() { @allotment -= 1 }
+  expect @state.allotment() == @allotment
 }
 
 // While no ordinary batch is being confirmed, a trial is repeated only on the schedule.
@@ -228,6 +245,7 @@ fn Fleet.run(edit self, seconds: Int) {
     }
 
     if @has_restarts and @rng.below(200) == 0 { @restart_server() }
+    @check_allotment()
   }
 
   @check_findings()
@@ -466,6 +484,26 @@ test "the rules hold throughout, while files keep changing" (
   }
 
   fleet.run_until_settled(traffic: 4)
+}
+
+test "the rules hold throughout and poison is found, while the allotment keeps changing" (
+  seed: Seed,
+  others: List<Nature>,
+  trust_checks: Bool,
+) {
+  natures = List.filled(5, Nature.sound) + others.first_items(2)
+  poisons: List<List<Int>> = [[6], [10], [13, 15], [19], [22], [27], [33]]
+  var fleet = Fleet(seed, Policy { batch_size: 4, trust_checks }, natures, poisons)
+  for edit machine in fleet.machines { machine.pace = 1s * fleet.rng.below(3).pow(4) }
+  fleet.put(36)
+  for _ in 0..30 {
+    fleet.ask_for_allotment(1 + fleet.rng.below(3).pow(2))
+    fleet.put(1)
+    fleet.run(fleet.rng.below(40))
+  }
+
+  fleet.run_until_settled(traffic: 4)
+  expect poisons.all(poison => poison.size > 1 or fleet.quarantined().has(poison))
 }
 
 // Here message 22 once became the only harmless one, and then went into quarantine.

@@ -12,7 +12,7 @@ pub type Allowance = Int where it >= 2
 pub data Policy {
   batch_size: BatchSize = 100,
   batch_timeout: Duration = 10m,
-  investigators: Allotment = 1,
+  investigators: Allotment = 1,  // The latest that was asked for, then or since.
   retries: Allowance = 2,
   trust_checks: Bool = false,
 }

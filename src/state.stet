@@ -9,7 +9,7 @@ import ./ids { BatchId, CaseId, WorkerName }
 import ./ledger { Ending, Ledger }
 import ./messages { Messages }
 import ./ordering
-import ./policy { Policy }
+import ./policy { Allotment, Policy }
 import ./verdicts { Verdict }
 import ./workers { Workers }
 
@@ -36,8 +36,9 @@ pub const database = saved_state.Database<State>.new()
 pub State is saved_state.Stored {
   // This runs after every change, and nothing is saved if a rule is broken.
   fn rules(before: State, after: State, edit tx: saved_state.Tx) {
-    // An empty queue is within its allotment, so this keeps every later state within it.
-    within_allotment = after.is_within_allotment() or not before.is_within_allotment()
+    // More are out than the operator asked for only if every one of them was out already.
+    within_allotment = after.investigating.size() <= after.policy.investigators
+      or after.investigating.all_changes(before.investigating, (_, _, batch) => batch is none)
     kept_within_allotment =
       tx.keeps_rule("investigations stay within their allotment of workers", within_allotment)
     proved require kept_within_allotment
@@ -92,14 +93,17 @@ pub State is saved_state.Stored {
   }
 }
 
-fn State.is_within_allotment(self) -> Bool { @investigating.size() <= @policy.investigators }
+// The allotment that's in force. No batch is taken back for a lower one, so it falls as they end.
+pub fn State.allotment(self) -> Allotment { max(@policy.investigators, @investigating.size()) }
 
 pub fn State.has_free_slot(self) -> Bool { @investigating.size() < @policy.investigators }
 
 pub fn State.set_policy(edit self, policy: Policy) {
-  if @investigating.size() > 0 { panic("the allotment changes only while no batch is out") }
+  if @investigating.size() > 0 { panic("a run begins with no batch out") }
   @policy = policy
 }
+
+pub fn State.ask_for_allotment(edit self, wanted: Allotment) { @policy.investigators = wanted }
 
 pub fn State.busy_workers(self) -> List<WorkerName> {
   @ordinary.all().keys() + @investigating.all().keys()

@@ -19,8 +19,9 @@ fn batch_of(purpose: Purpose, message: Int) -> Batch {
   Batch { id: BatchId(1), purpose, sent: Moment.epoch(), messages: [MessageId(message)] }
 }
 
-fn is_allowed(change: fn(edit State)) -> Bool {
-  before = busy_state()
+fn is_allowed(change: fn(edit State)) -> Bool { is_allowed_in(busy_state(), change) }
+
+fn is_allowed_in(before: State, change: fn(edit State)) -> Bool {
   var after = copy before, tx = saved_state.fake_tx("", Moment.epoch())
   change(edit after)
   saved_state.run_rules(before, after, edit tx)
@@ -29,6 +30,22 @@ fn is_allowed(change: fn(edit State)) -> Bool {
 
 test "one investigation too many is refused" {
   expect not is_allowed(state => state.investigating.insert("w", batch_of(:check, 1)))
+}
+
+test "after the allotment is lowered, the extra investigations may end, but none may begin" {
+  var crowded = busy_state()
+  crowded.ask_for_allotment(3)
+  crowded.investigating.insert("t", padded_with(3, :check))
+  crowded.investigating.insert("u", padded_with(3, :check))
+  expect is_allowed_in(crowded, state => state.ask_for_allotment(1))
+
+  crowded.ask_for_allotment(1)
+  expect is_allowed_in(crowded, state => state.investigating.remove("v"))
+  next: WorkerName = each("v", "w")
+  expect not is_allowed_in(crowded, state => {
+    state.investigating.remove("v")
+    state.investigating.insert(next, padded_with(3, :check))
+  })
 }
 
 test "an ordinary batch can take a message that's ready, but not a suspect" {
