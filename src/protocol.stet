@@ -1,5 +1,6 @@
 // Parses a line into a request. README.md lists the commands.
 import ./ids { BatchId, CaseId, MessageId, MessageKey, WorkerName, max_key_size }
+import ./policy { Allotment }
 import ./verdicts { Disposal }
 
 pub const max_line_size = 16 << 10
@@ -15,12 +16,14 @@ pub type Request =
   | worker(WorkerName)
   | query(Query)
   | end_quarantine(CaseId, Disposal)
+  | allot(Allotment)
 
 pub type Query =
   | body(MessageId)
   | status(MessageId)
   | find(MessageKey)
   | stats
+  | allotment
   | workers(after: WorkerName?)
   | quarantined(after: CaseId?)
   | history(CaseId)
@@ -46,6 +49,8 @@ pub fn parse(line: [u8]) -> Request {
     ["HISTORY", id] => :query(:history(CaseId(parse_number(id))))
     ["RELEASE", id] => :end_quarantine(CaseId(parse_number(id)), :release)
     ["DISCARD", id] => :end_quarantine(CaseId(parse_number(id)), :discard)
+    ["INVESTIGATORS"] => :query(:allotment)
+    ["INVESTIGATORS", count] => :allot(Allotment.of(parse_number(count)) else fail BadRequest.bad)
     else => fail BadRequest.bad
   }
 }

@@ -13,6 +13,7 @@ pub fn answer(state: State, query: Query, now: Moment) -> List<u8> {
     :status(id) => status(state, id)
     :find(key) => find(state, key)
     :stats => stats(state)
+    :allotment => "OK {state.allotment()}"
     :workers(after) => listing(workers(state, after, now))
     :quarantined(after) => listing(quarantined(state, after))
     :history(id) => history(state, id)

@@ -7,6 +7,7 @@ import server/rules
 import ./ids { CaseId, MessageKey, max_key_size }
 import ./intake
 import ./messages { Arrival, Body }
+import ./policy { Allotment }
 import ./protocol { BadRequest, BodySize }
 import ./reports
 import ./settle
@@ -44,6 +45,10 @@ fn serve_requests(edit connection: Connection, batch_timeout: Duration) {
       :worker(name) => return worker_session.serve(edit connection, name, batch_timeout)
       :end_quarantine(id, disposal) =>
         connection.send(if end_quarantine(id, disposal) { "OK\n" } else { "ERR missing\n" })
+      :allot(wanted) => {
+        allot(wanted)
+        connection.send("OK\n")
+      }
       :query(query) => {
         reply = reports.answer(database.state(), query, Clock.now())
         connection.send(reply)
@@ -56,6 +61,10 @@ fn end_quarantine(id: CaseId, disposal: Disposal) -> Bool {
   claim before settle.end_quarantine(_, case, chosen) { case == id and chosen == disposal }
 
   change_even_if_full((state, _) => settle.end_quarantine(edit state, id, disposal))
+}
+
+fn allot(wanted: Allotment) {
+  change_even_if_full((state, _) => state.ask_for_allotment(wanted))
 }
 
 // A store that's full refuses to hand out a large batch, so a PUT has to leave this much unused.
