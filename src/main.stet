@@ -14,7 +14,7 @@ import ./precedence { Precedence }
 import ./protocol
 import ./roster { Roster }
 import ./settle
-import ./state { change_even_if_full, database }
+import ./state { State, change_even_if_full, database }
 import ./sweeper
 import ./talk
 import ./worker_session
@@ -40,6 +40,14 @@ claim never uses settle.end_quarantine except [talk.end_quarantine]
 
 claim before talk.end_quarantine(id, disposal) inside talk.serve_requests {
   last protocol.parse returned request and request == :end_quarantine(id, disposal)
+}
+
+// After startup, only an operator asks for an allotment.
+claim never uses State.set_policy except [restart]
+claim never uses State.ask_for_allotment except [talk.allot]
+
+claim before talk.allot(wanted) inside talk.serve_requests {
+  last protocol.parse returned request and request == :allot(wanted)
 }
 
 // No connection outlives the server, so the batches that were out are taken back. Each has a change

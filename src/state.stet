@@ -89,12 +89,19 @@ pub State is saved_state.Stored {
       proved require if is_sound(before) { pads_safely }
       proved require if is_sound(before) { ordering.hands_out_in_turn(before, after) }
       proved require after.messages.last_id >= before.messages.last_id
+
+      // Investigations can't raise the allotment by taking more workers.
+      proved require after.allotment() <= max(before.allotment(), after.policy.investigators)
     }
   }
 }
 
 // The allotment that's in force. No batch is taken back for a lower one, so it falls as they end.
-pub fn State.allotment(self) -> Allotment { max(@policy.investigators, @investigating.size()) }
+pub fn State.allotment(self) -> Allotment {
+  claim @investigating.size() <= result
+
+  max(@policy.investigators, @investigating.size())
+}
 
 pub fn State.has_free_slot(self) -> Bool { @investigating.size() < @policy.investigators }
 
@@ -103,7 +110,17 @@ pub fn State.set_policy(edit self, policy: Policy) {
   @policy = policy
 }
 
-pub fn State.ask_for_allotment(edit self, wanted: Allotment) { @policy.investigators = wanted }
+pub fn State.ask_for_allotment(edit self, wanted: Allotment) {
+  // Rule 10. No batch, worker or message is touched.
+  claim identical(self, State {
+    ..old self,
+    policy: Policy { ..old @policy, investigators: wanted },
+  })
+
+  claim if is_sound(old self) { is_sound(self) }
+
+  @policy.investigators = wanted
+}
 
 pub fn State.busy_workers(self) -> List<WorkerName> {
   @ordinary.all().keys() + @investigating.all().keys()

@@ -11,7 +11,7 @@ import ./policy { Allotment }
 import ./protocol { BadRequest, BodySize }
 import ./reports
 import ./settle
-import ./state { change_even_if_full, database }
+import ./state { State, change_even_if_full, database }
 import ./verdicts { Disposal }
 import ./worker_session
 
@@ -64,6 +64,8 @@ fn end_quarantine(id: CaseId, disposal: Disposal) -> Bool {
 }
 
 fn allot(wanted: Allotment) {
+  claim before State.ask_for_allotment(_, asked) { asked == wanted }
+
   change_even_if_full((state, _) => state.ask_for_allotment(wanted))
 }
 
