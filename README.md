@@ -25,7 +25,7 @@ timeout 1 cat <&3                # 3 is quarantined, and 4 is done
 | `--data DIR` | `data` | Where the queue is saved. It's also held in memory. |
 | `--batch-size N` | 100 | The most messages in a batch, up to 1,000. |
 | `--batch-timeout TIME` | `10m` | How long a worker may take before its batch counts as lost. |
-| `--investigators N` | 1 | How many workers investigations may occupy at once. Health checks count. |
+| `--investigators N` | 1 | How many workers investigations may occupy at once. Health checks count. This *allotment* can be changed while the server runs. |
 | `--retries N` | 2 | The retry allowance: how many different healthy workers a message has to crash, by itself, to be quarantined. At least 2. |
 | `--trust-checks` | off | For workers that really process repeated messages. Any batch that one confirms after a trial then shows its health, so a quiet queue still quarantines. It lasts for that run. |
 
@@ -44,6 +44,16 @@ A message **replaces** every earlier one with its key, and those are never hande
 - A quarantine stays, with its history, but `RELEASE` doesn't put a replaced member back.
 - The new message is `waiting` while any batch holds an older one, even as a harmless message. Other messages pass it.
 - If it replaces a ready or waiting message, it takes that one's place in line.
+
+### Changing the allotment
+Lend the investigations more workers while the queue is quiet, and have them back when it gets busy.
+```sh
+printf 'INVESTIGATORS 6\nINVESTIGATORS\n' >&3
+timeout 1 cat <&3                # OK, and OK 6. Workers that are waiting in TAKE can join in at once
+printf 'INVESTIGATORS 1\nINVESTIGATORS\n' >&3
+timeout 1 cat <&3                # OK, and OK 1. With three investigations still out, it'd be OK 3
+```
+No batch is taken back. If more investigations are out than you ask for, the allotment falls as they end, and no new one begins until there's room under your number. The last request wins, and lasts for that run.
 
 ### Limits
 - **Without `--trust-checks`, nothing is quarantined until more good work arrives.** Until then poison stays a suspect, and crashes a worker again after 40 seconds, and then ever more rarely. Good messages that an outage left as suspects are tried on that schedule too, or sooner once new work is confirmed.
@@ -72,6 +82,8 @@ Requests and replies are lines. A body is any bytes, and is followed by a newlin
 | `QUARANTINED [after]` | A list of `case=C messages=id,…`. If any member has a key, ` keys=K,…` follows in the same order, with an empty entry for a member without one. Then comes ` replaced=id,…`, if any are. |
 | `HISTORY case` | A list of `batch=B ended=TIME worker=W kind=ordinary\|probe\|trial outcome=confirmed\|lost size=N harmless=N held=id,…`. A trial that used a retry also has `strike=B,B`, the batch that its worker confirmed just before it, and the ordinary one that it went on to confirm. With `--trust-checks`, or in older data, the second may be any batch. |
 | `RELEASE case`, `DISCARD case` | `OK`. The quarantined messages go back in the queue, or are deleted. |
+| `INVESTIGATORS n` | `OK`. It asks for an allotment of n, which is at least 1. |
+| `INVESTIGATORS` | `OK n`, with the allotment that's in force. |
 
 A list is `OK count` and then that many lines. `WORKERS` and `QUARANTINED` give up to 100, so pass the last name or case to get more. `ERR missing` is for an unknown id, and `ERR full` for a lack of memory or disk. `ERR bad`, `ERR too_large`, `ERR busy` and `ERR down` close the connection, and so may `ERR full`. After `ERR down`, a write may or may not have been saved.
 
@@ -86,27 +98,29 @@ In src/, `intake` accepts messages, `versions` has their keys, `dispatch` choose
 ## What's proved, and what's tested
 The rules are in NOTES.md. These parts of them are **proved**, for every change that the server can make:
 - **Rules 1, 2 and 7.** A retry is used only when a worker confirmed one batch and lost its next, which held the accused messages and nothing else. It had confirmed a batch that large before. Then, with no other loss, it confirmed an ordinary batch, or any batch while `--trust-checks` was on. A quarantine needs that from two different workers.
-- **Rule 3.** The batches that are out as investigations never outnumber the allotment.
+- **Rule 3.** The batches that are out as investigations never outnumber the allotment in force, which rises only to a number that was asked for. When one is handed out, they don't outnumber the latest such number either.
 - **Rule 4.** An ordinary batch takes only messages that were ready, has no padding, and is full unless it took all that were ready. While any are ready, the dispatcher refuses only a worker that's resting. Padding and health checks hold only messages that were confirmed, and none that's in quarantine when they're handed out.
 - **Rule 5.** A message stays until a batch that held it is confirmed, it's discarded or a newer one with its key is accepted, and a released one has to be confirmed again. Until then it keeps its body, and is either ready, waiting while a batch that's out holds its key, in just one worker's batch, a suspect in an open case that names it, or in a quarantine that names it. A case is either waiting in line or with just one worker.
 - **Rule 6.** A case's history has the ordinary batch that was lost, and every later batch that held a member as a suspect and wasn't taken back. Each entry has the true worker, time, outcome, sizes and members.
 - **Rule 8.** Take any stretch of time without `--trust-checks` in which no ordinary batch is both sent and confirmed. At most one of a quarantine's strikes is for a trial that was out during it.
 - **Rule 9.** When a batch is handed out, none of its messages, harmless ones included, has had a newer one accepted with its key, and no batch that's out holds an older one. A replaced message that isn't done is in an ordinary batch, in a case that's out, or in quarantine.
+- **Rules 10 and 11.** Asking for an allotment changes no record of a batch, a worker or a message. A connection asks only for the number in a request that was parsed as `INVESTIGATORS n`.
 - A batch counts as confirmed only when the line that its worker answered with was its `ACK`. A message counts as discarded only when a `DISCARD` of its case was requested.
 
 **Where the proofs stop.** They compare the saved records with a ledger of each message's key, and of how each batch and quarantine ended, which exists only in the proofs. They assume that the store library works, so that a restart finds what was saved, and that the data folder began empty and only this server has changed it. Retries from before `--trust-checks` existed were used as if it were on. They're about requests that finish: one that panics or runs out of memory saves nothing. They don't show that anything ever happens, such as a quarantine, or that what's quarantined is really at fault. The limits above and NOTES.md say when it may not be.
 
-These are also **checked on every write**: that a quarantine has its verdict, the allotment, what an ordinary batch takes, what padding holds, and that a message's body stays as it was. That no investigation is under way when the allotment is set is checked at startup. That a worker has no batch already, and that an ordinary batch has no message twice, are checked when it's given one.
+These are also **checked on every write**: that a quarantine has its verdict, the allotment, what an ordinary batch takes, what padding holds, and that a message's body stays as it was. That a run begins with no investigation under way is checked at startup. That a worker has no batch already, and that an ordinary batch has no message twice, are checked when it's given one.
 
 The rest is **only tested**:
 - The protocol: parsing, what counts as an `ACK`, the bytes of a batch or a reply, and that a reply waits for the disk.
 - That a waiting worker is woken, that a connection's answer is applied to the batch that it was sent, which lost connections are the worker's doing, and that abandoned batches are taken back.
 - That poison is found and innocent messages are finished, that a `--retries` above 2 is honored, and when a worker rests.
 - That trials keep to their schedule in a quiet queue, that a trickle of good messages reaches the workers that lost them without holding up other work, and that each option reaches the rules.
-- That a queue which has filled the memory can be drained, and that machines which hang leave time for the investigations.
+- That changing the allotment keeps the workers' connections, and that a change which gets `ERR down` never comes into force.
+ the memory can be drained, and that machines which hang leave time for the investigations.
 - The order of the line, that a key is forgotten with its last message, that a replaced suspect never goes into quarantine, and that the rest of its case are still investigated.
 - That the harmless messages were all confirmed in one batch, the order of a history, and which of its entries are called trials.
 
-Simulated fleets with dead, hanging, flaky and undersized machines, and with outages and files that keep changing, judge all nine rules from the workers' side, and compare each line of `HISTORY` with what the workers were sent. Other tests run the server through races, power failures and disk faults, and the scripts in test/ run the built program. So does slow/outage.py, which takes two minutes and is run by hand.
+Simulated fleets with dead, hanging, flaky and undersized machines, and with outages, and files and allotments that keep changing, judge rules 1 to 10 from the workers' side, and compare each line of `HISTORY` with what the workers were sent. Other tests run the server through races, power failures and disk faults, and the scripts in test/ run the built program. So does slow/outage.py, which takes two minutes and is run by hand.
 
 On a four-core machine, one producer added a million 100-byte messages in 5 seconds, using 230 MB, and one worker drained them in 16. A batch of 1,000 messages of 1 MiB went out in 2 seconds. With short keys, the million took 7 seconds, 290 MB and 26 seconds. Replacing 1,000 messages took under 20 ms, whether the queue held a thousand or a million.
