@@ -98,13 +98,13 @@ In src/, `intake` accepts messages, `versions` has their keys, `dispatch` choose
 ## What's proved, and what's tested
 The rules are in NOTES.md. These parts of them are **proved**, for every change that the server can make:
 - **Rules 1, 2 and 7.** A retry is used only when a worker confirmed one batch and lost its next, which held the accused messages and nothing else. It had confirmed a batch that large before. Then, with no other loss, it confirmed an ordinary batch, or any batch while `--trust-checks` was on. A quarantine needs that from two different workers.
-- **Rule 3.** The batches that are out as investigations never outnumber the allotment in force, which rises only to a number that was asked for. When one is handed out, they don't outnumber the latest such number either.
+- **Rule 3.** An investigation or a health check is handed out only if there's room for it under the allotment that the server has saved. More can be out only if they all were before it was lowered.
 - **Rule 4.** An ordinary batch takes only messages that were ready, has no padding, and is full unless it took all that were ready. While any are ready, the dispatcher refuses only a worker that's resting. Padding and health checks hold only messages that were confirmed, and none that's in quarantine when they're handed out.
 - **Rule 5.** A message stays until a batch that held it is confirmed, it's discarded or a newer one with its key is accepted, and a released one has to be confirmed again. Until then it keeps its body, and is either ready, waiting while a batch that's out holds its key, in just one worker's batch, a suspect in an open case that names it, or in a quarantine that names it. A case is either waiting in line or with just one worker.
 - **Rule 6.** A case's history has the ordinary batch that was lost, and every later batch that held a member as a suspect and wasn't taken back. Each entry has the true worker, time, outcome, sizes and members.
-- **Rule 8.** Take any stretch of time without `--trust-checks` in which no ordinary batch is both sent and confirmed. At most one of a quarantine's strikes is for a trial that was out during it.
+- **Rule 8.** Without `--trust-checks`, one outage can account for at most one of the retries behind a quarantine. An *outage* is any stretch of time in which no ordinary batch is both sent and confirmed.
 - **Rule 9.** When a batch is handed out, none of its messages, harmless ones included, has had a newer one accepted with its key, and no batch that's out holds an older one. A replaced message that isn't done is in an ordinary batch, in a case that's out, or in quarantine.
-- **Rules 10 and 11.** Asking for an allotment changes no record of a batch, a worker or a message. A connection asks only for the number in a request that was parsed as `INVESTIGATORS n`.
+- **Rules 10 and 11.** The step that saves an operator's allotment changes no batch, worker or message. It runs only for a request that was read as `INVESTIGATORS n`, and saves that n.
 - A batch counts as confirmed only when the line that its worker answered with was its `ACK`. A message counts as discarded only when a `DISCARD` of its case was requested.
 
 **Where the proofs stop.** They compare the saved records with a ledger of each message's key, and of how each batch and quarantine ended, which exists only in the proofs. They assume that the store library works, so that a restart finds what was saved, and that the data folder began empty and only this server has changed it. Retries from before `--trust-checks` existed were used as if it were on. They're about requests that finish: one that panics or runs out of memory saves nothing. They don't show that anything ever happens, such as a quarantine, or that what's quarantined is really at fault. The limits above and NOTES.md say when it may not be.
@@ -112,12 +112,12 @@ The rules are in NOTES.md. These parts of them are **proved**, for every change 
 These are also **checked on every write**: that a quarantine has its verdict, the allotment, what an ordinary batch takes, what padding holds, and that a message's body stays as it was. That a run begins with no investigation under way is checked at startup. That a worker has no batch already, and that an ordinary batch has no message twice, are checked when it's given one.
 
 The rest is **only tested**:
-- The protocol: parsing, what counts as an `ACK`, the bytes of a batch or a reply, and that a reply waits for the disk.
+- The protocol: parsing, that each message of a `PUT` or `KPUT` reaches the queue with its body and key, what counts as an `ACK`, what a batch or a reply says, and that a reply waits for the disk.
 - That a waiting worker is woken, that a connection's answer is applied to the batch that it was sent, which lost connections are the worker's doing, and that abandoned batches are taken back.
-- That poison is found and innocent messages are finished, that a `--retries` above 2 is honored, and when a worker rests.
+- That a lost batch's messages become suspects, that poison is found and innocent messages are finished, that a `--retries` above 2 is honored, and when a worker rests.
 - That trials keep to their schedule in a quiet queue, that a trickle of good messages reaches the workers that lost them without holding up other work, and that each option reaches the rules.
-- That changing the allotment keeps the workers' connections, and that a change which gets `ERR down` never comes into force.
- the memory can be drained, and that machines which hang leave time for the investigations.
+- That the saved allotment stays the number last asked for, that workers keep their batches and connections through an `INVESTIGATORS` request, and that one which gets `ERR down` never comes into force.
+- That a queue which producers have filled can be drained, and that machines which hang leave time for the investigations. A long investigation can still fill the memory and stop the queue, as REVIEWS.md shows.
 - The order of the line, that a key is forgotten with its last message, that a replaced suspect never goes into quarantine, and that the rest of its case are still investigated.
 - That the harmless messages were all confirmed in one batch, the order of a history, and which of its entries are called trials.
 
