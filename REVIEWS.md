@@ -36,3 +36,35 @@ I saw each of these. README.md and NOTES.md don't name the first three.
 
 ### What's called proved
 In a scratch copy, `stet prove` still passed with three slips planted: a worker's arrival raised the allotment to 50, `INVESTIGATORS n` took back every batch, and `PUT` dropped each body of 77 bytes. The committed program has none of them. README.md now says that those parts are only tested.
+
+## 2027-01-08, at 81d5bda
+A second review of the same code. Read it, and tried what the first didn't, against the built program:
+- Data from four older builds, each killed with batches out, cases open and messages in quarantine. All of it opened with the same histories, and ended rightly.
+- Writes and syncs that fail as on a full disk, three times in each run of a busy fleet. The errors were injected, and no disk was really filled. No accepted message was lost, and no good one quarantined.
+- SIGTERM in the middle of sending a batch, a handover by `STET_TAKE_OVER`, and a server that's paused beyond `--batch-timeout` while its workers confirm.
+- Pipelined requests, CRLF, a half-closed connection, a reset straight after `ACK`, and extreme timeouts.
+- Combinations of two to four in batches of 5 to 1,000 with `--retries 3`, poison that hangs, and workers that take 15 seconds to come back.
+- 10,200 worker names, 3,000 waiting workers, paging both lists, `RELEASE` racing `DISCARD`, and one `KPUT` that replaces a suspect in each of 1,000 cases of 1,000.
+- Large messages under a memory limit, and machines that fail in a pattern.
+
+I didn't try changing the date.
+
+### Bugs
+**1. A queue that was filled with large messages goes on answering `ERR full` once it's empty, even after a restart.**
+- Input: default options, with `STET_MEMORY=128M`. Put messages of 1 MiB, one at a time, until `ERR full` (75 fit). A worker takes them in one batch, and confirms it. Every count in `STATS` is now 0. Put another message of 1 MiB.
+- Right answer: `OK 76`, since all the work is done and healthy work has to keep flowing. With `--batch-size 5`, that's the answer. NOTES.md says that harmless messages stay "on disk", and not that they can keep new work out.
+- What it did: `ERR full`, and the same for all 126 tries in the next 63 minutes, with two workers waiting, and again after a restart. In other runs I tried a `PUT` of two bytes, and even that was refused until a restart. The queue got going only when, after the hour and the restart, I put two bytes and a worker confirmed them.
+- A message like the earlier ones was also refused with 81 of 400 KB under 64M, and with 663 of 1 MiB under 1G and `--batch-size 1000`.
+
+**2. One broken machine that skips repeated messages is never rested, and turns much of a healthy queue into suspects.**
+- Input: default options, and no poison. Eight workers each confirm a batch of 100. They skip messages that were confirmed before, as README.md allows, and take half a second for 100 new ones. Then one machine breaks, as if its disk had failed: it hangs up on any batch with a new message, confirms the others, and comes back at once under its name. Put 3,000 good messages every 5 seconds, which is under half of what the other seven can do.
+- Right answer: the seven keep up, since SPEC.md says that the server tells bad input from a bad machine while healthy work keeps flowing. They do if that machine crashes on every batch. It then loses 10 batches in two minutes, and nothing is left over.
+- What it did: the backlog grew for as long as I watched. After two minutes, half of the 72,000 messages were unfinished, at `ready=0 out=0 suspect=35737 cases=1406 investigating=1`, with at least six good workers idle. The broken one had lost 3,309 batches. A second run ended at `suspect=35508`. Nothing was quarantined.
+- With 20,000 messages put at once, two runs took 93 and 48 seconds, against 15 without that machine. At the end, `WORKERS` called it `health=healthy losses_in_a_row=0`, though it had lost over 100 batches and done no new work. With batches of 5 seconds, and a second to come back, the run took 312 seconds, against 146 if the machine crashes on everything.
+
+### For the owner to decide
+I saw each of these. They follow from rules in README.md and NOTES.md, so I don't count them as bugs.
+- **If a new release crashes on one of the harmless messages, health checks crash the whole fleet until new work comes.** Four workers began to crash on message 1, which was done. I put 99 good messages and then one like it, and nothing more. The 99 took 15 minutes and 98 crashes, against 1 second and 10 crashes with sound harmless messages. With just the bad one put, every worker was still crashing once a minute after 9 minutes. In another run a new good message waited 42 seconds, since all four were resting. No reply points to message 1.
+- **Nothing is quarantined while every ordinary batch has some poison, however much good work gets done.** I put 20 good messages and one poison each second, for two minutes. The 2,400 good ones were finished, and it ended at `suspect=120 quarantined=0`. README.md says "until more good work arrives", but it takes batches that are wholly good.
+- **A poison file that keeps changing is never reported.** I put a poison version of one key every 3 seconds, and a good message each second. Four workers, which took 0.3 seconds for a batch and a second to come back, crashed 120 times in two minutes, and `QUARANTINED` stayed empty.
+- **Workers that die on a fixed count of batches, as from a leak, can quarantine good messages.** Eight that each died on their third batch quarantined 3 of 56,000. None was quarantined with `--retries 5`, or when they died on their fifth or ninth.
