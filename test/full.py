@@ -29,11 +29,6 @@ def confirm_batch(worker):
     return bodies
 
 
-def stats(operator):
-    fields = (field.split("=") for field in operator.ask("STATS").split()[1:])
-    return {name: int(count) for name, count in fields}
-
-
 for put, key_size, size, count, producers in [
     (Client.put, 0, 10_000, 100, 1),
     (Client.put, 0, 0, 1_000, 20),
@@ -46,7 +41,7 @@ for put, key_size, size, count, producers in [
         list(pool.map(put_until_full, [put] * producers, [size] * producers, [count] * producers))
         put_until_full(put, size, 1)
         operator = Client()
-        total = stats(operator)["ready"]
+        total = operator.stats()["ready"]
 
         # A key is in two tables, and a rewrite of the store's log may be holding a third copy.
         held_bytes = total * (size + 3 * key_size + (400 if key_size else 200))
@@ -64,10 +59,10 @@ for put, key_size, size, count, producers in [
             dead = Client.worker(f"dead{first}")
             dead.take()
             dead.close()
-        wait_until(lambda: stats(operator)["suspect"] == lost)
+        wait_until(lambda: operator.stats()["suspect"] == lost)
 
     with server(*flags):
         worker = Client.worker("sound")
         while len(confirmed) < total:
             confirmed.update(confirm_batch(worker))
-        assert set(stats(Client()).values()) == {0}
+        assert Client().is_all_done()

@@ -65,6 +65,13 @@ class Client:
         sizes = " ".join(str(len(body)) for _, body in messages)
         return self.ask("KPUT " + sizes, [key.encode() + b"\n" + body for key, body in messages])
 
+    def stats(self):
+        fields = (field.split("=") for field in self.ask("STATS").split()[1:])
+        return {name: int(count) for name, count in fields}
+
+    def is_all_done(self):
+        return not any(self.stats().values())
+
     def listing(self, request):
         """Returns each line's fields."""
         count = int(self.ask(request).removeprefix("OK "))
