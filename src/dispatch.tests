@@ -1,4 +1,4 @@
-// Runs whole fleets against the queue, a second at a time. The rules in NOTES.md are judged from
+// Runs whole fleets against the queue, a tick at a time. The rules in NOTES.md are judged from
 // what the workers were sent and what became of them, and not from the server's own records.
 import random
 import ./batches { Outcome }
@@ -15,6 +15,7 @@ type Nature =
   | dead   // It loses every batch.
   | small  // It also loses any batch of more than three messages.
   | flaky  // It also loses one batch in four, at random.
+  | stuck  // It also loses any batch with a message that wasn't confirmed before.
 
 // The first `harmless` of its messages are padding. A worker can't see how many that is, so the
 // number is the server's, and `take_job` checks that they really are harmless.
@@ -46,6 +47,7 @@ type Fleet {
   asked_for: Allotment,
   allotment: Allotment,  // It falls to `asked_for` as investigations end.
   now: Moment = Moment.epoch() + 24h,
+  tick: Duration = 1s,  // One machine acts in each.
   has_restarts: Bool = true,
   has_outage: Bool = false,  // If so, any message that wasn't confirmed before crashes any machine.
   outages: Int = 0,
@@ -193,14 +195,16 @@ fn Fleet.were_confirmed_together(self, ids: [Int]) -> Bool {
 
 fn Fleet.end_job(edit self, at: Size, job: Job) {
   is_poisoned = @poisons.any(poison => poison.all(id => job.messages.has(id)))
+  has_new_work = not @confirmed.has_all(Set.of(job.messages))
   breaks_down = match @machines[at].nature {
     :sound => false
     :dead => true
     :small => job.messages.size > 3
     :flaky => @rng.below(4) == 0
+    :stuck => has_new_work
   }
 
-  meets_outage = @has_outage and not @confirmed.has_all(Set.of(job.messages))
+  meets_outage = @has_outage and has_new_work
   outcome: Outcome = if is_poisoned or breaks_down or meets_outage { :lost } else { :confirmed }
   if outcome is :confirmed { @confirmed.extend(job.held()) }
   for id in job.held() {
@@ -235,9 +239,9 @@ fn Fleet.restart_server(edit self) {
   for edit machine in @machines { machine.job = none }
 }
 
-fn Fleet.run(edit self, seconds: Int) {
-  for _ in 0..seconds {
-    @now += 1s
+fn Fleet.run(edit self, ticks: Int) {
+  for _ in 0..ticks {
+    @now += @tick
     at = @rng.below(@machines.size)
     match @machines[at].job {
       some(job) => if @now - job.sent >= @machines[at].pace { @end_job(at, job) }
@@ -251,7 +255,7 @@ fn Fleet.run(edit self, seconds: Int) {
   @check_findings()
 }
 
-// Fails the test if that takes too long. `traffic` more messages arrive every 100 seconds.
+// Fails the test if that takes too long. `traffic` more messages arrive every 100 ticks.
 fn Fleet.run_until(edit self, traffic: Size, is_done: fn(Fleet) -> Bool) {
   for _ in 0..200 {
     @put(traffic)
@@ -670,4 +674,90 @@ test "however many machines are known to hang, poison is found within a few time
   }
 
   expect fleet.quarantined() == fleet.poisons
+}
+
+// ## Machines that fail on new work
+
+// Each machine has confirmed a batch, takes `pace` for the next ones, and comes back at once.
+fn warm_fleet(seed: Seed, policy: Policy, size: Size, pace: Duration) -> Fleet {
+  var fleet = Fleet(seed, policy, List.filled(size, Nature.sound), [])
+  fleet.tick = 50ms
+  fleet.has_restarts = false
+  fleet.run_until(size * policy.batch_size, it => it.machines.all(machine => machine.log.size > 0))
+  fleet.run_until_settled()
+  for edit machine in fleet.machines { machine.pace = pace }
+  fleet
+}
+
+fn Fleet.is_called_healthy(self, at: Size) -> Bool {
+  listing = reports.answer(@state, :workers(none), @now)
+  listing.contains("worker={@machines[at].name} health=healthy ")
+}
+
+test "however the work arrives, a machine that fails on all of it loses little, until it's mended" (
+  seed: Seed,
+  others: Few,
+  slowness: Few,
+  investigators: Few,
+  is_backlog: Bool,
+  has_poison: Bool,
+) {
+  policy = Policy { batch_size: 2, investigators }
+  var fleet = warm_fleet(seed, policy, 2 + others, 1s * slowness.pow(2))
+  fleet.machines[0].nature = :stuck
+  fleet.machines[0].pace = 0s
+  if has_poison { fleet.poisons = [[fleet.added + 5], [fleet.added + 70]] }
+
+  bursts = if is_backlog { 1 } else { 16 }
+  for _ in 0..bursts {
+    fleet.put(160 / bursts)
+    fleet.run(200)
+  }
+
+  fleet.run_until(0, it => it.confirmed.size == it.added - it.poisons.size)
+  expect fleet.machines[0].log.count(it => it.outcome is :lost) <= 30
+  expect not fleet.is_called_healthy(0)
+
+  fleet.machines[0].nature = :sound
+  mended = fleet.now
+  fleet.run_until(2 * fleet.machines.size, it => it.is_called_healthy(0))
+  expect fleet.now - mended <= 90s
+}
+
+test "a sound fleet isn't slowed by poison in every batch, even while one machine hangs" (
+  seed: Seed,
+  others: Few,
+  spacing: Few,
+  has_hang: Bool,
+) {
+  var fleet = warm_fleet(seed, Policy { batch_size: 3 }, 1 + others, 0s)
+  if has_hang { fleet.machines[0].pace = fleet.state.policy.batch_timeout }
+  fleet.poisons = List.filled_by(120 / spacing, i => List.filled(1, fleet.added + 1 + i * spacing))
+  fleet.put(120)
+  for _ in 0..6 {
+    fleet.run(100)
+    for at, machine in fleet.machines {
+      if machine.log.last()?.outcome == :confirmed {
+        expect fleet.is_called_healthy(at)
+      } else if fleet.investigations() == 0 {
+        expect choose(fleet.state, machine.name, fleet.now) is some(:check)
+      }
+    }
+  }
+}
+
+test "a machine that fails on new work can't keep a trial from the others by asking first" {
+  var fleet = warm_fleet(1, Policy { batch_size: 1 }, 2, 0s)
+  fleet.machines[0].nature = :stuck
+  fleet.put(1)
+  for half_second in 0..120 {
+    fleet.now += 500ms
+    askers = if half_second < 20 { 1 } else { 2 }
+    for at in 0..askers {
+      fleet.take_job(at)
+      if fleet.machines[at].job is some(job) { fleet.end_job(at, job) }
+    }
+  }
+
+  expect fleet.is_all_work_done()
 }
