@@ -15,6 +15,7 @@ None.
 9. A key's messages reach workers in order. None is handed out after a newer one was accepted, or while an older one is out, even as a harmless message.
 10. Changing the allotment never costs a worker its batch or its connection, and counts against no worker or message.
 11. A refused request leaves the allotment as it was.
+12. Without `--trust-checks`, one machine that fails on all new work never keeps the others from finishing it.
 
 ## Other rules
 - A worker is "otherwise healthy" if it confirmed the batch just before the trial that it lost, had at some time confirmed one as large, and then *backs the trial up* as rule 7 says. Checks and cases' batches that it confirms meanwhile change nothing, and nor does a restart. With `--trust-checks`, any confirmed batch backs a trial up.
@@ -24,13 +25,17 @@ None.
 - While both kinds of work are waiting, a worker takes turns at ordinary batches and investigations.
 - With fewer healthy workers than `--retries`, nothing is quarantined. The message stays a suspect, and is tried again after 40 seconds, then eight times as long each time, up to once a day.
 - Even with `--trust-checks`, a queue that has held nothing but poison, or whose harmless messages have all been replaced by poison, quarantines nothing until good messages arrive. With or without it, a combination may wait for a batch of its size.
-- A case waits 5 seconds for a different worker before the one that just lost it may have it again. A worker that isn't known to be healthy gets a case only if there are no harmless messages, or nothing has been confirmed for 5 minutes.
+- A case waits 5 seconds for a different worker before the one that just lost it may have it again. A trial that's due is kept from the worker that lost the last one for a second, and isn't repeated early on that worker if it has lost good work since it last confirmed new work. A worker that isn't known to be healthy gets a case only if there are no harmless messages, or nothing has been confirmed for 5 minutes.
 - After a lost trial that could be a strike, the next trial waits until that worker backs it up or cancels it. If it does neither, the case is tried again on the same schedule of 40 seconds and up.
 - Without `--trust-checks`, a trial is repeated ahead of that schedule only if some ordinary batch has been confirmed since it was sent.
 - A *witness* is a worker whose lost trial needs only an ordinary batch to be a strike. Of the workers that are waiting in `TAKE`, witnesses are served first. No message is kept for one that isn't waiting. A witness gets another trial only once that case's wait is over.
 - After a restart with `--trust-checks`, an idle witness gets one more health check, which can make its trial count.
 - A later trial counts only if it was sent after the last strike's second batch was confirmed, since one outage could explain trials that overlap.
 - A worker rests after a lost health check, or three losses in a row. The rest doubles with each loss, up to a minute, plus the time for which it held a lost check, up to `--batch-timeout`.
+- A health check cuts a rest short and ends a run of losses, unless the worker is *doubted*. Without `--trust-checks`, that goes by what it has lost since it last confirmed *new work*, which is an ordinary batch, or suspects that haven't been confirmed apart. It's doubted:
+  - if it's *at fault*: three of those batches have since been confirmed, or one has and it lost ten;
+  - or if it lost ten, while the workers that have lately done the same are outnumbered by others that confirmed their last ordinary batch, and have had a batch since its last one ended.
+- `WORKERS` calls a worker `healthy` if it confirmed its last batch, isn't at fault and has no run of losses. A doubted one with a run of losses isn't known to be healthy, but still gets ordinary batches between its rests, so it's back within a minute or so of being mended.
 - A worker is *failing* if it has just lost a health check, or two batches in a row. When one loses a check or a case's batch, no failing worker gets another for as long as that one was held. So machines that are known to hang take only about half of the allotment's time, though it takes a timeout or two to find out about each.
 - The harmless messages are the largest batch that was finished lately. One that's replaced leaves them at once. They all give way after an hour or a lost health check, once another batch is finished. Their bodies and keys stay on disk until then.
 - A combination's members have each been confirmed apart, so its quarantine holds up no work. It tells the operator what crashed.

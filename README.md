@@ -60,6 +60,7 @@ No batch is taken back. If more investigations are out than you ask for, the all
 - **With it, an outage can quarantine good messages,** if the workers still pass their health checks, as they do if they skip repeated messages.
 - Even without it, any confirmed ordinary batch shows a worker's health, though it may have seen those messages before. That happens when a combination is released, or a batch is taken back after it was processed. If workers skip repeated messages, two such batches while a service is down can quarantine a good message.
 - Flaky machines can quarantine an innocent message by bad luck. So can a service that comes back and fails again, or comes back for one worker before another. A higher `--retries` is the remedy.
+- A machine that fails only on new work loses a dozen batches or so before it's found out, and then one a minute. It loses more if the others are meeting poison too, until they've confirmed one of its batches. With `--trust-checks`, it isn't found out. A sound worker looks the same if it alone meets poison in ten batches running. It may then be rested too, until it confirms new work, or the others meet poison or stay idle.
 - A worker that goes on writing after its batch timed out or was taken back can still overwrite a newer version.
 - If a key's newest version is poison, those that it replaced aren't brought back.
 - Several large `PUT`s at once, near a small memory limit, may be cut off without `ERR full`.
@@ -88,12 +89,12 @@ Requests and replies are lines. A body is any bytes, and is followed by a newlin
 A list is `OK count` and then that many lines. `WORKERS` and `QUARANTINED` give up to 100, so pass the last name or case to get more. `ERR missing` is for an unknown id, and `ERR full` for a lack of memory or disk. `ERR bad`, `ERR too_large`, `ERR busy` and `ERR down` close the connection, and so may `ERR full`. After `ERR down`, a write may or may not have been saved.
 
 ## How it finds them
-1. A lost batch becomes a *case*, and is tried whole, on another healthy worker if there is one. The worker that lost it gets a *health check*, a batch of messages that were confirmed before. One that fails that is rested.
+1. A lost batch becomes a *case*, and is tried whole, on another healthy worker if there is one. The worker that lost it gets a *health check*, a batch of messages that were confirmed before. One that fails that is rested. So is one that keeps losing what the others confirm, whatever checks it passes, until it confirms new work.
 2. If the batch is lost again, it's halved, and halved again. Each part is padded with harmless messages, so that a machine that dies on large batches can't make a small part look innocent.
 3. If both halves are confirmed, a search looks for up to four messages that crash a worker only together. Each is left out four times, and the rest have to be confirmed every time.
 4. What's left goes on *trial*, with no companions. Only a lost trial uses a retry, and only if the worker confirmed the batch just before, and goes on to confirm an ordinary batch without losing another. One confirmed trial clears it.
 
-In src/, `intake` accepts messages, `versions` has their keys, `dispatch` chooses each worker's next batch, and `settle` acts on how it ended. `cases`, `combinations` and `verdicts` are the investigation, and `state` has what's saved and the rules for changing it. `talk` and `worker_session` serve connections, and `precedence` says which waiting workers go first. `ledger`, `audit`, `bookkeeping`, `histories`, `ordering` and `witnesses` are only for the proofs.
+In src/, `intake` accepts messages, `versions` has their keys, `dispatch` chooses each worker's next batch, and `settle` acts on how it ended. `cases`, `combinations` and `verdicts` are the investigation, `doubts` says whose checks show nothing, and `state` has what's saved and the rules for changing it. `talk` and `worker_session` serve connections, and `precedence` says which waiting workers go first. `ledger`, `audit`, `bookkeeping`, `histories`, `ordering` and `witnesses` are only for the proofs.
 
 ## What's proved, and what's tested
 The rules are in NOTES.md. These parts of them are **proved**, for every change that the server can make:
@@ -121,6 +122,6 @@ The rest is **only tested**:
 - The order of the line, that a key is forgotten with its last message, that a replaced suspect never goes into quarantine, and that the rest of its case are still investigated.
 - That the harmless messages were all confirmed in one batch, the order of a history, and which of its entries are called trials.
 
-Simulated fleets with dead, hanging, flaky and undersized machines, and with outages, and files and allotments that keep changing, judge rules 1 to 10 from the workers' side, and compare each line of `HISTORY` with what the workers were sent. Other tests run the server through races, power failures and disk faults, and the scripts in test/ run the built program. So does slow/outage.py, which takes two minutes and is run by hand.
+Simulated fleets with dead, hanging, flaky and undersized machines, and ones that fail only on new work, and with outages, and files and allotments that keep changing, judge rules 1 to 10 and 12 from the workers' side, and compare each line of `HISTORY` with what the workers were sent. Other tests run the server through races, power failures and disk faults, and the scripts in test/ run the built program. So do those in slow/, which take minutes and are run by hand.
 
 On a four-core machine, one producer added a million 100-byte messages in 5 seconds, using 230 MB, and one worker drained them in 16. A batch of 1,000 messages of 1 MiB went out in 2 seconds. With short keys, the million took 7 seconds, 290 MB and 26 seconds. Replacing 1,000 messages took under 20 ms, whether the queue held a thousand or a million.

@@ -151,6 +151,24 @@ pub fn Case.next_suspects(self) -> List<MessageId> {
   }
 }
 
+// Whether its next batch is new work. A combination's members have each been confirmed apart.
+pub fn Case.has_new_work(self) -> Bool {
+  match @stage {
+    :whole | :first_half | :second_half => true
+    :search(_) => false
+    :trial => @members.size == 1
+  }
+}
+
+// Returns the lost batches that held just these suspects.
+pub fn Case.losses_of(self, suspects: [MessageId]) -> List<Delivery> {
+  @history.filter(delivery => {
+    delivery.outcome is :lost
+      and delivery.messages == suspects
+      and delivery.size == delivery.harmless + suspects.size
+  })
+}
+
 // The size that the next batch should be padded to with harmless messages, so that it differs from
 // the batch that was first lost in what it holds, and not in how much. The later stages are
 // about exactly which messages are together, so they aren't padded.

@@ -4,6 +4,7 @@ import ./batches { Batch, Purpose }
 import ./bookkeeping
 import ./cases { Case }
 import ./combinations
+import ./doubts
 import ./ids { BatchId, CaseId, MessageId, WorkerName }
 import ./messages { Body }
 import ./ordering { is_in_turn }
@@ -13,6 +14,10 @@ import ./witnesses
 import ./workers { Worker }
 
 const wait_for_health = 5m
+
+// For this long after a trial is due, it's kept from the worker that lost the last one. Otherwise a
+// broken machine that asks first could take it every time.
+const head_start = 1s
 
 // What a worker is sent.
 pub data Shipment { id: BatchId, messages: List<(MessageId, Body)> }
@@ -30,6 +35,9 @@ pub fn choose(state: State, name: WorkerName, now: Moment) -> Purpose? {
   is_barred = worker.is_failing() and state.workers.bars_failing(now)
   may_investigate = state.has_free_slot() and not is_barred
   can_check = may_investigate and state.messages.has_harmless()
+
+  // A check can cut a rest short, unless it would show nothing.
+  if worker.is_resting(now) and doubts.is_doubted(state, worker) { return none }
   if can_check and worker.standing is :lost_work { return :check }
   if worker.is_resting(now) { return none }
 
@@ -60,15 +68,22 @@ fn check_size(state: State) -> Size {
 
 fn case_for(state: State, name: WorkerName, worker: Worker, now: Moment) -> CaseId? {
   to_witness = is_witness(state, name)
+  is_fit =
+    worker.is_healthy() and (worker.losses_in_a_row == 0 or not doubts.is_doubted(state, worker))
   state.docket.first_waiting((case, since) => {
-    is_overdue = waits.has_passed(case.patience(), since, now)
-    if worker.is_healthy() {
+    lost_last_trial = case.is_own_trial(case.latest()) and case.latest().worker == name
+    patience = case.patience() + if lost_last_trial { head_start } else { 0s }
+    is_overdue = waits.has_passed(patience, since, now)
+    if is_fit {
+      // Each trial that a broken machine loses makes the others wait longer for the next.
+      if lost_last_trial and worker.good_batches_lost > 0 { return is_overdue }
       return is_overdue
         or (may_hurry(state, case, to_witness) and case.can_learn_from(name, worker.capacity))
     }
 
     // A loss on this machine could mislead the case, so it's a last resort for work that's waiting.
-    is_overdue and case.stage is not :search(_) and checks_have_failed(state, since, now)
+    may_have_it = worker.is_healthy() or case.stage is not :search(_)
+    is_overdue and may_have_it and checks_have_failed(state, since, now)
   })
 }
 

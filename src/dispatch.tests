@@ -376,8 +376,9 @@ fn Fleet.check_findings(self) {
   }
 
   // Rule 2. To lose an innocent message alone and then look healthy, a machine has to be flaky, or
-  // else an outage has to end just then.
-  excuses = @machines.count(machine => machine.nature is :flaky) + @outages
+  // else an outage has to end just then. Or its checks are trusted, though it skips them.
+  skippers = if @state.policy.trust_checks { @machines.count(it => it.nature is :stuck) } else { 0 }
+  excuses = @machines.count(machine => machine.nature is :flaky) + @outages + skippers
   for id in 1..=@added {
     is_innocent = not @poisons.any(poison => poison.has(id))
     match @state.messages.places.get(MessageId(id)) {
@@ -708,6 +709,7 @@ test "however the work arrives, a machine that fails on all of it loses little, 
   fleet.machines[0].pace = 0s
   if has_poison { fleet.poisons = [[fleet.added + 5], [fleet.added + 70]] }
 
+  began = fleet.now
   bursts = if is_backlog { 1 } else { 16 }
   for _ in 0..bursts {
     fleet.put(160 / bursts)
@@ -715,7 +717,12 @@ test "however the work arrives, a machine that fails on all of it loses little, 
   }
 
   fleet.run_until(0, it => it.confirmed.size == it.added - it.poisons.size)
-  expect fleet.machines[0].log.count(it => it.outcome is :lost) <= 30
+
+  // Once it's found out, it gets one chance a minute. That's soon, if two others are spared poison.
+  losses = fleet.machines[0].log.filter(it => it.outcome is :lost)
+  minutes = (fleet.now - began).seconds() / 60
+  expect losses.count(it => it.ended > began + 2m) <= minutes
+  expect losses.size <= 30 + minutes or (has_poison and others == 1)
   expect not fleet.is_called_healthy(0)
 
   fleet.machines[0].nature = :sound

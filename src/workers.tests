@@ -3,7 +3,13 @@ import ./batches { Purpose }
 const start = Moment.epoch() + 24h
 
 fn Worker.end(edit self, purpose: Purpose, outcome: Outcome, took: Duration = 0s) {
-  @record(Batch { id: BatchId(1), purpose, sent: start - took, messages: [] }, outcome, start, 10m)
+  @record(
+    Batch { id: BatchId(1), purpose, sent: start - took, messages: [] },
+    outcome,
+    :health,
+    start,
+    10m,
+  )
 }
 
 test "a run of losses earns longer and longer rests, and one confirmed batch ends them" {

@@ -66,8 +66,9 @@ class Client:
         return self.ask("KPUT " + sizes, [key.encode() + b"\n" + body for key, body in messages])
 
     def stats(self):
-        fields = (field.split("=") for field in self.ask("STATS").split()[1:])
-        return {name: int(count) for name, count in fields}
+        status, *fields = self.ask("STATS").split()
+        assert status == "OK"
+        return {name: int(count) for name, count in (field.split("=") for field in fields)}
 
     def is_all_done(self):
         return not any(self.stats().values())
