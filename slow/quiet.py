@@ -1,7 +1,7 @@
 #!/usr/bin/env python3
 """A large fleet that waits beside many suspects costs next to nothing, and trials are on time.
 
-This takes a minute or two. Run it in an empty folder, with PROGRAM and PORT set.
+This takes up to eight minutes. Run it in an empty folder, with PROGRAM and PORT set.
 """
 import collections
 import pathlib
@@ -35,3 +35,13 @@ with server("--investigators", "6") as process:
         due = min(times[-1] + 5 * 8 ** len(times) for times in list(trials.values()))
         time.sleep(max(due + 2 - time.monotonic(), 0))
         assert fleet.last_sent >= due
+
+# Here every worker has struck every suspect.
+with server("--data", "struck", "--investigators", "6", "--trust-checks", "--retries", "7") as process:
+    fleet = Fleet(6)
+    fleet.warm()
+    put_all(Client(), [b"poison"] * 1_500)
+    with fleet.working(unless_poisoned):
+        cost = cost_of_quiet_spell(process, fleet, 15)
+        print(f"15 quiet seconds cost {cost:.2f}")
+        assert Client().stats()["suspect"] == 1_500 and cost < 0.25
