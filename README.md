@@ -116,7 +116,7 @@ The rest is **only tested**:
 - The protocol: parsing, that each message of a `PUT` or `KPUT` reaches the queue with its body and key, what counts as an `ACK`, what a batch or a reply says, and that a reply waits for the disk.
 - That a waiting worker is woken, that a connection's answer is applied to the batch that it was sent, which lost connections are the worker's doing, and that abandoned batches are taken back.
 - That a lost batch's messages become suspects, that poison is found and innocent messages are finished, that a `--retries` above 2 is honored, and when a worker rests.
-- That trials keep to their schedule in a quiet queue, that a trickle of good messages reaches the workers that lost them without holding up other work, and that each option reaches the rules.
+- That trials keep to their schedule in a quiet queue, that waiting for them costs next to no processor time, that a trickle of good messages reaches the workers that lost them without holding up other work, and that each option reaches the rules.
 - That the saved allotment stays the number last asked for, that workers keep their batches and connections through an `INVESTIGATORS` request, and that one which gets `ERR down` never comes into force.
 - That a queue which producers have filled can be drained, and that machines which hang leave time for the investigations. A long investigation can still fill the memory and stop the queue, as REVIEWS.md shows.
 - The order of the line, that a key is forgotten with its last message, that a replaced suspect never goes into quarantine, and that the rest of its case are still investigated.

@@ -136,9 +136,17 @@ pub fn Case.patience(self) -> Duration {
 }
 
 // A trial that also held a message which has since left says nothing about those that remain.
-pub fn Case.is_own_trial(self, delivery: Delivery) -> Bool {
+fn Case.is_own_trial(self, delivery: Delivery) -> Bool {
   delivery.kind is :trial and delivery.size == @members.size
 }
+
+// Once a case has had a trial, all of its batches are trials.
+pub fn Case.last_trial(self) -> Delivery? {
+  latest = try @history.last()
+  if @is_own_trial(latest) { latest } else { none }
+}
+
+pub fn Case.awaits_witness(self) -> Bool { @awaited is not none }
 
 pub fn Case.next_suspects(self) -> List<MessageId> {
   claim if @is_well_formed() { @calls_for(result) }

@@ -35,10 +35,11 @@ pub fn choose(state: State, name: WorkerName, now: Moment) -> Purpose? {
   is_barred = worker.is_failing() and state.workers.bars_failing(now)
   may_investigate = state.has_free_slot() and not is_barred
   can_check = may_investigate and state.messages.has_harmless()
+  if can_check and worker.standing is :lost_work {
+    // A check cuts a rest short, unless it would show nothing.
+    if not (worker.is_resting(now) and doubts.is_doubted(state, worker)) { return :check }
+  }
 
-  // A check can cut a rest short, unless it would show nothing.
-  if worker.is_resting(now) and doubts.is_doubted(state, worker) { return none }
-  if can_check and worker.standing is :lost_work { return :check }
   if worker.is_resting(now) { return none }
 
   // A worker takes turns at the two kinds of work, so that neither starves in a small fleet.
@@ -67,18 +68,21 @@ fn check_size(state: State) -> Size {
 }
 
 fn case_for(state: State, name: WorkerName, worker: Worker, now: Moment) -> CaseId? {
-  to_witness = is_witness(state, name)
   is_fit =
     worker.is_healthy() and (worker.losses_in_a_row == 0 or not doubts.is_doubted(state, worker))
-  state.docket.first_waiting((case, since) => {
-    lost_last_trial = case.is_own_trial(case.latest()) and case.latest().worker == name
-    patience = case.patience() + if lost_last_trial { head_start } else { 0s }
+
+  // A witness would probably lose another trial too, and so cancel its last.
+  repeats_through = if is_fit and not is_witness(state, name) {
+    some(last_worth_repeating(state))
+  } else {
+    none
+  }
+
+  state.docket.first_waiting(name, repeats_through, (case, since) => {
+    patience = case.patience() + if case.last_trial()?.worker == name { head_start } else { 0s }
     is_overdue = waits.has_passed(patience, since, now)
     if is_fit {
-      // Each trial that a broken machine loses makes the others wait longer for the next.
-      if lost_last_trial and worker.good_batches_lost > 0 { return is_overdue }
-      return is_overdue
-        or (may_hurry(state, case, to_witness) and case.can_learn_from(name, worker.capacity))
+      return is_overdue or may_hurry(case, name, worker, repeats_through)
     }
 
     // A loss on this machine could mislead the case, so it's a last resort for work that's waiting.
@@ -87,15 +91,19 @@ fn case_for(state: State, name: WorkerName, worker: Worker, now: Moment) -> Case
   })
 }
 
-// Whether a case may go out before its patience has run out.
-fn may_hurry(state: State, case: Case, to_witness: Bool) -> Bool {
-  // A witness would probably lose this trial too, and so cancel its last.
-  if to_witness and case.stage is :trial { return false }
+// With no new work to show a worker's health, repeating a later trial would only crash another.
+fn last_worth_repeating(state: State) -> BatchId {
+  BatchId(if state.policy.trust_checks { state.last_batch } else { state.last_batch_at_new_work })
+}
 
-  // With no new work to show a worker's health, repeating a trial would only crash another.
-  not case.is_own_trial(case.latest())
-    or state.policy.trust_checks
-    or Int(case.latest().batch) <= state.last_batch_at_new_work
+// Whether a case may go to this worker before its patience has run out.
+fn may_hurry(case: Case, name: WorkerName, worker: Worker, repeats_through: BatchId?) -> Bool {
+  if not case.can_learn_from(name, worker.capacity) { return false }
+  last = repeats_through else return case.stage is not :trial
+  trial = case.last_trial() else return true
+
+  // Each trial that a broken machine loses makes the others wait longer for the next.
+  trial.batch <= last and not (trial.worker == name and worker.good_batches_lost > 0)
 }
 
 // Whether it's no use waiting for a health check to produce a healthy worker. Either there are no

@@ -1,16 +1,29 @@
 // The open cases, and the line in which they wait for a worker.
 import server/store
 import ./cases { Case }
-import ./ids { CaseId }
+import ./ids { BatchId, CaseId, WorkerName }
 
 // A case has one batch out at a time, and meanwhile `waiting_since` is none.
 pub data Entry { case: Case, waiting_since: Moment? }
 
-data EntryIndexes { waiting_since: store.Index<Moment> }
+// These have only the cases that are in line.
+data EntryIndexes {
+  untried: store.Index<Moment>,  // Those that have had no trial, by when they began to wait.
+  // The others, by the seconds of their patience, and then by when they began to wait.
+  scheduled: store.Index<(Int, Moment)>,
+  // Those whose trial may be repeated early, by that trial, and under each worker that struck them.
+  repeatable: store.Index<BatchId>,
+  struck: store.Index<(WorkerName, BatchId)>,
+}
 
 EntryIndexes is store.Indexes<CaseId, Entry> {
   fn add_keys(edit self, _id: CaseId, entry: Entry) {
-    if entry.waiting_since is some(since) { @waiting_since.add(since) }
+    since = entry.waiting_since else return
+    trial = entry.case.last_trial() else return @untried.add(since)
+    @scheduled.add((entry.case.patience().seconds(), since))
+    if entry.case.awaits_witness() { return }
+    @repeatable.add(trial.batch)
+    for strike in entry.case.strikes { @struck.add((strike.worker, trial.batch)) }
   }
 }
 
@@ -31,18 +44,57 @@ pub fn Docket.open(edit self, take case: Case, waiting_since: Moment) -> CaseId 
   CaseId(@last_id)
 }
 
-// Returns the case that has waited longest, of those that `suits` accepts.
-pub fn Docket.first_waiting(self, suits: fn(Case, Moment) -> Bool) -> CaseId? {
+// Returns the case that has waited longest, of those that `suits` accepts for this worker.
+//
+// Every waiting worker keeps asking, so of the cases that have had a trial, this only offers those
+// that are next on the schedule, and those whose trial was no later than `repeats_through`.
+pub fn Docket.first_waiting(
+  self,
+  worker: WorkerName,
+  repeats_through: BatchId?,
+  suits: fn(Case, Moment) -> Bool,
+) -> CaseId? {
   claim if result is some(id) {
     @entries.row(id) is some(entry) and entry.waiting_since is not none
   }
 
-  for row in @entries.all_by(it => it.waiting_since) {
-    entry = row.value()
-    if entry.waiting_since is some(since) and suits(entry.case, since) { return row.key() }
+  var found = @next_on_schedule().filter(id => @is_suited(id, suits))
+  for row in @entries.all_by(it => it.untried) {
+    if not @is_suited(row.key(), suits) { continue }
+    found.push(row.key())
+    break
   }
 
-  none
+  if repeats_through is some(last) and not @are_all_struck(worker, last) {
+    for row in @entries.all_by(it => it.repeatable).through(last) {
+      if not @is_suited(row.key(), suits) { continue }
+      found.push(row.key())
+      break
+    }
+  }
+
+  found.filter_map(id => (try @get(id)?.waiting_since, id)).min()?.1
+}
+
+fn Docket.is_suited(self, id: CaseId, suits: fn(Case, Moment) -> Bool) -> Bool {
+  @get(id) is some(entry) and entry.waiting_since is some(since) and suits(entry.case, since)
+}
+
+// Of the cases with the same patience, the first is due soonest, or the last if the date went back.
+fn Docket.next_on_schedule(self) -> List<CaseId> {
+  var ids = List<CaseId>(), patience = 0
+  while @entries.all_by(it => it.scheduled).after(patience).limit(1).keys().first() is some(id) {
+    patience = @case(id).patience().seconds()
+    ids.push(id)
+    ids.extend(@entries.all_by(it => it.scheduled).under(patience).reversed().limit(1).keys())
+  }
+
+  ids
+}
+
+fn Docket.are_all_struck(self, worker: WorkerName, last: BatchId) -> Bool {
+  @entries.all_by(it => it.struck).under(worker).through((worker, last)).count()
+    == @entries.all_by(it => it.repeatable).through(last).count()
 }
 
 pub fn Docket.with_strikes(self, at_least: Int) -> List<CaseId> {
