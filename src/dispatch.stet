@@ -70,6 +70,7 @@ fn check_size(state: State) -> Size {
 fn case_for(state: State, name: WorkerName, worker: Worker, now: Moment) -> CaseId? {
   is_fit =
     worker.is_healthy() and (worker.losses_in_a_row == 0 or not doubts.is_doubted(state, worker))
+  if not is_fit and not checks_have_failed(state, Moment.epoch(), now) { return none }
 
   // A witness would probably lose another trial too, and so cancel its last.
   repeats_through = if is_fit and not is_witness(state, name) {

@@ -8,9 +8,10 @@ pub data Entry { case: Case, waiting_since: Moment? }
 
 // These have only the cases that are in line.
 data EntryIndexes {
-  untried: store.Index<Moment>,  // Those that have had no trial, by when they began to wait.
+  dividing: store.Index<Moment>,  // Those that aren't on trial, by when they began to wait.
   // The others, by the seconds of their patience, and then by when they began to wait.
   scheduled: store.Index<(Int, Moment)>,
+  untried: store.Index<Moment>,  // Those that wait for their first trial.
   // Those whose trial may be repeated early, by that trial, and under each worker that struck them.
   repeatable: store.Index<BatchId>,
   struck: store.Index<(WorkerName, BatchId)>,
@@ -19,8 +20,9 @@ data EntryIndexes {
 EntryIndexes is store.Indexes<CaseId, Entry> {
   fn add_keys(edit self, _id: CaseId, entry: Entry) {
     since = entry.waiting_since else return
-    trial = entry.case.last_trial() else return @untried.add(since)
+    if entry.case.stage is not :trial { return @dividing.add(since) }
     @scheduled.add((entry.case.patience().seconds(), since))
+    trial = entry.case.last_trial() else return @untried.add(since)
     if entry.case.awaits_witness() { return }
     @repeatable.add(trial.batch)
     for strike in entry.case.strikes { @struck.add((strike.worker, trial.batch)) }
@@ -46,8 +48,9 @@ pub fn Docket.open(edit self, take case: Case, waiting_since: Moment) -> CaseId 
 
 // Returns the case that has waited longest, of those that `suits` accepts for this worker.
 //
-// Every waiting worker keeps asking, so of the cases that have had a trial, this only offers those
-// that are next on the schedule, and those whose trial was no later than `repeats_through`.
+// Every waiting worker keeps asking, so if `repeats_through` is none, the only trials that this
+// offers are next on the schedule. Otherwise it adds those that haven't been tried since that
+// batch.
 pub fn Docket.first_waiting(
   self,
   worker: WorkerName,
@@ -59,21 +62,28 @@ pub fn Docket.first_waiting(
   }
 
   var found = @next_on_schedule().filter(id => @is_suited(id, suits))
-  for row in @entries.all_by(it => it.untried) {
-    if not @is_suited(row.key(), suits) { continue }
-    found.push(row.key())
-    break
-  }
-
-  if repeats_through is some(last) and not @are_all_struck(worker, last) {
-    for row in @entries.all_by(it => it.repeatable).through(last) {
-      if not @is_suited(row.key(), suits) { continue }
-      found.push(row.key())
-      break
+  found += @first_suited(@entries.all_by(it => it.dividing), suits)
+  if repeats_through is some(last) {
+    found += @first_suited(@entries.all_by(it => it.untried), suits)
+    if not @are_all_struck(worker, last) {
+      found += @first_suited(@entries.all_by(it => it.repeatable).through(last), suits)
     }
   }
 
   found.filter_map(id => (try @get(id)?.waiting_since, id)).min()?.1
+}
+
+// Returns one id at most.
+fn Docket.first_suited<I: store.SavedKey>(
+  self,
+  take rows: store.Iter<CaseId, Entry, store.InMemory, store.ByIndex<I>>,
+  suits: fn(Case, Moment) -> Bool,
+) -> List<CaseId> {
+  for row in take rows {
+    if @is_suited(row.key(), suits) { return [row.key()] }
+  }
+
+  []
 }
 
 fn Docket.is_suited(self, id: CaseId, suits: fn(Case, Moment) -> Bool) -> Bool {
