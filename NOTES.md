@@ -1,7 +1,7 @@
 # Notes
 
 ## Open questions
-None.
+- Rules 6 and 13 clash if there's more real poison than its histories leave memory for. Rule 6 wins: histories stay whole, and the good messages among that poison are finished ever more slowly. Should histories move to disk?
 
 ## Rules that must always hold
 1. A message is quarantined only after it, or its combination, has failed on two otherwise healthy workers.
@@ -16,6 +16,7 @@ None.
 10. Changing the allotment never costs a worker its batch or its connection, and counts against no worker or message.
 11. A refused request leaves the allotment as it was.
 12. Without `--trust-checks`, one machine that fails on all new work never keeps the others from finishing it.
+13. Once the workers are sound, every good message that was accepted gets finished, with no restart and no more memory.
 
 ## Other rules
 - A worker is "otherwise healthy" if it confirmed the batch just before the trial that it lost, had at some time confirmed one as large, and then *backs the trial up* as rule 7 says. Checks and cases' batches that it confirms meanwhile change nothing, and nor does a restart. With `--trust-checks`, any confirmed batch backs a trial up.
@@ -27,7 +28,7 @@ None.
 - Even with `--trust-checks`, a queue that has held nothing but poison, or whose harmless messages have all been replaced by poison, quarantines nothing until good messages arrive. With or without it, a combination may wait for a batch of its size.
 - A case waits 5 seconds for a different worker before the one that just lost it may have it again. A trial that's due is kept from the worker that lost the last one for a second, and isn't repeated early on that worker if it has lost good work since it last confirmed new work. A worker that isn't known to be healthy gets a case only if there are no harmless messages, or nothing has been confirmed for 5 minutes.
 - After a lost trial that could be a strike, the next trial waits until that worker backs it up or cancels it. If it does neither, the case is tried again on the same schedule of 40 seconds and up.
-- Without `--trust-checks`, a trial is repeated ahead of that schedule only if some ordinary batch has been confirmed since it was sent.
+- Without `--trust-checks`, a trial is repeated ahead of that schedule only if some ordinary batch has been confirmed since it was sent, or if memory is full (see below).
 - A *witness* is a worker whose lost trial needs only an ordinary batch to be a strike. Of the workers that are waiting in `TAKE`, witnesses are served first. No message is kept for one that isn't waiting. A witness gets another trial only once that case's wait is over.
 - After a restart with `--trust-checks`, an idle witness gets one more health check, which can make its trial count.
 - A later trial counts only if it was sent after the last strike's second batch was confirmed, since one outage could explain trials that overlap.
@@ -51,5 +52,7 @@ None.
 - A key's length is counted in bytes, and keys don't count toward a request's 16 MiB. `FIND` refuses a bad key as `KPUT` does.
 - A released message keeps its id, and starts with a clean record. A discarded one shows as `done`. Either way, the case's history is deleted.
 - `PUT` gets `ERR full` before 70% of the memory limit (`STET_MEMORY`) is in use, and nearer 50% if the messages are tiny. The rest is kept for handing out and investigating batches. `KPUT` gets it too, even if it would only replace messages. A key takes twice its size, and up to three times while the store rewrites its log.
+- Memory is *short* within 4 MB of that 70%. A case then goes out only while no other investigation is out, and after a pause if the last one was lost. The pause begins at 10 ms, and doubles for each 1,000 lines that the histories have gained in the shortage, up to a day. A case whose batch is confirmed keeps its place in line, and shortens the pause when it closes.
+- While there's no ordinary work and no room to put a message of 1 MiB, a trial goes ahead of its schedule if no case's batch has been lost for a minute.
 - The server remembers 10,000 workers, and then forgets the one that has been quiet longest.
 - A connection is closed after 5 idle minutes, unless it's waiting in `TAKE` or holds a batch. A second connection with a worker's name waits 5 seconds for the first to end.

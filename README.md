@@ -63,6 +63,7 @@ No batch is taken back. If more investigations are out than you ask for, the all
 - A machine that fails only on new work loses a dozen batches or so before it's found out, and then one a minute. It loses more if the others are meeting poison too, until they've confirmed one of its batches. With `--trust-checks`, it isn't found out. A sound worker looks the same if it alone meets poison in ten batches running. It may then be rested too, until it confirms new work, or the others meet poison or stay idle.
 - A worker that goes on writing after its batch timed out or was taken back can still overwrite a newer version.
 - If a key's newest version is poison, those that it replaced aren't brought back.
+- **Investigations slow down as memory runs out,** since a history is never cut. After a bad release, the mended workers may wait about a hundredth of the time that it ran, and a day at most, before they get a case. Real poison keeps about 1 KB of history for each message until it's discarded or replaced. If that alone fills the memory, the good messages among it are finished very slowly, so raise `STET_MEMORY`. At its slowest, an investigation adds about 1 KB a day.
 - Several large `PUT`s at once, near a small memory limit, may be cut off without `ERR full`.
 
 ## Protocol
@@ -94,7 +95,7 @@ A list is `OK count` and then that many lines. `WORKERS` and `QUARANTINED` give 
 3. If both halves are confirmed, a search looks for up to four messages that crash a worker only together. Each is left out four times, and the rest have to be confirmed every time.
 4. What's left goes on *trial*, with no companions. Only a lost trial uses a retry, and only if the worker confirmed the batch just before, and goes on to confirm an ordinary batch without losing another. One confirmed trial clears it.
 
-In src/, `intake` accepts messages, `versions` has their keys, `dispatch` chooses each worker's next batch, and `settle` acts on how it ended. `cases`, `combinations` and `verdicts` are the investigation, `doubts` says whose checks show nothing, and `state` has what's saved and the rules for changing it. `talk` and `worker_session` serve connections, and `precedence` says which waiting workers go first. `ledger`, `audit`, `bookkeeping`, `histories`, `ordering` and `witnesses` are only for the proofs.
+In src/, `intake` accepts messages, `versions` has their keys, `dispatch` chooses each worker's next batch, and `settle` acts on how it ended. `cases`, `combinations` and `verdicts` are the investigation, `doubts` says whose checks show nothing, and `state` has what's saved and the rules for changing it. `memory` shares out the memory, and `pace` slows investigations when it's short. `talk` and `worker_session` serve connections, and `precedence` says which waiting workers go first. `ledger`, `audit`, `bookkeeping`, `histories`, `ordering` and `witnesses` are only for the proofs.
 
 ## What's proved, and what's tested
 The rules are in NOTES.md. These parts of them are **proved**, for every change that the server can make:
@@ -118,7 +119,7 @@ The rest is **only tested**:
 - That a lost batch's messages become suspects, that poison is found and innocent messages are finished, that a `--retries` above 2 is honored, and when a worker rests.
 - That trials keep to their schedule in a quiet queue, that waiting for them costs next to no processor time, that a trickle of good messages reaches the workers that lost them without holding up other work, and that each option reaches the rules.
 - That the saved allotment stays the number last asked for, that workers keep their batches and connections through an `INVESTIGATORS` request, and that one which gets `ERR down` never comes into force.
-- That a queue which producers have filled can be drained, and that machines which hang leave time for the investigations. A long investigation can still fill the memory and stop the queue, as REVIEWS.md shows.
+- That a queue which producers have filled can be drained, even after a long bad release (rule 13), and that machines which hang leave time for the investigations.
 - The order of the line, that a key is forgotten with its last message, that a replaced suspect never goes into quarantine, and that the rest of its case are still investigated.
 - That the harmless messages were all confirmed in one batch, the order of a history, and which of its entries are called trials.
 

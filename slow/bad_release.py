@@ -1,8 +1,8 @@
 #!/usr/bin/env python3
 """A bad release crashes on a queue that fills the memory. Once it's mended, all is finished.
 
-This takes about eight minutes, since the runs go side by side. Run it in an empty folder, with
-PROGRAM and PORT set. It also uses the three ports after PORT.
+This takes about a quarter of an hour, since the runs go side by side. Run it in an empty
+folder, with PROGRAM and PORT set. It also uses the three ports after PORT.
 """
 import os
 import pathlib

@@ -112,6 +112,11 @@ pub fn Case.new(lost: Delivery) -> Case { Case { members: lost.messages, history
 
 pub fn Case.is_closed(self) -> Bool { @members.is_empty() }
 
+// A closed case's history is deleted.
+pub fn Case.lines_kept(self) -> Size {
+  if @is_closed() { 0 } else { @history.size }
+}
+
 pub fn Case.earliest(self) -> Delivery {
   @history.first() else panic("an open case has the delivery that began it")
 }

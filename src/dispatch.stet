@@ -8,6 +8,7 @@ import ./doubts
 import ./ids { BatchId, CaseId, MessageId, WorkerName }
 import ./messages { Body }
 import ./ordering { is_in_turn }
+import ./pace
 import ./state { State }
 import ./waits
 import ./witnesses
@@ -68,6 +69,7 @@ fn check_size(state: State) -> Size {
 }
 
 fn case_for(state: State, name: WorkerName, worker: Worker, now: Moment) -> CaseId? {
+  if not state.pace.allows_probe(state.investigating.size(), now) { return none }
   is_fit =
     worker.is_healthy() and (worker.losses_in_a_row == 0 or not doubts.is_doubted(state, worker))
   if not is_fit and not checks_have_failed(state, Moment.epoch(), now) { return none }
@@ -79,9 +81,11 @@ fn case_for(state: State, name: WorkerName, worker: Worker, now: Moment) -> Case
     none
   }
 
+  skips_schedule = is_shut_off(state, now)
   state.docket.first_waiting(name, repeats_through, (case, since) => {
     patience = case.patience() + if case.last_trial()?.worker == name { head_start } else { 0s }
     is_overdue = waits.has_passed(patience, since, now)
+      or (skips_schedule and waits.has_passed(pace.wait_when_full, since, now))
     if is_fit {
       return is_overdue or may_hurry(case, name, worker, repeats_through)
     }
@@ -95,6 +99,13 @@ fn case_for(state: State, name: WorkerName, worker: Worker, now: Moment) -> Case
 // With no new work to show a worker's health, repeating a later trial would only crash another.
 fn last_worth_repeating(state: State) -> BatchId {
   BatchId(if state.policy.trust_checks { state.last_batch } else { state.last_batch_at_new_work })
+}
+
+// Whether no new work can come to show that the workers are mended, so that a trial has to.
+fn is_shut_off(state: State, now: Moment) -> Bool {
+  state.pace.allows_early_trial(now)
+    and state.ordinary.size() == 0
+    and not state.messages.has_ready()
 }
 
 // Whether a case may go to this worker before its patience has run out.

@@ -230,10 +230,13 @@ fn end_probe(
   state.ledger.note_batch(ending)
   if delivery.outcome is :confirmed { state.messages.note_confirmed_suspects(delivery.messages) }
 
+  lines_before = case.lines_kept()
   history = case.history + [delivery]
   departures = case.record(delivery)
   harmless = cases.most_confirmed_together(departures.finished, history)
   state.messages.note_confirmed(harmless, delivery.ended)
+  lines_left = case.lines_kept() + (departures.split_off?.lines_kept() else 0)
+  state.pace.note_probe(delivery.outcome, lines_left - lines_before, delivery.ended)
 
   // So far the case is only changed here, and not in the docket.
   prove if is_due { is_consistent(state) and audit.accounts_for_messages(state) }
@@ -242,8 +245,10 @@ fn end_probe(
   }
 
   // Until some batch is confirmed, no worker can be checked. Dividing one case all the way gets
-  // there sooner than taking turns would, so the case keeps its place in line.
-  keeps_place = not state.messages.has_harmless() and case.stage is not :trial
+  // there sooner than taking turns would, so the case keeps its place in line. So does one that's
+  // on its way to freeing memory that's short.
+  frees_memory = state.pace.room is :short and delivery.outcome is :confirmed
+  keeps_place = (frees_memory or not state.messages.has_harmless()) and case.stage is not :trial
   waiting_since = if keeps_place { case.earliest().ended } else { delivery.ended }
   file_case(edit state, delivery.worker, id, Entry { case, waiting_since }, departures)
   prove if is_due { is_consistent(state) }

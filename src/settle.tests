@@ -1,4 +1,5 @@
 // Runs long bad releases in a model of the memory, which counts the lines of every history.
+import ./pace { Room }
 import ./policy { Policy }
 import ./queues { Queue }
 
@@ -13,15 +14,25 @@ fn Queue.lines(self) -> Int {
     + @state.verdicts.all().values().sum(verdict => verdict.case.history.size)
 }
 
+fn room_beside(lines: Int) -> Room {
+  if lines <= lines_when_full { return :ample }
+  if lines <= lines_when_short { :full } else { :short }
+}
+
 // The clock moves faster and faster while the workers are idle.
 fn Queue.run(edit self, length: Duration, is_fatal: fn(Int) -> Bool) {
   end = @now + length
-  var step = 1ms, turns = 0
+  var step = 1ms, turns_to_skip = 0
   while @now < end {
     step = if @take_turn(is_fatal) { 1ms } else { min(step * 4, length / 100) }
     @now += step
-    turns += 1
-    if turns % 500 == 0 or @now >= end { expect @lines() <= most_lines }
+    turns_to_skip -= 1
+    if turns_to_skip > 0 and @now < end { continue }
+
+    lines = @lines()
+    expect lines <= most_lines
+    @state.pace.note_room(room_beside(lines))
+    turns_to_skip = lines / 100  // Counting them is slow.
   }
 }
 

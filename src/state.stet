@@ -9,6 +9,7 @@ import ./ids { BatchId, CaseId, WorkerName }
 import ./ledger { Ending, Ledger }
 import ./messages { Messages }
 import ./ordering
+import ./pace { Pace }
 import ./policy { Allotment, Policy }
 import ./verdicts { Verdict }
 import ./workers { Workers }
@@ -17,6 +18,7 @@ pub data State {
   policy: Policy = Policy {},
   messages: Messages = Messages.new(),
   docket: Docket = Docket.new(),
+  pace: Pace = Pace {},
   verdicts: store.Table<CaseId, Verdict> = store.Table(),
   workers: Workers = Workers.new(),
   last_batch: Int = 0,

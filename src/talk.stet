@@ -4,8 +4,9 @@ import net
 import server/config
 import server/listener { Connection }
 import server/rules
-import ./ids { CaseId, MessageKey, max_key_size }
+import ./ids { CaseId, MessageKey }
 import ./intake
+import ./memory
 import ./messages { Arrival, Body }
 import ./policy { Allotment }
 import ./protocol { BadRequest, BodySize }
@@ -69,22 +70,13 @@ fn allot(wanted: Allotment) {
   change_even_if_full((state, _) => state.ask_for_allotment(wanted))
 }
 
-// A store that's full refuses to hand out a large batch, so a PUT has to leave this much unused.
-fn spare_memory(sizes: [BodySize], has_keys: Bool) -> Int {
-  for_key = if has_keys { 2 * max_key_size } else { 0 }  // A key is saved in two tables.
-  to_save_it = 2 * sizes.sum(size => size + for_key)
-  to_send_batches = 8 << 20
-  to_suspect_everything = 64 * database.state().messages.places.size()
-  to_save_it + to_send_batches + to_suspect_everything
-}
-
 fn read_key(edit connection: Connection) -> MessageKey {
   protocol.parse_key(connection.read_line(protocol.max_line_size))
 }
 
 // Reads a whole PUT or KPUT, and returns none if there's no room to keep it.
 fn read_arrivals(edit connection: Connection, sizes: [BodySize], has_keys: Bool) -> List<Arrival>? {
-  spare = spare_memory(sizes, has_keys)
+  spare = memory.spare_for_put(sizes, has_keys)
   var arrivals: List<Arrival>? = List<Arrival>()
   for size in sizes {
     key = if has_keys { some(read_key(edit connection)) } else { none }

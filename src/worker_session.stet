@@ -4,6 +4,7 @@ import server/listener { Connection, EndReason }
 import ./batches { Outcome }
 import ./dispatch { Shipment }
 import ./ids { WorkerName }
+import ./memory
 import ./precedence
 import ./protocol { BadRequest }
 import ./roster
@@ -33,6 +34,7 @@ fn wait_for_batch(edit connection: Connection, name: WorkerName, patience: Durat
   deadline = Clock.monotonic() + patience
   loop {
     if listener.is_stopping() { fail EndReason.draining }
+    memory.update_pace()
     turn = if dispatch.is_witness(database.state(), name) { some(precedence.enter()) } else { none }
     looked_at = Clock.now()
     news = database.watch(state => dispatch.choose(state, name, looked_at) is not none)
