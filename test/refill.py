@@ -1,0 +1,42 @@
+#!/usr/bin/env python3
+"""Work that's finished never keeps new work out."""
+import os
+import time
+
+from support.finder import Client, server, wait_until
+from support.workers import Fleet, unless_poisoned
+
+os.environ["STET_MEMORY"] = "128M"
+
+
+def fill_and_drain():
+    """Returns how many messages fit."""
+    producer, worker, count = Client(), Client.worker("w0"), 0
+    while (reply := producer.put([b"x" * (1 << 20)])) != "ERR full":
+        assert reply.startswith("OK "), reply
+        count += 1
+    while (reply := worker.ask("TAKE 0")) != "EMPTY":
+        assert worker.ask(f"ACK {worker.read_batch(reply)[0]}") == "OK"
+    worker.close()
+    assert producer.is_all_done()
+    return count
+
+
+with server():
+    counts = [fill_and_drain(), fill_and_drain()]
+
+with server():
+    counts.append(fill_and_drain())
+    assert min(counts) >= 60, counts
+
+    operator = Client()
+    poison = int(operator.put([b"good"] * 99 + [b"poison"]).removeprefix("OK ")) + 99
+
+    def is_found():
+        assert operator.put([b"good"]).startswith("OK ")
+        time.sleep(1)
+        return operator.ask("STATS").startswith("OK ready=0 out=0 suspect=0 ")
+
+    with Fleet(3).working(unless_poisoned):
+        wait_until(is_found)
+    assert [case["messages"] for case in operator.listing("QUARANTINED")] == [f"{poison}"]
