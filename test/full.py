@@ -1,5 +1,8 @@
 #!/usr/bin/env python3
-"""However producers fill the server's memory, workers can still lose and confirm all of it."""
+"""However producers fill the server's memory, workers can still lose and confirm all of it.
+
+Then there's room for as much again.
+"""
 import concurrent.futures
 import os
 import secrets
@@ -23,6 +26,14 @@ def put_until_full(put, size, count):
         assert reply.startswith("OK "), reply
 
 
+def fill(put, size, count, producers):
+    """Returns how many messages fit."""
+    with concurrent.futures.ThreadPoolExecutor(producers) as pool:
+        list(pool.map(put_until_full, [put] * producers, [size] * producers, [count] * producers))
+    put_until_full(put, size, 1)
+    return Client().stats()["ready"]
+
+
 def confirm_batch(worker):
     batch, bodies = worker.take()
     assert worker.ask(f"ACK {batch}") == "OK"
@@ -32,16 +43,16 @@ def confirm_batch(worker):
 for put, key_size, size, count, producers in [
     (Client.put, 0, 10_000, 100, 1),
     (Client.put, 0, 0, 1_000, 20),
+    (Client.put, 0, 400_000, 1, 1),
     (Client.put, 0, 1 << 20, 16, 1),
     (put_with_short_keys, 16, 0, 1_000, 1),
     (put_with_longest_keys, 512, 0, 1_000, 1),
+    (put_with_longest_keys, 512, 30_000, 10, 4),
 ]:
     flags = ["--data", f"size-{key_size}-{size}", "--batch-size", "1000"]
-    with server(*flags), concurrent.futures.ThreadPoolExecutor(producers) as pool:
-        list(pool.map(put_until_full, [put] * producers, [size] * producers, [count] * producers))
-        put_until_full(put, size, 1)
+    with server(*flags):
+        total = fill(put, size, count, producers)
         operator = Client()
-        total = operator.stats()["ready"]
 
         # A key is in two tables, and a rewrite of the store's log may be holding a third copy.
         held_bytes = total * (size + 3 * key_size + (400 if key_size else 200))
@@ -66,3 +77,7 @@ for put, key_size, size, count, producers in [
         while len(confirmed) < total:
             confirmed.update(confirm_batch(worker))
         assert Client().is_all_done()
+
+        again = fill(put, size, count, producers)
+        print(f"{total} messages of {size} bytes fit, and then {again}")
+        assert again >= 0.8 * total
