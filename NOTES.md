@@ -17,6 +17,7 @@
 11. A refused request leaves the allotment as it was.
 12. Without `--trust-checks`, one machine that fails on all new work never keeps the others from finishing it.
 13. Once the workers are sound, every good message that was accepted gets finished, with no restart and no more memory.
+14. Work that's finished never keeps new work out.
 
 ## Other rules
 - A worker is "otherwise healthy" if it confirmed the batch just before the trial that it lost, had at some time confirmed one as large, and then *backs the trial up* as rule 7 says. Checks and cases' batches that it confirms meanwhile change nothing, and nor does a restart. With `--trust-checks`, any confirmed batch backs a trial up.
@@ -38,7 +39,7 @@
   - or if it lost ten, while the workers that have lately done the same are outnumbered by others that confirmed their last ordinary batch, and have had a batch since its last one ended.
 - `WORKERS` calls a worker `healthy` if it confirmed its last batch, isn't at fault and has no run of losses. A doubted one with a run of losses isn't known to be healthy, but still gets ordinary batches between its rests, so it's back within a minute or so of being mended.
 - A worker is *failing* if it has just lost a health check, or two batches in a row. When one loses a check or a case's batch, no failing worker gets another for as long as that one was held. So machines that are known to hang take only about half of the allotment's time, though it takes a timeout or two to find out about each.
-- The harmless messages are the largest batch that was finished lately. One that's replaced leaves them at once. They all give way after an hour or a lost health check, once another batch is finished. Their bodies and keys stay on disk until then.
+- The harmless messages are the largest batch that was finished lately. One that's replaced leaves them at once. They all give way after an hour or a lost health check, once another batch is finished. Their bodies and keys are kept until then, unless a `PUT` nears the memory limit. That cuts them down to about 1 MiB, which doesn't count against it.
 - A combination's members have each been confirmed apart, so its quarantine holds up no work. It tells the operator what crashed.
 - The search is best effort. It finds at most one combination in a group, and may miss one if a machine happens to fail meanwhile, other poison gets the group divided, or it has more than four members. The messages are then finished, since each was confirmed. A message that crashes only sometimes takes a companion with it if it gets by alone four times running.
 - A batch that's out when the server stops, or whose end can't be saved, is taken back. That counts against nobody, and isn't in any history. So the batch "just before" a trial is the nearest one that wasn't taken back.

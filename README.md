@@ -64,6 +64,7 @@ No batch is taken back. If more investigations are out than you ask for, the all
 - A worker that goes on writing after its batch timed out or was taken back can still overwrite a newer version.
 - If a key's newest version is poison, those that it replaced aren't brought back.
 - **Investigations slow down as memory runs out,** since a history is never cut. After a bad release, the mended workers may wait about a hundredth of the time that it ran, and a day at most, before they get a case. Real poison keeps about 1 KB of history for each message until it's discarded or replaced. If that alone fills the memory, the good messages among it are finished very slowly, so raise `STET_MEMORY`. At its slowest, an investigation adds about 1 KB a day.
+- Near the memory limit, only about 1 MiB of harmless messages is kept, so health checks and padding may be smaller than usual. And the store's own use of memory varies, so a queue that was drained may hold a quarter less than it did, or one less of the largest `PUT`s.
 - Several large `PUT`s at once, near a small memory limit, may be cut off without `ERR full`.
 
 ## Protocol
@@ -119,7 +120,7 @@ The rest is **only tested**:
 - That a lost batch's messages become suspects, that poison is found and innocent messages are finished, that a `--retries` above 2 is honored, and when a worker rests.
 - That trials keep to their schedule in a quiet queue, that waiting for them costs next to no processor time, that a trickle of good messages reaches the workers that lost them without holding up other work, and that each option reaches the rules.
 - That the saved allotment stays the number last asked for, that workers keep their batches and connections through an `INVESTIGATORS` request, and that one which gets `ERR down` never comes into force.
-- That a queue which producers have filled can be drained, even after a long bad release (rule 13), and that machines which hang leave time for the investigations.
+- That a queue which producers have filled can be drained, even after a long bad release (rule 13), that it can then be filled again (rule 14), and that machines which hang leave time for the investigations.
 - The order of the line, that a key is forgotten with its last message, that a replaced suspect never goes into quarantine, and that the rest of its case are still investigated.
 - That the harmless messages were all confirmed in one batch, the order of a history, and which of its entries are called trials.
 

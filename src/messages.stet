@@ -462,6 +462,35 @@ pub fn Messages.has_harmless(self) -> Bool { @harmless_count() > 0 }
 
 pub fn Messages.harmless_ids(self) -> List<MessageId> { @harmless.all().keys() }
 
+pub fn Messages.harmless_bytes(self) -> Int { @harmless_ids().sum(id => @bytes_of(id)) }
+
+fn Messages.bytes_of(self, id: MessageId) -> Int {
+  body = @body(id) else panic("a harmless message has a body")
+  body.bytes.size + 2 * (@versions.key(id)?.size else 0)  // A key is saved in two tables.
+}
+
+// Keeps as many of the harmless messages as fit in `max_bytes`, first come first served.
+pub fn Messages.trim_harmless(edit self, max_bytes: Int) {
+  claim every id: MessageId {
+    @harmless.row(id) is none or (old @harmless).row(id) is not none
+  }
+
+  claim @rewrites_no_body(old self)
+  claim if (old self).is_valid() { @is_valid() }
+  claim if is_ordered(old self) { is_ordered(self) }
+
+  var room = max_bytes
+  for id in @harmless_ids() {
+    bytes = @bytes_of(id)
+    if bytes <= room {
+      room -= bytes
+    } else {
+      @harmless.remove(id)
+      @forget_if_unused(id)
+    }
+  }
+}
+
 // Whether each of them is neither finished nor quarantined.
 spec fn Messages.are_in_play(self, ids: [MessageId]) -> Bool {
   every id in ids {

@@ -86,3 +86,16 @@ test "a new message waits for every check that holds an older one, though that's
   messages.finish([newer])
   expect not messages.has_keys() and messages.versions.holders.size() == 0
 }
+
+test "trimming the harmless messages frees the others' bodies and keys, unless they're suspects" {
+  var messages = Messages.new()
+  _ = messages.add([arrival(), arrival("a"), arrival(), arrival()])
+  ids = messages.first_in_line(4)
+  messages.note_confirmed(ids, start)
+  messages.finish(ids[..3])
+  expect messages.harmless_bytes() == 18
+
+  messages.trim_harmless(9)
+  expect messages.harmless_ids() == [ids[0], ids[2]] and not messages.has_keys()
+  expect messages.bodies.all().keys() == [ids[0], ids[2], ids[3]]
+}

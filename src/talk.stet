@@ -76,7 +76,7 @@ fn read_key(edit connection: Connection) -> MessageKey {
 
 // Reads a whole PUT or KPUT, and returns none if there's no room to keep it.
 fn read_arrivals(edit connection: Connection, sizes: [BodySize], has_keys: Bool) -> List<Arrival>? {
-  spare = memory.spare_for_put(sizes, has_keys)
+  spare = memory.make_room_for_put(sizes, has_keys)
   var arrivals: List<Arrival>? = List<Arrival>()
   for size in sizes {
     key = if has_keys { some(read_key(edit connection)) } else { none }

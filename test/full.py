@@ -55,8 +55,8 @@ for put, key_size, size, count, producers in [
         operator = Client()
 
         # A key is in two tables, and a rewrite of the store's log may be holding a third copy.
-        held_bytes = total * (size + 3 * key_size + (400 if key_size else 200))
-        assert held_bytes > 30 << 20, f"only {total} messages of {size} bytes fit"
+        bytes_each = size + 3 * key_size + (400 if key_size else 200)
+        assert total * bytes_each > 30 << 20, f"only {total} messages of {size} bytes fit"
 
         # The first batch is still out when the server is killed. The second is confirmed, and an
         # outage loses all the others.
@@ -79,5 +79,4 @@ for put, key_size, size, count, producers in [
         assert Client().is_all_done()
 
         again = fill(put, size, count, producers)
-        print(f"{total} messages of {size} bytes fit, and then {again}")
-        assert again >= 0.8 * total
+        assert again * bytes_each > 30 << 20, f"{total} of {size} bytes fit, and then {again}"
