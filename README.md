@@ -103,6 +103,7 @@ The rules are in NOTES.md. These parts of them are **proved**, for every change 
 - **Rules 1, 2 and 7.** A retry is used only when a worker confirmed one batch and lost its next, which held the accused messages and nothing else. It had confirmed a batch that large before. Then, with no other loss, it confirmed an ordinary batch, or any batch while `--trust-checks` was on. A quarantine needs that from two different workers.
 - **Rule 3.** An investigation or a health check is handed out only if there's room for it under the allotment that the server has saved. More can be out only if they all were before it was lowered.
 - **Rule 4.** An ordinary batch takes only messages that were ready, has no padding, and is full unless it took all that were ready. While any are ready, the dispatcher refuses only a worker that's resting. Padding and health checks hold only messages that were confirmed, and none that's in quarantine when they're handed out.
+- **Accepting.** A `PUT` or `KPUT` gets `OK` only after a change that added one message for each of its sizes, in order from the id in the reply. Their keys and bodies are just the bytes that followed its first line.
 - **Rule 5.** A message stays until a batch that held it is confirmed, it's discarded or a newer one with its key is accepted, and a released one has to be confirmed again. Until then it keeps its body, and is either ready, waiting while a batch that's out holds its key, in just one worker's batch, a suspect in an open case that names it, or in a quarantine that names it. A case is either waiting in line or with just one worker.
 - **Rule 6.** A case's history has the ordinary batch that was lost, and every later batch that held a member as a suspect and wasn't taken back. Each entry has the true worker, time, outcome, sizes and members.
 - **Rule 8.** Without `--trust-checks`, one outage can account for at most one of the retries behind a quarantine. An *outage* is any stretch of time in which no ordinary batch is both sent and confirmed.
@@ -115,7 +116,7 @@ The rules are in NOTES.md. These parts of them are **proved**, for every change 
 These are also **checked on every write**: that a quarantine has its verdict, the allotment, what an ordinary batch takes, what padding holds, and that a message's body stays as it was. That a run begins with no investigation under way is checked at startup. That a worker has no batch already, and that an ordinary batch has no message twice, are checked when it's given one.
 
 The rest is **only tested**:
-- The protocol: parsing, that each message of a `PUT` or `KPUT` reaches the queue with its body and key, what counts as an `ACK`, what a batch or a reply says, and that a reply waits for the disk.
+- The protocol: splitting a line into words, the rest of the parsing, that a good `PUT` isn't refused, what counts as an `ACK`, what a batch or a reply says, and that a reply waits for the disk.
 - That a waiting worker is woken, that a connection's answer is applied to the batch that it was sent, which lost connections are the worker's doing, and that abandoned batches are taken back.
 - That a lost batch's messages become suspects, that poison is found and innocent messages are finished, that a `--retries` above 2 is honored, and when a worker rests.
 - That trials keep to their schedule in a quiet queue, that waiting for them costs next to no processor time, that a trickle of good messages reaches the workers that lost them without holding up other work, and that each option reaches the rules.

@@ -7,9 +7,21 @@ import ./ordering { lingers, none_lingers, only_these_linger }
 import ./state { State }
 import ./witnesses { adds_no_strike }
 
+// Whether each of them has been saved with its key and body, under the next ids, from `first` on.
+pub spec fn has_accepted(state: State, was: State, arrivals: [Arrival], first: MessageId) -> Bool {
+  Int(first) == was.messages.last_id + 1
+    and state.messages.last_id == was.messages.last_id + arrivals.size
+    and every id: MessageId {
+      if was.messages.last_id < Int(id) <= state.messages.last_id {
+        state.messages.has_arrival(id, arrivals[Int(id) - Int(first)])
+      }
+    }
+}
+
 // Returns the first one's id. The others follow it in order.
 pub fn accept(edit state: State, arrivals: [Arrival]) -> MessageId {
   claim if is_sound(old state) { is_sound(state) }
+  claim if is_sound(old state) { has_accepted(state, old state, arrivals, result) }
   claim every id: MessageId {
     if is_sound(old state)
         and (old state).messages.bodies.row(id) is not none

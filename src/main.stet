@@ -33,13 +33,21 @@ data Options is cli.Cli {
 claim never uses Ledger.note_batch except [settle.end_batch]
 claim never uses Ledger.note_disposal except [settle.end_quarantine]
 claim never uses KeyLedger.note_message except [intake.accept]
-claim never uses intake.accept except [talk.put]
+claim never uses intake.accept except [talk.save]
+claim never uses talk.save except [talk.put]
 claim never uses settle.end_batch except [worker_session.record]
 claim never uses worker_session.record except [worker_session.deliver]
 claim never uses settle.end_quarantine except [talk.end_quarantine]
 
 claim before talk.end_quarantine(id, disposal) inside talk.serve_requests {
   last protocol.parse returned request and request == :end_quarantine(id, disposal)
+}
+
+claim before talk.put(_, sizes, has_keys) inside talk.serve_requests {
+  last protocol.parse returned request
+    and request is :put(asked, keyed)
+    and sizes == asked
+    and has_keys == keyed
 }
 
 // After startup, only an operator asks for an allotment.

@@ -108,7 +108,7 @@ pub spec fn Messages.only_adds_to(self, was: Messages) -> Bool {
 }
 
 // Whether this is what's saved under that id, unless it has been replaced already.
-spec fn Messages.has_arrival(self, id: MessageId, arrival: Arrival) -> Bool {
+pub spec fn Messages.has_arrival(self, id: MessageId, arrival: Arrival) -> Bool {
   @key_facts().keys.get(id) == arrival.key
     and (@places.row(id) is none or identical(@bodies.row(id), some(arrival.body)))
     and (arrival.key is not none or @places.row(id) is some(:ready))

@@ -33,6 +33,12 @@ pub type Query =
 pub type BadRequest = bad | too_large
 
 pub fn parse(line: [u8]) -> Request {
+  claim if succeeds and result is :put(sizes, has_keys) {
+    last words_of(line) returned said
+      and said.first() == (if has_keys { "KPUT" } else { "PUT" })
+      and are_sizes(said[1..], sizes)
+  }
+
   words = words_of(line)
   match words[..] {
     ["PUT", _, ..] => :put(parse_sizes(words[1..]), has_keys: false)
@@ -85,7 +91,14 @@ fn parse_number(word: Str) -> Int { word.parse_digits(10) else fail BadRequest.b
 
 fn parse_name(word: Str) -> WorkerName { WorkerName.of(word) else fail BadRequest.bad }
 
+spec fn are_sizes(words: [Str], sizes: [BodySize]) -> Bool {
+  sizes.size == words.size
+    and every i in 0..words.size { words[i].parse_digits(10) == Int(sizes[i]) }
+}
+
 fn parse_sizes(words: [Str]) -> List<BodySize> {
+  claim if succeeds { are_sizes(words, result) }
+
   sizes = words.map(word => BodySize.of(parse_number(word)) else fail BadRequest.too_large)
   if sizes.size > max_put_count or sizes.sum(size => Int(size)) > max_put_size {
     fail BadRequest.too_large
