@@ -56,7 +56,7 @@ timeout 1 cat <&3                # OK, and OK 1. With three investigations still
 No batch is taken back. If more investigations are out than you ask for, the allotment falls as they end, and no new one begins until there's room under your number. The last request wins, and lasts for that run.
 
 ### Limits
-- **Without `--trust-checks`, nothing is quarantined until more good work arrives.** Until then poison stays a suspect, and crashes a worker again after 40 seconds, and then ever more rarely. Good messages that an outage left as suspects are tried on that schedule too, or sooner once new work is confirmed.
+- **Without `--trust-checks`, nothing is quarantined until more good work arrives.** Until then poison stays a suspect, and crashes a worker again after 40 seconds, and then ever more rarely, or up to once a minute if the memory is too full for new work. Good messages that an outage left as suspects are tried on that schedule too, or sooner once new work is confirmed.
 - **With it, an outage can quarantine good messages,** if the workers still pass their health checks, as they do if they skip repeated messages.
 - Even without it, any confirmed ordinary batch shows a worker's health, though it may have seen those messages before. That happens when a combination is released, or a batch is taken back after it was processed. If workers skip repeated messages, two such batches while a service is down can quarantine a good message.
 - Flaky machines can quarantine an innocent message by bad luck. So can a service that comes back and fails again, or comes back for one worker before another. A higher `--retries` is the remedy.
@@ -127,4 +127,4 @@ The rest is **only tested**:
 
 Simulated fleets with dead, hanging, flaky and undersized machines, and ones that fail only on new work, and with outages, and files and allotments that keep changing, judge rules 1 to 10 and 12 from the workers' side, and compare each line of `HISTORY` with what the workers were sent. Other tests run the server through races, power failures and disk faults, and the scripts in test/ run the built program. So do those in slow/, which take minutes and are run by hand.
 
-On a four-core machine, one producer added a million 100-byte messages in 5 seconds, using 230 MB, and one worker drained them in 16. A batch of 1,000 messages of 1 MiB went out in 2 seconds. With short keys, the million took 7 seconds, 290 MB and 26 seconds. Replacing 1,000 messages took under 20 ms, whether the queue held a thousand or a million.
+On a four-core machine, one producer added a million 100-byte messages in 5 seconds, using 230 MB, and one worker drained them in 16. A batch of 1,000 messages of 1 MiB went out in 2 seconds. With short keys, the million took 7 seconds, 290 MB and 26 seconds. Replacing 1,000 messages took under 20 ms, whether the queue held a thousand or a million. Each waiting worker looks for work twice a second, and 200 of them beside 3,000 suspects use 2% of a core. That grows with the number of combinations on trial that are larger than any batch they've confirmed.

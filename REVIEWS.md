@@ -1,4 +1,5 @@
 # Reviews
+The four bugs below have since been fixed.
 
 ## 2027-01-08, at f2bc3db
 Read the code, and tried these against the built program:

@@ -24,8 +24,9 @@ RUNS = [
 if len(sys.argv) > 1:
     survive_bad_release(**RUNS[int(sys.argv[1])])
 else:
+    command = [sys.executable, __file__]
     runs = [
-        subprocess.Popen([sys.executable, __file__, f"{i}"], env=os.environ | {"PORT": f"{PORT + i}"})
+        subprocess.Popen([*command, f"{i}"], env=os.environ | {"PORT": f"{PORT + i}"})
         for i in range(len(RUNS))
     ]
     assert [run.wait() for run in runs] == [0] * len(RUNS)

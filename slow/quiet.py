@@ -37,7 +37,8 @@ with server("--investigators", "6") as process:
         assert fleet.last_sent >= due
 
 # Here every worker has struck every suspect.
-with server("--data", "struck", "--investigators", "6", "--trust-checks", "--retries", "7") as process:
+flags = ["--data", "struck", "--investigators", "6", "--trust-checks", "--retries", "7"]
+with server(*flags) as process:
     fleet = Fleet(6)
     fleet.warm()
     put_all(Client(), [b"poison"] * 1_500)

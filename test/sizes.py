@@ -1,5 +1,5 @@
 #!/usr/bin/env python3
-"""A body of each size up to 2,000 bytes reaches a worker just as it was put, with or without a key."""
+"""A body of each size up to 2,000 bytes reaches a worker as it was put, with or without a key."""
 import os
 
 from support.finder import Client, server
