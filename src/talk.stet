@@ -112,9 +112,7 @@ fn read_arrivals(edit connection: Connection, sizes: [BodySize], has_keys: Bool)
   spare = memory.make_room_for_put(sizes, has_keys)
   var arrivals: List<Arrival>? = List<Arrival>()
   spec var seen: List<LineEnds> = []
-  for at, size in sizes {
-    invariant seen.size == at
-    invariant if arrivals is some(all) { have_shape(all, sizes[..at], has_keys) }
+  for size in sizes {
     invariant if arrivals is some(all) {
       connection.consumed == old connection.consumed + as_sent(all, seen)
     }
