@@ -103,6 +103,19 @@ test "a bad request closes the connection, and nothing after it is run" {
   })
 }
 
+test "a request that's cut short changes nothing" {
+  with_server(() => {
+    expect send("producer", "KPUT 2\na.c\nv1\n") == "OK 1\n"
+    for request in ["PUT 2 2\nhi\nh", "KPUT 2 2\na.c\nv2\nb.c\n"] {
+      expect send("stranger", request) == ""
+      close("stranger")
+    }
+
+    expect [status(1), ask("FIND b.c")] == ["OK ready key=a.c", "ERR missing"]
+    expect send("producer", "PUT 1\na\n") == "OK 2\n"
+  })
+}
+
 test "producers that put at once get different ids" {
   with_server(() => {
     replies = simulate(only: [], () => tasks.map_index(3, i => send("p{i}", "PUT 1 1\na\nb\n")))
@@ -309,6 +322,22 @@ test "--investigators sets how many cases may be out at once" {
     wait(5s)
     expect workers.count(worker => try_take(worker) is not none) == allotment
     expect ask("STATS").ends_with("cases=3 investigating={allotment} waiting=0")
+  })
+}
+
+test "lowering --batch-size shrinks the ordinary batches, but not those of an open case" {
+  with_server(() => {
+    for worker in ["ann", "bob"] { join(worker) }
+    put("1234")
+    expect process("ann") == "1234"
+    put("abcdefgh")
+    expect crash("bob") == "abcd" and status(5).starts_with("OK suspect ")
+
+    close("ann")
+    start(["--listen", "127.0.0.1:8090", "--batch-size", "2"])
+    join("ann")
+    expect [process("ann"), process("ann"), process("ann")] == ["abcd", "ef", "gh"]
+    expect send("ann", "TAKE 0\n") == "EMPTY\n"
   })
 }
 
@@ -742,6 +771,59 @@ test "the operator sees what's where, and which workers are in doubt" {
       == "OK ready=0 out=1 suspect=5 quarantined=0 cases=2 investigating=0 waiting=0"
     expect ask("WORKERS v") == "OK 1\nworker=w health=resting losses_in_a_row=2"
     expect ask("WORKERS").starts_with("OK 2\nworker=v health=healthy losses_in_a_row=0\n")
+  })
+}
+
+test "WORKERS gives 100 at a time, by name, and leaves out one that has had no batch" {
+  with_server(() => {
+    join("idle")
+    expect send("idle", "TAKE 0\n") == "EMPTY\n"
+    for number in 1..=101 {
+      join("w{number}")
+      do_new_work("w{number}")
+    }
+
+    listing = ask("WORKERS")
+    firsts = listing.lines().map(line => "{line.cut(' ').0}")
+    expect listing.starts_with("OK 100\n") and firsts.size == 101
+    expect firsts[1..6] == ["w1", "w10", "w100", "w101", "w11"].map(name => "worker={name}")
+    expect firsts[100] == "worker=w98" and not listing.contains("idle")
+    expect ask("WORKERS w98") == "OK 1\nworker=w99 health=healthy losses_in_a_row=0"
+    expect ask("WORKERS w99") == "OK 0"
+  })
+}
+
+test "QUARANTINED gives 100 at a time, in order" {
+  with_server(() => {
+    start(["--listen", "127.0.0.1:8090", "--trust-checks", "--batch-size", "1"])
+    workers = ["u", "v", "w"]
+    for worker in workers {
+      join(worker)
+      do_new_work(worker)
+    }
+
+    put("X".repeat(101))
+    while not ask("STATS").contains(" quarantined=101 ") { take_turns(workers, "X") }
+
+    lines = List.filled_by(101, i => "case={i + 1} messages={i + 4}")
+    expect ask("QUARANTINED") == "OK 100\n{lines[..100].join("\n")}"
+    expect ask("QUARANTINED 100") == "OK 1\n{lines[100]}"
+    expect ask("QUARANTINED 101") == "OK 0"
+  })
+}
+
+test "an open case has a history, but can't be released or discarded, and no id is 0" {
+  with_server(() => {
+    put("ab")
+    join("ann")
+    expect crash("ann") == "ab"
+    for request in ["RELEASE 1", "DISCARD 1", "STATUS 0", "BODY 0", "HISTORY 0"] {
+      expect ask(request) == "ERR missing"
+    }
+
+    expect status(2) == "OK suspect case=1 retries_used=0"
+    expect without_times(ask("HISTORY 1"))
+      == ["OK 1", "batch=1 worker=ann kind=ordinary outcome=lost size=2 harmless=0 held=1,2"]
   })
 }
 
