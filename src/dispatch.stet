@@ -3,8 +3,7 @@ import ./audit { is_sound }
 import ./batches { Batch, Purpose }
 import ./bookkeeping
 import ./cases { Case }
-import ./combinations
-import ./doubts
+import ./health { Worker }
 import ./ids { BatchId, CaseId, MessageId, WorkerName }
 import ./messages { Body }
 import ./ordering { is_in_turn }
@@ -12,7 +11,6 @@ import ./pace
 import ./state { State }
 import ./waits
 import ./witnesses
-import ./workers { Worker }
 
 const wait_for_health = 5m
 
@@ -25,22 +23,18 @@ pub data Shipment { id: BatchId, messages: List<(MessageId, Body)> }
 
 // Returns none if the worker has to wait.
 pub fn choose(state: State, name: WorkerName, now: Moment) -> Purpose? {
-  // While any message is ready, only a rest keeps a worker idle, and one that's healthy doesn't get
-  // two probes in a row.
+  // While any message is ready, only a rest keeps a worker idle, and one that confirms a probe
+  // doesn't get another straight after.
   spec asker = state.workers.get(name)
   claim if state.messages.has_ready() and not asker.is_resting(now) {
-    result is not none and if asker.is_healthy() and asker.probed_last { result is some(:ordinary) }
+    result is not none
+      and if asker.confirmed_last_batch() and asker.probed_last { result is some(:ordinary) }
   }
 
   worker = state.workers.get(name)
-  is_barred = worker.is_failing() and state.workers.bars_failing(now)
-  may_investigate = state.has_free_slot() and not is_barred
+  may_investigate = state.has_free_slot() and not health.is_barred(state, worker, now)
   can_check = may_investigate and state.messages.has_harmless()
-  if can_check and worker.standing is :lost_work {
-    // A check cuts a rest short, unless it would show nothing.
-    if not (worker.is_resting(now) and doubts.is_doubted(state, worker)) { return :check }
-  }
-
+  if can_check and health.is_owed_check(state, worker, now) { return :check }
   if worker.is_resting(now) { return none }
 
   // A worker takes turns at the two kinds of work, so that neither starves in a small fleet.
@@ -50,9 +44,8 @@ pub fn choose(state: State, name: WorkerName, now: Moment) -> Purpose? {
   if has_ready { return :ordinary }
 
   // With nothing else to do, a worker can show that it's fit for the cases, or back up a trial.
-  could_show = min(check_size(state), combinations.max_size)
-  is_proven = worker.is_healthy() and worker.capacity >= could_show
-  needs_check = not is_proven or (state.policy.trust_checks and is_witness(state, name))
+  needs_check = worker.would_gain_from_check(check_size(state))
+    or (state.policy.trust_checks and is_witness(state, name))
   if can_check and needs_check and state.docket.size() > 0 { :check } else { none }
 }
 
@@ -70,8 +63,7 @@ fn check_size(state: State) -> Size {
 
 fn case_for(state: State, name: WorkerName, worker: Worker, now: Moment) -> CaseId? {
   if not state.pace.allows_probe(state.investigating.size(), now) { return none }
-  is_fit =
-    worker.is_healthy() and (worker.losses_in_a_row == 0 or not doubts.is_doubted(state, worker))
+  is_fit = health.is_fit_for_cases(state, worker)
   if not is_fit and not checks_have_failed(state, Moment.epoch(), now) { return none }
 
   // A witness would probably lose another trial too, and so cancel its last.
@@ -91,17 +83,20 @@ fn case_for(state: State, name: WorkerName, worker: Worker, now: Moment) -> Case
     }
 
     // A loss on this machine could mislead the case, so it's a last resort for work that's waiting.
-    may_have_it = worker.is_healthy() or case.stage is not :search(_)
+    may_have_it = worker.confirmed_last_batch() or case.stage is not :search(_)
     is_overdue and may_have_it and checks_have_failed(state, since, now)
   })
 }
 
-// With no new work to show a worker's health, repeating a later trial would only crash another.
+// With no ordinary batch to show a worker's health, repeating a later trial would only crash
+// another.
 fn last_worth_repeating(state: State) -> BatchId {
-  BatchId(if state.policy.trust_checks { state.last_batch } else { state.last_batch_at_new_work })
+  BatchId(
+    if state.policy.trust_checks { state.last_batch } else { state.last_batch_at_ordinary_ack }
+  )
 }
 
-// Whether no new work can come to show that the workers are mended, so that a trial has to.
+// Whether no ordinary batch can come to show that the workers are mended, so that a trial has to.
 fn is_shut_off(state: State, now: Moment) -> Bool {
   state.pace.allows_early_trial(now)
     and state.ordinary.size() == 0
@@ -115,7 +110,7 @@ fn may_hurry(case: Case, name: WorkerName, worker: Worker, repeats_through: Batc
   trial = case.last_trial() else return true
 
   // Each trial that a broken machine loses makes the others wait longer for the next.
-  trial.batch <= last and not (trial.worker == name and worker.good_batches_lost > 0)
+  trial.batch <= last and not (trial.worker == name and worker.has_lost_good_work())
 }
 
 // Whether it's no use waiting for a health check to produce a healthy worker. Either there are no
@@ -172,7 +167,7 @@ pub fn assign(edit state: State, name: WorkerName, now: Moment) -> Shipment? {
       batch.messages = case.next_suspects()
 
       // If the harmless messages are what crashes this worker, it would lose every padded batch.
-      if state.workers.get(name).is_healthy() { batch.harmless = padding(state, case) }
+      if state.workers.get(name).confirmed_last_batch() { batch.harmless = padding(state, case) }
       state.investigating.insert(name, batch)
     }
     :check => {

@@ -181,8 +181,8 @@ fn Fleet.check_pace(self, id: CaseId) {
   trials = case.history.filter(it => it.kind is :trial and it.size == case.members.size)
   latest = trials.last() else return
   trial = @log.last_where(it => it.job.batch == latest.batch) else panic("it was sent")
-  new_work = @log.last_where(it => it.outcome is :confirmed and not it.job.is_investigation)
-  if @state.policy.trust_checks or (new_work is some(it) and it.ended > trial.job.sent) { return }
+  ordinary = @log.last_where(it => it.outcome is :confirmed and not it.job.is_investigation)
+  if @state.policy.trust_checks or (ordinary is some(it) and it.ended > trial.job.sent) { return }
   expect @now - trial.ended >= ([40s, 320s, 2_560s, 20_480s].get(trials.size - 1) else 24h)
 }
 
@@ -544,7 +544,7 @@ fn find_all_poison(seed: Seed, policy: Policy, natures: [Nature], poisons: List<
   fleet.run_until(fleet.needed_traffic(), it => it.is_all_work_done())
   expect poisons.all(poison => poison.size > 1 or fleet.quarantined().has(poison))
 
-  // A combination's trial may need new work, on which the workers can show their capacity.
+  // A combination's trial may need ordinary batches, on which the workers can show their capacity.
   fleet.run_until_settled(traffic: policy.batch_size)
 }
 

@@ -488,7 +488,7 @@ fn retries_used() -> Int? {
   status(4).strip_prefix("OK suspect case=1 retries_used=")?.to_int()
 }
 
-fn do_new_work(worker: Str) {
+fn do_ordinary_batch(worker: Str) {
   put("n")
   expect process(worker) == "n"
 }
@@ -504,14 +504,14 @@ test "a lost trial uses a retry once its own worker has confirmed an ordinary ba
   with_server(() => {
     accuse()
     expect process("v") == "12"
-    do_new_work("w")
+    do_ordinary_batch("w")
     expect retries_used() == 0
-    do_new_work("v")
+    do_ordinary_batch("v")
     expect retries_used() == 1
 
     expect [crash("w"), process("w")] == ["X", "12"]
     expect retries_used() == 1
-    do_new_work("w")
+    do_ordinary_batch("w")
     expect status(4) == "OK quarantined case=1"
     expect without_times(ask("HISTORY 1"))[4..] == [
       "batch=9 worker=v kind=trial outcome=lost size=1 harmless=0 held=4 strike=6,12",
@@ -532,7 +532,7 @@ test "neither a restart nor another case's batch makes a lost trial count, or ca
     }
 
     expect retries_used() == 0
-    do_new_work("v")
+    do_ordinary_batch("v")
     expect retries_used() == 1
   })
 }
@@ -571,11 +571,11 @@ test "a trial doesn't count if it was sent before the last strike's new work was
     if is_lost_first { confirm("v", slow) }
 
     expect process("w") == "12"
-    do_new_work("w")
+    do_ordinary_batch("w")
     expect retries_used() == 1
 
     expect [crash("w"), process("w")] == ["X", "12"]
-    do_new_work("w")
+    do_ordinary_batch("w")
     expect status(4) == "OK quarantined case=1"
   })
 }
@@ -595,10 +595,10 @@ test "--trust-checks lasts for one run, and the retries that were used in it sta
   with_trusted_checks(() => {
     strike_once()
     restart_with([])
-    do_new_work("v")
+    do_ordinary_batch("v")
     expect [crash("w"), process("w")] == ["X", "12"]
     expect retries_used() == 1
-    do_new_work("w")
+    do_ordinary_batch("w")
     expect status(4) == "OK quarantined case=1"
   })
 }
@@ -721,7 +721,7 @@ test "a machine that loses what others confirm is rested, until it confirms new 
       expect health_of("v") == "health=doubtful losses_in_a_row={losses}"
     }
 
-    do_new_work("v")
+    do_ordinary_batch("v")
     lose_good_batches(2)
     expect health_of("v") == "health=healthy losses_in_a_row=0"
   })
@@ -780,7 +780,7 @@ test "WORKERS gives 100 at a time, by name, and leaves out one that has had no b
     expect send("idle", "TAKE 0\n") == "EMPTY\n"
     for number in 1..=101 {
       join("w{number}")
-      do_new_work("w{number}")
+      do_ordinary_batch("w{number}")
     }
 
     listing = ask("WORKERS")
@@ -799,7 +799,7 @@ test "QUARANTINED gives 100 at a time, in order" {
     workers = ["u", "v", "w"]
     for worker in workers {
       join(worker)
-      do_new_work(worker)
+      do_ordinary_batch(worker)
     }
 
     put("X".repeat(101))
@@ -1277,7 +1277,7 @@ fn strike_pair_once() -> (Text, Text) {
   }
 
   expect process(first) == "12"
-  do_new_work(first)
+  do_ordinary_batch(first)
   expect status(4) == "OK suspect case=1 retries_used=1 key=j"
   (first, second)
 }
@@ -1313,7 +1313,7 @@ test "a pair isn't quarantined if a member is replaced while a trial holds up it
 
     close("producer")
     expect take_batch(first).letters == "XY"
-    do_new_work(second)
+    do_ordinary_batch(second)
     expect status(4) == "OK suspect case=1 retries_used=2 key=j"
 
     kput("i", "i")
@@ -1445,7 +1445,7 @@ test "a lower allotment takes no batch back, and comes into force as they end" {
     expect ask("INVESTIGATORS") == "OK 2" and try_take("x") is none
     confirm("v", batches[1])
     expect ask("INVESTIGATORS") == "OK 1" and try_take("v") is none
-    do_new_work("v")
+    do_ordinary_batch("v")
 
     confirm("u", batches[0])
     expect [ask("INVESTIGATORS"), process("v")] == ["OK 1", "12ij"]

@@ -14,7 +14,7 @@ const first_pause = 10ms
 const lines_per_doubling = 1_000
 const longest_pause = 24h
 
-// How often a trial may be lost ahead of its schedule, while there's no room for new work.
+// How often a trial may be lost ahead of its schedule, while there's no room for new messages.
 pub const wait_when_full = 1m
 
 pub data Pace {

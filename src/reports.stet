@@ -1,7 +1,7 @@
 // The replies to requests that only read.
 import ./batches { Delivery }
 import ./cases { Strike }
-import ./doubts
+import ./health
 import ./ids { CaseId, MessageId, MessageKey, WorkerName }
 import ./protocol { Query }
 import ./state { State }
@@ -60,16 +60,8 @@ fn stats(state: State) -> Text {
 
 fn workers(state: State, after: WorkerName?, now: Moment) -> List<Text> {
   state.workers.by_name.all().after(after).limit(page_size).to_list().map(((name, worker)) => {
-    is_cleared = worker.losses_in_a_row == 0 and not doubts.is_at_fault(state, worker)
-    health = if worker.is_healthy() and is_cleared {
-      "healthy"
-    } else if worker.is_resting(now) {
-      "resting"
-    } else {
-      "doubtful"
-    }
-
-    "worker={name} health={health} losses_in_a_row={worker.losses_in_a_row}"
+    rating = health.rating(state, worker, now)
+    "worker={name} health={rating.name} losses_in_a_row={worker.losses_in_a_row}"
   })
 }
 

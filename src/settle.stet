@@ -4,7 +4,7 @@ import ./batches { Delivery, Kind, Outcome, Purpose }
 import ./bookkeeping { is_consistent }
 import ./cases { Case, Departures, Strike }
 import ./docket { Entry }
-import ./doubts
+import ./health { Accusation }
 import ./histories { describes, has_true_history }
 import ./ids { BatchId, CaseId, MessageId, WorkerName }
 import ./intake { drop_replaced_suspects }
@@ -13,7 +13,6 @@ import ./ordering { holders_match, none_lingers, only_these_linger }
 import ./state { State }
 import ./verdicts { Disposal }
 import ./witnesses { adds_no_strike, has_strike }
-import ./workers { Accusation, Showing, Worker }
 
 pub fn end_batch(edit state: State, name: WorkerName, outcome: Outcome, now: Moment) {
   spec facts = (old state).ledger.facts()
@@ -34,10 +33,9 @@ pub fn end_batch(edit state: State, name: WorkerName, outcome: Outcome, now: Mom
     state.workers.blame(state.docket.case(id).losses_of(batch.messages))
   }
 
-  var worker = state.workers.get(name)
-  (confirmed_before, capacity) = (worker.just_confirmed(), worker.capacity)
-  showing = showing_of(state, worker, batch.purpose)
-  worker.record(batch, outcome, showing, now, state.policy.batch_timeout)
+  before = state.workers.get(name)
+  (confirmed_before, capacity) = (before.just_confirmed(), before.capacity)
+  var worker = health.after_batch(state, before, batch, outcome, now)
   if outcome is :lost and worker.is_failing() and batch.purpose is not :ordinary {
     state.workers.bar_failing(batch.time_held(now, state.policy.batch_timeout), now)
   }
@@ -78,14 +76,6 @@ pub fn end_batch(edit state: State, name: WorkerName, outcome: Outcome, now: Mom
   prove if was_sound { has_true_records(state) and none_lingers(state) }
   prove identical(state.messages.key_facts(), (old state).messages.key_facts())
   state.messages.note_returned(name, batch.all_ids())
-}
-
-fn showing_of(state: State, worker: Worker, purpose: Purpose) -> Showing {
-  match purpose {
-    :ordinary => :new_work
-    :probe(id) if state.docket.case(id).has_new_work() => :new_work
-    :probe(_) | :check => if doubts.is_doubted(state, worker) { :nothing } else { :health }
-  }
 }
 
 fn kind_of(state: State, purpose: Purpose) -> Kind {
@@ -205,7 +195,7 @@ fn end_ordinary(edit state: State, delivery: Delivery, ending: ProofOnly<Ending>
     :confirmed => {
       state.messages.note_confirmed(delivery.messages, delivery.ended)
       state.messages.finish(delivery.messages)
-      state.last_batch_at_new_work = state.last_batch
+      state.last_batch_at_ordinary_ack = state.last_batch
     }
     :lost => open_case(edit state, Case(delivery), delivery.ended)
   }

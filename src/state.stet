@@ -23,7 +23,7 @@ pub data State {
   workers: Workers = Workers.new(),
   last_batch: Int = 0,
   // What `last_batch` was when an ordinary batch was last confirmed.
-  last_batch_at_new_work: Int = 0,
+  last_batch_at_ordinary_ack: Int = 0,
   // The batches that are out. A worker has at most one, and any that isn't ordinary counts
   // against the investigations' allotment.
   ordinary: store.Table<WorkerName, Batch> = store.Table(),
@@ -31,7 +31,7 @@ pub data State {
   ledger: Ledger = Ledger.new(),
 }
 
-pub State is store.Tables
+pub State is store.Tables { last_batch_at_ordinary_ack as "last_batch_at_new_work" }
 
 pub const database = saved_state.Database<State>.new()
 

@@ -1,10 +1,10 @@
 // Rule 1: each strike stands for a worker that really was otherwise healthy.
 import ./audit { is_sound }
 import ./cases { Strike }
+import ./health { Worker }
 import ./ids { BatchId, CaseId, MessageId, WorkerName }
 import ./ledger { Endings, Facts }
 import ./state { State }
-import ./workers { Worker }
 
 // A quarantined message has a verdict, whose case has two different witnesses.
 pub proof fn quarantine_has_two_witnesses(state: State, id: MessageId, case: CaseId) {
@@ -42,7 +42,7 @@ pub proof fn strikes_are_witnessed(state: State, id: CaseId) {
 pub proof fn outage_is_not_enough(state: State, id: CaseId, outage: Outage) {
   spec endings = state.ledger.facts().endings
   claim if is_sound(state)
-      and outage.stops_new_work(endings)
+      and outage.stops_ordinary_work(endings)
       and state.verdicts.row(id)?.case is some(case) {
     every later in 0..case.strikes.size {
       every earlier in 0..later {
@@ -59,7 +59,7 @@ pub spec data Outage { began: BatchId, ended: BatchId }
 
 // Whether none of the batches that were both sent and confirmed within it was ordinary, or ended
 // under --trust-checks.
-spec fn Outage.stops_new_work(self, endings: Endings) -> Bool {
+spec fn Outage.stops_ordinary_work(self, endings: Endings) -> Bool {
   every id: BatchId {
     if endings.get(id) is some(ending)
         and @began < id

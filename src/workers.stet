@@ -1,118 +1,12 @@
-// What each worker's recent batches say about its health.
+// The workers that the server remembers. health.stet judges them.
 import server/store
-import ./batches { Batch, Delivery, Outcome }
-import ./ids { BatchId, CaseId, WorkerName }
+import ./batches { Delivery }
+import ./health { Worker }
+import ./ids { WorkerName }
 import ./waits
 
 // Beyond this, the worker that has been quiet longest is forgotten.
 const max_remembered = 10_000
-
-// A healthy worker can be unlucky twice, so only a longer run of losses earns a rest.
-const losses_before_rest = 3
-
-// Poison seldom takes this many batches running from one worker while it spares the others.
-const long_run_of_losses = 10
-
-pub const longest_backoff = 1m
-
-// How a worker's latest batch ended.
-pub type Standing =
-  | unknown
-  | confirmed(BatchId)
-  | lost_work   // That may be the fault of the messages.
-  | lost_check  // The messages were harmless, so it's the machine's.
-
-// A trial that a worker lost. Its next loss cancels this, unless it first backs it up by confirming
-// a batch that the policy trusts.
-pub data Accusation { case: CaseId, trial: BatchId }
-
-// What a worker shows by confirming a batch.
-pub type Showing =
-  | new_work  // No worker had confirmed those messages, so it can't have skipped them.
-  | health
-  | nothing  // It's doubted, and may have skipped them.
-
-pub data Worker {
-  standing: Standing = :unknown,
-  accusation: Accusation? = none,
-  losses_in_a_row: Int = 0,
-  capacity: Size = 0,  // The size of the largest batch that it has confirmed.
-  last_ended: Moment = Moment.epoch(),
-  rest: Duration = 0s,        // For this long after `last_ended`, it gets no real work.
-  probed_last: Bool = false,  // Whether its latest batch, apart from checks, was a probe.
-  confirmed_last_ordinary: Bool = false,
-  // The last batch of new work that it confirmed, how many it has lost since, and how many of its
-  // losses since have turned out to be good work.
-  last_new_work: BatchId = BatchId(0),
-  new_batches_lost: Int = 0,
-  good_batches_lost: Int = 0,
-}
-
-// Returns its latest batch, if it confirmed that.
-pub fn Worker.just_confirmed(self) -> BatchId? {
-  if @standing is :confirmed(batch) { batch } else { none }
-}
-
-pub fn Worker.is_healthy(self) -> Bool { @just_confirmed() is not none }
-
-// One lost batch may be bad luck, but a second, or a lost check, points to the machine.
-pub fn Worker.is_failing(self) -> Bool { @standing is :lost_check or @losses_in_a_row >= 2 }
-
-// Whether it has had a run of losses that poison can't account for.
-pub fn Worker.loses_good_work(self) -> Bool {
-  @good_batches_lost >= losses_before_rest or (@good_batches_lost > 0 and @keeps_losing())
-}
-
-pub fn Worker.keeps_losing(self) -> Bool { @new_batches_lost >= long_run_of_losses }
-
-pub fn Worker.gets_work_done(self) -> Bool { @confirmed_last_ordinary and not @keeps_losing() }
-
-pub fn Worker.is_resting(self, now: Moment) -> Bool {
-  not waits.has_passed(@rest, @last_ended, now)
-}
-
-pub fn Worker.record(
-  edit self,
-  batch: Batch,
-  outcome: Outcome,
-  showing: Showing,
-  now: Moment,
-  timeout: Duration,
-) {
-  // No jump in the date earns a worker a longer rest than this.
-  claim @rest <= longest_backoff + max(timeout, 0s)
-
-  is_check = batch.purpose is :check
-  if not is_check { @probed_last = batch.purpose is :probe(_) }
-  if batch.purpose is :ordinary { @confirmed_last_ordinary = outcome is :confirmed }
-  @last_ended = now
-  @rest = 0s
-  match outcome {
-    :confirmed => {
-      @standing = :confirmed(batch.id)
-      @capacity = max(@capacity, batch.size())
-      if showing is not :nothing { @losses_in_a_row = 0 }
-      if showing is :new_work {
-        @last_new_work = batch.id
-        @new_batches_lost = 0
-        @good_batches_lost = 0
-      }
-    }
-    :lost => {
-      @standing = if is_check { :lost_check } else { :lost_work }
-      @losses_in_a_row += 1
-      if showing is :new_work { @new_batches_lost += 1 }
-
-      // Otherwise a machine that crashes in a loop would turn the whole queue into suspects.
-      if is_check or @losses_in_a_row >= losses_before_rest {
-        @rest = waits.backoff(1s, 2, @losses_in_a_row - 1, longest_backoff)
-      }
-
-      // A machine that hangs has to leave the investigations as much time as it took from them.
-      if is_check { @rest += batch.time_held(now, timeout) }
-    }
-  }
-}
 
 data WorkerIndexes { last_ended: store.Index<Moment> }
 
@@ -188,6 +82,6 @@ pub fn Workers.put(edit self, name: WorkerName, take worker: Worker) {
     }
   }
 
-  if worker.is_healthy() { @last_confirmed = worker.last_ended }
+  if worker.confirmed_last_batch() { @last_confirmed = worker.last_ended }
   @by_name.put(name, worker)
 }
