@@ -1,5 +1,5 @@
 // A case is a group of messages under suspicion. This module decides which of them to send next,
-// and what each outcome means. Which worker gets them, and when, is decided in dispatch.stet.
+// and what each outcome means. Which worker gets them, and when, is decided in schedule.stet.
 import server/store
 import ./batches { Delivery, Outcome }
 import ./combinations { Search }

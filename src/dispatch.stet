@@ -3,20 +3,13 @@ import ./audit { is_sound }
 import ./batches { Batch, Purpose }
 import ./bookkeeping
 import ./cases { Case }
-import ./health { Worker }
-import ./ids { BatchId, CaseId, MessageId, WorkerName }
+import ./health
+import ./ids { BatchId, MessageId, WorkerName }
 import ./messages { Body }
 import ./ordering { is_in_turn }
-import ./pace
+import ./schedule
 import ./state { State }
-import ./waits
 import ./witnesses
-
-const wait_for_health = 5m
-
-// For this long after a trial is due, it's kept from the worker that lost the last one. Otherwise a
-// broken machine that asks first could take it every time.
-const head_start = 1s
 
 // What a worker is sent.
 pub data Shipment { id: BatchId, messages: List<(MessageId, Body)> }
@@ -40,84 +33,21 @@ pub fn choose(state: State, name: WorkerName, now: Moment) -> Purpose? {
   // A worker takes turns at the two kinds of work, so that neither starves in a small fleet.
   has_ready = state.messages.has_ready()
   if has_ready and worker.probed_last { return :ordinary }
-  if may_investigate and case_for(state, name, worker, now) is some(id) { return :probe(id) }
+  if may_investigate and schedule.case_for(state, name, worker, now) is some(id) {
+    return :probe(id)
+  }
+
   if has_ready { return :ordinary }
 
   // With nothing else to do, a worker can show that it's fit for the cases, or back up a trial.
   needs_check = worker.would_gain_from_check(check_size(state))
-    or (state.policy.trust_checks and is_witness(state, name))
+    or (state.policy.trust_checks and schedule.is_witness(state, name))
   if can_check and needs_check and state.docket.size() > 0 { :check } else { none }
-}
-
-// Whether the worker has lost a trial that would be a strike, if it backed that up now.
-pub fn is_witness(state: State, name: WorkerName) -> Bool {
-  state.workers.get(name).accusation is some(accusation)
-    and state.docket.get(accusation.case) is some(entry)
-    and entry.case.could_strike(accusation.trial)
 }
 
 // No batch of harmless messages is larger than one that was confirmed, in case size is what kills.
 fn check_size(state: State) -> Size {
   min(state.messages.harmless_count(), state.policy.batch_size)
-}
-
-fn case_for(state: State, name: WorkerName, worker: Worker, now: Moment) -> CaseId? {
-  if not state.pace.allows_probe(state.investigating.size(), now) { return none }
-  is_fit = health.is_fit_for_cases(state, worker)
-  if not is_fit and not checks_have_failed(state, Moment.epoch(), now) { return none }
-
-  // A witness would probably lose another trial too, and so cancel its last.
-  repeats_through = if is_fit and not is_witness(state, name) {
-    some(last_worth_repeating(state))
-  } else {
-    none
-  }
-
-  skips_schedule = is_shut_off(state, now)
-  state.docket.first_waiting(name, repeats_through, (case, since) => {
-    patience = case.patience() + if case.last_trial()?.worker == name { head_start } else { 0s }
-    is_overdue = waits.has_passed(patience, since, now)
-      or (skips_schedule and waits.has_passed(pace.wait_when_full, since, now))
-    if is_fit {
-      return is_overdue or may_hurry(case, name, worker, repeats_through)
-    }
-
-    // A loss on this machine could mislead the case, so it's a last resort for work that's waiting.
-    may_have_it = worker.confirmed_last_batch() or case.stage is not :search(_)
-    is_overdue and may_have_it and checks_have_failed(state, since, now)
-  })
-}
-
-// With no ordinary batch to show a worker's health, repeating a later trial would only crash
-// another.
-fn last_worth_repeating(state: State) -> BatchId {
-  BatchId(
-    if state.policy.trust_checks { state.last_batch } else { state.last_batch_at_ordinary_ack }
-  )
-}
-
-// Whether no ordinary batch can come to show that the workers are mended, so that a trial has to.
-fn is_shut_off(state: State, now: Moment) -> Bool {
-  state.pace.allows_early_trial(now)
-    and state.ordinary.size() == 0
-    and not state.messages.has_ready()
-}
-
-// Whether a case may go to this worker before its patience has run out.
-fn may_hurry(case: Case, name: WorkerName, worker: Worker, repeats_through: BatchId?) -> Bool {
-  if not case.can_learn_from(name, worker.capacity) { return false }
-  last = repeats_through else return case.stage is not :trial
-  trial = case.last_trial() else return true
-
-  // Each trial that a broken machine loses makes the others wait longer for the next.
-  trial.batch <= last and not (trial.worker == name and worker.has_lost_good_work())
-}
-
-// Whether it's no use waiting for a health check to produce a healthy worker. Either there are no
-// harmless messages yet, or they've turned into poison, and nothing gets confirmed.
-fn checks_have_failed(state: State, waiting_since: Moment, now: Moment) -> Bool {
-  quiet_since = max(waiting_since, state.workers.last_confirmed)
-  not state.messages.has_harmless() or waits.has_passed(wait_for_health, quiet_since, now)
 }
 
 pub fn assign(edit state: State, name: WorkerName, now: Moment) -> Shipment? {

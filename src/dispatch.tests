@@ -2,7 +2,7 @@
 // what the workers were sent and what became of them, and not from the server's own records.
 import random
 import ./batches { Outcome }
-import ./ids { MessageKey }
+import ./ids { CaseId, MessageKey }
 import ./messages { Arrival }
 import ./intake
 import ./policy { Allotment, Policy }

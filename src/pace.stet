@@ -15,7 +15,7 @@ const lines_per_doubling = 1_000
 const longest_pause = 24h
 
 // How often a trial may be lost ahead of its schedule, while there's no room for new messages.
-pub const wait_when_full = 1m
+pub const wait_for_early_trial = 1m
 
 pub data Pace {
   room: Room = :ample,
@@ -43,5 +43,5 @@ pub fn Pace.allows_probe(self, investigations_out: Size, now: Moment) -> Bool {
 }
 
 pub fn Pace.allows_early_trial(self, now: Moment) -> Bool {
-  @room is not :ample and waits.has_passed(wait_when_full, @last_lost, now)
+  @room is not :ample and waits.has_passed(wait_for_early_trial, @last_lost, now)
 }

@@ -8,6 +8,7 @@ import ./memory
 import ./precedence
 import ./protocol { BadRequest }
 import ./roster
+import ./schedule
 import ./settle
 import ./state { change_even_if_full, database }
 
@@ -35,7 +36,7 @@ fn wait_for_batch(edit connection: Connection, name: WorkerName, patience: Durat
   loop {
     if listener.is_stopping() { fail EndReason.draining }
     memory.update_pace()
-    turn = if dispatch.is_witness(database.state(), name) { some(precedence.enter()) } else { none }
+    turn = if schedule.is_witness(database.state(), name) { some(precedence.enter()) } else { none }
     looked_at = Clock.now()
     news = database.watch(state => dispatch.choose(state, name, looked_at) is not none)
     time_left = max(deadline - Clock.monotonic(), 0s)
