@@ -97,9 +97,9 @@ pub proof fn new_state_is_sound() { claim is_sound(State {}) }
 pub proof fn others_survive(state: State, ending: Ending) {
   spec endings = state.ledger.facts().endings
   spec later = endings.with_entry(ending.batch.id, ending)
-  spec is_due = has_true_records(state) and state.batch_out(ending.worker) == ending.batch
+  spec assumptions_hold = has_true_records(state) and state.batch_out(ending.worker) == ending.batch
   claim every id: CaseId {
-    if is_due
+    if assumptions_hold
         and state.docket.entries.row(id)?.case is some(case)
         and ending.batch.purpose != :probe(id) {
       has_true_history(case, later)
@@ -111,7 +111,9 @@ pub proof fn others_survive(state: State, ending: Ending) {
   }
 
   claim every id: CaseId {
-    if is_due and state.verdicts.row(id)?.case is some(case) { has_true_history(case, later) }
+    if assumptions_hold and state.verdicts.row(id)?.case is some(case) {
+      has_true_history(case, later)
+    }
   } by {
     if state.verdicts.row(id)?.case is some(case) {
       histories.survives_other_batch(case, ending, endings)

@@ -219,17 +219,17 @@ pub fn Case.record(edit self, delivery: Delivery) -> Departures {
   }
 
   // The delivery is added to the history, and each case keeps all of that which concerns it.
-  spec is_due = was.is_well_formed() and was.calls_for(delivery.messages)
-  claim if is_due and not @is_closed() {
+  spec assumptions_hold = was.is_well_formed() and was.calls_for(delivery.messages)
+  claim if assumptions_hold and not @is_closed() {
     is_history_of(@history, @members, was.history + [delivery])
   }
 
-  claim if is_due and result.split_off is some(other) {
+  claim if assumptions_hold and result.split_off is some(other) {
     is_history_of(other.history, other.members, was.history + [delivery])
   }
 
-  claim if is_due { @is_closed() or @is_well_formed() }
-  claim if is_due and result.split_off is some(other) {
+  claim if assumptions_hold { @is_closed() or @is_well_formed() }
+  claim if assumptions_hold and result.split_off is some(other) {
     other.is_well_formed()
       and other.stage is :whole
       and other.strikes.is_empty()

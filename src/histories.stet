@@ -84,13 +84,13 @@ pub proof fn survives_other_batch(case: Case, ending: Ending, endings: Endings) 
 pub proof fn survives_probe(was: Case, delivery: Delivery, ending: Ending, endings: Endings) {
   spec later = endings.with_entry(ending.batch.id, ending)
   spec history = was.history + [delivery]
-  spec is_due = has_true_history(was, endings)
+  spec assumptions_hold = has_true_history(was, endings)
     and not endings.has(ending.batch.id)
     and describes(delivery, ending, was.members)
     and delivery.kind is not :ordinary
-  claim if is_due { is_true_history(history, was.members, later) }
+  claim if assumptions_hold { is_true_history(history, was.members, later) }
   claim every case: Case {
-    if is_due
+    if assumptions_hold
         and is_among(case.members, was.members)
         and is_history_of(case.history, case.members, history) {
       has_true_history(case, later)

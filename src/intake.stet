@@ -41,18 +41,20 @@ pub fn accept(edit state: State, arrivals: [Arrival]) -> MessageId {
 // Finishes any of these that is a replaced suspect. A case that's out has to stay as its batch
 // found it, so call this again for its members when it's back.
 pub fn drop_replaced_suspects(edit state: State, ids: [MessageId]) {
-  spec was_true = has_true_records(old state)
+  spec assumptions_hold = has_true_records(old state)
   claim state.messages.rewrites_no_body((old state).messages)
   claim adds_no_strike(old state, state)
-  claim if was_true { has_true_records(state) }
-  claim if was_true and only_these_linger(old state, ids) { none_lingers(state) }
+  claim if assumptions_hold { has_true_records(state) }
+  claim if assumptions_hold and only_these_linger(old state, ids) { none_lingers(state) }
 
   for at, id in ids {
     invariant state.messages.rewrites_no_body((old state).messages)
     invariant adds_no_strike(old state, state)
-    invariant if was_true { has_true_records(state) }
+    invariant if assumptions_hold { has_true_records(state) }
     invariant every each: MessageId {
-      if was_true and lingers(state, each) { lingers(old state, each) and not ids[..at].has(each) }
+      if assumptions_hold and lingers(state, each) {
+        lingers(old state, each) and not ids[..at].has(each)
+      }
     }
 
     if state.messages.versions.is_replaced(id)
@@ -64,13 +66,13 @@ pub fn drop_replaced_suspects(edit state: State, ids: [MessageId]) {
 }
 
 fn drop_replaced_members(edit state: State, id: CaseId) {
-  spec is_due =
+  spec assumptions_hold =
     has_true_records(old state) and (old state).docket.entries.row(id)?.waiting_since is not none
   claim state.messages.rewrites_no_body((old state).messages)
   claim adds_no_strike(old state, state)
-  claim if is_due { has_true_records(state) }
+  claim if assumptions_hold { has_true_records(state) }
   claim every each: MessageId {
-    if is_due and lingers(state, each) {
+    if assumptions_hold and lingers(state, each) {
       lingers(old state, each) and (old state).messages.places.row(each) != some(:suspect(id))
     }
   }

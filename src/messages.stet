@@ -188,16 +188,16 @@ pub spec fn Messages.follows_version(self, was: Messages, id: MessageId, key: Me
 
 fn Messages.add_version(edit self, id: MessageId, key: MessageKey) {
   spec was = old self
-  spec is_due = is_ordered(was) and was.is_unused(id)
+  spec assumptions_hold = is_ordered(was) and was.is_unused(id)
   claim @rewrites_no_body(was)
   claim every each: MessageId {
-    if is_due and (@places.row(each) is not none or each >= id) {
+    if assumptions_hold and (@places.row(each) is not none or each >= id) {
       identical(@bodies.row(each), was.bodies.row(each))
     }
   }
 
-  claim if is_due and was.is_valid() and was.bodies.row(id) is not none { @is_valid() }
-  claim if is_due { @follows_version(was, id, key) and is_ordered(self) }
+  claim if assumptions_hold and was.is_valid() and was.bodies.row(id) is not none { @is_valid() }
+  claim if assumptions_hold { @follows_version(was, id, key) and is_ordered(self) }
 
   older = @versions.newest.get(key)
   has_to_wait = @has_key_out(key)
@@ -214,9 +214,9 @@ fn Messages.add_version(edit self, id: MessageId, key: MessageKey) {
 
   @versions.add(id, Version { key, turn })
   if has_to_wait { @places.put(id, :waiting) } else { @make_ready(id) }
-  prove if is_due { @follows_version(was, id, key) }
-  prove if is_due { @versions.is_valid() }
-  prove if is_due { ordering.knows_each_key(self) }
+  prove if assumptions_hold { @follows_version(was, id, key) }
+  prove if assumptions_hold { @versions.is_valid() }
+  prove if assumptions_hold { ordering.knows_each_key(self) }
   proof ordering.survives_version(was, self, id, key)
 }
 
@@ -299,12 +299,12 @@ fn Messages.without_replaced(self, ids: [MessageId]) -> List<MessageId> {
 // Puts them back in line, except that any which have been replaced are finished.
 pub fn Messages.requeue(edit self, ids: [MessageId]) {
   spec was = old self
-  spec is_due = is_ordered(was)
+  spec assumptions_hold = is_ordered(was)
     and every id in ids { was.places.row(id) is some(:out | :quarantined(_)) }
   claim @rewrites_no_body(was)
-  claim if is_due and was.is_valid() { @is_valid() }
-  claim if is_due { is_ordered(self) }
-  claim if is_due {
+  claim if assumptions_hold and was.is_valid() { @is_valid() }
+  claim if assumptions_hold { is_ordered(self) }
+  claim if assumptions_hold {
     every id: MessageId {
       if not ids.has(id) {
         @places.row(id) == was.places.row(id)
@@ -319,7 +319,7 @@ pub fn Messages.requeue(edit self, ids: [MessageId]) {
   replaced = @replaced_among(ids)
   current = @without_replaced(ids)
   for at, id in current {
-    invariant if is_due { is_ordered(self) }
+    invariant if assumptions_hold { is_ordered(self) }
     invariant every each: MessageId {
       if current[..at].has(each) {
         @places.row(each) is some(:ready | :ready_early(_))
@@ -383,9 +383,9 @@ pub spec fn Messages.may_send(self, id: MessageId) -> Bool {
 }
 
 pub fn Messages.note_sent(edit self, worker: WorkerName, ids: [MessageId]) {
-  spec is_due = is_ordered(old self) and every id in ids { (old self).may_send(id) }
-  claim if is_due { is_ordered(self) }
-  claim if is_due {
+  spec assumptions_hold = is_ordered(old self) and every id in ids { (old self).may_send(id) }
+  claim if assumptions_hold { is_ordered(self) }
+  claim if assumptions_hold {
     every id: MessageId, holder: WorkerName {
       @versions.is_with(id, holder)
         == ((old @versions).is_with(id, holder)

@@ -116,11 +116,12 @@ pub spec fn has_key_out(messages: Messages, key: MessageKey) -> Bool {
 // ## Lemmas
 
 pub proof fn survives_version(was: Messages, messages: Messages, id: MessageId, key: MessageKey) {
-  spec is_due = is_ordered(was) and was.is_unused(id) and messages.follows_version(was, id, key)
-  claim if is_due { offers_only_the_latest(messages) }
-  claim if is_due { newer_ones_wait(messages) }
-  claim if is_due { one_version_is_out(messages) }
-  claim if is_due { none_waits_in_vain(messages) }
+  spec assumptions_hold =
+    is_ordered(was) and was.is_unused(id) and messages.follows_version(was, id, key)
+  claim if assumptions_hold { offers_only_the_latest(messages) }
+  claim if assumptions_hold { newer_ones_wait(messages) }
+  claim if assumptions_hold { one_version_is_out(messages) }
+  claim if assumptions_hold { none_waits_in_vain(messages) }
 }
 
 pub proof fn sendable_is_in_turn(state: State) {

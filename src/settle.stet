@@ -63,17 +63,17 @@ pub fn end_batch(edit state: State, name: WorkerName, outcome: Outcome, now: Mom
   }
 
   // The delivery says what the ledger is about to, since the worker's row matched its track.
-  spec was_sound = is_sound(old state)
-  prove if was_sound { has_true_records(state) }
-  prove if was_sound { state.batch_out(name) == ending.batch }
-  prove if was_sound { describes(delivery, ending, delivery.messages) }
-  prove if was_sound { is_ending(state, delivery, ending) }
-  prove if was_sound { not facts.endings.has(ending.batch.id) }
+  spec assumptions_hold = is_sound(old state)
+  prove if assumptions_hold { has_true_records(state) }
+  prove if assumptions_hold { state.batch_out(name) == ending.batch }
+  prove if assumptions_hold { describes(delivery, ending, delivery.messages) }
+  prove if assumptions_hold { is_ending(state, delivery, ending) }
+  prove if assumptions_hold { not facts.endings.has(ending.batch.id) }
   act_on(edit state, batch.purpose, delivery, ending)
-  prove if was_sound { state.ledger.facts().links_each_worker() }
-  prove if was_sound { witnesses.matches_track(worker, name, state.ledger.facts()) }
+  prove if assumptions_hold { state.ledger.facts().links_each_worker() }
+  prove if assumptions_hold { witnesses.matches_track(worker, name, state.ledger.facts()) }
   state.workers.put(name, worker)
-  prove if was_sound { has_true_records(state) and none_lingers(state) }
+  prove if assumptions_hold { has_true_records(state) and none_lingers(state) }
   prove identical(state.messages.key_facts(), (old state).messages.key_facts())
   state.messages.note_returned(name, batch.all_ids())
 }
@@ -208,12 +208,14 @@ fn end_probe(
   delivery: Delivery,
   ending: ProofOnly<Ending>,
 ) {
-  spec is_due = has_true_records(old state)
+  spec assumptions_hold = has_true_records(old state)
     and is_ending(old state, delivery, ending)
     and ending.batch.purpose == :probe(id)
     and (old state).docket.entries.row(id)?.case == old case
-  claim if is_due { has_true_records(state) and adds_no_strike(old state, state) }
-  claim if is_due and none_lingers(old state) { only_these_linger(state, (old case).members) }
+  claim if assumptions_hold { has_true_records(state) and adds_no_strike(old state, state) }
+  claim if assumptions_hold and none_lingers(old state) {
+    only_these_linger(state, (old case).members)
+  }
 
   proof audit.others_survive(state, ending)
   proof histories.survives_probe(case, delivery, ending, state.ledger.facts().endings)
@@ -229,8 +231,8 @@ fn end_probe(
   state.pace.note_probe(delivery.outcome, lines_left - lines_before, delivery.ended)
 
   // So far the case is only changed here, and not in the docket.
-  prove if is_due { is_consistent(state) and audit.accounts_for_messages(state) }
-  prove if is_due {
+  prove if assumptions_hold { is_consistent(state) and audit.accounts_for_messages(state) }
+  prove if assumptions_hold {
     has_true_history(case, state.ledger.facts().endings) or case.is_closed()
   }
 
@@ -241,9 +243,9 @@ fn end_probe(
   keeps_place = (frees_memory or not state.messages.has_harmless()) and case.stage is not :trial
   waiting_since = if keeps_place { case.earliest().ended } else { delivery.ended }
   file_case(edit state, delivery.worker, id, Entry { case, waiting_since }, departures)
-  prove if is_due { is_consistent(state) }
-  prove if is_due { audit.accounts_for_messages(state) }
-  prove if is_due { audit.has_true_histories(state) }
+  prove if assumptions_hold { is_consistent(state) }
+  prove if assumptions_hold { audit.accounts_for_messages(state) }
+  prove if assumptions_hold { audit.has_true_histories(state) }
 }
 
 // Takes a case back from the worker that probed it, and sends each member its way.
