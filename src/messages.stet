@@ -3,7 +3,7 @@ import server/store
 import ./ids { CaseId, MessageId, MessageKey, WorkerName, are_distinct }
 import ./ledger { KeyFacts }
 import ./ordering { is_ordered }
-import ./versions { Version, Versions }
+import ./versions { Version, Versions, bytes_for_key }
 import ./waits
 
 // After this long, the harmless messages give way to newer ones.
@@ -466,7 +466,7 @@ pub fn Messages.harmless_bytes(self) -> Int { @harmless_ids().sum(id => @bytes_o
 
 fn Messages.bytes_of(self, id: MessageId) -> Int {
   body = @body(id) else panic("a harmless message has a body")
-  body.bytes.size + 2 * (@versions.key(id)?.size else 0)  // A key is saved in two tables.
+  body.bytes.size + bytes_for_key(@versions.key(id)?.size else 0)
 }
 
 // Keeps as many of the harmless messages as fit in `max_bytes`, first come first served.

@@ -1,13 +1,16 @@
 // Every probe adds to a history, which has to stay whole. So the only way to keep investigations
 // within the memory is to slow them down as it runs out.
+import server/store
 import ./batches { Outcome }
 import ./waits
 
-// How much memory is left.
+// How much memory is left, from most to least. memory.stet has the amounts.
 pub type Room =
   | ample
-  | full   // There's none for new messages.
-  | short  // The investigations have used their share too.
+  | only_reserve  // The largest message wouldn't fit, but investigations go on at full speed.
+  | short         // They've used the part of the reserve that's for that, and are slowed.
+
+pub Room is store.Row { only_reserve as "full" }
 
 // The pause is a day long by the time that the histories have gained 24,000 lines, or about 3 MB.
 const first_pause = 10ms

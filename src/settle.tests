@@ -3,7 +3,7 @@ import ./pace { Room }
 import ./policy { Policy }
 import ./queues { Queue }
 
-const lines_when_full = 300  // Beyond this, PUT is refused.
+const lines_when_refused = 300  // Beyond this, PUT is refused.
 const lines_when_short = 5_000
 
 // A line takes about 100 bytes, and 4 MB are left once memory is short.
@@ -15,8 +15,8 @@ fn Queue.lines(self) -> Int {
 }
 
 fn room_beside(lines: Int) -> Room {
-  if lines <= lines_when_full { return :ample }
-  if lines <= lines_when_short { :full } else { :short }
+  if lines <= lines_when_refused { return :ample }
+  if lines <= lines_when_short { :only_reserve } else { :short }
 }
 
 // The clock moves faster and faster while the workers are idle.
@@ -60,8 +60,8 @@ test "suspects whose histories keep new work out don't wait for it, or for their
   var queue = Queue(Policy {}, workers: 3)
   queue.put(60)
   queue.run(1m * minutes, id => id > 4)
-  expect queue.lines() > lines_when_full
+  expect queue.lines() > lines_when_refused
 
   queue.run(2m, _ => false)
-  expect queue.lines() <= lines_when_full
+  expect queue.lines() <= lines_when_refused
 }

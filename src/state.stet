@@ -168,7 +168,9 @@ pub fn State.remove_batch(edit self, name: WorkerName) -> Batch? {
   batch
 }
 
-// Handing out and ending batches is what empties the queue, so it has to work when that's full.
+// The store is full once the disk is, or three quarters of the memory limit is in use, which is
+// well after PUT is first refused. Handing out and ending batches is what empties it, so that goes
+// on.
 pub fn change_even_if_full<T: Copy + Owned>(
   apply: pure fn(edit State, Moment) -> T uses nothing,
 ) -> T {

@@ -109,7 +109,10 @@ fn read_arrivals(edit connection: Connection, sizes: [BodySize], has_keys: Bool)
     }
   }
 
-  spare = memory.make_room_for_put(sizes, has_keys)
+  budget = memory.budget_for_put(sizes, has_keys)
+  if budget.is_tight { memory.trim_harmless() }
+  margin = budget.margin()
+
   var arrivals: List<Arrival>? = List<Arrival>()
   spec var seen: List<LineEnds> = []
   for size in sizes {
@@ -123,7 +126,7 @@ fn read_arrivals(edit connection: Connection, sizes: [BodySize], has_keys: Bool)
     ending = connection.read_line(1) catch :too_long { fail BadRequest.bad }
     if not ending.is_empty() { fail BadRequest.bad }
     spec seen = seen + [LineEnds { key: key_had_crlf, body: connection.had_crlf }]
-    if not config.has_memory_for_growth(spare) { arrivals = none }
+    if not config.has_memory_for_growth(margin) { arrivals = none }
     if edit arrivals is some(kept) {
       kept.push(Arrival { key, body: Body { bytes: Frozen.of(bytes) } })
     }

@@ -6,6 +6,9 @@ import ./ledger { KeyLedger }
 // `turn` is its place in line: its own id, or that of an older message whose place it took.
 pub data Version { key: MessageKey, turn: MessageId }
 
+// A key is saved in both `by_id` and `newest`.
+pub fn bytes_for_key(key_size: Size) -> Int { 2 * key_size }
+
 pub type Versions {
   // These have rows only for the keyed messages that the server still holds.
   pub readonly by_id: store.Table<MessageId, Version> = store.Table(),
