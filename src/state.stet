@@ -168,9 +168,8 @@ pub fn State.remove_batch(edit self, name: WorkerName) -> Batch? {
   batch
 }
 
-// The store is full once the disk is, or three quarters of the memory limit is in use, which is
-// well after PUT is first refused. Handing out and ending batches is what empties it, so that goes
-// on.
+// Handing out and ending batches is what empties the store, so it has to work when that's full:
+// out of disk, or at three quarters of the memory limit, which is well after PUT is first refused.
 pub fn change_even_if_full<T: Copy + Owned>(
   apply: pure fn(edit State, Moment) -> T uses nothing,
 ) -> T {

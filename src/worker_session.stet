@@ -45,6 +45,8 @@ fn wait_for_batch(edit connection: Connection, name: WorkerName, patience: Durat
       :timed_out => if Clock.monotonic() >= deadline { return none }
       :condition_met => {
         if turn is none and not let_witnesses_go_first(name) { continue }
+
+        // allow(slow-guard): that the worker has no batch already takes only two lookups by name
         shipment = change_even_if_full((state, now) => dispatch.assign(edit state, name, now))
         if shipment is not none { return shipment }
       }
