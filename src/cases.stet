@@ -69,6 +69,8 @@ pub Case is store.Row
 // own.
 pub data Departures { finished: List<MessageId> = [], split_off: Case? = none }
 
+pub fn Departures.lines_kept(self) -> Size { @split_off?.lines_kept() else 0 }
+
 spec fn Departures.moves(self, id: MessageId) -> Bool {
   @split_off is some(other) and other.members.has(id)
 }

@@ -33,6 +33,17 @@ pub fn case_for(state: State, name: WorkerName, worker: Worker, now: Moment) -> 
   })
 }
 
+// Returns the time from which a case counts as waiting, once it's back from this probe.
+//
+// Until some batch is confirmed, no worker can be checked. Dividing one case all the way gets there
+// sooner than taking turns would, so the case keeps its place in line. So does one that's on its
+// way to freeing memory that's short.
+pub fn place_in_line(state: State, case: Case, probe: Delivery) -> Moment {
+  frees_memory = state.pace.room is :short and probe.outcome is :confirmed
+  keeps_place = (frees_memory or not state.messages.has_harmless()) and case.stage is not :trial
+  if keeps_place { case.earliest().ended } else { probe.ended }
+}
+
 // ## Cases that are due
 
 fn is_due(case: Case, since: Moment, name: WorkerName, is_shut_off: Bool, now: Moment) -> Bool {

@@ -1,18 +1,21 @@
 // Acts on the end of a batch, or of a quarantine.
 import ./audit { has_true_records, is_sound }
-import ./batches { Delivery, Kind, Outcome, Purpose }
+import ./batches { Batch, Delivery, Kind, Outcome, Purpose }
 import ./bookkeeping { is_consistent }
 import ./cases { Case, Departures, Strike }
 import ./docket { Entry }
-import ./health { Accusation }
+import ./health { Accusation, Worker }
 import ./histories { describes, has_true_history }
 import ./ids { BatchId, CaseId, MessageId, WorkerName }
 import ./intake { drop_replaced_suspects }
 import ./ledger { Ending }
 import ./ordering { holders_match, none_lingers, only_these_linger }
+import ./schedule
 import ./state { State }
 import ./verdicts { Disposal }
 import ./witnesses { adds_no_strike, has_strike }
+
+// ## The end of a batch
 
 pub fn end_batch(edit state: State, name: WorkerName, outcome: Outcome, now: Moment) {
   spec facts = (old state).ledger.facts()
@@ -29,53 +32,52 @@ pub fn end_batch(edit state: State, name: WorkerName, outcome: Outcome, now: Mom
 
   batch = state.batch_of(name) else panic("only a worker that has a batch can end one")
   ending: ProofOnly<Ending> = proof_only(state.ending(name, batch, outcome, now))
-  if outcome is :confirmed and batch.purpose is :probe(id) {
-    state.workers.blame(state.docket.case(id).losses_of(batch.messages))
+  delivery = delivery_of(state, name, batch, outcome, now)
+  var worker = judge_worker(edit state, batch, delivery)
+  update_accusation(edit state, edit worker, batch.purpose, delivery)
+
+  spec assumptions_hold = is_sound(old state)
+  prove if assumptions_hold { has_true_records(state) }
+  prove if assumptions_hold { is_ending(state, delivery, ending) }
+  prove if assumptions_hold { not facts.endings.has(ending.batch.id) }
+  act_on(edit state, batch.purpose, delivery, ending)
+
+  // The worker's row is saved only now that the ledger has this batch, so that they agree.
+  prove if assumptions_hold { state.ledger.facts().links_each_worker() }
+  prove if assumptions_hold { witnesses.matches_track(worker, name, state.ledger.facts()) }
+  state.workers.put(name, worker)
+
+  prove if assumptions_hold { has_true_records(state) and none_lingers(state) }
+  prove identical(state.messages.key_facts(), (old state).messages.key_facts())
+  state.messages.note_returned(name, batch.all_ids())
+}
+
+// Returns the record of a batch that ends now. Call this before the worker's row is changed.
+fn delivery_of(
+  state: State,
+  name: WorkerName,
+  batch: Batch,
+  outcome: Outcome,
+  now: Moment,
+) -> Delivery {
+  // It says what the ledger is about to, since the worker's row matches its track.
+  claim if is_sound(state) and state.batch_out(name) == batch {
+    is_ending(state, result, state.ending(name, batch, outcome, now))
   }
 
-  before = state.workers.get(name)
-  (confirmed_before, capacity) = (before.just_confirmed(), before.capacity)
-  var worker = health.after_batch(state, before, batch, outcome, now)
-  if outcome is :lost and worker.is_failing() and batch.purpose is not :ordinary {
-    state.workers.bar_failing(batch.time_held(now, state.policy.batch_timeout), now)
-  }
-
-  is_telling = outcome is :lost or state.policy.trusts(batch.purpose)
-  if is_telling and worker.accusation.take() is some(accusation) {
-    follow_up(edit state, accusation, batch.id, outcome)
-  }
-
-  delivery = Delivery {
+  worker = state.workers.get(name)
+  Delivery {
     batch: batch.id,
     worker: name,
     ended: now,
     kind: kind_of(state, batch.purpose),
     outcome,
-    confirmed_before,
-    capacity,
+    confirmed_before: worker.just_confirmed(),
+    capacity: worker.capacity,
     size: batch.size(),
     harmless: batch.harmless.size,
     messages: batch.messages,
   }
-
-  if batch.purpose is :probe(id) and delivery.kind is :trial and outcome is :lost {
-    worker.accusation = Accusation { case: id, trial: batch.id }
-  }
-
-  // The delivery says what the ledger is about to, since the worker's row matched its track.
-  spec assumptions_hold = is_sound(old state)
-  prove if assumptions_hold { has_true_records(state) }
-  prove if assumptions_hold { state.batch_out(name) == ending.batch }
-  prove if assumptions_hold { describes(delivery, ending, delivery.messages) }
-  prove if assumptions_hold { is_ending(state, delivery, ending) }
-  prove if assumptions_hold { not facts.endings.has(ending.batch.id) }
-  act_on(edit state, batch.purpose, delivery, ending)
-  prove if assumptions_hold { state.ledger.facts().links_each_worker() }
-  prove if assumptions_hold { witnesses.matches_track(worker, name, state.ledger.facts()) }
-  state.workers.put(name, worker)
-  prove if assumptions_hold { has_true_records(state) and none_lingers(state) }
-  prove identical(state.messages.key_facts(), (old state).messages.key_facts())
-  state.messages.note_returned(name, batch.all_ids())
 }
 
 fn kind_of(state: State, purpose: Purpose) -> Kind {
@@ -83,6 +85,46 @@ fn kind_of(state: State, purpose: Purpose) -> Kind {
     :ordinary => :ordinary
     :probe(id) if state.docket.case(id).stage is :trial => :trial
     :probe(_) | :check => :probe
+  }
+}
+
+// Whether both of these tell of the batch that a worker has out.
+spec fn is_ending(state: State, delivery: Delivery, ending: Ending) -> Bool {
+  state.batch_out(ending.worker) == ending.batch
+    and ending.last_sent == BatchId(state.last_batch)
+    and describes(delivery, ending, delivery.messages)
+    and delivery.messages == ending.batch.messages
+}
+
+// ## What it means for the workers
+
+// Takes in what the batch says about any worker's health. Returns its own worker's new row, which
+// has yet to be saved.
+fn judge_worker(edit state: State, batch: Batch, delivery: Delivery) -> Worker {
+  (outcome, now) = (delivery.outcome, delivery.ended)
+
+  // Those who lost these suspects earlier can't put that down to poison.
+  if outcome is :confirmed and batch.purpose is :probe(id) {
+    state.workers.blame(state.docket.case(id).losses_of(batch.messages))
+  }
+
+  worker = health.after_batch(state, state.workers.get(delivery.worker), batch, outcome, now)
+  if outcome is :lost and worker.is_failing() and batch.purpose is not :ordinary {
+    state.workers.bar_failing(batch.time_held(now, state.policy.batch_timeout), now)
+  }
+
+  worker
+}
+
+// The batch may back up or cancel the last trial that its worker lost, and may be such a trial.
+fn update_accusation(edit state: State, edit worker: Worker, purpose: Purpose, delivery: Delivery) {
+  is_telling = delivery.outcome is :lost or state.policy.trusts(purpose)
+  if is_telling and worker.accusation.take() is some(accusation) {
+    follow_up(edit state, accusation, delivery.batch, delivery.outcome)
+  }
+
+  if purpose is :probe(id) and delivery.kind is :trial and delivery.outcome is :lost {
+    worker.accusation = Accusation { case: id, trial: delivery.batch }
   }
 }
 
@@ -105,34 +147,7 @@ fn follow_up(edit state: State, accusation: Accusation, next: BatchId, outcome: 
   quarantine_if_decided(edit state, accusation.case)
 }
 
-pub fn quarantine_if_decided(edit state: State, id: CaseId) {
-  claim adds_no_strike(old state, state)
-  claim if has_true_records(old state) { has_true_records(state) }
-  claim if has_true_records(old state) and none_lingers(old state) { none_lingers(state) }
-  claim if is_sound(old state) { is_sound(state) }
-
-  entry = state.docket.get(id) else return
-
-  // A batch that's out may yet clear the case, so the verdict waits for it.
-  if entry.waiting_since is none { return }
-  verdict = verdicts.judge(entry.case, state.policy.retries) else return
-  state.docket.remove(id)
-  state.messages.quarantine(id, verdict.case.members)
-  state.verdicts.insert(id, verdict)
-}
-
-fn open_case(edit state: State, case: Case, waiting_since: Moment) {
-  id = state.docket.open(case, waiting_since)
-  state.messages.move_to(:suspect(id), case.members)
-}
-
-// Whether both of these tell of the batch that a worker has out.
-spec fn is_ending(state: State, delivery: Delivery, ending: Ending) -> Bool {
-  state.batch_out(ending.worker) == ending.batch
-    and ending.last_sent == BatchId(state.last_batch)
-    and describes(delivery, ending, delivery.messages)
-    and delivery.messages == ending.batch.messages
-}
+// ## What it means for the messages
 
 fn act_on(edit state: State, purpose: Purpose, delivery: Delivery, ending: ProofOnly<Ending>) {
   claim identical(state.ledger.facts(), (old state).ledger.facts().after_batch(ending))
@@ -220,15 +235,7 @@ fn end_probe(
   proof audit.others_survive(state, ending)
   proof histories.survives_probe(case, delivery, ending, state.ledger.facts().endings)
   state.ledger.note_batch(ending)
-  if delivery.outcome is :confirmed { state.messages.note_confirmed_suspects(delivery.messages) }
-
-  lines_before = case.lines_kept()
-  history = case.history + [delivery]
-  departures = case.record(delivery)
-  harmless = cases.most_confirmed_together(departures.finished, history)
-  state.messages.note_confirmed(harmless, delivery.ended)
-  lines_left = case.lines_kept() + (departures.split_off?.lines_kept() else 0)
-  state.pace.note_probe(delivery.outcome, lines_left - lines_before, delivery.ended)
+  departures = advance_case(edit state, edit case, delivery)
 
   // So far the case is only changed here, and not in the docket.
   prove if assumptions_hold { is_consistent(state) and audit.accounts_for_messages(state) }
@@ -236,16 +243,33 @@ fn end_probe(
     has_true_history(case, state.ledger.facts().endings) or case.is_closed()
   }
 
-  // Until some batch is confirmed, no worker can be checked. Dividing one case all the way gets
-  // there sooner than taking turns would, so the case keeps its place in line. So does one that's
-  // on its way to freeing memory that's short.
-  frees_memory = state.pace.room is :short and delivery.outcome is :confirmed
-  keeps_place = (frees_memory or not state.messages.has_harmless()) and case.stage is not :trial
-  waiting_since = if keeps_place { case.earliest().ended } else { delivery.ended }
+  waiting_since = schedule.place_in_line(state, case, delivery)
   file_case(edit state, delivery.worker, id, Entry { case, waiting_since }, departures)
   prove if assumptions_hold { is_consistent(state) }
   prove if assumptions_hold { audit.accounts_for_messages(state) }
   prove if assumptions_hold { audit.has_true_histories(state) }
+}
+
+// Tells the case how its probe ended. That may give new harmless messages, or change the pace.
+fn advance_case(edit state: State, edit case: Case, delivery: Delivery) -> Departures {
+  lines_before = case.lines_kept()
+  history = case.history + [delivery]  // The case drops what concerns only those that leave it.
+  departures = case.record(delivery)
+  keep_as_harmless(edit state, delivery, departures.finished, history)
+
+  lines_gained = case.lines_kept() + departures.lines_kept() - lines_before
+  state.pace.note_probe(delivery.outcome, lines_gained, delivery.ended)
+  departures
+}
+
+fn keep_as_harmless(
+  edit state: State,
+  probe: Delivery,
+  finished: [MessageId],
+  history: [Delivery],
+) {
+  if probe.outcome is :confirmed { state.messages.note_confirmed_suspects(probe.messages) }
+  state.messages.note_confirmed(cases.most_confirmed_together(finished, history), probe.ended)
 }
 
 // Takes a case back from the worker that probed it, and sends each member its way.
@@ -295,6 +319,29 @@ fn file_case(
   if departures.split_off is some(other) { open_case(edit state, other, other.latest().ended) }
 }
 
+fn open_case(edit state: State, case: Case, waiting_since: Moment) {
+  id = state.docket.open(case, waiting_since)
+  state.messages.move_to(:suspect(id), case.members)
+}
+
+// ## Quarantine
+
+pub fn quarantine_if_decided(edit state: State, id: CaseId) {
+  claim adds_no_strike(old state, state)
+  claim if has_true_records(old state) { has_true_records(state) }
+  claim if has_true_records(old state) and none_lingers(old state) { none_lingers(state) }
+  claim if is_sound(old state) { is_sound(state) }
+
+  entry = state.docket.get(id) else return
+
+  // A batch that's out may yet clear the case, so the verdict waits for it.
+  if entry.waiting_since is none { return }
+  verdict = verdicts.judge(entry.case, state.policy.retries) else return
+  state.docket.remove(id)
+  state.messages.quarantine(id, verdict.case.members)
+  state.verdicts.insert(id, verdict)
+}
+
 // Returns false if that case isn't in quarantine.
 pub fn end_quarantine(edit state: State, id: CaseId, disposal: Disposal) -> Bool {
   claim match (old state).verdicts.row(id) {
@@ -318,6 +365,8 @@ pub fn end_quarantine(edit state: State, id: CaseId, disposal: Disposal) -> Bool
 
   true
 }
+
+// ## Failures of the server's own
 
 // Takes back a worker's batch, if it has one. This is for failures on the server's side, so it
 // counts against neither the worker nor the messages.
