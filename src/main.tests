@@ -3,67 +3,25 @@ import tasks
 import server/scenarios {
   close, kill, move_clock, power_loss, send_sigterm, set_disk_fault, start, wait, write_bytes,
 }
+import ./support/clients {
+  Received, ask, confirm, crash, do_ordinary_batch, join, kput, process, put, read_batch, send,
+  status, take_batch, take_turns, try_take, without_times, work_until,
+}
+import ./support/setups { accuse, quarantine_one, restart_with, strike_once, warm_up }
 
 with scenarios
 
-fn with_server(scenario: fn()) { with_flags([], scenario) }
+pub fn with_server(scenario: fn()) { with_flags([], scenario) }
 
-const usual_flags: List<Text> = [
+pub const usual_flags: List<Text> = [
   "--listen", "127.0.0.1:8090", "--batch-size", "4", "--batch-timeout", "8m",
 ]
 
-fn with_flags(flags: [Text], scenario: fn()) {
+pub fn with_flags(flags: [Text], scenario: fn()) {
   scenarios.run(main, settings: usual_flags + flags, scenario)
 }
 
-// Sends text on the named connection, which stays open, and returns what arrives within a second.
-fn send(connection: Str, text: Str) -> Text {
-  write_bytes(connection, text, 1s).bytes().utf8_lossy()
-}
-
-// Adds a message for each letter.
-fn put(letters: Str) {
-  bodies = letters.char_list().map(letter => "{letter}\n").join("")
-  expect send("producer", "PUT{" 1".repeat(letters.size)}\n{bodies}").starts_with("OK ")
-}
-
-fn ask(request: Str) -> Text { send("operator", "{request}\n").trim_end() }
-
-fn status(id: Int) -> Text { ask("STATUS {id}") }
-
-// Each worker's connection has the worker's name.
-fn join(worker: Str) { expect send(worker, "WORKER {worker}\n") == "OK\n" }
-
-// A batch as a worker sees it. Each of its messages is one letter.
-data Received { id: Int, letters: Text }
-
-fn read_batch(reply: Str) -> Received? {
-  lines = reply.lines()
-  ["BATCH", id, count, ..] = (try lines.first()).words().list()[..] else return none
-  letters = List.filled_by(try count.to_int(), i => lines[2 + 2 * i]).join("")
-  Received { id: try id.to_int(), letters }
-}
-
-fn try_take(worker: Str) -> Received? { read_batch(send(worker, "TAKE 0\n")) }
-
-fn take_batch(worker: Str) -> Received { try_take(worker) else panic("{worker} got no batch") }
-
-fn confirm(worker: Str, batch: Received) { expect send(worker, "ACK {batch.id}\n") == "OK\n" }
-
-// Takes a batch and confirms it. Returns its letters.
-fn process(worker: Str) -> Text {
-  batch = take_batch(worker)
-  confirm(worker, batch)
-  batch.letters
-}
-
-// Takes a batch, crashes and comes back. Returns the batch's letters.
-fn crash(worker: Str) -> Text {
-  batch = take_batch(worker)
-  close(worker)
-  join(worker)
-  batch.letters
-}
+pub fn with_trusted_checks(scenario: fn()) { with_flags(["--trust-checks"], scenario) }
 
 // ## Producers
 
@@ -343,41 +301,6 @@ test "lowering --batch-size shrinks the ordinary batches, but not those of an op
 
 // ## Quarantine
 
-fn with_trusted_checks(scenario: fn()) { with_flags(["--trust-checks"], scenario) }
-
-// Leaves message 4 with one strike against it, from v, and both workers healthy.
-fn strike_once() {
-  accuse()
-  expect process("v") == "12"
-  expect [status(3), status(4)] == ["OK done", "OK suspect case=1 retries_used=1"]
-}
-
-// Leaves v just back from losing the first trial of message 4, and w healthy.
-fn accuse() {
-  for worker in ["v", "w"] { join(worker) }
-  put("12")
-  expect process("w") == "12"
-  put("aX")
-  expect crash("v") == "aX"
-  expect crash("w") == "aX"
-  for worker in ["v", "w"] { expect process(worker) == "12" }
-  expect process("v") == "1a"
-  expect crash("w") == "1X"
-  expect process("w") == "12"
-  expect crash("v") == "X"
-  expect status(4) == "OK suspect case=1 retries_used=0"
-  expect try_take("w") is none  // The next trial waits to hear whether v is healthy.
-}
-
-fn quarantine_one() {
-  strike_once()
-  expect try_take("v") is none
-  expect crash("w") == "X"
-  expect status(4) == "OK suspect case=1 retries_used=1"
-  expect process("w") == "12"
-  expect status(4) == "OK quarantined case=1"
-}
-
 test "a message is quarantined once two workers have lost it alone and come back healthy" {
   with_trusted_checks(() => {
     quarantine_one()
@@ -453,19 +376,6 @@ test "a worker that never comes back from a trial holds up only the next one" {
 
 // ## Health takes new work
 
-// Each worker asks once, and crashes if its batch has any of the `fatal` letters.
-fn take_turns(workers: [Str], fatal: Str) {
-  for worker in workers {
-    batch = try_take(worker) else continue
-    if fatal.bytes.any(letter => batch.letters.bytes.has(letter)) {
-      close(worker)
-      join(worker)
-    } else {
-      confirm(worker, batch)
-    }
-  }
-}
-
 test "good messages wait out an outage in which the workers pass every health check" {
   with_server(() => {
     workers = ["u", "v", "w"]
@@ -486,18 +396,6 @@ test "good messages wait out an outage in which the workers pass every health ch
 
 fn retries_used() -> Int? {
   status(4).strip_prefix("OK suspect case=1 retries_used=")?.to_int()
-}
-
-fn do_ordinary_batch(worker: Str) {
-  put("n")
-  expect process(worker) == "n"
-}
-
-fn restart_with(flags: [Text]) {
-  power_loss()
-  for connection in ["producer", "operator", "v", "w"] { close(connection) }
-  start(usual_flags + flags)
-  for worker in ["v", "w"] { join(worker) }
 }
 
 test "a lost trial uses a retry once its own worker has confirmed an ordinary batch" {
@@ -736,10 +634,6 @@ test "with --trust-checks, a health check clears a machine whatever it has lost"
 }
 
 // ## Operators
-
-fn without_times(reply: Str) -> List<Text> {
-  reply.lines().map(line => line.words().filter(word => not word.starts_with("ended=")).join(" "))
-}
 
 test "a quarantine comes with the deliveries that point to it" {
   with_trusted_checks(() => {
@@ -981,12 +875,6 @@ test "whatever fails while it's released, a message is either still in quarantin
 
 // ## Keys
 
-// Adds a message for each letter of `keys`, whose body is the letter at that place in `letters`.
-fn kput(keys: Str, letters: Str) {
-  lines = List.filled_by(keys.size, i => "{Char(keys[i])}\n{Char(letters[i])}\n").join("")
-  expect send("producer", "KPUT{" 1".repeat(keys.size)}\n{lines}").starts_with("OK ")
-}
-
 test "a message can be found by its key until it's done, and shares a batch with any others" {
   with_server(() => {
     expect send("producer", "KPUT 2 0\nsrc/a.c\na1\n!~\r\n\r\n") == "OK 1\n"
@@ -1028,30 +916,6 @@ test "a request with a bad key changes nothing, and a key may have 512 letters" 
     expect ask("FIND {"x".repeat(512)}") == "OK 2"
     expect ask("FIND a,b") == "ERR bad"
   })
-}
-
-// v and w take turns until `is_done`. They crash on a batch that has all of the `fatal` letters.
-fn work_until(fatal: Str, is_done: fn() -> Bool) {
-  for turn in 0..100 {
-    if is_done() { return }
-    worker = ["v", "w"][turn % 2]
-    batch = try_take(worker) else continue
-    if fatal.bytes.all(letter => batch.letters.bytes.has(letter)) {
-      close(worker)
-      join(worker)
-    } else {
-      confirm(worker, batch)
-    }
-  }
-
-  panic("it never happened")
-}
-
-// Leaves messages 1 and 2 harmless.
-fn warm_up() {
-  for worker in ["v", "w"] { join(worker) }
-  put("12")
-  expect process("w") == "12"
 }
 
 // Of messages 3 and 4, only the second has a key, which is j.
