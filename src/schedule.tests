@@ -1,7 +1,7 @@
 import random
 import ./dispatch
 import ./policy { Policy }
-import ./queues { Queue }
+import ./support/queue { Queue }
 
 // The time limit is the check. This takes a few seconds, and minutes if each look reads every case.
 test "whichever kind of worker asks, it's cheap to find that nothing is due" {

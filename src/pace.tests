@@ -1,7 +1,6 @@
 // Runs long bad releases in a model of the memory, which counts the lines of every history.
-import ./pace { Room }
 import ./policy { Policy }
-import ./queues { Queue }
+import ./support/queue { Queue }
 
 const lines_when_refused = 300  // Beyond this, PUT is refused.
 const lines_when_short = 5_000

@@ -1,11 +1,11 @@
-// A queue whose workers answer at once. Unlike the fleets in dispatch.tests, it checks nothing by
-// itself, so it can hold thousands of messages.
-import ./dispatch
-import ./intake
-import ./messages { Arrival, Body }
-import ./policy { Policy }
-import ./settle
-import ./state { State }
+// A queue whose workers answer at once. Unlike a Fleet, it checks nothing by itself, so it can hold
+// thousands of messages.
+import /src/dispatch
+import /src/intake
+import /src/messages { Arrival, Body }
+import /src/policy { Policy }
+import /src/settle
+import /src/state { State }
 
 pub data Queue { state: State, workers: Size, now: Moment = Moment.epoch() + 24h }
 
