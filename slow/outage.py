@@ -30,7 +30,7 @@ def end_batch(name, link, batch, bodies, has_accident=False):
         link.close()
         return Client.worker(name)
     confirmed.update(bodies)
-    assert link.ask(f"ACK {batch}") == "OK"
+    link.confirm(batch)
     return link
 
 
@@ -69,20 +69,20 @@ def put(*bodies):
     return int(operator.put(bodies).removeprefix("OK "))
 
 
-def status(id):
-    return operator.ask(f"STATUS {id}")
+def are_done(ids):
+    return all(operator.status(id) == "OK done" for id in ids)
 
 
 def is_quarantined(id):
-    return status(id).startswith("OK quarantined")
+    return operator.status(id).startswith("OK quarantined")
 
 
 def has_used(id, retries):
-    return status(id).endswith(f" retries_used={retries}")
+    return operator.status(id).endswith(f" retries_used={retries}")
 
 
 def history(id):
-    return operator.listing("HISTORY " + status(id).split("case=")[1].split()[0])
+    return operator.listing("HISTORY " + operator.status(id).split("case=")[1].split()[0])
 
 
 def trickle_until(is_done):
@@ -108,12 +108,12 @@ with server():
         # In a quiet queue, poison stays a suspect.
         assert put(b"poison") == 3
         time.sleep(30)
-        assert status(3) == "OK suspect case=1 retries_used=0"
+        assert operator.status(3) == "OK suspect case=1 retries_used=0"
         assert operator.ask("QUARANTINED") == "OK 0"
         assert sum(not job.is_confirmed for job in jobs.values()) <= 4
 
         # A trickle gets it quarantined.
-        trickle_until(lambda: status(3) == "OK quarantined case=1")
+        trickle_until(lambda: operator.status(3) == "OK quarantined case=1")
         strikes = [line for line in history(3) if "strike" in line]
         assert sorted(line["worker"] for line in strikes) == ["ann", "bob"]
         new_work = [jobs[line["strike"].split(",")[1]] for line in strikes]
@@ -124,14 +124,14 @@ with server():
     with working(THREE):
         # Good messages wait out an outage.
         first = put(*[b"good"] * 300)
-        wait_until(lambda: all(status(id) == "OK done" for id in range(first, first + 300)))
+        wait_until(lambda: are_done(range(first, first + 300)))
         outage.set()
         first = put(*[b"good"] * 300)
         time.sleep(30)
         waiting = range(first, first + 300)
         assert all(has_used(id, 0) for id in waiting)
         outage.clear()
-        trickle_until(lambda: all(status(id) == "OK done" for id in waiting))
+        trickle_until(lambda: are_done(waiting))
         assert operator.ask("QUARANTINED") == "OK 0"
 
         poison = put(b"poison")

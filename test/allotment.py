@@ -9,21 +9,11 @@ def allot(count):
     assert operator.ask(f"INVESTIGATORS {count}") == "OK"
 
 
-def take(worker, ids):
-    batch, bodies = worker.take()
-    assert list(bodies) == ids, bodies
-    return batch
-
-
-def confirm(worker, batch):
-    assert worker.ask(f"ACK {batch}") == "OK"
-
-
 def lose(name, ids):
     worker = Client.worker(name)
-    take(worker, ids)
+    worker.take_exactly(ids)
     worker.close()
-    wait_until(lambda: operator.ask(f"STATUS {ids[0]}").startswith("OK suspect"))
+    wait_until(lambda: operator.status(ids[0]).startswith("OK suspect"))
 
 
 def hears_within_a_second(worker):
@@ -49,10 +39,10 @@ with server("--batch-size", "2"):
     ann, bob, cat, dan = workers = [Client.worker(name) for name in names]
     assert operator.put([b"good"] * 14) == "OK 1"
     for worker, first in zip(workers, (1, 3, 5, 7)):
-        confirm(worker, take(worker, [first, first + 1]))
+        worker.confirm(worker.take_exactly([first, first + 1]))
     for name, first in zip("xyz", (9, 11, 13)):
         lose(name, [first, first + 1])
-    kept = {ann: take(ann, [9, 10])}
+    kept = {ann: ann.take_exactly([9, 10])}
     bob.link.sendall(b"TAKE 60000\n")
     assert not hears_within_a_second(bob)
     allot(2)
@@ -64,13 +54,13 @@ with server("--batch-size", "2"):
 
     # It costs nobody a batch.
     assert operator.put([b"good"] * 2) == "OK 15"
-    kept[dan] = take(dan, [15, 16])
+    kept[dan] = dan.take_exactly([15, 16])
     allot(3)
-    kept[cat] = take(cat, [13, 14])
+    kept[cat] = cat.take_exactly([13, 14])
     stats = operator.ask("STATS")
     assert stats == "OK ready=0 out=2 suspect=6 quarantined=0 cases=3 investigating=3 waiting=0"
     for worker, batch in kept.items():
-        confirm(worker, batch)
+        worker.confirm(batch)
     stats = operator.ask("STATS")
     assert stats == "OK ready=0 out=0 suspect=0 quarantined=0 cases=0 investigating=0 waiting=0"
     assert operator.listing("WORKERS")[:4] == [
@@ -82,10 +72,10 @@ with server("--batch-size", "2"):
     assert operator.put([b"good"] * 4) == "OK 17"
     lose("p", [17, 18])
     lose("q", [19, 20])
-    batch = take(ann, [17, 18])
+    batch = ann.take_exactly([17, 18])
     assert bob.ask("TAKE 0") == "EMPTY"
-    confirm(ann, batch)
-    confirm(bob, take(bob, [19, 20]))
+    ann.confirm(batch)
+    bob.confirm(bob.take_exactly([19, 20]))
     allot(5)
 
 # A change lasts for one run.

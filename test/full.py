@@ -36,7 +36,7 @@ def fill(put, size, count, producers):
 
 def confirm_batch(worker):
     batch, bodies = worker.take()
-    assert worker.ask(f"ACK {batch}") == "OK"
+    worker.confirm(batch)
     return bodies
 
 

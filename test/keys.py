@@ -27,7 +27,7 @@ def working():
                 worker.close()
                 worker = Client.worker(name)
             else:
-                assert worker.ask(f"ACK {batch}") == "OK"
+                worker.confirm(batch)
         worker.close()
 
     sent.clear()
@@ -45,20 +45,6 @@ def put(keys, body=b"good"):
     return int(operator.kput([(key, body) for key in keys]).removeprefix("OK "))
 
 
-def status(id):
-    return operator.ask(f"STATUS {id}")
-
-
-def take(worker, ids):
-    batch, bodies = worker.take()
-    assert list(bodies) == ids, bodies
-    return batch
-
-
-def confirm(worker, batch):
-    assert worker.ask(f"ACK {batch}") == "OK"
-
-
 def trickle_until(is_done):
     """Puts one good message each second, for a minute at most."""
     for _ in range(60):
@@ -74,74 +60,76 @@ with server("--batch-size", "3"):
 
     # A message takes the place of one that it replaces.
     assert operator.kput([("a", b"a1"), ("b", b"b1"), ("a", b"a2")]) == "OK 1"
-    assert [status(1), operator.ask("BODY 1")] == ["OK done", "ERR missing"]
-    assert [status(3), operator.ask("FIND a")] == ["OK ready key=a", "OK 3"]
-    assert operator.put([b"good", b"good"]) == "OK 4" and status(4) == "OK ready"
-    kept = take(ann, [3, 2, 4])
+    assert [operator.status(1), operator.ask("BODY 1")] == ["OK done", "ERR missing"]
+    assert [operator.status(3), operator.ask("FIND a")] == ["OK ready key=a", "OK 3"]
+    assert operator.put([b"good", b"good"]) == "OK 4" and operator.status(4) == "OK ready"
+    kept = ann.take_exactly([3, 2, 4])
 
     # It waits while an older one is out.
     assert [put("a"), put("a"), put("c")] == [6, 7, 8]
-    assert [status(3), status(6), status(7)] == ["OK out key=a", "OK done", "OK waiting key=a"]
+    statuses = [operator.status(id) for id in (3, 6, 7)]
+    assert statuses == ["OK out key=a", "OK done", "OK waiting key=a"]
     stats = operator.ask("STATS")
     assert stats == "OK ready=2 out=3 suspect=0 quarantined=0 cases=0 investigating=0 waiting=1"
-    confirm(bob, take(bob, [5, 8]))
+    bob.confirm(bob.take_exactly([5, 8]))
     bob.link.sendall(b"TAKE 60000\n")
-    confirm(ann, kept)
+    ann.confirm(kept)
     batch, bodies = bob.read_batch(bob.read_line())
-    confirm(bob, batch)
+    bob.confirm(batch)
     assert list(bodies) == [7] and operator.ask("FIND a") == "ERR missing"
 
     # That goes for a health check too.
     for first in (9, 12):
         assert put("def") == first
-        confirm(ann, take(ann, [first, first + 1, first + 2]))
-    take(ann, [put("g", b"poison")])
+        ann.confirm(ann.take_exactly([first, first + 1, first + 2]))
+    ann.take_exactly([put("g", b"poison")])
     ann.close()
     ann = Client.worker("ann")
-    take(ann, [12, 13, 14])
-    assert status(put("d")) == "OK waiting key=d" and bob.ask("TAKE 0") == "EMPTY"
+    ann.take_exactly([12, 13, 14])
+    assert operator.status(put("d")) == "OK waiting key=d" and bob.ask("TAKE 0") == "EMPTY"
 
 with server("--batch-size", "3"):
     operator = Client()
-    assert status(16) == "OK ready key=d"
+    assert operator.status(16) == "OK ready key=d"
     with working():
-        wait_until(lambda: status(16) == "OK done")
+        wait_until(lambda: operator.status(16) == "OK done")
         wait_until(lambda: operator.listing("HISTORY 1")[-1]["kind"] == "trial")
-    assert min(sent) == 13 and status(15) == "OK suspect case=1 retries_used=0 key=g"
+    assert min(sent) == 13 and operator.status(15) == "OK suspect case=1 retries_used=0 key=g"
 
     # Mending a suspect closes its case.
-    assert put("g") == 17 and [status(15), status(17)] == ["OK done", "OK ready key=g"]
+    assert put("g") == 17
+    assert [operator.status(15), operator.status(17)] == ["OK done", "OK ready key=g"]
     assert " suspect=0 quarantined=0 cases=0 " in operator.ask("STATS")
     with working():
-        wait_until(lambda: status(17) == "OK done")
+        wait_until(lambda: operator.status(17) == "OK done")
 
         # Mending a quarantined message leaves its quarantine.
         assert put("h", b"poison") == 18
-        trickle_until(lambda: status(18) == "OK quarantined case=2 key=h")
+        trickle_until(lambda: operator.status(18) == "OK quarantined case=2 key=h")
         quarantine = {"case": "2", "messages": "18", "keys": "h"}
         assert operator.listing("QUARANTINED") == [quarantine] and operator.ask("FIND h") == "OK 18"
         history = operator.listing("HISTORY 2")
         mended = put("h")
-        wait_until(lambda: status(mended) == "OK done")
+        wait_until(lambda: operator.status(mended) == "OK done")
     assert 15 not in sent
 
 with server("--batch-size", "3"):
     operator = Client()
     assert operator.listing("QUARANTINED") == [quarantine | {"replaced": "18"}]
     assert operator.listing("HISTORY 2") == history and operator.ask("FIND h") == "ERR missing"
-    assert operator.ask("RELEASE 2") == "OK" and status(18) == "OK done"
+    assert operator.ask("RELEASE 2") == "OK" and operator.status(18) == "OK done"
 
     # Mending one of a pair clears the other.
     with working():
         bleach = int(operator.kput([("i", b"bleach"), ("j", b"ammonia")]).removeprefix("OK "))
-        wait_until(lambda: status(bleach).startswith("OK suspect"))
+        wait_until(lambda: operator.status(bleach).startswith("OK suspect"))
         wait_until(lambda: operator.listing("HISTORY 3")[-1]["kind"] == "trial")
-        trickle_until(lambda: " retries_used=1 " in status(bleach))
+        trickle_until(lambda: " retries_used=1 " in operator.status(bleach))
         wait_until(lambda: "strike" not in operator.listing("HISTORY 3")[-1])
     assert 18 not in sent
     put("i")
-    assert status(bleach) == "OK done"
-    assert status(bleach + 1) == "OK suspect case=3 retries_used=0 key=j"
+    assert operator.status(bleach) == "OK done"
+    assert operator.status(bleach + 1) == "OK suspect case=3 retries_used=0 key=j"
     with working():
         trickle_until(lambda: operator.ask("FIND i") == operator.ask("FIND j") == "ERR missing")
     assert operator.ask("QUARANTINED") == "OK 0"

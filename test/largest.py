@@ -21,7 +21,7 @@ with server("--batch-size", "1000"):
     for count in (1_000, 16):
         batch, bodies = worker.take()
         assert len(bodies) == count
-        assert worker.ask(f"ACK {batch}") == "OK"
+        worker.confirm(batch)
         received |= bodies
     assert received == sent
 

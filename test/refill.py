@@ -16,7 +16,7 @@ def fill_and_drain():
         assert reply.startswith("OK "), reply
         count += 1
     while (reply := worker.ask("TAKE 0")) != "EMPTY":
-        assert worker.ask(f"ACK {worker.read_batch(reply)[0]}") == "OK"
+        worker.confirm(worker.read_batch(reply)[0])
     worker.close()
     assert producer.is_all_done()
     return count

@@ -17,6 +17,6 @@ with server():
     worker, received = Client.worker("w"), []
     for _ in range(40):
         batch, messages = worker.take()
-        assert worker.ask(f"ACK {batch}") == "OK"
+        worker.confirm(batch)
         received += messages.items()
     assert received == list(enumerate(bodies, start=1))

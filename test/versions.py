@@ -31,7 +31,7 @@ def work(number):
                 key = body.decode()
                 assert id >= index.get(key, 0), f"{key} went from {index[key]} to {id}"
                 index[key] = id
-        assert worker.ask(f"ACK {batch}") == "OK"
+        worker.confirm(batch)
 
 
 def is_settled(operator):

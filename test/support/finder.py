@@ -65,6 +65,9 @@ class Client:
         sizes = " ".join(str(len(body)) for _, body in messages)
         return self.ask("KPUT " + sizes, [key.encode() + b"\n" + body for key, body in messages])
 
+    def status(self, id):
+        return self.ask(f"STATUS {id}")
+
     def stats(self):
         status, *fields = self.ask("STATS").split()
         assert status == "OK"
@@ -81,6 +84,16 @@ class Client:
     def take(self):
         """Returns the batch's id, and its bodies by their ids."""
         return self.read_batch(self.ask("TAKE 60000"))
+
+    def take_exactly(self, ids):
+        """Returns the id of a batch, which has to hold just these messages."""
+        batch, bodies = self.take()
+        assert list(bodies) == ids, bodies
+        return batch
+
+    def confirm(self, batch):
+        reply = self.ask(f"ACK {batch}")
+        assert reply == "OK", reply
 
     def read_batch(self, reply):
         assert reply.startswith("BATCH "), reply

@@ -75,6 +75,5 @@ class Fleet:
             self.losses[name] += 1
             return False
         self.confirmed.update(bodies)
-        reply = link.ask(f"ACK {batch}")
-        assert reply == "OK", reply
+        link.confirm(batch)
         return True
