@@ -11,18 +11,18 @@ import time
 
 sys.path.insert(0, str(pathlib.Path(__file__).parent.parent / "test"))
 from support.finder import Client, server, wait_until
-from support.workers import Fleet, put_all, unless_poisoned
+from support.workers import Fleet, numbered, put_all, unless_poisoned
 
 with server("--data", "broken"):
-    operator, fleet = Client(), Fleet(8)
+    operator, fleet = Client(), Fleet(numbered(8))
     mended, back_at_work = threading.Event(), threading.Event()
 
-    def skip_repeats(name, bodies):
-        new = sum(id not in fleet.confirmed for id in bodies)
-        if name == "w0" and new and not mended.is_set():
+    def skip_repeats(job):
+        new = sum(id not in fleet.confirmed for id in job.bodies)
+        if job.worker == "w0" and new and not mended.is_set():
             return False
         time.sleep(0.005 * new)
-        if name == "w0" and new == 100:
+        if job.worker == "w0" and new == 100:
             back_at_work.set()
         return True
 
@@ -49,7 +49,7 @@ with server("--data", "broken"):
             assert time.monotonic() < deadline
 
 with server("--data", "always-poisoned"):
-    operator, fleet = Client(), Fleet(4)
+    operator, fleet = Client(), Fleet(numbered(4))
     fleet.warm()
     with fleet.working(unless_poisoned):
         for _ in range(30):
@@ -59,13 +59,13 @@ with server("--data", "always-poisoned"):
         assert len(fleet.confirmed) == 400 + 600 and operator.stats()["suspect"] == 30
 
 with server("--data", "sometimes-poisoned"):
-    operator, fleet = Client(), Fleet(8)
+    operator, fleet = Client(), Fleet(numbered(8))
     poison = set(random.sample(range(1, 50_001), 50))
     put_all(operator, [b"poison" if id in poison else b"good" for id in range(1, 50_001)])
 
-    def take_time(name, bodies):
-        time.sleep(0.0002 * len(bodies))
-        return unless_poisoned(name, bodies)
+    def take_time(job):
+        time.sleep(0.0002 * len(job.bodies))
+        return unless_poisoned(job)
 
     began = time.monotonic()
     with fleet.working(take_time):

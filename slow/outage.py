@@ -6,63 +6,41 @@ This takes about two minutes. Run it in an empty folder, with PROGRAM and PORT s
 import collections
 import contextlib
 import pathlib
-import socket
 import sys
 import threading
 import time
 
 sys.path.insert(0, str(pathlib.Path(__file__).parent.parent / "test"))
 from support.finder import Client, server, wait_until
+from support.workers import Fleet, unless_poisoned
 
-Job = collections.namedtuple("Job", "ids is_confirmed time")
+THREE = ["ann", "bob", "cat"]
+EIGHT = THREE + ["dan", "eve", "fay", "gus", "hal"]
 
+EndedJob = collections.namedtuple("EndedJob", "ids is_confirmed time")
+
+fleet = Fleet(EIGHT, wait_ms=3_600_000)
 jobs = {}  # What the workers saw, by batch.
-confirmed = set()
 outage = threading.Event()
 
 
-def end_batch(name, link, batch, bodies, has_accident=False):
-    """Confirms the batch, or crashes and comes back. Returns the worker's connection."""
-    meets_outage = outage.is_set() and not confirmed.issuperset(bodies)
-    is_lost = has_accident or meets_outage or b"poison" in bodies.values()
-    jobs[batch] = Job(list(bodies), not is_lost, time.monotonic())
-    if is_lost:
-        link.close()
-        return Client.worker(name)
-    confirmed.update(bodies)
-    link.confirm(batch)
-    return link
+def process(job, has_accident=False):
+    meets_outage = outage.is_set() and not fleet.confirmed.issuperset(job.bodies)
+    is_confirmed = unless_poisoned(job) and not meets_outage and not has_accident
+    jobs[job.batch] = EndedJob(list(job.bodies), is_confirmed, time.monotonic())
+    return is_confirmed
 
 
 def work_once(name, has_accident=False):
-    link = Client.worker(name)
-    batch, bodies = link.take()
-    end_batch(name, link, batch, bodies, has_accident).close()
-    return batch
+    return fleet.work_once(name, lambda job: process(job, has_accident)).batch
 
 
 @contextlib.contextmanager
 def working(names):
     """The workers keep asking for work. They have to be idle by the end."""
-    links = {name: Client.worker(name) for name in names}
-    stopping = threading.Event()
-
-    def work(name):
-        while not stopping.is_set():
-            reply = links[name].ask("TAKE 3600000")
-            if reply:
-                links[name] = end_batch(name, links[name], *links[name].read_batch(reply))
-
-    threads = [threading.Thread(target=work, args=[name], daemon=True) for name in names]
-    for thread in threads:
-        thread.start()
-    yield
-    time.sleep(1)
-    stopping.set()
-    for link in links.values():
-        link.link.shutdown(socket.SHUT_RDWR)
-    for thread in threads:
-        thread.join()
+    with fleet.working(process, names):
+        yield
+        time.sleep(1)
 
 
 def put(*bodies):
@@ -94,9 +72,6 @@ def trickle_until(is_done):
             return
     raise AssertionError("timed out")
 
-
-THREE = ["ann", "bob", "cat"]
-EIGHT = THREE + ["dan", "eve", "fay", "gus", "hal"]
 
 with server():
     operator = Client()
@@ -153,7 +128,7 @@ with server():
     assert [put(b"good")] == jobs[work_once(second, has_accident=True)].ids
     assert jobs[work_once(second)].is_confirmed
     good = put(b"good")
-    while good not in confirmed:
+    while good not in fleet.confirmed:
         work_once(second)
     assert has_used(poison, 1)
     with working(THREE):

@@ -11,19 +11,19 @@ import time
 sys.path.insert(0, str(pathlib.Path(__file__).parent.parent / "test"))
 from support.costs import cost_of_quiet_spell
 from support.finder import Client, server, wait_until
-from support.workers import Fleet, put_all, unless_poisoned
+from support.workers import Fleet, numbered, put_all, unless_poisoned
 
 trials = collections.defaultdict(list)  # When each poison message was sent alone.
 
 
-def note_trials(name, bodies):
-    if list(bodies.values()) == [b"poison"]:
-        trials[min(bodies)].append(time.monotonic())
-    return unless_poisoned(name, bodies)
+def note_trials(job):
+    if list(job.bodies.values()) == [b"poison"]:
+        trials[min(job.bodies)].append(time.monotonic())
+    return unless_poisoned(job)
 
 
 with server("--investigators", "6") as process:
-    operator, fleet = Client(), Fleet(200)
+    operator, fleet = Client(), Fleet(numbered(200))
     with fleet.working(note_trials):
         put_all(operator, [b"good"] * 60_000)
         wait_until(operator.is_all_done)
@@ -39,7 +39,7 @@ with server("--investigators", "6") as process:
 # Here every worker has struck every suspect.
 flags = ["--data", "struck", "--investigators", "6", "--trust-checks", "--retries", "7"]
 with server(*flags) as process:
-    fleet = Fleet(6)
+    fleet = Fleet(numbered(6))
     fleet.warm()
     put_all(Client(), [b"poison"] * 1_500)
     with fleet.working(unless_poisoned):

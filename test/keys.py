@@ -1,43 +1,22 @@
 #!/usr/bin/env python3
 """One server replaces ready, harmless, suspect and quarantined messages, through restarts."""
-import concurrent.futures
-import contextlib
-import threading
 import time
 
 from support.finder import Client, server, wait_until
+from support.workers import Fleet, unless_poisoned
 
 sent = []  # The ids in each batch that a worker was sent while it was `working`.
 
 
-@contextlib.contextmanager
+def process(job):
+    sent.extend(job.bodies)
+    return unless_poisoned(job) and not {b"bleach", b"ammonia"} <= set(job.bodies.values())
+
+
 def working():
     """ann and bob keep asking for work, and pause only when they hold no batch."""
-    stopping = threading.Event()
-
-    def work(name):
-        worker = Client.worker(name)
-        while not stopping.is_set():
-            reply = worker.ask("TAKE 50")
-            if reply == "EMPTY":
-                continue
-            batch, bodies = worker.read_batch(reply)
-            sent.extend(bodies)
-            if b"poison" in bodies.values() or {b"bleach", b"ammonia"} <= set(bodies.values()):
-                worker.close()
-                worker = Client.worker(name)
-            else:
-                worker.confirm(batch)
-        worker.close()
-
     sent.clear()
-    with concurrent.futures.ThreadPoolExecutor(2) as pool:
-        ends = pool.map(work, ["ann", "bob"])
-        try:
-            yield
-        finally:
-            stopping.set()
-        list(ends)
+    return Fleet(["ann", "bob"], wait_ms=50).working(process)
 
 
 def put(keys, body=b"good"):

@@ -4,7 +4,7 @@ import os
 import time
 
 from support.finder import Client, server, wait_until
-from support.workers import Fleet, unless_poisoned
+from support.workers import Fleet, numbered, unless_poisoned
 
 os.environ["STET_MEMORY"] = "128M"
 
@@ -37,6 +37,6 @@ with server():
         time.sleep(1)
         return operator.ask("STATS").startswith("OK ready=0 out=0 suspect=0 ")
 
-    with Fleet(3).working(unless_poisoned):
+    with Fleet(numbered(3)).working(unless_poisoned):
         wait_until(is_found)
     assert [case["messages"] for case in operator.listing("QUARANTINED")] == [f"{poison}"]

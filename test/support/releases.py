@@ -5,7 +5,7 @@ import threading
 import time
 
 from .finder import PORT, Client, server
-from .workers import Fleet
+from .workers import Fleet, numbered
 
 BODY = b"x" * 100
 
@@ -24,12 +24,12 @@ def survive_bad_release(memory, at_least, seconds, at_most=math.inf, stride=1):
     os.environ["STET_MEMORY"] = memory
     mended = threading.Event()
 
-    def process(_name, bodies):
-        crashes = any(body == BODY and id % stride == 0 for id, body in bodies.items())
+    def process(job):
+        crashes = any(body == BODY and id % stride == 0 for id, body in job.bodies.items())
         return mended.is_set() or not crashes
 
     with server("--data", f"release-{PORT}"):
-        fleet = Fleet(8)
+        fleet = Fleet(numbered(8))
         fleet.warm()
         count = fill(Client(), at_most)
         assert count >= at_least, count
