@@ -11,7 +11,8 @@ import time
 
 sys.path.insert(0, str(pathlib.Path(__file__).parent.parent / "test"))
 from support.finder import Client, server, wait_until
-from support.workers import Fleet, numbered, put_all, unless_poisoned
+from support.producers import put_all, trickle_until
+from support.workers import Fleet, numbered, unless_poisoned
 
 with server("--data", "broken"):
     operator, fleet = Client(), Fleet(numbered(8))
@@ -70,7 +71,7 @@ with server("--data", "sometimes-poisoned"):
     began = time.monotonic()
     with fleet.working(take_time):
         wait_until(lambda: operator.stats()["ready"] == 0)
-        wait_until(lambda: operator.put([b"good"]) and operator.stats()["suspect"] == 0, seconds=45)
+        trickle_until(operator, lambda: operator.stats()["suspect"] == 0, seconds=45, pause=0.1)
     print(f"fifty poisons took {time.monotonic() - began:.0f} seconds")
     assert {int(case["messages"]) for case in operator.listing("QUARANTINED")} == poison
     assert fleet.confirmed >= set(range(1, 50_001)) - poison

@@ -12,6 +12,7 @@ import time
 
 sys.path.insert(0, str(pathlib.Path(__file__).parent.parent / "test"))
 from support.finder import Client, server, wait_until
+from support.producers import trickle_until
 from support.workers import Fleet, unless_poisoned
 
 THREE = ["ann", "bob", "cat"]
@@ -63,16 +64,6 @@ def history(id):
     return operator.listing("HISTORY " + operator.status(id).split("case=")[1].split()[0])
 
 
-def trickle_until(is_done):
-    """Puts one good message each second, for two minutes at most."""
-    for _ in range(120):
-        put(b"good")
-        time.sleep(1)
-        if is_done():
-            return
-    raise AssertionError("timed out")
-
-
 with server():
     operator = Client()
     for name in THREE[:2]:
@@ -88,7 +79,7 @@ with server():
         assert sum(not job.is_confirmed for job in jobs.values()) <= 4
 
         # A trickle gets it quarantined.
-        trickle_until(lambda: operator.status(3) == "OK quarantined case=1")
+        trickle_until(operator, lambda: operator.status(3) == "OK quarantined case=1", seconds=120)
         strikes = [line for line in history(3) if "strike" in line]
         assert sorted(line["worker"] for line in strikes) == ["ann", "bob"]
         new_work = [jobs[line["strike"].split(",")[1]] for line in strikes]
@@ -106,7 +97,7 @@ with server():
         waiting = range(first, first + 300)
         assert all(has_used(id, 0) for id in waiting)
         outage.clear()
-        trickle_until(lambda: are_done(waiting))
+        trickle_until(operator, lambda: are_done(waiting), seconds=120)
         assert operator.ask("QUARANTINED") == "OK 0"
 
         poison = put(b"poison")
@@ -132,13 +123,13 @@ with server():
         work_once(second)
     assert has_used(poison, 1)
     with working(THREE):
-        trickle_until(lambda: is_quarantined(poison))
+        trickle_until(operator, lambda: is_quarantined(poison), seconds=120)
     assert ["strike" in line for line in history(poison) if line["batch"] == trial] == [False]
 
     with working(EIGHT):
         # Idle workers don't keep a trickle from the witnesses.
         poison = put(b"poison")
-        trickle_until(lambda: is_quarantined(poison))
+        trickle_until(operator, lambda: is_quarantined(poison), seconds=120)
 
         # With no traffic, companions are finished, and trials keep to their schedule.
         thousand = ([b"good"] * 99 + [b"poison"]) * 10

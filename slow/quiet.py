@@ -11,7 +11,8 @@ import time
 sys.path.insert(0, str(pathlib.Path(__file__).parent.parent / "test"))
 from support.costs import cost_of_quiet_spell
 from support.finder import Client, server, wait_until
-from support.workers import Fleet, numbered, put_all, unless_poisoned
+from support.producers import put_all
+from support.workers import Fleet, numbered, unless_poisoned
 
 trials = collections.defaultdict(list)  # When each poison message was sent alone.
 

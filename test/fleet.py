@@ -4,7 +4,8 @@ import contextlib
 import pathlib
 import sys
 
-from support.finder import PORT, Client, running, server, wait_until
+from support.finder import PORT, Client, running, server
+from support.producers import trickle_until
 
 WORKER = [sys.executable, pathlib.Path(__file__).parent.parent / "demo/worker.py", str(PORT)]
 SETTLED = "OK ready=0 out=0 suspect=0 quarantined=3 cases=0 investigating=0 waiting=0"
@@ -12,22 +13,13 @@ SETTLED = "OK ready=0 out=0 suspect=0 quarantined=3 cases=0 investigating=0 wait
 bodies = {id: b"file %d" % id for id in range(1, 20_001)}
 bodies |= {7_777: b"poison", 12_310: b"bleach", 12_390: b"ammonia"}
 
-
-def is_settled(operator):
-    """Adds a good message if not, since a quarantine takes new work."""
-    stats = operator.ask("STATS")
-    if "quarantined=3" not in stats:
-        assert operator.put([b"trickle"]).startswith("OK ")
-    return stats == SETTLED
-
-
 with server("--investigators", "2"), contextlib.ExitStack() as workers:
     operator = Client()
     for first in range(1, 20_001, 1_000):
         assert operator.put([bodies[id] for id in range(first, first + 1_000)]) == f"OK {first}"
     for arguments in (["a"], ["b"], ["c"], ["broken", "--broken"]):
         workers.enter_context(running(WORKER + arguments))
-    wait_until(lambda: is_settled(operator))
+    trickle_until(operator, lambda: operator.ask("STATS") == SETTLED, seconds=90, pause=0.1)
 
 # The server was killed, so this is what it had saved.
 with server():

@@ -5,32 +5,19 @@ Then there's room for as much again.
 """
 import concurrent.futures
 import os
-import secrets
 
 from support.finder import Client, server, wait_until
+from support.producers import fill
 
 os.environ["STET_MEMORY"] = "64M"
 
 
-def put_with_longest_keys(producer, bodies):
-    return producer.kput([(secrets.token_hex(256), body) for body in bodies])
-
-
-def put_with_short_keys(producer, bodies):
-    return producer.kput([(secrets.token_hex(8), body) for body in bodies])
-
-
-def put_until_full(put, size, count):
-    producer = Client()
-    while (reply := put(producer, [b"x" * size] * count)) != "ERR full":
-        assert reply.startswith("OK "), reply
-
-
-def fill(put, size, count, producers):
-    """Returns how many messages fit."""
+def fill_together(key_size, size, count, producers):
+    """They all put `count` messages at a time, and then one tops it up. Returns how many fit."""
+    body = b"x" * size
     with concurrent.futures.ThreadPoolExecutor(producers) as pool:
-        list(pool.map(put_until_full, [put] * producers, [size] * producers, [count] * producers))
-    put_until_full(put, size, 1)
+        list(pool.map(lambda _: fill(Client(), [body] * count, key_size), range(producers)))
+    fill(Client(), [body], key_size)
     return Client().stats()["ready"]
 
 
@@ -40,18 +27,18 @@ def confirm_batch(worker):
     return bodies
 
 
-for put, key_size, size, count, producers in [
-    (Client.put, 0, 10_000, 100, 1),
-    (Client.put, 0, 0, 1_000, 20),
-    (Client.put, 0, 400_000, 1, 1),
-    (Client.put, 0, 1 << 20, 16, 1),
-    (put_with_short_keys, 16, 0, 1_000, 1),
-    (put_with_longest_keys, 512, 0, 1_000, 1),
-    (put_with_longest_keys, 512, 30_000, 10, 4),
+for key_size, size, count, producers in [
+    (0, 10_000, 100, 1),
+    (0, 0, 1_000, 20),
+    (0, 400_000, 1, 1),
+    (0, 1 << 20, 16, 1),
+    (16, 0, 1_000, 1),
+    (512, 0, 1_000, 1),
+    (512, 30_000, 10, 4),
 ]:
     flags = ["--data", f"size-{key_size}-{size}", "--batch-size", "1000"]
     with server(*flags):
-        total = fill(put, size, count, producers)
+        total = fill_together(key_size, size, count, producers)
         operator = Client()
 
         # A key is in two tables, and a rewrite of the store's log may be holding a third copy.
@@ -79,5 +66,5 @@ for put, key_size, size, count, producers in [
         assert Client().is_all_done()
 
         # By now the store may be using a megabyte or two more for itself.
-        again = fill(put, size, count, producers)
+        again = fill_together(key_size, size, count, producers)
         assert again * bytes_each > 28 << 20, f"{total} of {size} bytes fit, and then {again}"

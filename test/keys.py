@@ -1,8 +1,7 @@
 #!/usr/bin/env python3
 """One server replaces ready, harmless, suspect and quarantined messages, through restarts."""
-import time
-
 from support.finder import Client, server, wait_until
+from support.producers import trickle_until
 from support.workers import Fleet, unless_poisoned
 
 sent = []  # The ids in each batch that a worker was sent while it was `working`.
@@ -24,14 +23,8 @@ def put(keys, body=b"good"):
     return int(operator.kput([(key, body) for key in keys]).removeprefix("OK "))
 
 
-def trickle_until(is_done):
-    """Puts one good message each second, for a minute at most."""
-    for _ in range(60):
-        time.sleep(1)
-        if is_done():
-            return
-        operator.put([b"good"])
-    raise AssertionError("timed out")
+def is_forgotten(key):
+    return operator.ask(f"FIND {key}") == "ERR missing"
 
 
 with server("--batch-size", "3"):
@@ -84,7 +77,7 @@ with server("--batch-size", "3"):
 
         # Mending a quarantined message leaves its quarantine.
         assert put("h", b"poison") == 18
-        trickle_until(lambda: operator.status(18) == "OK quarantined case=2 key=h")
+        trickle_until(operator, lambda: operator.status(18) == "OK quarantined case=2 key=h")
         quarantine = {"case": "2", "messages": "18", "keys": "h"}
         assert operator.listing("QUARANTINED") == [quarantine] and operator.ask("FIND h") == "OK 18"
         history = operator.listing("HISTORY 2")
@@ -103,12 +96,12 @@ with server("--batch-size", "3"):
         bleach = int(operator.kput([("i", b"bleach"), ("j", b"ammonia")]).removeprefix("OK "))
         wait_until(lambda: operator.status(bleach).startswith("OK suspect"))
         wait_until(lambda: operator.listing("HISTORY 3")[-1]["kind"] == "trial")
-        trickle_until(lambda: " retries_used=1 " in operator.status(bleach))
+        trickle_until(operator, lambda: " retries_used=1 " in operator.status(bleach))
         wait_until(lambda: "strike" not in operator.listing("HISTORY 3")[-1])
     assert 18 not in sent
     put("i")
     assert operator.status(bleach) == "OK done"
     assert operator.status(bleach + 1) == "OK suspect case=3 retries_used=0 key=j"
     with working():
-        trickle_until(lambda: operator.ask("FIND i") == operator.ask("FIND j") == "ERR missing")
+        trickle_until(operator, lambda: is_forgotten("i") and is_forgotten("j"))
     assert operator.ask("QUARANTINED") == "OK 0"

@@ -5,18 +5,10 @@ import threading
 import time
 
 from .finder import PORT, Client, server
+from .producers import fill
 from .workers import Fleet, numbered
 
 BODY = b"x" * 100
-
-
-def fill(producer, at_most):
-    """Returns how many messages fit."""
-    count = 0
-    while count < at_most and (reply := producer.put([BODY] * 1_000)) != "ERR full":
-        assert reply.startswith("OK "), reply
-        count += 1_000
-    return count
 
 
 def survive_bad_release(memory, at_least, seconds, at_most=math.inf, stride=1):
@@ -31,7 +23,7 @@ def survive_bad_release(memory, at_least, seconds, at_most=math.inf, stride=1):
     with server("--data", f"release-{PORT}"):
         fleet = Fleet(numbered(8))
         fleet.warm()
-        count = fill(Client(), at_most)
+        count = fill(Client(), [BODY] * 1_000, at_most=at_most)
         assert count >= at_least, count
         accepted = len(fleet.confirmed) + count
 
@@ -51,5 +43,5 @@ def survive_bad_release(memory, at_least, seconds, at_most=math.inf, stride=1):
             print(f"{count} in {memory}: finished in {time.monotonic() - began:.0f} seconds")
 
         assert len(fleet.confirmed) == accepted
-        count = fill(operator, at_most)
+        count = fill(operator, [BODY] * 1_000, at_most=at_most)
         assert count >= at_least, count

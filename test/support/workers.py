@@ -6,13 +6,7 @@ import threading
 import time
 
 from .finder import Client
-
-
-def put_all(producer, bodies):
-    for first in range(0, len(bodies), 1_000):
-        reply = producer.put(bodies[first : first + 1_000])
-        assert reply.startswith("OK "), reply
-
+from .producers import put_all
 
 Job = collections.namedtuple("Job", "worker batch bodies")  # The bodies are by their ids.
 
