@@ -34,8 +34,28 @@ pub fn accept(edit state: State, arrivals: [Arrival]) -> MessageId {
   first = state.messages.add(arrivals)
   prove if is_sound(old state) { has_true_records(state) }
   prove if is_sound(old state) { only_these_linger(state, older) }
+  prove if is_sound(old state) { has_accepted(state, old state, arrivals, first) }
   drop_replaced_suspects(edit state, older)
   first
+}
+
+// Whether each message that isn't finished is where it was.
+spec fn moves_no_message(was: State, state: State) -> Bool {
+  every id: MessageId {
+    state.messages.places.row(id) is none
+      or state.messages.places.row(id) == was.messages.places.row(id)
+  }
+}
+
+// Whether no other message is finished, and each that isn't keeps its body.
+spec fn only_finishes_suspects(was: State, state: State) -> Bool {
+  every id: MessageId {
+    if state.messages.places.row(id) is none {
+      was.messages.places.row(id) is none | some(:suspect(_))
+    } else {
+      identical(state.messages.bodies.row(id), was.messages.bodies.row(id))
+    }
+  }
 }
 
 // Finishes any of these that is a replaced suspect. A case that's out has to stay as its batch
@@ -43,14 +63,16 @@ pub fn accept(edit state: State, arrivals: [Arrival]) -> MessageId {
 pub fn drop_replaced_suspects(edit state: State, ids: [MessageId]) {
   spec assumptions_hold = has_true_records(old state)
   claim state.messages.rewrites_no_body((old state).messages)
-  claim adds_no_strike(old state, state)
+  claim adds_no_strike(old state, state) and moves_no_message(old state, state)
   claim if assumptions_hold { has_true_records(state) }
+  claim if assumptions_hold { only_finishes_suspects(old state, state) }
   claim if assumptions_hold and only_these_linger(old state, ids) { none_lingers(state) }
 
   for at, id in ids {
     invariant state.messages.rewrites_no_body((old state).messages)
-    invariant adds_no_strike(old state, state)
+    invariant adds_no_strike(old state, state) and moves_no_message(old state, state)
     invariant if assumptions_hold { has_true_records(state) }
+    invariant if assumptions_hold { only_finishes_suspects(old state, state) }
     invariant every each: MessageId {
       if assumptions_hold and lingers(state, each) {
         lingers(old state, each) and not ids[..at].has(each)
@@ -69,8 +91,9 @@ fn drop_replaced_members(edit state: State, id: CaseId) {
   spec assumptions_hold =
     has_true_records(old state) and (old state).docket.entries.row(id)?.waiting_since is not none
   claim state.messages.rewrites_no_body((old state).messages)
-  claim adds_no_strike(old state, state)
+  claim adds_no_strike(old state, state) and moves_no_message(old state, state)
   claim if assumptions_hold { has_true_records(state) }
+  claim if assumptions_hold { only_finishes_suspects(old state, state) }
   claim every each: MessageId {
     if assumptions_hold and lingers(state, each) {
       lingers(old state, each) and (old state).messages.places.row(each) != some(:suspect(id))

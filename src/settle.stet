@@ -25,6 +25,7 @@ pub fn end_batch(edit state: State, name: WorkerName, outcome: Outcome, now: Mom
       facts.after_batch((old state).ending(name, out, outcome, now)),
     )
   claim state.messages.rewrites_no_body((old state).messages)
+  claim quarantines_by_verdict(old state, state)
   claim if is_sound(old state) { has_true_records(state) }
   claim if is_sound(old state) { witnesses.are_true(state) }
   claim if is_sound(old state) { holders_match(state) and none_lingers(state) }
@@ -129,6 +130,7 @@ fn update_accusation(edit state: State, edit worker: Worker, purpose: Purpose, d
 }
 
 fn follow_up(edit state: State, accusation: Accusation, next: BatchId, outcome: Outcome) {
+  claim quarantines_by_verdict(old state, state)
   claim every id: CaseId, strike: Strike {
     if has_strike(state, id, strike) and not has_strike(old state, id, strike) {
       outcome is :confirmed
@@ -156,6 +158,7 @@ fn act_on(edit state: State, purpose: Purpose, delivery: Delivery, ending: Proof
   }
 
   claim state.messages.rewrites_no_body((old state).messages)
+  claim quarantines_by_verdict(old state, state)
   claim if has_true_records(old state)
       and is_ending(old state, delivery, ending)
       and ending.batch.purpose == purpose {
@@ -326,7 +329,23 @@ fn open_case(edit state: State, case: Case, waiting_since: Moment) {
 
 // ## Quarantine
 
+// Whether every verdict stays, and each message that has gone into quarantine has one that names
+// it.
+spec fn quarantines_by_verdict(was: State, state: State) -> Bool {
+  verdicts_stay = every case: CaseId {
+    was.verdicts.row(case) is none or identical(state.verdicts.row(case), was.verdicts.row(case))
+  }
+
+  verdicts_stay and every id: MessageId {
+    if state.messages.places.row(id) is some(:quarantined(case)) {
+      was.messages.places.row(id) == some(:quarantined(case))
+        or (state.verdicts.row(case) is some(verdict) and verdict.case.members.has(id))
+    }
+  }
+}
+
 pub fn quarantine_if_decided(edit state: State, id: CaseId) {
+  claim quarantines_by_verdict(old state, state)
   claim adds_no_strike(old state, state)
   claim if has_true_records(old state) { has_true_records(state) }
   claim if has_true_records(old state) and none_lingers(old state) { none_lingers(state) }
