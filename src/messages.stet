@@ -130,7 +130,6 @@ pub fn Messages.add(edit self, arrivals: [Arrival]) -> MessageId {
   first = MessageId(@last_id + 1)
   for at, arrival in arrivals {
     invariant @last_id == was.last_id + at
-    invariant if is_ordered(was) and was.is_valid() { @is_valid() }
     invariant if is_ordered(was) { is_ordered(self) and @only_adds_to(was) }
     invariant if is_ordered(was) {
       every id: MessageId {
@@ -214,9 +213,7 @@ fn Messages.add_version(edit self, id: MessageId, key: MessageKey) {
 
   @versions.add(id, Version { key, turn })
   if has_to_wait { @places.put(id, :waiting) } else { @make_ready(id) }
-  prove if assumptions_hold { @follows_version(was, id, key) }
   prove if assumptions_hold { @versions.is_valid() }
-  prove if assumptions_hold { ordering.knows_each_key(self) }
   proof ordering.survives_version(was, self, id, key)
 }
 

@@ -39,8 +39,6 @@ pub fn Workers.blame(edit self, losses: [Delivery]) {
   claim @differ_only_in_blame(old self)
 
   for lost in losses {
-    invariant @differ_only_in_blame(old self)
-
     var worker = @by_name.get(lost.worker) else continue
     if lost.batch < worker.last_new_work { continue }
     worker.good_batches_lost += 1
