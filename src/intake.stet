@@ -47,7 +47,7 @@ spec fn moves_no_message(was: State, state: State) -> Bool {
   }
 }
 
-// Whether no other message is finished, and each that isn't keeps its body.
+// Whether only suspects have been finished, and every other message has kept its body.
 spec fn only_finishes_suspects(was: State, state: State) -> Bool {
   every id: MessageId {
     if state.messages.places.row(id) is none {

@@ -329,8 +329,7 @@ fn open_case(edit state: State, case: Case, waiting_since: Moment) {
 
 // ## Quarantine
 
-// Whether every verdict stays, and each message that has gone into quarantine has one that names
-// it.
+// Whether every verdict stays, and one of them names each message that has gone into quarantine.
 spec fn quarantines_by_verdict(was: State, state: State) -> Bool {
   verdicts_stay = every case: CaseId {
     was.verdicts.row(case) is none or identical(state.verdicts.row(case), was.verdicts.row(case))
