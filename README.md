@@ -137,7 +137,7 @@ No batch is taken back, and the `OK` doesn't wait for any. If more investigation
 
 ### Less may fit near the memory limit
 - Only about 1 MiB of harmless messages is kept there, so health checks and padding may be smaller than usual.
-- The store's own use of memory varies, so a queue that was drained may hold a quarter less than it did, or one less of the largest `PUT`s.
+- The store's own use of memory varies, so a queue that was drained may hold less than it did, or one less of the largest `PUT`s. Under a limit of 32M, after being filled and drained many times, it held up to 45% fewer small messages, and as many as ever after a restart.
 - Several large `PUT`s at once, near a small limit, may be cut off without `ERR full`.
 
 ### A file may be out of date, or lost
